@@ -1,0 +1,114 @@
+// Works out what each line of the notes is. It never guesses at a number: a line that might be a
+// reading, but can't be read as one, is unreadable.
+import ./numbers { Milli }
+import ./words { Span, Word }
+
+pub type Depth = Milli where it >= 0
+pub type Field = distance | depth | velocity
+
+pub data Reading {
+  line: Int,  // Lines count from 1.
+  distance: Milli,
+  depth: Depth,
+  velocity: Milli,           // This is negative where the water runs upstream.
+  spans: List<Span> = [],    // Where each Field is in the line.
+  is_mean: Bool = false,     // The velocity is the mean of two.
+  is_checked: Bool = false,  // The hydrographer vouches for it, however odd it looks.
+  is_extra: Bool = false,    // It was taken afterward, so it may be out of order.
+}
+
+pub type Problem = missing(Field) | not_a_number(Field, Word) | negative_depth(Word) | surplus(Word)
+pub type Content = blank | comment | heading | reading(Reading) | unreadable(Problem)
+pub data Line { key number: Int, text: Text, content: Content }
+
+// Left and right edge of water, or bank, which some people write before the numbers.
+const edge_labels: List<Text> = ["lew", "rew", "lwe", "rwe", "lb", "rb"]
+
+pub fn read(notes: Str) -> List<Line> {
+  // Every line comes back, in its place and exactly as it was written.
+  claim result.map(line => line.text) == notes.lines()
+  claim every i in 0..result.size { result[i].number == i + 1 }
+
+  var lines = List<Line>(), has_begun = false
+  for index, text in notes.lines() {
+    content = read_line(text, index + 1, has_begun)
+    if content is :reading(_) { has_begun = true }
+    lines.push(Line { number: index + 1, text, content })
+  }
+
+  lines
+}
+
+pub fn Line.reading(self) -> Reading? {
+  if @content is :reading(reading) { reading } else { none }
+}
+
+pub fn Line.is_unreadable(self) -> Bool { @content is :unreadable(_) }
+
+fn read_line(text: Str, line: Int, has_begun: Bool) -> Content {
+  all = words.of(text)
+  first = all.first() else return if text.has('#') { :comment } else { :blank }
+  has_label = edge_labels.has(first.text.trim_suffix(":").lower_ascii())
+  if not has_begun and not has_label and is_heading(all) { return :heading }
+
+  reading = read_reading(all[if has_label { 1 } else { 0 }..], line) catch problem {
+    return :unreadable(problem)
+  }
+
+  :reading(reading)
+}
+
+// A title may have a date in it. But with three numbers, or two in a row, it could be a reading
+// whose start was mistyped.
+fn is_heading(all: [Word]) -> Bool {
+  is_number = all.map(word => word.number() is not none or word.pair() is not none)
+  for i in 1..all.size {
+    if is_number[i - 1] and is_number[i] { return false }
+  }
+
+  not all[0].has_digit() and is_number.count(it => it) < 3
+}
+
+fn read_reading(all: [Word], line: Int) -> Reading fails Problem {
+  distance = read_field(all, :distance)
+  depth = Depth.of(read_field(all, :depth)) else fail Problem.negative_depth(all[1])
+  mean = all.get(2)?.pair().map(((upper, lower)) => mean_of(upper, lower))
+  velocity = mean else read_field(all, :velocity)
+
+  // With a fourth number, there's no telling which three were meant. A time of day is no such risk.
+  if all.get(3) is some(next) and next.has_digit() and not next.text.has(':') {
+    fail Problem.surplus(next)
+  }
+
+  Reading {
+    line,
+    distance,
+    depth,
+    velocity,
+    spans: all[..3].map(word => word.span()),
+    is_mean: mean is not none,
+    is_checked: has_keyword(all[3..], "checked"),
+    is_extra: has_keyword(all[3..], "extra"),
+  }
+}
+
+fn read_field(all: [Word], field: Field) -> Milli fails Problem {
+  word = all.get(Int(field)) else fail Problem.missing(field)
+  word.number() else fail Problem.not_a_number(field, word)
+}
+
+fn mean_of(upper: Milli, lower: Milli) -> Milli {
+  sum = upper + lower
+  sum / 2 + sum % 2
+}
+
+// Keywords only count straight after the numbers, so that "not checked" vouches for nothing.
+fn has_keyword(remark: [Word], keyword: Str) -> Bool {
+  for word in remark {
+    plain = word.text.lower_ascii()
+    if plain == keyword { return true }
+    if plain != "checked" and plain != "extra" { break }
+  }
+
+  false
+}

@@ -1,0 +1,81 @@
+fn reading_of(text: Str) -> Reading { read(text)[0].reading() else panic("it wasn't read") }
+
+fn kinds(notes: Str) -> List<Text> {
+  read(notes).map(line => match line.content {
+    :blank => "blank"
+    :comment => "comment"
+    :heading => "heading"
+    :reading(_) => "reading"
+    :unreadable(:missing(field)) => "no {field.name}"
+    :unreadable(:not_a_number(field, word)) => "{field.name} {word.text}"
+    :unreadable(:negative_depth(word)) => "negative {word.text}"
+    :unreadable(:surplus(word)) => "surplus {word.text}"
+  })
+}
+
+test "a reading may be laid out in any of the usual ways" {
+  reading = reading_of(
+    each(
+      "1.5 0.42 -0.3",
+      "  1.5\t.42\t-.3  ",
+      "1.5,0.42,-0.3",
+      "1.5, 0.42, -0.3,",
+      "1,5 0,42 -0,3",
+      "1,5;0,42;-0,3",
+      "1,5, 0,42, -0,3",
+      "| 1.5 | 0.42 | -0.3 |",
+      "1.5\u{a0}0.42\u{a0}−0.3",
+      "LEW: 1.5 0.42 -0.3",
+      "1.5,0.42,-0.3,rock 2 m upstream",
+      "1.5 0.42 -0.3# 40 s",
+      "1.5 0.42 -0.3 10:42",
+    )
+  )
+  expect (reading.distance, reading.depth, reading.velocity) == (1500, 420, -300)
+}
+
+test "two velocities with a slash between them are averaged" {
+  reading = reading_of(each("3 0.9 0.62/0.47", "3 0,9 0,62/0,47", "3,0.9,0.62/0.47"))
+  expect reading.velocity == 545 and reading.is_mean
+  expect not reading_of("3 0.9 0.62").is_mean
+}
+
+test "a line that can't be read says why" {
+  expect kinds("1.5\n1.5 0.4\nO.5 0.4 0.3\n1.5 ? 0.3\n1.5 0.4 0.3O\n1.5 -0.4 0.3\n1.5 0. 4 0.3")
+    == [
+      "no depth", "no velocity", "distance O.5", "depth ?", "velocity 0.3O", "negative -0.4",
+      "surplus 0.3",
+    ]
+}
+
+test "a mistyped number isn't taken for a shorter one and a remark" {
+  expect kinds("1,5 0,4 0,3O\n1.5 0.4 0 .3O\n1.5 0.4 0.6/")
+    == ["surplus 3O", "surplus .3O", "velocity 0.6/"]
+}
+
+test "words are a heading above the readings, and unreadable among them" {
+  expect kinds("Alder Creek, 8 Jan 2027\ndist,depth,vel\n\n0 0 0\n# rain\ntoo deep")
+    == ["heading", "heading", "blank", "reading", "comment", "distance too"]
+}
+
+test "a spoiled first reading isn't passed over as a heading" {
+  expect kinds("O 0.1 0.2\nLEW 0.6\ntape 1 depth 2 speed 3")
+    == ["distance O", "no depth", "distance tape"]
+}
+
+test "keywords count only straight after the numbers" {
+  both = reading_of("1 2 3 Extra, checked by Ana")
+  expect both.is_checked and both.is_extra
+  neither = reading_of(each("1 2 3", "1 2 3 not checked", "1 2 3 needs extra", "1 2 3 # checked"))
+  expect not neither.is_checked and not neither.is_extra
+}
+
+test "a field's span is where it was written" {
+  text = "LEW\u{a0}1.5,0.42  −0.3 rock"
+  expect reading_of(text).spans.map(span => Text(text[span.start..span.end]))
+    == ["1.5", "0.42", "−0.3"]
+}
+
+test "every word is where it says that it is" (line: Text) {
+  for word in words.of(line) { expect line.slice(word.start, word.span().end) == word.text }
+}
