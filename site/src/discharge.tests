@@ -1,0 +1,63 @@
+fn measure(text: Str) -> Discharge { of(notes.read(text)) }
+
+fn flows(found: Discharge) -> List<Text> { found.portions.map(portion => found.show(portion.flow)) }
+
+test "each strip reaches halfway to its neighbours, and the end strips only inward" {
+  // The widths are 0.5, 1.5, 2.5 and 1.5.
+  found = measure("1 0.2 0.1\n2 0.5 0.4\n4 0.8 0.5\n7 0.3 0.2")
+  expect flows(found) == ["0.010", "0.300", "1.000", "0.090"]
+  expect found.show(found.total) == "1.400" and not found.is_incomplete
+  expect found.portions.map(portion => portion.share) == [7, 215, 714, 64]
+}
+
+test "an eddy subtracts" {
+  found = measure("0 0 0\n1 1 1.25\n2 1 -0.25\n3 0 0")
+  expect flows(found) == ["0.000", "1.250", "−0.250", "0.000"] and found.total == 1000
+  expect found.portions.map(portion => portion.share) == [0, 1250, -250, 0]
+}
+
+test "the order of the lines makes no difference" {
+  found = measure(
+    each("7 0.3 0.2\n4 0.8 0.5\n2 0.5 0.4\n1 0.2 0.1", "1 0.2 0.1\n4 0.8 0.5\n2 0.5 0.4\n7 0.3 0.2")
+  )
+  expect flows(found) == ["0.010", "0.300", "1.000", "0.090"]
+}
+
+test "an unreadable line is left out, and the total is incomplete" {
+  found = measure("0 0 0\n1 1 1\n2 1 oops\n3 0 0")
+  expect found.show(found.total) == "1.500" and found.is_incomplete
+}
+
+test "flows that cancel, one reading and no readings all have no shares" {
+  found = measure(each("0 1 1\n1 1 -1", "3 1 1", ""))
+  expect found.total == 0 and not found.has_shares()
+}
+
+test "a smaller stream is shown to more decimals" {
+  expect flows(measure("0 1 1\n20 0 0"))[0] == "10.00"
+  expect flows(measure("0 1 1\n0.2 0 0"))[0] == "0.1000"
+  expect flows(measure("0 0.05 0.03\n0.2 0 0"))[0] == "0.00015"
+}
+
+test "the largest numbers don't overflow, even when they nearly cancel" {
+  expect measure("-9999 9999 9999\n9999 9999 9999").total == 199_940_005_999_800
+  found = measure("-9999 9999 9999\n0 0.001 0.001\n9999 9999 -9999")
+  expect found.total == 1 and found.portions.sum(portion => portion.share) == 1000
+}
+
+test "the total agrees with a plain sum in floating point" (steps: List<(u8, u8, i8)>) {
+  var text = "", tape = 0.0, last_rate: F64? = none, expected = 0.0
+  for (stride, depth, velocity) in steps {
+    gap = (F64(stride) + 1.0) / 100.0
+    tape += gap
+    (metres, speed) = (F64(depth) / 100.0, F64(velocity) / 100.0)
+    text.add("{tape.to_fixed(2)} {metres.to_fixed(2)} {speed.to_fixed(2)}\n")
+
+    // Summed by gaps and not by strips, the method is the trapezoid rule.
+    if last_rate is some(rate) { expected += gap * (rate + metres * speed) / 2.0 }
+    last_rate = metres * speed
+  }
+
+  found = measure(text)
+  expect (F64(found.total) - expected * F64(10.pow(found.precision.places))).abs() < 0.500001
+}

@@ -1,0 +1,48 @@
+// The mid-section method. Each reading stands for the strip of river that reaches halfway to the
+// reading on either side of it.
+import ./notes { Reading }
+import ./numbers { Milli }
+
+// `before` and `after` are the distances of the readings on either side. The first and last strips
+// have their own distance there, since nothing is known about the river beyond them.
+pub data Strip { reading: Reading, before: Milli, after: Milli }
+
+// Twice the width is always a whole number of thousandths.
+pub fn Strip.double_width(self) -> Int { @after - @before }
+
+// How many of an exact flow's units make one cubic metre, or foot, a second.
+pub const flow_scale = 2_000_000_000
+
+pub fn Strip.exact_flow(self) -> i128 { i128(@double_width()) * @reading.depth * @reading.velocity }
+
+// Strips are cut in the tape's order, so a line that's out of order can't make a negative width.
+pub fn cut(readings: [Reading]) -> List<Strip> {
+  claim is_permutation(result.map(strip => strip.reading), readings)
+  claim tiles(result)
+
+  along = readings.sorted_by(reading => reading.distance)
+  var strips = List<Strip>()
+  for i, reading in along {
+    invariant strips.size == i and strips.map(strip => strip.reading) == along[..i]
+    invariant every j in 0..i {
+      strips[j].reading == along[j]
+        and strips[j].before == along[max(j - 1, 0)].distance
+        and strips[j].after == along[min(j + 1, along.size - 1)].distance
+    }
+
+    before = along[max(i - 1, 0)].distance
+    after = along[min(i + 1, along.size - 1)].distance
+    strips.push(Strip { reading, before, after })
+  }
+
+  strips
+}
+
+// The strips cover the tape from the first reading to the last, with no gap and no overlap.
+pub spec fn tiles(strips: [Strip]) -> Bool {
+  every i in 0..strips.size {
+    strips[i].before <= strips[i].reading.distance <= strips[i].after
+      and strips[i].before == strips[max(i - 1, 0)].reading.distance
+      and strips[i].after == strips[min(i + 1, strips.size - 1)].reading.distance
+  }
+}
