@@ -34,3 +34,9 @@ pub fn show(thousandths: Int) -> Text {
 }
 
 pub fn percent(tenths: Int) -> Text { "{fixed(tenths, 1)}%" }
+
+// The middle one of the sizes that aren't zero, or the smaller of the middle two.
+pub fn usual_size(values: [Int]) -> Int? {
+  sizes = values.filter(value => value != 0).map(value => value.abs()).sorted()
+  sizes.get((sizes.size - 1) / 2)
+}

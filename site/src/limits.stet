@@ -1,0 +1,19 @@
+// The page's own thresholds. They're rules of thumb, and not any agency's standard.
+import ./numbers { Milli }
+
+// A strip is overloaded above these shares of the discharge, in tenths of a percent.
+pub const amber_share = 100
+pub const red_share = 150
+
+// A slipped decimal is out by ten times. A real bed slopes, so less than that has to be enough.
+pub const slip_ratio = 4
+
+// A gap between readings is suspect when it's more than this many times the usual one.
+pub const gap_ratio = 4
+
+// Nobody wades in water that's deeper than `deepest`, or faster than `fastest`.
+pub table Units | label: Str | length: Str | speed: Str | flow: Str | deepest: Milli
+    | fastest: Milli {
+  metres | "Metres" | "m"  | "m/s"  | "m³/s"  | 2000 | 3000
+  feet   | "Feet"   | "ft" | "ft/s" | "ft³/s" | 6500 | 10_000
+}
