@@ -1,0 +1,69 @@
+// Checks each depth and velocity against those beside it along the tape.
+import ./limits { Units }
+import ./marks { Finding, Mark }
+import ./notes { Field, Reading }
+import ./numbers
+
+// `along` has to be in the tape's order.
+pub fn check(along: [Reading], units: Units) -> List<Mark> {
+  depths = check_column(:depth, along.map(reading => Int(reading.depth)), units.deepest)
+  velocities = check_column(:velocity, along.map(reading => Int(reading.velocity)), units.fastest)
+  var found = List<Mark>()
+  for i, reading in along {
+    for doubt in [depths[i], velocities[i], check_current(along, i)] {
+      if doubt is some(finding) { found.push(Mark { line: reading.line, finding }) }
+    }
+  }
+
+  found
+}
+
+fn check_column(field: Field, values: [Int], wading_limit: Int) -> List<Finding?> {
+  usual = numbers.usual_size(values) else 0
+  List.filled_by(values.size, i => {
+    if likely_value(values, i, usual) is some(likely) {
+      return some(Finding.slipped(field, likely))
+    }
+
+    if values[i].abs() > wading_limit { some(Finding.beyond_wading(field)) } else { none }
+  })
+}
+
+// What was probably meant, if this value's decimal point seems to have slipped. A hand that slips
+// once often does it again on the next line, so two values in a row can stand out together.
+fn likely_value(values: [Int], i: Int, usual: Int) -> Int? {
+  for (start, end) in [(i, i + 1), (i - 1, i + 1), (i, i + 2)] {
+    if start < 0 or end > values.size { continue }
+    flanks = [values.get(start - 1), values.get(end)].filter_map(it => it).filter(it => it != 0)
+    run = values[start..end]
+    if flanks.size < run.size { continue }  // One reading can't outvote two.
+    if run.all(value => is_spike(value, flanks, usual)) { return values[i] / 10 }
+    if run.all(value => is_notch(value, flanks, usual)) { return values[i] * 10 }
+  }
+
+  none
+}
+
+// The comparison with the usual value stops a good reading from looking large beside a bad one.
+fn is_spike(value: Int, flanks: [Int], usual: Int) -> Bool {
+  flanks.all(flank => value.abs() >= limits.slip_ratio * flank.abs())
+    and 2 * value.abs() > 3 * usual
+}
+
+// Small values are natural beside a bank, and where the current turns into an eddy.
+fn is_notch(value: Int, flanks: [Int], usual: Int) -> Bool {
+  flanks.size == 2
+    and flanks.all(flank => flank * value > 0 and flank.abs() >= limits.slip_ratio * value.abs())
+    and 2 * value.abs() < usual
+}
+
+fn check_current(along: [Reading], i: Int) -> Finding? {
+  reading = along[i]
+  if reading.depth == 0 {
+    return if reading.velocity == 0 { none } else { :dry_but_moving }
+  }
+
+  (before, after) = (try along.get(i - 1), try along.get(i + 1))
+  if reading.velocity > 0 or before.velocity <= 0 or after.velocity <= 0 { return none }
+  if reading.velocity < 0 { :lone_upstream } else { :lone_still }
+}

@@ -1,0 +1,54 @@
+// Checks a crossing that has these depths and velocities, a metre apart.
+fn found(depths: Str, velocities: Str = "", units: Units = :metres) -> List<(Int, Finding)> {
+  speeds = velocities.words().list()
+  var text = ""
+  for i, depth in depths.words().list() {
+    text.add("{i} {depth} {speeds.get(i) else if depth == "0" { "0" } else { "0.3" }}\n")
+  }
+
+  check(notes.read(text).filter_map(line => line.reading()), units).map(it => (it.line, it.finding))
+}
+
+test "an ordinary bed has nothing to doubt" {
+  expect found(each("", "0 0", "0 .02 .3 .5 .3 .02 0", "0 .1 .3 .9 .3 .1 0", "0 .9 .8 .5 .2 .1 0"))
+    == []
+}
+
+test "a depth that's ten times too large or too small is marked, and its neighbours aren't" {
+  expect found("0 .4 4.5 .5 .4 0") == [(3, :slipped(:depth, 450))]
+  expect found("0 .5 .05 .5 0") == [(3, :slipped(:depth, 500))]
+  expect found("0 1.2 .25 .4 .5 .4 0") == [(2, :slipped(:depth, 120))]
+}
+
+test "two slips are both found, together or with a good line between them" {
+  expect found("0 .3 .4 4.5 5.2 .5 .4 0")
+    == [(4, :slipped(:depth, 450)), (5, :slipped(:depth, 520))]
+  expect found("0 .3 4 .45 5 .5 .4 0") == [(3, :slipped(:depth, 400)), (5, :slipped(:depth, 500))]
+}
+
+test "a slip starts at four times" {
+  expect found("0 .4 1.59 .4 0") == [] and found("0 .4 .101 .4 0") == []
+  expect found("0 .4 1.6 .4 0").size == 1 and found("0 .4 .1 .4 0").size == 1
+}
+
+test "what can be waded depends on the units" {
+  expect found("0 2 2.1 0") == [(3, :beyond_wading(:depth))]
+  expect found("0 1 1 0", velocities: "0 3 3.1 0") == [(3, :beyond_wading(:velocity))]
+  expect found("0 2 2.1 0", velocities: "0 3 3.1 0", units: :feet) == []
+}
+
+test "a velocity can slip too" {
+  expect found("1 1 1 1", velocities: ".3 4.1 .4 .3") == [(2, :slipped(:velocity, 410))]
+  expect found("1 1 1 1", velocities: ".3 .041 .4 .3") == [(2, :slipped(:velocity, 410))]
+}
+
+test "an eddy by the bank is left alone, but not one odd reading in the current" {
+  expect found("1 1 1 1 1 0", velocities: ".5 .3 .01 -.1 -.05 0") == []
+  expect found("1 1 1", velocities: ".4 -.4 .4") == [(2, :lone_upstream)]
+  expect found("1 1 1", velocities: ".4 0 .4") == [(2, :lone_still)]
+}
+
+test "a gravel bar is fine, unless it has a velocity" {
+  expect found(".3 0 .3") == []
+  expect found(".3 0 .3", velocities: ".2 .2 .2") == [(2, :dry_but_moving)]
+}
