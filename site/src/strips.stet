@@ -6,6 +6,7 @@ import ./numbers { Milli }
 // `before` and `after` are the distances of the readings on either side. The first and last strips
 // have their own distance there, since nothing is known about the river beyond them.
 pub data Strip { reading: Reading, before: Milli, after: Milli }
+  where before <= reading.distance <= after
 
 // Twice the width is always a whole number of thousandths.
 pub fn Strip.double_width(self) -> Int { @after - @before }
@@ -41,8 +42,7 @@ pub fn cut(readings: [Reading]) -> List<Strip> {
 // The strips cover the tape from the first reading to the last, with no gap and no overlap.
 pub spec fn tiles(strips: [Strip]) -> Bool {
   every i in 0..strips.size {
-    strips[i].before <= strips[i].reading.distance <= strips[i].after
-      and strips[i].before == strips[max(i - 1, 0)].reading.distance
+    strips[i].before == strips[max(i - 1, 0)].reading.distance
       and strips[i].after == strips[min(i + 1, strips.size - 1)].reading.distance
   }
 }

@@ -1,0 +1,12 @@
+import ./sample
+
+// The sample with its three slips of the pen put right.
+pub fn corrected_sample() -> Text {
+  sample.notes.replace("0.3O", "0.30").replace("0.052", "0.52").replace("6.4 ", "7.4 ")
+}
+
+// Ten strips that each carry 0.2, and so exactly a tenth of the flow. The one at n is on line
+// n + 1.
+pub fn even_crossing() -> Text {
+  "0 0 0\n{List.filled_by(10, i => "{i + 1} 0.5 0.4\n").join("")}11 0 0"
+}

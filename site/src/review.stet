@@ -1,0 +1,96 @@
+// Puts the checks together, and answers the question: can the waders come off?
+import ./discharge { Discharge, Portion }
+import ./limits { Units }
+import ./marks { Mark }
+import ./notes { Line }
+import ./numbers { Milli }
+import ./soundings
+import ./spots
+import ./tape
+
+pub type Verdict = no_readings | no_flow | stay | look_again | clear
+
+pub type Review {
+  pub readonly units: Units,
+  pub readonly lines: List<Line>,
+  pub readonly discharge: Discharge,
+  pub readonly marks: List<Mark>,
+  pub readonly verdict: Verdict,
+}
+
+pub fn of(text: Str, units: Units) -> Review {
+  claim result.lines.map(line => line.text) == text.lines()
+
+  // An unreadable line is marked, and the total is incomplete just when there is one.
+  claim every line in result.lines {
+    if line.content is :unreadable(problem) {
+      result.marks.has(Mark { line: line.number, finding: :unreadable(problem) })
+    }
+  }
+
+  claim result.discharge.is_incomplete
+    == any line in result.lines { line.content is :unreadable(_) }
+
+  // A strip that's shown with over 10.0% of the flow is marked, even if its line says "checked".
+  claim every portion in result.discharge.portions {
+    if portion.share.abs() > 100 {
+      result.marks.has(Mark {
+        line: portion.strip.reading.line,
+        finding: :overloaded(portion.share),
+      })
+    }
+  }
+
+  // Nobody is sent home with a mark on the page, or with a total that's incomplete or isn't a flow.
+  claim (result.verdict == :clear) == (result.marks.is_empty() and result.discharge.total > 0)
+  claim if result.discharge.is_incomplete { result.verdict == :stay }
+
+  lines = notes.read(text)
+  measured = discharge.of(lines)
+  found = lines.filter_map(unreadable_mark)
+    + doubts(lines, measured, units)
+    + measured.portions.filter_map(overload_mark)
+  Review { units, lines, discharge: measured, marks: found, verdict: verdict_on(found, measured) }
+}
+
+fn unreadable_mark(line: Line) -> Mark? {
+  :unreadable(problem) = line.content else return none
+  Mark { line: line.number, finding: :unreadable(problem) }
+}
+
+fn overload_mark(portion: Portion) -> Mark? {
+  if not spots.is_overloaded(portion) { return none }
+  Mark { line: portion.strip.reading.line, finding: :overloaded(portion.share) }
+}
+
+// What looks wrong in the readings, apart from what the hydrographer has vouched for.
+fn doubts(lines: [Line], measured: Discharge, units: Units) -> List<Mark> {
+  as_written = lines.filter_map(line => line.reading())
+  strips = measured.portions.map(portion => portion.strip)
+  checked = Set.of(as_written.filter(reading => reading.is_checked).map(reading => reading.line))
+
+  var found = tape.check_order(as_written)
+  found.append(tape.check_spacing(strips))
+  found.append(soundings.check(strips.map(strip => strip.reading), units))
+  found.append(tape.check_edges(strips))
+  found.filter(mark => not (checked.has(mark.line) and mark.finding.can_be_vouched_for()))
+}
+
+fn verdict_on(found: [Mark], measured: Discharge) -> Verdict {
+  if found.any(mark => mark.finding.level() == :red) { return :stay }
+  if measured.total <= 0 {
+    return if measured.portions.is_empty() { :no_readings } else { :no_flow }
+  }
+
+  if found.is_empty() { :clear } else { :look_again }
+}
+
+// Where to take more readings, in the tape's order. Two strips can share the spot between them.
+pub fn Review.spots(self) -> List<Milli> {
+  var found = List<Milli>()
+  for spot in @discharge.portions.flat_map(spots.beside) {
+    if found.last() != spot { found.push(spot) }
+  }
+
+  found
+}
