@@ -1,0 +1,67 @@
+// Lays out what the notebook draws on and beside each line.
+import ./discharge { Portion }
+import ./marks { Finding, Level }
+import ./notes { Line }
+import ./review { Review }
+import ./words { Span }
+
+pub data Piece { text: Text, level: Level? }
+
+// These are percentages of the margin's width. An upstream bar ends where the others start.
+pub data Bar { left: F64, width: F64 }
+
+pub data Row {
+  key number: Int,
+  line: Line,
+  findings: List<Finding> = [],
+  portion: Portion? = none,
+  bar: Bar? = none,
+}
+
+pub fn rows(reviewed: Review) -> List<Row> {
+  var all = reviewed.lines.map(line => Row { number: line.number, line })
+  for mark in reviewed.marks { all[mark.line - 1].findings.push(mark.finding) }
+
+  flows = reviewed.discharge.portions.map(portion => portion.flow)
+  (least, most) = (min(flows.min() else 0, 0), max(flows.max() else 0, 0))
+  for portion in reviewed.discharge.portions {
+    edit row = all[portion.strip.reading.line - 1]
+    row.portion = portion
+    row.bar = bar_for(portion.flow, least, most)
+  }
+
+  all
+}
+
+fn bar_for(flow: Int, least: Int, most: Int) -> Bar? {
+  if flow == 0 { return none }
+  span = F64(most - least)
+  Bar { left: F64(min(flow, 0) - least) * 100.0 / span, width: F64(flow.abs()) * 100.0 / span }
+}
+
+pub fn Row.level(self) -> Level? { worst(@findings) }
+
+fn worst(findings: [Finding]) -> Level? {
+  findings.map(finding => finding.level()).max_by(level => Int(level))
+}
+
+// The line's own text, in pieces, so that the words in doubt can be coloured.
+pub fn Row.pieces(self) -> List<Piece> {
+  var pieces = List<Piece>(), done = 0
+  for word in words.of(@line.text) {
+    level = worst(@findings.filter(finding => span_of(finding, @line) == word.span())) else continue
+    pieces.push(Piece { text: @line.text[done..word.start], level: none })
+    pieces.push(Piece { text: word.text, level })
+    done = word.span().end
+  }
+
+  pieces.push(Piece { text: @line.text[done..], level: none })
+  pieces
+}
+
+fn span_of(finding: Finding, line: Line) -> Span? {
+  match finding {
+    :unreadable(:not_a_number(_, word) | :negative_depth(word) | :surplus(word)) => word.span()
+    else => (try line.reading()).spans[Int(try finding.field())]
+  }
+}

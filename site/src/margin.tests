@@ -1,0 +1,21 @@
+import ./sample
+
+fn rows_of(text: Str) -> List<Row> { rows(review.of(text, :metres)) }
+
+test "bars share one scale, and an eddy's points the other way" {
+  bars = rows_of("0 0 0\n1 1 0.6\n# rock\n2 1 0.3\n3 1 -0.2\n4 0 0").map(row => row.bar)
+  expect bars[1] == Bar { left: 25.0, width: 75.0 } and bars[3] == Bar { left: 25.0, width: 37.5 }
+  expect bars[4] == Bar { left: 0.0, width: 25.0 }
+  expect bars[0] is none and bars[2] is none
+}
+
+test "however the sample is mistyped, a row's pieces spell its line" (typos: List<(u16, Text)>) {
+  var text = Text(sample.notes)
+  for (place, typed) in typos {
+    start = Text(text.first_bytes(Int(place) % text.size))
+    text = start + typed + text[start.size..]
+  }
+
+  spelled = rows_of(text).map(row => row.pieces().map(piece => piece.text).join(""))
+  expect spelled == text.lines().map(line => Text(line))
+}

@@ -1,0 +1,124 @@
+// The notes, with their marks and their margin. They're typed into an ordinary textarea whose text
+// is clear, over a coloured copy, so pasting, selecting and undoing are all the browser's own.
+import icons { Icon }
+import ./margin { Row }
+import ./marks { Level }
+import ./numbers
+import ./session
+import ./wording
+
+const placeholder = """
+  Paste your notes here.
+  One reading to a line:
+
+  tape  depth  velocity
+  0.6   0      0
+  1.0   0.14   0.09
+  """
+
+pub view Notebook() {
+  <section class="panel notebook" aria-labelledby="notebook-title">
+    <header>
+      <h2 id="notebook-title">"Field notes"</h2>
+      <span class="figures"><span>{session.units.flow}</span><span>"share"</span></span>
+    </header>
+    <div class="sheet">
+      <ol class="margin" aria-label="Each line’s flow and share">
+        for row in session.rows { <MarginRow row={row}/> }
+      </ol>
+      <div class="scroller">
+        <div class="writing">
+          <div aria-hidden="true">
+            for row in session.rows { <MarkedLine row={row}/> }
+          </div>
+          <textarea
+            id="notes"
+            aria-label="Gauging notes"
+            wrap="off"
+            spellcheck="false"
+            autocapitalize="off"
+            autocomplete="off"
+            autocorrect="off"
+            placeholder={placeholder}
+            value={session.text}
+            on.input={session.write(value)}
+          ></textarea>
+        </div>
+      </div>
+    </div>
+    <Sum/>
+  </section>
+}
+
+view MarkedLine(row: Row) {
+  <div class="line">
+    <span class="written" class.aside={row.line.content is :heading | :comment}>
+      for i, piece in row.pieces() key i {
+        if piece.level is some(level) {
+          <mark data-level={level.name}>{piece.text}</mark>
+        } else {
+          {piece.text}
+        }
+      }
+    </span>
+    if wording.tag(row) is some(tag) {
+      <span class="tag" data-level={row.level()?.name}>{tag}</span>
+    }
+  </div>
+}
+
+view MarginRow(row: Row) {
+  measured = session.reviewed.discharge
+
+  <li id="line-{row.number}" data-level={row.level()?.name}>
+    <span class="gutter">
+      if row.level() is some(level) { <Lamp level={level}/> }
+      "{row.number}"
+    </span>
+    if row.portion is some(portion) {
+      <span class="track">
+        if row.bar is some(bar) {
+          <span
+            class="bar"
+            class.upstream={portion.flow < 0}
+            style.left="{bar.left}%"
+            style.width="{bar.width}%"
+          ></span>
+        }
+      </span>
+      <span class="figures">
+        <span class="strip-flow">{measured.show(portion.flow)}</span>
+        <span class="share">
+          if measured.has_shares() { {numbers.percent(portion.share)} } else { "–" }
+        </span>
+      </span>
+    }
+  </li>
+}
+
+// The two levels differ in shape as well as in colour.
+pub view Lamp(level: Level) {
+  <span class="lamp" role="img" aria-label="{level.name} mark">
+    match level {
+      :amber => <Icon name={icons.triangle_alert}/>
+      :red => <Icon name={icons.octagon_x}/>
+    }
+  </span>
+}
+
+view Sum() {
+  measured = session.reviewed.discharge
+
+  if measured.portions.is_empty() { return }
+  <footer class="sum">
+    <span>
+      if measured.is_incomplete { "Sum of strips (incomplete)" } else { "Sum of strips" }
+    </span>
+    <span class="figures">
+      <span>{measured.show(measured.total)}</span>
+      <span>
+        if measured.has_shares() { "100.0%" } else { "–" }
+      </span>
+    </span>
+  </footer>
+}
