@@ -45,3 +45,12 @@ body { background: radial-gradient(70rem 30rem at 50% -8rem, #0e2533, transparen
 }
 
 .panel h2 { margin: 0; color: var(--dim); font: 600 0.72rem var(--mono); letter-spacing: 0.12em; text-transform: uppercase; }
+
+/* In one column the verdict comes first. With room for two, the notes have the left one to themselves. */
+main { display: grid; grid-template-columns: minmax(0, 1fr); align-items: start; gap: 0.75rem; }
+.advice { display: grid; grid-template-columns: minmax(0, 1fr); gap: inherit; }
+
+@media (min-width: 68rem) {
+  main { grid-template: auto 1fr / minmax(0, 3fr) minmax(0, 2fr); }
+  .notebook { grid-area: 1 / 1 / 3; }
+}

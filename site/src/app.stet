@@ -1,5 +1,6 @@
 import icons { Icon }
 import ./notebook { Notebook }
+import ./readout { Readout }
 
 view Page() {
   <div class="dark instrument">
@@ -7,6 +8,7 @@ view Page() {
       <h1><Icon name={icons.waves}/>"Stream Gauging Notes Checker"</h1>
     </header>
     <main>
+      <Readout/>
       <Notebook/>
     </main>
   </div>

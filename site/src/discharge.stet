@@ -99,3 +99,18 @@ fn shares_of(exact: [i128]) -> List<Int> {
     rounding.divide(exact.map(flow => flow * -1000), -net)
   }
 }
+
+// These are in thousandths. They're for a sanity check, and the discharge doesn't depend on them.
+pub data Channel { width: Int, area: Int, mean_velocity: Int }
+
+// There's no channel until the readings enclose some water.
+pub fn Discharge.channel(self) -> Channel? {
+  cut = @portions.map(portion => portion.strip)
+  double_area = cut.map(strip => i128(strip.double_width()) * strip.reading.depth).sum()
+  flow = cut.map(strip => strip.exact_flow()).sum()
+  Channel {
+    width: cut.sum(strip => strip.double_width()) / 2,
+    area: Int(try double_area.div_round(2000, :half_up)),
+    mean_velocity: Int(try flow.div_round(double_area, :half_up)),
+  }
+}

@@ -1,7 +1,7 @@
 .notebook {
   --row: 1.5rem;
   --gutter: 3.5rem;
-  --track: 30cqw;
+  --track: 24cqw;
   --figures: 8.5rem;
   --margin: calc(var(--track) + var(--figures));
   container-type: inline-size;

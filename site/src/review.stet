@@ -94,3 +94,10 @@ pub fn Review.spots(self) -> List<Milli> {
 
   found
 }
+
+// The marks that question what was written, in the order of their lines.
+pub fn Review.queries(self) -> List<Mark> {
+  @marks.filter(mark => mark.finding is not :overloaded(_)).sorted_by(mark => mark.line)
+}
+
+pub fn Review.overloaded(self) -> List<Portion> { @discharge.portions.filter(spots.is_overloaded) }

@@ -1,0 +1,43 @@
+// The verdict and the discharge.
+import ./discharge { Channel }
+import ./numbers
+import ./session
+import ./summary
+
+pub view Readout() {
+  reviewed = session.reviewed
+  measured = reviewed.discharge
+
+  <section class="panel readout" aria-label="Result" data-verdict={reviewed.verdict.name}>
+    <div class="verdict" role="status">
+      <strong>{summary.headline(reviewed.verdict)}</strong>
+      <p>{summary.reason(reviewed)}</p>
+    </div>
+    <div class="dials">
+      <div class="discharge">
+        <h2>"Discharge"</h2>
+        <p class="total">
+          if measured.portions.is_empty() { "–.–––" } else { {measured.show(measured.total)} }
+          <small>" {reviewed.units.flow}"</small>
+        </p>
+        if summary.caveat(reviewed) is some(caveat) {
+          <p class="caveat" data-level={if measured.is_incomplete { "red" } else { "amber" }}>
+            {caveat}
+          </p>
+        }
+      </div>
+      if measured.channel() is some(channel) {
+        <Dimensions channel={channel} readings={measured.portions.size}/>
+      }
+    </div>
+  </section>
+}
+
+view Dimensions(channel: Channel, readings: Int) {
+  <dl class="dimensions">
+    <dt>"Readings"</dt><dd>"{readings}"</dd>
+    <dt>"Width"</dt><dd>"{numbers.show(channel.width)} {session.units.length}"</dd>
+    <dt>"Area"</dt><dd>"{numbers.show(channel.area)} {session.units.length}²"</dd>
+    <dt>"Mean velocity"</dt><dd>"{numbers.show(channel.mean_velocity)} {session.units.speed}"</dd>
+  </dl>
+}
