@@ -54,3 +54,5 @@ main { display: grid; grid-template-columns: minmax(0, 1fr); align-items: start;
   main { grid-template: auto 1fr / minmax(0, 3fr) minmax(0, 2fr); }
   .notebook { grid-area: 1 / 1 / 3; }
 }
+
+.footnote { margin: 0; padding: 0.6rem 1rem; border-top: 1px solid var(--rule); color: var(--dim); font-size: 0.8125rem; }

@@ -1,4 +1,5 @@
 import icons { Icon }
+import ./checklist { Checklist }
 import ./notebook { Notebook }
 import ./readout { Readout }
 
@@ -10,6 +11,7 @@ view Page() {
     <main>
       <Readout/>
       <Notebook/>
+      <div class="advice"><Checklist/></div>
     </main>
   </div>
 }

@@ -65,3 +65,10 @@ fn span_of(finding: Finding, line: Line) -> Span? {
     else => (try line.reading()).spans[Int(try finding.field())]
   }
 }
+
+// The notes as far as the end of the row's first doubtful word, or else to the end of its line.
+pub fn Row.text_before_caret(self, text: Str) -> Text {
+  doubtful = @findings.filter_map(finding => span_of(finding, @line))
+  end = doubtful.first()?.end else @line.text.size
+  text.split_inclusive('\n')[..@number - 1].join("") + @line.text[..end]
+}

@@ -11,3 +11,10 @@ pub live reviewed = review.of(@text, @units)
 pub live rows = margin.rows(@reviewed)
 
 pub fn write(notes: Str) { @text = notes }
+
+pub fn go_to(line: Int) {
+  row = @rows.get(line - 1) else return
+  Window.focus("notes")
+  Window.place_caret("notes", row.text_before_caret(@text))
+  Window.scroll_into_view("line-{line}")
+}

@@ -1,4 +1,9 @@
 // What the page says about each finding.
+import ./discharge { Portion }
+import ./limits { Units }
+import ./notes { Field, Line, Problem }
+import ./spots
+import ./words { Word }
 import ./margin { Row }
 import ./marks { Finding }
 import ./numbers
@@ -34,4 +39,74 @@ pub fn tag(row: Row) -> Text? {
     :reading(reading) if reading.velocity < 0 => "Subtracts"
     else => none
   }
+}
+
+// What's wrong and what to do about it.
+pub fn advice(finding: Finding, units: Units) -> Text {
+  match finding {
+    :unreadable(problem) => "{why_unreadable(problem)} The line isn’t counted."
+    :runs_backward(from) => "The tape had already reached {length(from, units)}. {out_of_order}"
+    :jumps_ahead => "It’s farther along the tape than the lines after it. {out_of_order}"
+    :repeated(first) => "Line {first} has this distance too. To drop one of them, start it with #."
+    :wide_gap(gap, usual) => "It borders a gap of {length(gap, units)}, where {length(usual, units)} is usual. Check the distance, or fill the gap."
+    :open_edge =>
+      "The water is still moving here, and no flow beyond it is counted. Add a line for the edge."
+    :slipped(field, likely) => "The {field.name} is far from its neighbours’. Was it {quantity(likely, field, units)}? If you can’t be sure, measure it again."
+    :beyond_wading(field) => "Check the {field.name}, and that these notes are in {units.name}."
+    :lone_upstream => "It runs upstream between two readings that run down, and so it subtracts."
+    :lone_still => "The water moves on both sides. Was there a rock, or was the meter fouled?"
+    :dry_but_moving => "It has a velocity but a depth of zero, so it adds nothing."
+    :overloaded(share) => "{numbers.percent(share.abs())} of the discharge rests on this reading."
+  }
+}
+
+const out_of_order = "If you took this one afterward, write “extra” after its numbers."
+
+fn why_unreadable(problem: Problem) -> Text {
+  match problem {
+    :missing(field) => "There’s no {field.name}."
+    :not_a_number(:distance, word) if not word.has_digit() =>
+      "{quoted(word)} isn’t a distance. If this is a remark, start it with #."
+    :not_a_number(field, word) =>
+      "Can’t read {quoted(word)} as a {field.name}.{lookalike_hint(word)}"
+    :negative_depth(_) => "A depth can’t be negative."
+    :surplus(word) => "{quoted(word)} is one number too many. Write two velocities as 0.62/0.48, and start a remark with #."
+  }
+}
+
+// On the screen, a letter O is nearly impossible to tell from a zero.
+fn lookalike_hint(word: Word) -> Str {
+  if numbers.read(word.text.lower_ascii().replace("o", "0")) is none {
+    ""
+  } else {
+    " It has a letter O in it."
+  }
+}
+
+fn quoted(word: Word) -> Text {
+  start = word.text.first_chars(24)
+  if start == word.text { "“{start}”" } else { "“{start}…”" }
+}
+
+pub fn overload_advice(portion: Portion, units: Units) -> Text {
+  places = spots.beside(portion).map(spot => length(spot, units))
+  remedy = if places.is_empty() {
+    "There’s no room for another beside it, so repeat it."
+  } else {
+    "Measure at {places.join(" and ")}."
+  }
+
+  "{advice(:overloaded(portion.share), units)} {remedy}"
+}
+
+// Names a line, and where to stand to measure it again.
+pub fn place(line: Line, units: Units) -> Text {
+  reading = line.reading() else return "Line {line.number}"
+  "Line {line.number}, at {length(reading.distance, units)}"
+}
+
+pub fn length(thousandths: Int, units: Units) -> Text { quantity(thousandths, :distance, units) }
+
+fn quantity(thousandths: Int, field: Field, units: Units) -> Text {
+  "{numbers.show(thousandths)} {if field == :velocity { units.speed } else { units.length }}"
 }
