@@ -1,5 +1,6 @@
 import icons { Icon }
 import ./checklist { Checklist }
+import ./section { CrossSection }
 import ./notebook { Notebook }
 import ./readout { Readout }
 
@@ -11,7 +12,7 @@ view Page() {
     <main>
       <Readout/>
       <Notebook/>
-      <div class="advice"><Checklist/></div>
+      <div class="advice"><CrossSection/><Checklist/></div>
     </main>
   </div>
 }
