@@ -1,6 +1,7 @@
 import icons { Icon }
 import ./checklist { Checklist }
 import ./section { CrossSection }
+import ./toolbar { Toolbar }
 import ./notebook { Notebook }
 import ./readout { Readout }
 
@@ -8,6 +9,7 @@ view Page() {
   <div class="dark instrument">
     <header class="masthead">
       <h1><Icon name={icons.waves}/>"Stream Gauging Notes Checker"</h1>
+      <Toolbar/>
     </header>
     <main>
       <Readout/>

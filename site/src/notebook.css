@@ -8,6 +8,7 @@
 }
 
 .notebook.panel > header { padding-right: 0; }
+.badge { margin-right: auto; }
 
 .sum {
   display: flex;

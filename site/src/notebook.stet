@@ -20,6 +20,9 @@ pub view Notebook() {
   <section class="panel notebook" aria-labelledby="notebook-title">
     <header>
       <h2 id="notebook-title">"Field notes"</h2>
+      if session.is_sample {
+        <span class="badge primary">"Sample: paste yours over it"</span>
+      }
       <span class="figures"><span>{session.units.flow}</span><span>"share"</span></span>
     </header>
     <div class="sheet">
@@ -41,6 +44,7 @@ pub view Notebook() {
             autocorrect="off"
             placeholder={placeholder}
             value={session.text}
+            on.paste={replace_sample(event)}
             on.input={session.write(value)}
           ></textarea>
         </div>
@@ -48,6 +52,15 @@ pub view Notebook() {
     </div>
     <Sum/>
   </section>
+}
+
+// Left to the browser, pasted notes would land among the sample's, and the two be added together.
+fn replace_sample(paste: TextEvent) {
+  // A textarea ends every line with "\n", and the caret is placed by counting its characters.
+  text = paste.text.replace("\r\n", "\n").replace("\r", "\n")
+  if not session.is_sample or text.lines().size < 2 { return }
+  paste.prevent_default()
+  session.write(text)
 }
 
 view MarkedLine(row: Row) {

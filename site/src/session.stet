@@ -1,16 +1,29 @@
-// The page's state. The notes are all that's kept, and everything else is worked out from them.
+// The page's state. The notes and their units are all that's kept, and the rest follows from them.
+import json { Json }
+import storage
 import ./limits { Units }
 import ./margin
 import ./review
 import ./sample
 
-pub var text = Text(sample.notes)
-pub var units = Units.metres
+data Crossing { text: Text, units: Units }
+Crossing is Json
 
+// A phone may kill the browser while its owner is back in the river, and :unsent survives that.
+live saved =
+  storage.slot("crossing", Crossing { text: sample.notes, units: :metres }, area: :unsent)
+
+pub live text = @saved.value.text
+pub live units = @saved.value.units
+pub live is_sample = @text == sample.notes
 pub live reviewed = review.of(@text, @units)
 pub live rows = margin.rows(@reviewed)
 
-pub fn write(notes: Str) { @text = notes }
+pub fn write(notes: Str) { @saved.change(it => it.text = notes) }
+
+pub fn set_units(chosen: Units) { @saved.change(it => it.units = chosen) }
+
+pub fn show_sample() { @saved.set(Crossing { text: sample.notes, units: :metres }) }
 
 pub fn go_to(line: Int) {
   row = @rows.get(line - 1) else return

@@ -1,0 +1,78 @@
+import test_tabs { css, open_tab }
+import ./helpers { even_crossing }
+import ./sample
+
+with test_tabs
+
+test "a new crossing starts empty, and ready for a paste" {
+  tab = open_tab("/")
+  tab.click("New crossing")
+  expect tab.value("Gauging notes") == "" and tab.is_focused("Gauging notes")
+  tab.paste("Gauging notes", even_crossing())
+  expect tab.value("Gauging notes") == even_crossing() and tab.is_visible("Waders off")
+}
+
+test "notes that are pasted onto the sample replace it, but a later paste only adds" {
+  tab = open_tab("/")
+  expect tab.is_visible("Sample: paste yours over it")
+  tab.paste("Gauging notes", even_crossing())
+  expect tab.value("Gauging notes") == even_crossing()
+  expect not tab.is_visible("Sample: paste yours over it")
+  tab.paste("Gauging notes", "\n# rain\n# wind")
+  expect tab.value("Gauging notes") == even_crossing() + "\n# rain\n# wind"
+}
+
+test "her own notes aren't discarded without asking" {
+  (button, replacement) = each(("New crossing", ""), ("Sample", sample.notes))
+  tab = open_tab("/")
+  tab.type("Gauging notes", even_crossing())
+  tab.click(button)
+  tab.click("Keep them")
+  tab.click(button)
+  tab.press("escape")
+  expect tab.value("Gauging notes") == even_crossing()
+  tab.click(button)
+  tab.click("Discard")
+  expect tab.value("Gauging notes") == replacement
+}
+
+test "feet change the labels and the wading limit, and not the notes" {
+  deep = even_crossing().replace("0.5", "2.5")
+  tab = open_tab("/")
+  tab.type("Gauging notes", deep)
+  expect tab.count(css(".tag", text: "Too deep to wade")) == 10
+  tab.click("Feet")
+  expect tab.texts(css(".discharge p")) == ["10.00 ft³/s"] and tab.is_visible("Waders off")
+  expect tab.texts(css(".dimensions dd")) == ["12", "11.00 ft", "25.00 ft²", "0.40 ft/s"]
+  expect tab.value("Gauging notes") == deep
+
+  tab.click("Sample")
+  tab.click("Discard")
+  expect tab.texts(css(".total")) == ["1.889 m³/s"]
+}
+
+test "the notes and their units outlast a reload, and are the same in another tab" {
+  notes = each("", " 0\t0 0 \n\n1 oops\n")
+  (tab, other) = (open_tab("/"), open_tab("/"))
+  tab.type("Gauging notes", notes)
+  other.click("Feet")
+  tab.reload()
+  expect tab.value("Gauging notes") == notes and other.value("Gauging notes") == notes
+  expect tab.attribute("Feet", "aria-pressed") == "true"
+}
+
+test "the page still checks notes that it has no room to save" {
+  tab = open_tab("/")
+  tab.set_storage_full(true)
+  tab.type("Gauging notes", even_crossing())
+  tab.click("Feet")
+  expect tab.value("Gauging notes") == even_crossing() and tab.is_visible("Waders off")
+}
+
+test "a paste with other line endings has the same lines, and the caret finds them" {
+  tab = open_tab("/")
+  tab.paste("Gauging notes", ["0 0 0", "1 1 1", "2 1 1x", "3 0 0"].join(each("\r\n", "\r")))
+  tab.click(css(".place", text: "Line 3"))
+  tab.press("backspace")
+  expect tab.value("Gauging notes") == "0 0 0\n1 1 1\n2 1 1\n3 0 0"
+}
