@@ -51,8 +51,23 @@ main { display: grid; grid-template-columns: minmax(0, 1fr); align-items: start;
 .advice { display: grid; grid-template-columns: minmax(0, 1fr); gap: inherit; }
 
 @media (min-width: 68rem) {
-  main { grid-template: auto 1fr / minmax(0, 3fr) minmax(0, 2fr); }
-  .notebook { grid-area: 1 / 1 / 3; }
+  main {
+    grid-template:
+      "notebook readout" min-content
+      "notebook advice" auto
+      "reference advice" 1fr / minmax(0, 3fr) minmax(0, 2fr);
+  }
+
+  .notebook { grid-area: notebook; }
+  .readout { grid-area: readout; }
+  .advice { grid-area: advice; }
+  .reference { grid-area: reference; }
 }
 
 .footnote { margin: 0; padding: 0.6rem 1rem; border-top: 1px solid var(--rule); color: var(--dim); font-size: 0.8125rem; }
+
+.reference [role="tablist"] { padding-inline: 1rem; }
+.reference [role="tabpanel"] { margin: 0; padding: 0; }
+.reference table { --background: var(--panel); }
+.reference td { height: auto; padding-block: 0.3rem; font: 0.8125rem var(--mono); }
+.reference :is(th, td):last-child { padding-right: 1rem; }

@@ -2,6 +2,7 @@ import icons { Icon }
 import ./checklist { Checklist }
 import ./section { CrossSection }
 import ./toolbar { Toolbar }
+import ./reference { Reference }
 import ./notebook { Notebook }
 import ./readout { Readout }
 
@@ -15,6 +16,7 @@ view Page() {
       <Readout/>
       <Notebook/>
       <div class="advice"><CrossSection/><Checklist/></div>
+      <Reference/>
     </main>
   </div>
 }

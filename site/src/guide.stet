@@ -1,0 +1,63 @@
+// How to write the notes, and what the page takes to be wrong. Its figures come from limits.stet.
+import ./limits
+import ./numbers
+import ./session
+import ./wording
+
+pub view Thresholds() {
+  units = session.units
+
+  <p>
+    "These are this page’s own rules of thumb, and not any agency’s standard. "
+    "A mistake that leaves a plausible number will get past them."
+  </p>
+  <dl>
+    <dt>"Too much flow"</dt>
+    <dd>
+      "Amber when one strip has over {numbers.percent(limits.amber_share)} of the discharge, "
+      "and red over {numbers.percent(limits.red_share)}."
+    </dd>
+    <dt>"Slipped decimal"</dt>
+    <dd>
+      "One reading, or two together, at least {limits.slip_ratio} times larger or smaller than "
+      "those beside it, and unusual for the crossing. Red for a depth, and amber for a velocity."
+    </dd>
+    <dt>"The tape"</dt>
+    <dd>
+      "Red for a distance that’s out of order. Amber for a repeat, or a gap over "
+      "{limits.gap_ratio} times the usual one. The tape may count up or down."
+    </dd>
+    <dt>"Wading"</dt>
+    <dd>
+      "Amber over {wording.length(units.deepest, units)} deep, "
+      "or over {numbers.show(units.fastest)} {units.speed}. These catch mistakes, and aren’t safety limits."
+    </dd>
+    <dt>"The current"</dt>
+    <dd>
+      "Amber for water that’s moving at either end, a lone still or upstream reading, "
+      "or a velocity with no depth."
+    </dd>
+  </dl>
+}
+
+const examples: List<(Text, Text)> = [
+  (
+    "2.6 0.46 0.47",
+    "Distance, depth and velocity, with spaces, tabs, commas or semicolons between. Decimal commas work too.",
+  ),
+  ("0.6 0 0 LEW", "The water’s edge. Words after the numbers are a remark."),
+  ("7.8 0.31 -0.08", "Upstream flow, which subtracts."),
+  ("4.8 0.9 0.62/0.48", "Two velocities in one vertical, which are averaged."),
+  ("3.0 0.05 0.5 checked", "You vouch for an odd depth, velocity or gap."),
+  ("4.5 0.75 0.88 extra", "Taken afterward, so it may be out of order."),
+  ("# stage 0.42", "Not counted. Nor is a heading above the first reading."),
+]
+
+pub view Format() {
+  <dl>
+    for (line, meaning) in examples key line {
+      <dt><code>{line}</code></dt>
+      <dd>{meaning}</dd>
+    }
+  </dl>
+}
