@@ -55,7 +55,12 @@ view Item(mark: Mark, advice: Str) {
   line = session.reviewed.lines.get(mark.line - 1) else return
 
   <li data-level={mark.finding.level().name}>
-    <button class="plain item" on.click={session.go_to(mark.line)}>
+    <button
+      class="plain item"
+      on.pointerenter={session.point_at(mark.line)}
+      on.pointerleave={session.point_at(none)}
+      on.click={session.go_to(mark.line)}
+    >
       <Lamp level={mark.finding.level()}/>
       <strong>{wording.title(mark.finding)}</strong>
       <span class="place">{wording.place(line, session.units)}</span>

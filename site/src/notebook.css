@@ -37,6 +37,7 @@
 }
 
 .margin li[data-level] { background: color-mix(in srgb, var(--tone) 9%, transparent); }
+.margin li.pointed { background: color-mix(in srgb, var(--tone, var(--current)) 20%, transparent); }
 
 .gutter {
   display: flex;

@@ -83,7 +83,13 @@ view MarkedLine(row: Row) {
 view MarginRow(row: Row) {
   measured = session.reviewed.discharge
 
-  <li id="line-{row.number}" data-level={row.level()?.name}>
+  <li
+    id="line-{row.number}"
+    class.pointed={session.pointed == row.number}
+    on.pointerenter={session.point_at(row.number)}
+    on.pointerleave={session.point_at(none)}
+    data-level={row.level()?.name}
+  >
     <span class="gutter">
       if row.level() is some(level) { <Lamp level={level}/> }
       "{row.number}"

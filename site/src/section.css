@@ -6,6 +6,7 @@ text { font: 11px var(--mono); text-anchor: middle; }
 .backwater { fill: #123440; }
 .water { fill: var(--current); stroke: var(--panel); stroke-width: 0.75; cursor: pointer; }
 .water.upstream { fill: var(--eddy); stroke: var(--eddy); }
+.water.pointed { fill: white; fill-opacity: 0.85; }
 
 /* The ground is a little clear, so that each strip shows as the rectangle that's counted. */
 .ground { fill: #1a1917dd; stroke: #a39a88; stroke-width: 1.25; stroke-linejoin: round; }

@@ -56,12 +56,15 @@ view Water(column: Column) {
   <rect
     class="water"
     role="presentation"
+    class.pointed={session.pointed == column.line}
     class.upstream={column.is_upstream}
     x={column.left}
     y={surface}
     width={column.right - column.left}
     height={column.bed - surface}
     fill-opacity={0.16 + 0.64 * column.pace}
+    on.pointerenter={session.point_at(column.line)}
+    on.pointerleave={session.point_at(none)}
     on.click={session.go_to(column.line)}
   />
 }

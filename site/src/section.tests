@@ -37,3 +37,15 @@ test "nothing is drawn without both a width and a depth" {
     expect not tab.is_visible("Cross-section")
   }
 }
+
+test "pointing at a line, a strip or an item lights the same reading everywhere" {
+  tab = open_tab("/")
+  tab.type("Gauging notes", "# Alder Creek\n" + crossing.replace("-0.05", "-0.2"))
+  tab.hover(
+    each(css("#line-4 .share"), css(".water.upstream"), css(".place", text: "Line 4, at 7.00 m"))
+  )
+  expect tab.texts(css(".pointed .gutter")) == ["4"]
+  expect figures(tab, ".water.pointed", ["x"]) == "180"
+  tab.hover(css("h1"))
+  expect tab.count(css(".pointed")) == 0
+}

@@ -19,6 +19,11 @@ pub live is_sample = @text == sample.notes
 pub live reviewed = review.of(@text, @units)
 pub live rows = margin.rows(@reviewed)
 
+// The line that the pointer is on, which is lit both in the notes and in the cross-section.
+pub var pointed: Int? = none
+
+pub fn point_at(line: Int?) { @pointed = line }
+
 pub fn write(notes: Str) { @saved.change(it => it.text = notes) }
 
 pub fn set_units(chosen: Units) { @saved.change(it => it.units = chosen) }
