@@ -23,6 +23,12 @@ test "the order of the lines makes no difference" {
   expect flows(found) == ["0.010", "0.300", "1.000", "0.090"]
 }
 
+test "the wet reading at a sheer bank gets the strip, whichever way the tape counts" {
+  lines: List<Text> = ["0 0 0", "0 1 0.5", "2 1 1", "4 1 0.25", "4 0 0"]
+  found = measure(each(lines, lines.reversed()).join("\n"))
+  expect flows(found) == ["0.000", "0.500", "2.000", "0.250", "0.000"]
+}
+
 test "an unreadable line is left out, and the total is incomplete" {
   found = measure("0 0 0\n1 1 1\n2 1 oops\n3 0 0")
   expect found.show(found.total) == "1.500" and found.is_incomplete

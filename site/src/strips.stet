@@ -21,7 +21,11 @@ pub fn cut(readings: [Reading]) -> List<Strip> {
   claim is_permutation(result.map(strip => strip.reading), readings)
   claim tiles(result)
 
-  along = readings.sorted_by(reading => reading.distance)
+  // At a sheer bank, the edge and the first wet reading share a distance. They have to stay in the
+  // order that they were waded in, or the dry one would get the strip.
+  counts_down = (readings.first()?.distance else 0) > (readings.last()?.distance else 0)
+  from_zero = if counts_down { readings.reversed() } else { readings.list() }
+  along = from_zero.sorted_by(reading => reading.distance)
   var strips = List<Strip>()
   for i, reading in along {
     invariant strips.size == i and strips.map(strip => strip.reading) == along[..i]

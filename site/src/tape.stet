@@ -57,7 +57,10 @@ pub fn check_spacing(strips: [Strip]) -> List<Mark> {
     gap = far.distance - near.distance
     is_dry = near.depth == 0 and far.depth == 0
     if gap == 0 {
-      found.push(Mark { line: far.line, finding: :repeated(near.line) })
+      found.push(Mark {
+        line: max(near.line, far.line),
+        finding: :repeated(min(near.line, far.line)),
+      })
     } else if usual is some(spacing) and gap > limits.gap_ratio * spacing and not is_dry {
       // A wide first gap leaves the first reading on its own, so that's the likelier mistake.
       line = if i == 1 { near.line } else { far.line }

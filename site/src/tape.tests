@@ -54,6 +54,7 @@ fn is_in_order(values: [Int]) -> Bool {
 
 test "a repeated distance points to its first line" {
   expect check_spacing(strips.cut(at([1, 2, 2, 3]))) == [mark(3, :repeated(2))]
+  expect check_spacing(strips.cut(at([3, 2, 2, 1]))) == [mark(3, :repeated(2))]
   expect check_order(at([1, 2, 2, 3])) == []
 }
 
