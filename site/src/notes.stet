@@ -58,15 +58,16 @@ fn read_line(text: Str, line: Int, has_begun: Bool) -> Content {
   :reading(reading)
 }
 
-// A title may have a date in it. But with three numbers, or two in a row, it could be a reading
-// whose start was mistyped.
+// A title may have a date in it. But with two numbers in a row, or three among few words, it could
+// be a reading whose start was mistyped.
 fn is_heading(all: [Word]) -> Bool {
   is_number = all.map(word => word.number() is not none or word.pair() is not none)
   for i in 1..all.size {
     if is_number[i - 1] and is_number[i] { return false }
   }
 
-  not all[0].has_digit() and is_number.count(it => it) < 3
+  count = is_number.count(it => it)
+  not all[0].has_digit() and (count < 3 or all.size > 3 * count)
 }
 
 fn read_reading(all: [Word], line: Int) -> Reading fails Problem {

@@ -58,6 +58,11 @@ test "words are a heading above the readings, and unreadable among them" {
     == ["heading", "heading", "blank", "reading", "comment", "distance too"]
 }
 
+test "a long title may have several numbers in it" {
+  expect kinds("Big Sandy River at Highway 12 bridge, 8 Jan 2027") == ["heading"]
+  expect kinds("tape 1 m depth 2 m speed 3 m/s") == ["distance tape"]
+}
+
 test "a spoiled first reading isn't passed over as a heading" {
   expect kinds("O 0.1 0.2\nLEW 0.6\ntape 1 depth 2 speed 3")
     == ["distance O", "no depth", "distance tape"]
