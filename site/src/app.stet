@@ -5,9 +5,10 @@ import ./toolbar { Toolbar }
 import ./reference { Reference }
 import ./notebook { Notebook }
 import ./readout { Readout }
+import ./session
 
 view Page() {
-  <div class="dark instrument">
+  <div class="dark instrument" on.paste={start_from(event)}>
     <header class="masthead">
       <h1><Icon name={icons.waves}/>"Stream Gauging Notes Checker"</h1>
       <Toolbar/>
@@ -19,4 +20,15 @@ view Page() {
       <Reference/>
     </main>
   </div>
+}
+
+// Until there are notes to lose, pasting some anywhere on the page starts a crossing. Left to the
+// browser, they'd land among the sample's lines, and the two rivers would be added together.
+fn start_from(paste: TextEvent) {
+  // A textarea ends every line with "\n", and the caret is placed by counting its characters.
+  text = paste.text.replace("\r\n", "\n").replace("\r", "\n")
+  needs_help = session.is_sample or (session.text.is_empty() and not paste.in_text_field)
+  if not needs_help or text.lines().size < 2 { return }
+  paste.prevent_default()
+  session.write(text)
 }

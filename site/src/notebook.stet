@@ -44,7 +44,6 @@ pub view Notebook() {
             autocorrect="off"
             placeholder={placeholder}
             value={session.text}
-            on.paste={replace_sample(event)}
             on.input={session.write(value)}
           ></textarea>
         </div>
@@ -52,15 +51,6 @@ pub view Notebook() {
     </div>
     <Sum/>
   </section>
-}
-
-// Left to the browser, pasted notes would land among the sample's, and the two be added together.
-fn replace_sample(paste: TextEvent) {
-  // A textarea ends every line with "\n", and the caret is placed by counting its characters.
-  text = paste.text.replace("\r\n", "\n").replace("\r", "\n")
-  if not session.is_sample or text.lines().size < 2 { return }
-  paste.prevent_default()
-  session.write(text)
 }
 
 view MarkedLine(row: Row) {

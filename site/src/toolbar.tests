@@ -76,3 +76,11 @@ test "a paste with other line endings has the same lines, and the caret finds th
   tab.press("backspace")
   expect tab.value("Gauging notes") == "0 0 0\n1 1 1\n2 1 1\n3 0 0"
 }
+
+test "a paste outside the notes starts a crossing, but never replaces hers" {
+  tab = open_tab("/")
+  if each(true, false) { tab.click("New crossing") }
+  tab.paste("Metres", even_crossing())
+  tab.paste("Metres", "1 1 1\n2 2 2")
+  expect tab.value("Gauging notes") == even_crossing()
+}
