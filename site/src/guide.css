@@ -1,6 +1,13 @@
 p { margin: 0; padding: 0.8rem 1rem 0; }
 
-dl { display: grid; grid-template-columns: auto 1fr; gap: 0.6rem 1.25rem; margin: 0; padding: 0.8rem 1rem 1rem; }
+dl {
+  display: grid;
+  grid-template-columns: auto 1fr;
+  gap: 0.6rem 1.25rem;
+  margin: 0;
+  padding: 0.8rem 1rem 1rem;
+}
+
 dt, dd { margin: 0; font-size: 0.8125rem; }
 dt { color: var(--foreground); font-weight: 600; }
 dd { color: var(--dim); }

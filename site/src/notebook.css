@@ -1,10 +1,11 @@
 .notebook {
   --row: 1.5rem;
   --gutter: 3.5rem;
-  --track: 24cqw;
+  --track: 27cqw;
   --figures: 8.5rem;
   --margin: calc(var(--track) + var(--figures));
   container-type: inline-size;
+  overflow: clip;
 }
 
 .notebook.panel > header { padding-right: 0; }
@@ -23,7 +24,11 @@
 
 /* The margin and the writing share one cell, and line up because every row is the same height. */
 .sheet { display: grid; grid-template-columns: minmax(0, 1fr); padding-top: 0.5rem; }
-.sheet:focus-within { box-shadow: inset 0 0 0 1px color-mix(in srgb, var(--current) 55%, transparent); }
+
+.sheet:focus-within {
+  box-shadow: inset 0 0 0 1px color-mix(in srgb, var(--current) 55%, transparent);
+}
+
 .margin, .scroller { grid-area: 1 / 1; }
 .margin { margin: 0; padding: 0; list-style: none; }
 
@@ -83,7 +88,11 @@
 
 .share { color: var(--tone, var(--foreground)); }
 
-.scroller { margin-inline: var(--gutter) var(--margin); overflow: auto hidden; scrollbar-width: thin; }
+.scroller {
+  margin-inline: var(--gutter) var(--margin);
+  overflow: auto hidden;
+  scrollbar-width: thin;
+}
 
 /* The padding leaves room for the caret on a new line, so that the textarea never scrolls by itself. */
 .writing {
@@ -94,9 +103,20 @@
   padding-bottom: calc(var(--row) + 2px);
 }
 
-.writing, textarea { font: 0.9375rem / var(--row) var(--mono); font-variant-ligatures: none; tab-size: 8; }
+.writing, textarea {
+  font: 0.9375rem / var(--row) var(--mono);
+  font-variant-ligatures: none;
+  tab-size: 8;
+}
 
-.line { display: flex; gap: 1rem; height: var(--row); padding-inline: 0.5rem 1rem; white-space: pre; }
+.line {
+  display: flex;
+  gap: 1rem;
+  height: var(--row);
+  padding-inline: 0.5rem 1rem;
+  white-space: pre;
+}
+
 .aside { color: var(--dim); }
 
 mark {
@@ -104,10 +124,18 @@ mark {
   border-radius: 2px;
   background: var(--tone);
   box-shadow: 0 0 0 2px var(--tone), 0 0 12px var(--tone);
-  color: var(--background);
+  color: var(--night);
 }
 
-.tag { margin-left: auto; color: var(--tone, var(--dim)); font: 0.75rem / var(--row) var(--font-sans); }
+/* A tag stays in view when another line is long, but it never covers its own. */
+.after { display: flex; flex: 1; justify-content: end; }
+
+.tag {
+  position: sticky;
+  right: 1rem;
+  color: var(--tone, var(--dim));
+  font: 0.75rem / var(--row) var(--font-sans);
+}
 
 textarea {
   position: absolute;
@@ -130,7 +158,11 @@ textarea {
 }
 
 textarea::placeholder { color: var(--dim); }
-textarea::selection { background: color-mix(in srgb, var(--current) 30%, transparent); color: transparent; }
+
+textarea::selection {
+  background: color-mix(in srgb, var(--current) 30%, transparent);
+  color: transparent;
+}
 
 @media (prefers-reduced-motion: no-preference) {
   .bar { transition: left 0.25s, width 0.25s; }
@@ -138,11 +170,15 @@ textarea::selection { background: color-mix(in srgb, var(--current) 30%, transpa
 
 /* A phone has no room for the tags, and its bars go under their figures. */
 @media (max-width: 40rem) {
-  .notebook { --row: 1.75rem; --gutter: 2.5rem; --track: 0rem; --figures: 7.5rem; }
+  .notebook { --row: 1.75rem; --gutter: 2.375rem; --track: 0rem; --figures: 7.5rem; }
   .gutter { padding-inline: 0.25rem; }
   .track { grid-column: 4; margin-inline: 0.25rem 0.75rem; }
   .bar { inset-block: 1.2rem 0.1rem; }
   .margin .figures { align-self: start; padding-top: 0.2rem; font-size: 0.75rem; }
-  .tag { display: none; }
-  .writing, textarea { font-size: 1rem; }
+  .after { display: none; }
+  .line { padding-right: 2px; }
+  header { flex-wrap: wrap; padding-block: 0.5rem; }
+  .badge { order: 1; }
+  .sum .figures { font-size: 0.75rem; }
+  .writing, textarea { font-size: 1rem; tab-size: 7; }
 }

@@ -8,8 +8,8 @@ import ./session
 import ./wording
 
 const placeholder = """
-  Paste your notes here.
-  One reading to a line:
+  Paste your notes,
+  a reading to a line:
 
   tape  depth  velocity
   0.6   0      0
@@ -65,7 +65,7 @@ view MarkedLine(row: Row) {
       }
     </span>
     if wording.tag(row) is some(tag) {
-      <span class="tag" data-level={row.level()?.name}>{tag}</span>
+      <span class="after"><span class="tag" data-level={row.level()?.name}>{tag}</span></span>
     }
   </div>
 }

@@ -29,7 +29,13 @@ p { margin: 0; }
 
 .verdict strong { color: var(--signal); font-size: 1.3rem; line-height: 1.3; }
 
-.dials { display: flex; flex-wrap: wrap; justify-content: space-between; gap: 0.75rem; padding: 0.8rem 1rem; }
+.dials {
+  display: flex;
+  flex-wrap: wrap;
+  justify-content: space-between;
+  gap: 0.75rem;
+  padding: 0.8rem 1rem;
+}
 
 .total {
   color: var(--current);
@@ -41,7 +47,15 @@ p { margin: 0; }
 .total small { color: var(--dim); font-size: 1rem; text-shadow: none; }
 .caveat { color: var(--tone); font-size: 0.8125rem; font-weight: 600; }
 
-.dimensions { display: grid; grid-template-columns: auto auto; align-content: center; gap: 0.1rem 0.75rem; margin: 0; font-size: 0.8125rem; }
+.dimensions {
+  display: grid;
+  grid-template-columns: auto auto;
+  align-content: center;
+  gap: 0.1rem 0.75rem;
+  margin: 0;
+  font-size: 0.8125rem;
+}
+
 dt { margin: 0; color: var(--dim); font-weight: 400; }
 dd { margin: 0; font-family: var(--mono); }
 

@@ -14,7 +14,7 @@ test "the thresholds are given as the page's own, in the chosen units" {
   expect tab.has_text(css(".reference"), "this page’s own rules of thumb")
   expect tab.is_visible("Amber when one strip has over 10.0% of the discharge, and red over 15.0%.")
   tab.click("Feet")
-  expect tab.has_text(css(".reference"), "Amber over 6.50 ft deep, or over 10.00 ft/s.")
+  expect tab.has_text(css(".reference"), "Amber over 6.50\u{a0}ft deep, or over 10.00 ft/s.")
 }
 
 test "the arithmetic has each strip in the tape's order" {

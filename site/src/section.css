@@ -16,16 +16,34 @@ text { font: 11px var(--mono); text-anchor: middle; }
 .rod circle { fill: var(--tone, #d8d0c0); }
 .rod[data-level] { stroke-width: 1.5; filter: drop-shadow(0 0 3px var(--tone)); }
 
-.tape { fill: #22323f; }
+.tape { fill: var(--rule); }
 .tick line { stroke: var(--dim); }
 .tick text { fill: var(--foreground); }
 
 .pin { fill: var(--green); }
 .pin line { stroke: #d5ffe9; stroke-width: 1.25; stroke-dasharray: 4 3; }
 
-.legend { display: flex; flex-wrap: wrap; gap: 0 1rem; margin: 0; padding: 0.4rem 1rem; color: var(--dim); font-size: 0.75rem; list-style: none; }
+.legend {
+  display: flex;
+  flex-wrap: wrap;
+  gap: 0 1rem;
+  margin: 0;
+  padding: 0.4rem 1rem;
+  color: var(--dim);
+  font-size: 0.75rem;
+  list-style: none;
+}
+
 .legend li { margin: 0; }
-.legend li::before { content: ""; display: inline-block; width: 0.7em; height: 0.7em; margin-right: 0.5em; }
+
+.legend li::before {
+  content: "";
+  display: inline-block;
+  width: 0.7em;
+  height: 0.7em;
+  margin-right: 0.5em;
+}
+
 .legend .fast::before { width: 2em; background: linear-gradient(90deg, #3fdcf030, var(--current)); }
 .legend .upstream::before { background: var(--eddy); }
 .legend .pin::before { background: var(--green); clip-path: polygon(0 0, 100% 0, 50% 100%); }

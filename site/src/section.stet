@@ -74,7 +74,7 @@ view Marker(pin: Pin) {
     <line x1={pin.x} x2={pin.x} y1={tape_top} y2={profile.height}/>
     <path d="M{pin.x} {tape_top} l-4.5 -8 h9 Z"/>
     if pin.tier is some(tier) {
-      <text x={pin.x} y={tape_top - 11.0 - 12.0 * F64(tier)}>{numbers.show(pin.distance)}</text>
+      <text x={pin.x} y={tape_top - 11.0 - 13.0 * F64(tier)}>{numbers.show(pin.distance)}</text>
     }
   </g>
 }

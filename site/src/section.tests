@@ -17,7 +17,7 @@ test "the bed and the strips are drawn to scale" {
     == "80 100 120 0.8"
   expect figures(tab, ".water.upstream", ["x", "width", "height"]) == "180 160 60"
   expect figures(tab, ".rod[data-level=red] circle", ["cx", "cy"]) == "140 176"
-  expect tab.is_visible("deepest 1.20 m")
+  expect tab.texts(css(".caption")) == ["deepest 1.20 m"]
 }
 
 test "the tape's numbers and the places to measure are where they belong" {

@@ -108,5 +108,5 @@ pub fn place(line: Line, units: Units) -> Text {
 pub fn length(thousandths: Int, units: Units) -> Text { quantity(thousandths, :distance, units) }
 
 fn quantity(thousandths: Int, field: Field, units: Units) -> Text {
-  "{numbers.show(thousandths)} {if field == :velocity { units.speed } else { units.length }}"
+  "{numbers.show(thousandths)}\u{a0}{if field == :velocity { units.speed } else { units.length }}"
 }

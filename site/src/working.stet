@@ -27,7 +27,7 @@ fn half(double: Int) -> Text {
 
 pub view Working() {
   live columns = [
-    data_table.column("line", "Line"),
+    data_table.column("line", "Line", width: 72),
     data_table.column("distance", "Tape, {session.units.length}"),
     data_table.column("double_width", "Width, {session.units.length}"),
     data_table.column("depth", "Depth, {session.units.length}"),
@@ -42,6 +42,8 @@ pub view Working() {
     label="Strips"
     empty="There are no strips yet."
     cards={false}
+    style.margin-inline="0"
+    style.max-width="100%"
     style.max-height="22rem"
   >
     view cell(entry, field) {

@@ -1,0 +1,28 @@
+import test_tabs { css, open_tab }
+
+import ./sample
+
+with test_tabs
+
+test "the page fits its window, and each margin row is level with its line" {
+  set_time_limit(120s)
+  tab = open_tab("/")
+  tab.type("Gauging notes", "# {"a long remark ".repeat(20)}\n\n{sample.notes}")
+  for width in [320, 390, 800, 1280] {
+    tab.resize(width, 800)
+    expect not tab.overflows_horizontally(css("html"))
+    expect not tab.overflows_horizontally("Gauging notes")
+    tops = tab.bounding_boxes(css(".line")).map(box => box.y)
+    expect tops.size == 26 and tops == tab.bounding_boxes(css(".margin li")).map(box => box.y)
+  }
+
+  // The long remark doesn't push the other lines' tags out of sight.
+  (tag, visible) =
+    (tab.bounding_box(css(".tag", text: "Unreadable")), tab.bounding_box(css(".scroller")))
+  expect tag.x + tag.width <= visible.x + visible.width
+}
+
+test "random use doesn't break the page" {
+  set_time_limit(120s)
+  open_tab("/").run_random_steps(60)
+}
