@@ -1,4 +1,5 @@
 import icons { Icon }
+import site
 import ./checklist { Checklist }
 import ./section { CrossSection }
 import ./toolbar { Toolbar }
@@ -6,6 +7,9 @@ import ./reference { Reference }
 import ./notebook { Notebook }
 import ./readout { Readout }
 import ./session
+
+// There's often no signal on a riverbank.
+const config = site.Config { base: "./", offline: site.Offline { files: ["icon.svg"] } }
 
 view Page() {
   <div class="dark instrument" on.paste={start_from(event)}>
