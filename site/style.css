@@ -95,7 +95,7 @@ main { display: grid; grid-template-columns: minmax(0, 1fr); align-items: start;
 
 .reference [role="tablist"] { padding-inline: 1rem; }
 .reference [role="tabpanel"] { margin: 0; padding: 0; }
-.reference { --background: var(--panel); --border: var(--rule); overflow: clip; }
+.reference { --border: var(--rule); overflow: clip; }
 .reference td { height: auto; padding-block: 0.3rem; font: 0.8125rem var(--mono); }
 .reference :is(th, td):last-child { padding-right: 1rem; }
 
@@ -113,3 +113,4 @@ main { display: grid; grid-template-columns: minmax(0, 1fr); align-items: start;
     --green: #0a7040;
   }
 }
+.reference :is(th, td) { background: var(--panel); }
