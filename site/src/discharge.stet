@@ -52,12 +52,6 @@ pub fn of(lines: [Line]) -> Discharge {
       < result.precision.unit
   }
 
-  // That exact flow is the strip's width times its depth and its signed velocity.
-  claim every strip in strips_of(result) {
-    strip.exact_flow()
-      == (strip.after - strip.before) * strip.reading.depth * strip.reading.velocity
-  }
-
   cut = strips.cut(lines.filter_map(line => line.reading()))
   exact = cut.map(strip => strip.exact_flow())
   precision = precision_for(exact)

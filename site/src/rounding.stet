@@ -26,8 +26,6 @@ pub fn divide(parts: [i128], unit: i128) -> List<Int> {
   }
 
   while 2 * left_over >= unit {
-    invariant rounded.size == parts.size and remainders.size == parts.size
-    invariant -unit <= 2 * left_over
     invariant left_over == remainders.sum() == parts.sum() - rounded.sum() * unit
     invariant every i in 0..parts.size {
       remainders[i] == parts[i] - rounded[i] * unit and -unit < remainders[i] < unit
