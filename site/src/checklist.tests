@@ -50,3 +50,13 @@ test "a # drops a repeated reading or a remark, as the advice says" {
   tab.type("Gauging notes", even_crossing().replace("\n3 ", "\n#2 0.5 0.4\n# weed here\n3 "))
   expect tab.is_visible("Waders off")
 }
+
+test "a line with several doubts has an item for each, and is counted once" {
+  tab = open_tab("/")
+  tab.type("Gauging notes", even_crossing().replace("11 0 0", "17 0.5 4.2"))
+  expect tab.texts(css(".queries strong")) == ["Wide gap", "Slipped decimal?", "No water’s edge"]
+  expect tab.has_text(css(".queries"), "a gap of 7.00\u{a0}m, where 1.00\u{a0}m is usual")
+  expect tab.has_text(css(".queries"), "Was it 0.42\u{a0}m/s?")
+  expect tab.texts(css("mark")) == ["17", "4.2"] and tab.is_visible("Wide gap +3")
+  expect tab.texts(css(".verdict p")) == ["1 line to check, and 1 strip carrying too much flow."]
+}

@@ -51,3 +51,9 @@ test "untidy notes are left exactly as they came" {
   expect tab.value("Gauging notes") == untidy
   expect tab.texts(css(".written"))[3] == "2;0.40;.3 <b>rock</b> 🐟"
 }
+
+test "a line with two velocities shows their mean" {
+  tab = open_tab("/")
+  tab.type("Gauging notes", sample.notes.replace("0.47", "0.55/0.41"))
+  expect tab.is_visible("Mean 0.48")
+}

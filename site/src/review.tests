@@ -50,3 +50,12 @@ test "any numbers can be reviewed, and no spot has been measured already" (
 test "any text can be reviewed" (text: Text) {
   expect of(text, :metres).marks.all(mark => 1 <= mark.line <= text.lines().size)
 }
+
+test "an extra reading is compared with its neighbours on the tape, and not on the page" {
+  expect levels(even_crossing() + "\n5.5 0.05 0.4 extra").has("13 red")
+}
+
+test "an eddy can be overloaded too" {
+  // This takes 0.25 from 1.8, which is 16% of what's left.
+  expect levels(even_crossing().replace("10 0.5 0.4", "10 0.5 -0.5")).has("11 red")
+}

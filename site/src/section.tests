@@ -49,3 +49,11 @@ test "pointing at a line, a strip or an item lights the same reading everywhere"
   tab.hover(css("h1"))
   expect tab.count(css(".pointed")) == 0
 }
+
+test "clicking a strip puts the caret on its line" {
+  tab = open_tab("/")
+  tab.type("Gauging notes", crossing)
+  tab.click(css(".water.upstream"))
+  tab.press("5")
+  expect tab.value("Gauging notes") == crossing.replace("-0.05", "-0.055")
+}
