@@ -1,0 +1,73 @@
+// What the page shows for two velocities on a line, and for whatever else follows the first.
+import test_tabs { BrowserTab, css, open_tab }
+
+with test_tabs
+
+// Fourteen strips, each 1 wide and 0.8 deep. The one at n is on line n + 1.
+fn crossing(velocity: Str) -> Text {
+  "0 0 0\n{List.filled_by(14, i => "{i + 1} 0.8 {velocity}\n").join("")}15 0 0"
+}
+
+fn with_line_7(velocity: Str) -> Text {
+  crossing("0.5").replace("\n6 0.8 0.5", "\n6 0.8 {velocity}")
+}
+
+fn open_with(notes: Str) -> BrowserTab {
+  tab = open_tab("/")
+  tab.type("Gauging notes", notes)
+  expect tab.value("Gauging notes") == notes
+  tab
+}
+
+fn flows(tab: BrowserTab, lines: [Int]) -> List<Text> {
+  lines.flat_map(line => tab.texts(css("#line-{line} .strip-flow")))
+}
+
+test "two velocities are averaged, with spaces on either side of the slash" {
+  tab = open_with(crossing(each("0.6 / 0.4", "0.6 /0.4", "0.6/ 0.4", "0,6 / 0,4")))
+  expect tab.texts(css(".discharge p")) == ["5.600 m³/s"] and tab.is_visible("Waders off")
+  expect tab.texts(css(".tag")) == List.filled(14, Text("Mean 0.50"))
+  expect tab.texts(css(".strip-flow"))[1..15] == List.filled(14, Text("0.400"))
+}
+
+test "a doubt about the mean is marked over both velocities, and can be vouched for" {
+  tab = open_with(with_line_7("0.1 / -0.3"))
+  expect flows(tab, [7]) == ["−0.080"] and tab.texts(css(".discharge p"))[0] == "5.120 m³/s"
+  expect tab.texts(css("mark[data-level=amber]")) == ["0.1 / -0.3"]
+  expect tab.texts(css(".tag")) == ["Stray minus?"]
+
+  tab.type("Gauging notes", with_line_7("0.1 / -0.3 checked"))
+  expect flows(tab, [7]) == ["−0.080"] and tab.texts(css(".discharge p")) == ["5.120 m³/s"]
+  expect tab.is_visible("Waders off")
+}
+
+test "an extra reading may have two velocities" {
+  tab = open_with(crossing("0.5") + "\n6.5 0.8 0.9 / 0.5 extra")
+  expect flows(tab, [17, 7, 8]) == ["0.280", "0.300", "0.300"]
+  expect tab.texts(css(".discharge p")) == ["5.680 m³/s"] and tab.is_visible("Waders off")
+}
+
+test "a slash with no second velocity, or a number too many, makes the line unreadable" {
+  (velocity, marked) = each(
+    ("0.6 /", "0.6 /"),
+    ("0.6 / O.4", "0.6 / O.4"),
+    ("0.6 / 0.5 / 0.4", "0.4"),
+    ("0.6 / 0.4 0.3", "0.3"),
+    ("0.6 & 0.4", "0.4"),
+    ("0.6 - 0.4", "0.4"),
+    ("0.6 \\ 0.4", "0.4"),
+  )
+  tab = open_with(with_line_7(velocity))
+  expect tab.texts(css(".discharge p")) == ["5.600 m³/s", "Incomplete: 1 line unreadable"]
+  expect tab.texts(css(".margin [data-level=red] .gutter")) == ["7"]
+  expect tab.texts(css(".tag")) == ["Unreadable"] and tab.texts(css("mark")) == [marked]
+  expect flows(tab, [6, 7, 8]) == ["0.600", "0.600"] and tab.is_visible("Keep your waders on")
+  expect tab.has_text(css(".queries"), "Write two velocities as 0.62/0.48")
+}
+
+test "a time or a remark after the velocity isn't counted" {
+  after = each("rock 2 m upstream", "- rock 2 m upstream", "10:42", "- 10:42", "# 0.6 / 0.2")
+  tab = open_with(with_line_7("0.5 {after}"))
+  expect flows(tab, [7]) == ["0.400"]
+  expect tab.texts(css(".discharge p")) == ["5.600 m³/s"] and tab.is_visible("Waders off")
+}
