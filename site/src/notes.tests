@@ -84,3 +84,73 @@ test "a field's span is where it was written" {
 test "every word is where it says that it is" (line: Text) {
   for word in words.of(line) { expect line.slice(word.start, word.span().end) == word.text }
 }
+
+// The tests below draw whole lines, to try everything that can come between a velocity and the
+// next number. Speeds are under ten, since "0,10:10,00" is a velocity of 0 and a time of day.
+type Speed = Milli where -10_000 < it < 10_000
+
+table Layout   | start: Str      | point: Str {
+  spaced       | "6 0.8 "        | "."
+  labelled     | "LEW\t6\t0.8\t" | "."
+  commas       | "6,0.8,"        | "."
+  european     | "6 0,8 "        | ","
+  european_csv | "6;0,8;"        | ","
+}
+
+fn Layout.write(self, speed: Speed) -> Text { numbers.show(speed).replace(".", @point) }
+
+type Picks = List<u8> where it.size <= 3
+
+fn picked(picks: Picks, from: Str) -> Text {
+  chars = from.char_list()
+  picks.map(pick => "{chars[Int(pick) % chars.size]}").join("")
+}
+
+const spaces = " \t\u{a0}\u{2009}"
+const punctuation = `&-\:;,.|+*=~_!?@$%^'"()[]{}<>–—−±×÷·…→“”`
+
+test "two velocities are averaged, whatever spaces their slash has" (
+  layout: Layout,
+  upper: Speed,
+  lower: Speed,
+  before: Picks,
+  after: Picks,
+) {
+  slash = "{picked(before, spaces)}/{picked(after, spaces)}"
+  pair = layout.write(upper) + slash + layout.write(lower)
+  remark = each("", " checked", ", extra", " - 10:42", " rock / weed 2 m up", " / rock", "# 1 / 2")
+  text = layout.start + pair + remark
+  reading = reading_of(text)
+  expect reading.is_mean and (2 * reading.velocity - upper - lower).abs() <= 1
+  expect text[reading.spans[2].start..reading.spans[2].end] == pair
+  expect (reading.is_checked, reading.is_extra) == (remark == " checked", remark == ", extra")
+}
+
+test "no punctuation hides a number after the velocity" (
+  layout: Layout,
+  speed: Speed,
+  next: Speed,
+  more: Picks,
+) {
+  one = layout.write(speed)
+  velocity = each(one, "{one}/{one}", "{one} / {one}")
+  for mark in punctuation.chars {
+    for (before, after) in [(" ", " "), (" ", ""), ("", " "), ("", "")] {
+      between = "{before}{mark}{picked(more, spaces + "/" + punctuation)}{after}"
+      text = layout.start + velocity + between + layout.write(next)
+      expect read(text)[0].is_unreadable()
+    }
+  }
+}
+
+test "a slash after the velocity needs just one number after it" (
+  layout: Layout,
+  speed: Speed,
+  before: Picks,
+  after: Picks,
+) {
+  one = layout.write(speed)
+  slash = "{picked(before, spaces)}/{picked(after, spaces)}"
+  rest = each("", "O{one}", "rock", "checked", "10:42", "# {one}", "- {one}", "{one}{slash}{one}")
+  expect read(layout.start + one + slash + rest)[0].is_unreadable()
+}
