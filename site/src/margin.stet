@@ -48,11 +48,12 @@ fn worst(findings: [Finding]) -> Level? {
 // The line's own text, in pieces, so that the words in doubt can be coloured.
 pub fn Row.pieces(self) -> List<Piece> {
   var pieces = List<Piece>(), done = 0
-  for word in words.of(@line.text) {
-    level = worst(@findings.filter(finding => span_of(finding, @line) == word.span())) else continue
-    pieces.push(Piece { text: @line.text[done..word.start], level: none })
-    pieces.push(Piece { text: word.text, level })
-    done = word.span().end
+  doubtful = @findings.filter_map(finding => span_of(finding, @line))
+  for span in Set.of(doubtful.sorted_by(span => span.start)) {
+    level = worst(@findings.filter(finding => span_of(finding, @line) == span))
+    pieces.push(Piece { text: @line.text[done..span.start], level: none })
+    pieces.push(Piece { text: @line.text[span.start..span.end], level })
+    done = span.end
   }
 
   pieces.push(Piece { text: @line.text[done..], level: none })

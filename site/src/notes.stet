@@ -46,14 +46,17 @@ pub fn Line.reading(self) -> Reading? {
 pub fn Line.is_unreadable(self) -> Bool { @content is :unreadable(_) }
 
 fn read_line(text: Str, line: Int, has_begun: Bool) -> Content {
-  all = words.of(text)
-  first = all.first() else return if text.has('#') { :comment } else { :blank }
+  apart = words.of(text)
+  first = apart.first() else return if text.has('#') { :comment } else { :blank }
   has_label = edge_labels.has(first.text.trim_suffix(":").lower_ascii())
-  if not has_begun and not has_label and is_heading(all) { return :heading }
+  start = if has_label { 1 } else { 0 }
 
-  reading = read_reading(all[if has_label { 1 } else { 0 }..], line) catch problem {
-    return :unreadable(problem)
-  }
+  // A slash reaches over spaces only to pair two velocities, and not in a title or a remark.
+  joined = words.joined_at_slash(text) else apart
+  all = if joined.get(start + 2)?.pair() is none { apart } else { joined }
+  if not has_begun and not has_label and is_heading(apart) and is_heading(all) { return :heading }
+
+  reading = read_reading(text, all[start..], line) catch problem { return :unreadable(problem) }
 
   :reading(reading)
 }
@@ -61,7 +64,7 @@ fn read_line(text: Str, line: Int, has_begun: Bool) -> Content {
 // A title may have a date in it. But with two numbers in a row, or three among few words, it could
 // be a reading whose start was mistyped.
 fn is_heading(all: [Word]) -> Bool {
-  is_number = all.map(word => word.number() is not none or word.pair() is not none)
+  is_number = all.map(word => word.is_numeric())
   for i in 1..all.size {
     if is_number[i - 1] and is_number[i] { return false }
   }
@@ -70,16 +73,18 @@ fn is_heading(all: [Word]) -> Bool {
   not all[0].has_digit() and (count < 3 or all.size > 3 * count)
 }
 
-fn read_reading(all: [Word], line: Int) -> Reading fails Problem {
+fn read_reading(text: Str, all: [Word], line: Int) -> Reading fails Problem {
   distance = read_field(all, :distance)
   depth = Depth.of(read_field(all, :depth)) else fail Problem.negative_depth(all[1])
   mean = all.get(2)?.pair().map(((upper, lower)) => mean_of(upper, lower))
   velocity = mean else read_field(all, :velocity)
 
-  // With a fourth number, there's no telling which three were meant. A time of day is no such risk.
-  if all.get(3) is some(next) and next.has_digit() and not next.text.has(':') {
-    fail Problem.surplus(next)
+  if mean is none and spoiled_pair(text, all[2..]) is some(word) {
+    fail Problem.not_a_number(:velocity, word)
   }
+
+  // With a fourth number, there's no telling which three were meant.
+  if fourth_number(all[3..]) is some(word) { fail Problem.surplus(word) }
 
   Reading {
     line,
@@ -96,6 +101,27 @@ fn read_reading(all: [Word], line: Int) -> Reading fails Problem {
 fn read_field(all: [Word], field: Field) -> Milli fails Problem {
   word = all.get(Int(field)) else fail Problem.missing(field)
   word.number() else fail Problem.not_a_number(field, word)
+}
+
+// A velocity, a slash, and whatever stands where the second velocity should, as one word to mark.
+fn spoiled_pair(text: Str, rest: [Word]) -> Word? {
+  [velocity, slash, ..] = rest else return none
+  if not slash.text.starts_with("/") { return none }
+  last = if slash.text == "/" { rest.get(2) else slash } else { slash }
+  Word { text: text[velocity.start..last.span().end], start: velocity.start }
+}
+
+// The first word past any punctuation, if it could be a number, even a mistyped one such as "O.4".
+// A time of day is no such risk, and nor is a figure with a name, such as "stage:0.42".
+fn fourth_number(remark: [Word]) -> Word? {
+  word = try remark.first_where(word => not word.bare().is_empty())
+  could_be_number = if word.starts_with_letter() {
+    word.has_digit() and not word.text.has(':')
+  } else {
+    not word.is_time()
+  }
+
+  if could_be_number { word } else { none }
 }
 
 fn mean_of(upper: Milli, lower: Milli) -> Milli {

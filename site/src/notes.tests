@@ -53,6 +53,50 @@ test "a mistyped number isn't taken for a shorter one and a remark" {
     == ["surplus 3O", "surplus .3O", "velocity 0.6/"]
 }
 
+test "a colon doesn't make a number a time of day" {
+  after = each(":0.4", "0.4:", "0.4: rock", "0.4:0.3", "0.4@10:42", "1:2", "1:250", "25:00", "9:60")
+  expect read("6 0.8 0.6 {after}")[0].is_unreadable()
+  expect kinds("6 0,8 0,6-10:42") == ["surplus 6-10:42"]
+}
+
+test "a fourth number may be mistyped, or in other numerals" {
+  word = each("O.4", "0.4O", "0.4m/s", "12000", "½", "\u{ff14}")
+  expect kinds("6 0.8 0.6 {each("", "& ")}{word}") == ["surplus {word}"]
+}
+
+test "a time or a remark may follow the velocity, even after punctuation" {
+  after = each(
+    "",
+    "0:00",
+    "24:00",
+    "(9:59am)",
+    "10:42:15",
+    "10:42-10:45",
+    "10:42 40 s",
+    "2027-01-08T10:42",
+    "stage:0.42",
+    "(rock) 2 m up",
+    "rock / 2 m up",
+    "石 2 m",
+  )
+  reading = reading_of("6 0.8 0.5 {each("", "-", "- ", "— ", "* * ")}{after}")
+  expect reading.velocity == 500 and not reading.is_mean
+}
+
+test "a slash pairs nothing across a separator, or before the velocity" {
+  expect kinds(
+    "6 0.8 0.6 ; / 0.4\n6 0.8 0.6 / | 0.4\n6 0.8 0.6, /0.4 rock\n6 0.8 / 0.4\n6 / 0.8 0.4"
+  )
+    == [
+      "velocity 0.6 ; / 0.4",
+      "velocity 0.6 / | 0.4",
+      "velocity 0.6, /0.4",
+      "velocity /",
+      "depth /",
+    ]
+  expect kinds("6,0.8,1 / 2,3") == ["surplus 3"]
+}
+
 test "words are a heading above the readings, and unreadable among them" {
   expect kinds("Alder Creek, 8 Jan 2027\ndist,depth,vel\n\n0 0 0\n# rain\ntoo deep")
     == ["heading", "heading", "blank", "reading", "comment", "distance too"]
@@ -66,6 +110,13 @@ test "a long title may have several numbers in it" {
 test "a spoiled first reading isn't passed over as a heading" {
   expect kinds("O 0.1 0.2\nLEW 0.6\ntape 1 depth 2 speed 3")
     == ["distance O", "no depth", "distance tape"]
+}
+
+test "spaces around a slash neither hide a spoiled first reading nor spoil a title" {
+  spoiled = each("O 0.8 0.6/ 0.4", "O 0.8 0.6 / O.4", "Left bank 0 / 0.8 / 0.5")
+  expect read(spoiled)[0].is_unreadable()
+  expect kinds("Big Sandy River / Highway 12 bridge, 8 Jan 2027\ntape / depth / velocity")
+    == ["heading", "heading"]
 }
 
 test "keywords count only straight after the numbers" {
@@ -82,7 +133,9 @@ test "a field's span is where it was written" {
 }
 
 test "every word is where it says that it is" (line: Text) {
-  for word in words.of(line) { expect line.slice(word.start, word.span().end) == word.text }
+  for word in words.of(line) + (words.joined_at_slash(line) else []) {
+    expect line.slice(word.start, word.span().end) == word.text
+  }
 }
 
 // The tests below draw whole lines, to try everything that can come between a velocity and the

@@ -60,9 +60,22 @@ test "a slash with no second velocity, or a number too many, makes the line unre
   tab = open_with(with_line_7(velocity))
   expect tab.texts(css(".discharge p")) == ["5.600 m³/s", "Incomplete: 1 line unreadable"]
   expect tab.texts(css(".margin [data-level=red] .gutter")) == ["7"]
-  expect tab.texts(css(".tag")) == ["Unreadable"] and tab.texts(css("mark")) == [marked]
+  expect tab.texts(css(".tag")) == ["Too much flow", "Unreadable", "Too much flow"]
+  expect tab.texts(css("mark")) == [marked]
   expect flows(tab, [6, 7, 8]) == ["0.600", "0.600"] and tab.is_visible("Keep your waders on")
   expect tab.has_text(css(".queries"), "Write two velocities as 0.62/0.48")
+}
+
+test "the advice fits what was written" {
+  tab = open_with("1 1 0.6 / O.4\n2 1 0.6&0.4\n3 1 0.6 & 0.4\n4 1 0.6m\n5 1/2 0.5")
+  how = "Write two velocities as 0.62/0.48, and start a remark with #."
+  expect tab.texts(css(".queries .remedy")) == [
+    "Can’t read “0.6 / O.4” as a velocity. It has a letter O in it. {how} The line isn’t counted.",
+    "Can’t read “0.6&0.4” as a velocity. {how} The line isn’t counted.",
+    "“0.4” is one number too many. {how} The line isn’t counted.",
+    "Can’t read “0.6m” as a velocity. The line isn’t counted.",
+    "Can’t read “1/2” as a depth. The line isn’t counted.",
+  ]
 }
 
 test "a time or a remark after the velocity isn't counted" {

@@ -61,26 +61,26 @@ pub fn advice(finding: Finding, units: Units) -> Text {
 }
 
 const out_of_order = "If you took this one afterward, write “extra” after its numbers."
+const two_velocities = "Write two velocities as 0.62/0.48, and start a remark with #."
 
 fn why_unreadable(problem: Problem) -> Text {
   match problem {
     :missing(field) => "There’s no {field.name}."
     :not_a_number(:distance, word) if not word.has_digit() =>
       "{quoted(word)} isn’t a distance. If this is a remark, start it with #."
+    :not_a_number(:velocity, word) if word.runs_on() =>
+      "Can’t read {quoted(word)} as a velocity.{lookalike_hint(word)} {two_velocities}"
     :not_a_number(field, word) =>
       "Can’t read {quoted(word)} as a {field.name}.{lookalike_hint(word)}"
     :negative_depth(_) => "A depth can’t be negative."
-    :surplus(word) => "{quoted(word)} is one number too many. Write two velocities as 0.62/0.48, and start a remark with #."
+    :surplus(word) => "{quoted(word)} is one number too many. {two_velocities}"
   }
 }
 
 // On the screen, a letter O is nearly impossible to tell from a zero.
 fn lookalike_hint(word: Word) -> Str {
-  if numbers.read(word.text.lower_ascii().replace("o", "0")) is none {
-    ""
-  } else {
-    " It has a letter O in it."
-  }
+  mended = Word { ..word, text: word.text.lower_ascii().replace("o", "0") }
+  if mended.is_numeric() and not word.is_numeric() { " It has a letter O in it." } else { "" }
 }
 
 fn quoted(word: Word) -> Text {

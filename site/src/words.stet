@@ -1,8 +1,14 @@
 // Splits a line into words, and remembers where each one is, so that it can be marked in place.
+import time
+import unicode
 import ./numbers { Milli }
+
+const digits = ascii_set("0123456789")
 
 // Byte offsets in a line.
 pub data Span { start: Int, end: Int }
+
+fn Span.has(self, at: Int) -> Bool { @start <= at < @end }
 
 pub data Word { text: Text, start: Int }
 
@@ -12,38 +18,83 @@ pub fn Word.has_digit(self) -> Bool { @text.bytes.any(byte => byte.is_digit()) }
 
 pub fn Word.number(self) -> Milli? { numbers.read(@text) }
 
-// Reads two numbers with a slash between them, such as "0.62/0.48".
+// Reads two numbers with a slash between them, such as "0.62/0.48" or "0.62 / 0.48".
 pub fn Word.pair(self) -> (Milli, Milli)? {
   (first, some(second)) = @text.cut('/') else return none
-  (try numbers.read(first), try numbers.read(second))
+  upper = try numbers.read(unicode.trim_where(first, is_space))
+  lower = try numbers.read(unicode.trim_where(second, is_space))
+  (upper, lower)
+}
+
+pub fn Word.is_numeric(self) -> Bool { @number() is not none or @pair() is not none }
+
+// The word from its first letter or numeral. That's empty if it's all punctuation.
+pub fn Word.bare(self) -> Str { unicode.split_prefix_where(@text, is_punctuation).1 }
+
+pub fn Word.starts_with_letter(self) -> Bool { @bare().first_chars(1).chars.any(unicode.is_letter) }
+
+// Whether it starts with a time of day, as "10:42", "(9:05am)" and "2027-01-08T10:42:15" do.
+pub fn Word.is_time(self) -> Bool {
+  clock = match @bare().cut('T') {
+    (date, some(rest)) if time.Date.parse(date) is not none => rest
+    else => @bare()
+  }
+
+  (hour, some(rest)) = clock.cut(':') else return false
+  minute = unicode.split_prefix_where(rest, char => char.is_digit()).0
+  hour.parse_digits(10) is some(0..=24) and minute.size == 2 and minute < "60"
+}
+
+// Whether it's a number that runs on into punctuation, as in "0.6/" and "0.6&0.4".
+pub fn Word.runs_on(self) -> Bool {
+  rest = @bare().trim_start_chars(digits).trim_prefix(".").trim_start_chars(digits)
+  rest.first_chars(1).chars.any(is_punctuation)
 }
 
 // The words before any "#". A comma is a decimal mark if that makes its word a number, as in
 // "1,5 0,42 0,3". Otherwise it separates words, as in "1.5,0.42,0.3".
-pub fn of(line: Str) -> List<Word> {
+pub fn of(line: Str) -> List<Word> { split_line(line, Span { start: 0, end: 0 }) }
+
+// The words that the line would have if there were no spaces around its first slash. Those spaces
+// stay in the slash's word, so that it's still what was written.
+pub fn joined_at_slash(line: Str) -> List<Word>? {
+  (before, some(after)) = line.cut('/') else return none
+  start = unicode.split_suffix_where(before, is_space).0.size
+  end = line.size - unicode.split_prefix_where(after, is_space).1.size
+  split_line(line, Span { start, end })
+}
+
+fn split_line(line: Str, unbroken: Span) -> List<Word> {
   whole = Word { text: line.cut('#').0, start: 0 }
   var words = List<Word>()
-  for chunk in split(whole, is_gap) {
+  for chunk in split(whole, (at, char) => is_gap(char) and not unbroken.has(at)) {
     word = Word { text: chunk.text.trim_suffix(","), start: chunk.start }
-    if word.number() is not none or word.pair() is not none {
+    if word.is_numeric() {
       words.push(word)
     } else {
-      words.append(split(chunk, char => char == ','))
+      words.append(split(chunk, (_, char) => char == ','))
     }
   }
 
   words
 }
 
+fn is_gap(char: Char) -> Bool { is_space(char) or char is ';' | '|' }
+
 // Text from a document or a phone can bring other spaces with it, and a byte order mark.
-fn is_gap(char: Char) -> Bool {
-  char is ' ' | '\t' | ';' | '|' | '\u{a0}' | '\u{2000}'..='\u{200b}' | '\u{202f}' | '\u{feff}'
+fn is_space(char: Char) -> Bool {
+  char is ' ' | '\t' | '\u{a0}' | '\u{2000}'..='\u{200b}' | '\u{202f}' | '\u{feff}'
 }
 
-fn split(whole: Word, is_separator: fn(Char) -> Bool) -> List<Word> {
+// Anything that isn't a letter or a numeral, in any script.
+fn is_punctuation(char: Char) -> Bool {
+  not unicode.is_letter(char) and unicode.category(char) is not (:decimal_number | :other_number)
+}
+
+fn split(whole: Word, is_separator: fn(Int, Char) -> Bool) -> List<Word> {
   var words = List<Word>(), current = Word { text: "", start: whole.start }
   for char in whole.text.chars {
-    if is_separator(char) {
+    if is_separator(current.span().end, char) {
       next = Word { text: "", start: current.span().end + "{char}".size }
       words.push(replace(edit current, next))
     } else {
