@@ -16,9 +16,16 @@ The page opens on a sample crossing with a few mistakes in it. Paste your notes 
     0.6 0 0 LEW               tape distance, depth and velocity, and then any remark
     7.8,0.31,-0.08            upstream flow is negative
     4,8; 0,9; 0,62/0,48       decimal commas, and two velocities to average
+    5.2 0.7 0.6 / 0.4         spaces around the slash make no difference
     3.0 0.05 0.5 checked      you vouch for an odd reading
     4.5 0.75 0.88 extra       taken afterward, so it may be out of order
     # stage 0.42              not counted
+
+A number straight after the velocity is either averaged in or makes its line unreadable, unless it's a time of day.
+
+- A slash after the first velocity needs just one number after it. `0.6 /`, `0.6 / O.4` and `0.6 / 0.5 / 0.4` are unreadable.
+- Any other number with only spaces and punctuation before it is a fourth number, so `0.6 & 0.4`, `0.6 - 0.4` and `0.6/0.4 0.3` are unreadable. A first word such as `O.4` or `2nd` is taken for one too, though `stage:0.42` is a remark.
+- A time of day written with a colon, such as `10:42`, anything after `#`, and a remark whose first word has letters and no digits aren't counted, even with a dash before the time or the remark. **Numbers later in a remark are neither counted nor marked.** So `0.5 - rock 2 m upstream` is 0.5, and `0.6 and 0.4` is 0.6.
 
 The notes stay in your browser, and are there after a reload. Once it's been opened over HTTPS, the page opens without a signal.
 
@@ -37,7 +44,7 @@ The notes stay in your browser, and are there after a reload. Once it's been ope
 |-|-|-|
 | The strips add up | The rounded flows add up to exactly the rounded discharge, and the shares to 100.0% unless that's zero. The discharge is the exact sum, rounded to the nearest, and each flow is off by less than one in its last digit. Each line that's read has one strip, and the strips leave no gap or overlap. | A strip's formula, the size of each share, the area and mean velocity, and printing the figures |
 | An eddy subtracts | An upstream strip's flow is never positive, and a downstream one's is never negative. | That it subtracts the right amount |
-| An unreadable line shows | Each unreadable line is marked, and the total is incomplete just when there is one. | Reading the numbers, and telling which lines are unreadable |
+| An unreadable line shows | Each unreadable line is marked, and the total is incomplete just when there is one. | Reading the numbers, and telling which lines are unreadable, including that a number straight after the velocity is never dropped |
 | The text is never altered | The review holds every line, in order and as it was written. | The text box, the coloured copy and saving. As in any text box, line endings become `\n` |
 | An overloaded strip gets a suggestion | Each strip with a share over 10.0% is marked. It gets a place to measure, strictly between its reading and a neighbour, unless both gaps are under 0.02. | That the place is a round number near the middle, and the combined list of places |
 | Nobody leaves too early | The verdict is clear just when there are no marks and the discharge is positive, and never when it's incomplete. | All the other checks, such as for backward distances and slipped decimals |
