@@ -52,7 +52,7 @@ fn read_line(text: Str, line: Int, has_begun: Bool) -> Content {
   start = if has_label { 1 } else { 0 }
 
   // A slash reaches over spaces only to pair two velocities, and not in a title or a remark.
-  joined = words.joined_at_slash(text) else apart
+  joined = words.joined_at_slash(text) else []
   all = if joined.get(start + 2)?.pair() is none { apart } else { joined }
   if not has_begun and not has_label and is_heading(apart) and is_heading(all) { return :heading }
 
