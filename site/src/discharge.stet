@@ -2,7 +2,7 @@
 import ./notes { Line }
 import ./numbers
 import ./rounding
-import ./strips { Strip, flow_scale }
+import ./strips { Strip, flow_scale, true_flow }
 
 // `flow` counts the last decimal place that's shown, and `share` is in tenths of a percent.
 pub data Portion { strip: Strip, flow: Int, share: Int }
@@ -15,6 +15,10 @@ pub table Precision | places: Int | unit: Int {
   trickle           | 5           | flow_scale / 100_000
 }
 
+claim every precision: Precision {
+  precision.unit * 10.power(precision.places) == strips.true_flow_scale
+}
+
 pub type Discharge {
   pub readonly portions: List<Portion>,  // These are in order along the tape.
   pub readonly total: Int,
@@ -24,6 +28,12 @@ pub type Discharge {
   // The strips add up to the discharge as they're shown, and their shares to 100.0%.
   claim @portions.sum(portion => portion.flow) == @total
   claim @total == 0 or @portions.sum(portion => portion.share) == 1000
+  // A flow is width times depth times velocity, and is off by less than its last digit. The total
+  // is their exact sum, correctly rounded, so an eddy subtracts all that it carries.
+  claim every portion in @portions {
+    (true_flow(portion.strip) - portion.flow * @precision.unit).abs() < @precision.unit
+  }
+  claim 2 * (net_flow(@portions) - @total * @precision.unit).abs() <= @precision.unit
   // Upstream flow never adds to the discharge, and downstream flow never takes from it.
   claim every portion in @portions {
     if portion.strip.reading.velocity <= 0 { portion.flow <= 0 }
@@ -42,17 +52,13 @@ pub fn of(lines: [Line]) -> Discharge {
   )
   claim strips.tiles(strips_of(result))
 
-  // The total is the exact one, correctly rounded, and each flow is off by less than its last
-  // digit.
-  claim 2 * (exact_total(result) - result.total * result.precision.unit).abs()
-    <= result.precision.unit
-  claim every portion in result.portions {
-    -result.precision.unit
-      < portion.strip.exact_flow() - portion.flow * result.precision.unit
-      < result.precision.unit
-  }
-
   cut = strips.cut(lines.filter_map(line => line.reading()))
+  add_up(cut, lines.any(line => line.is_unreadable()))
+}
+
+fn add_up(cut: [Strip], is_incomplete: Bool) -> Discharge {
+  claim identical(strips_of(result), cut) and result.is_incomplete == is_incomplete
+
   exact = cut.map(strip => strip.exact_flow())
   precision = precision_for(exact)
   flows = rounding.divide(exact, precision.unit)
@@ -64,15 +70,15 @@ pub fn of(lines: [Line]) -> Discharge {
     portions.push(Portion { strip, flow: flows[i], share: shares[i] })
   }
 
-  Discharge { portions, total, precision, is_incomplete: lines.any(line => line.is_unreadable()) }
+  Discharge { portions, total, precision, is_incomplete }
 }
 
 spec fn strips_of(discharge: Discharge) -> [Strip] {
   discharge.portions.map(portion => portion.strip)
 }
 
-spec fn exact_total(discharge: Discharge) -> Int {
-  strips_of(discharge).map(strip => strip.exact_flow()).sum()
+pub spec fn net_flow(portions: [Portion]) -> Int {
+  portions.sum(portion => true_flow(portion.strip))
 }
 
 // Nothing has a share of a discharge of zero.

@@ -14,7 +14,20 @@ pub fn Strip.double_width(self) -> Int { @after - @before }
 // How many of an exact flow's units make one cubic metre, or foot, a second.
 pub const flow_scale = 2_000_000_000
 
-pub fn Strip.exact_flow(self) -> i128 { i128(@double_width()) * @reading.depth * @reading.velocity }
+pub fn Strip.exact_flow(self) -> i128 {
+  claim result == true_flow(self)
+
+  i128(@double_width()) * @reading.depth * @reading.velocity
+}
+
+// The claims have their own formula and scale, so that a slip in the code's can't change them too.
+// A strip is half as wide as the gaps beside it, and each of its three sizes is in thousandths.
+pub const true_flow_scale = 2 * 1000 * 1000 * 1000
+
+pub spec fn true_flow(strip: Strip) -> Int {
+  here = strip.reading.distance
+  ((here - strip.before) + (strip.after - here)) * strip.reading.depth * strip.reading.velocity
+}
 
 // Strips are cut in the tape's order, so a line that's out of order can't make a negative width.
 pub fn cut(readings: [Reading]) -> List<Strip> {
