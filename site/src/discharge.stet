@@ -34,6 +34,14 @@ pub type Discharge {
     (true_flow(portion.strip) - portion.flow * @precision.unit).abs() < @precision.unit
   }
   claim 2 * (net_flow(@portions) - @total * @precision.unit).abs() <= @precision.unit
+  // A share is the strip's part of that exact sum, and is off by less than 0.1%.
+  claim every portion in @portions {
+    if @total == 0 {
+      portion.share == 0
+    } else {
+      is_share(portion.share, true_flow(portion.strip), net_flow(@portions))
+    }
+  }
   // Upstream flow never adds to the discharge, and downstream flow never takes from it.
   claim every portion in @portions {
     if portion.strip.reading.velocity <= 0 { portion.flow <= 0 }
@@ -70,6 +78,11 @@ fn add_up(cut: [Strip], is_incomplete: Bool) -> Discharge {
     portions.push(Portion { strip, flow: flows[i], share: shares[i] })
   }
 
+  prove net_flow(portions) == exact.sum()
+  prove every i in 0..cut.size {
+    true_flow(portions[i].strip) == exact[i] and portions[i].share == shares[i]
+  }
+
   Discharge { portions, total, precision, is_incomplete }
 }
 
@@ -79,6 +92,11 @@ spec fn strips_of(discharge: Discharge) -> [Strip] {
 
 pub spec fn net_flow(portions: [Portion]) -> Int {
   portions.sum(portion => true_flow(portion.strip))
+}
+
+pub spec fn is_share(share: Int, part: Int, whole: Int) -> Bool {
+  opaque
+  (1000 * part - share * whole).abs() < whole.abs()
 }
 
 // Nothing has a share of a discharge of zero.
@@ -97,6 +115,7 @@ fn precision_for(exact: [i128]) -> Precision {
 fn shares_of(exact: [i128]) -> List<Int> {
   require exact.sum() != 0
   claim result.size == exact.size and result.sum() == 1000
+  claim every i in 0..exact.size { is_share(result[i], exact[i], exact.sum()) }
 
   net = exact.sum()
   if net > 0 {

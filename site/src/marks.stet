@@ -22,6 +22,8 @@ pub type Finding =
 pub data Mark { line: Int, finding: Finding }
 
 pub fn Finding.level(self) -> Level {
+  claim if self is :overloaded(share) { (result == :red) == (share > 150 or share < -150) }
+
   match self {
     :unreadable(_) | :runs_backward(_) | :jumps_ahead | :slipped(:depth, _) => :red
     :overloaded(share) => if share.abs() > limits.red_share { :red } else { :amber }

@@ -6,6 +6,7 @@ import ./notes { Line }
 import ./numbers { Milli }
 import ./soundings
 import ./spots
+import ./strips { true_flow }
 import ./tape
 
 pub type Verdict = no_readings | no_flow | stay | look_again | clear
@@ -45,6 +46,13 @@ pub fn of(text: Str, units: Units) -> Review {
   // Nobody is sent home with a mark on the page, or with a total that's incomplete or isn't a flow.
   claim (result.verdict == :clear) == (result.marks.is_empty() and result.discharge.total > 0)
   claim if result.discharge.is_incomplete { result.verdict == :stay }
+
+  // However the shares are rounded, nobody is sent home with 10.1% of the river on one reading.
+  claim if result.verdict == :clear {
+    every portion in result.discharge.portions {
+      1000 * true_flow(portion.strip).abs() < 101 * discharge.net_flow(result.discharge.portions)
+    }
+  }
 
   lines = notes.read(text)
   measured = discharge.of(lines)
