@@ -59,6 +59,7 @@ pub fn of(lines: [Line]) -> Discharge {
     lines.filter_map(line => line.reading()),
   )
   claim strips.tiles(strips_of(result))
+  claim strips.has_banks_outermost(strips_of(result).map(strip => strip.reading))
 
   cut = strips.cut(lines.filter_map(line => line.reading()))
   add_up(cut, lines.any(line => line.is_unreadable()))

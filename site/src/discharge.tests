@@ -29,6 +29,20 @@ test "the wet reading at a sheer bank gets the strip, whichever way the tape cou
   expect flows(found) == ["0.000", "0.500", "2.000", "0.250", "0.000"]
 }
 
+test "the wet reading at a sheer bank keeps its strip when the edge is added afterward" {
+  lines: List<Text> = ["0 1 0.5", "2 1 1", "4 1 0.25"]
+  found = measure(each(lines, lines.reversed()).join("\n") + "\n0 0 0 extra\n4 0 0 extra")
+  expect flows(found) == ["0.000", "0.500", "2.000", "0.250", "0.000"]
+}
+
+test "an extra reading at either end doesn't turn the tape round" {
+  // A pier stands from 2 to 3, so the readings at its faces have to stay in their order.
+  lines: List<Text> = ["1 1 1", "2 1 0.5", "2 0 0", "3 0 0", "3 1 0.25", "5 1 1"]
+  edges = each("\n0 0 0 extra\n6 0 0 extra", "\n6 0 0 extra\n0 0 0 extra")
+  found = measure(each(lines, lines.reversed()).join("\n") + edges)
+  expect flows(found) == ["0.000", "1.000", "0.250", "0.000", "0.000", "0.250", "1.500", "0.000"]
+}
+
 test "an unreadable line is left out, and the total is incomplete" {
   found = measure("0 0 0\n1 1 1\n2 1 oops\n3 0 0")
   expect found.show(found.total) == "1.500" and found.is_incomplete

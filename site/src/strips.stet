@@ -33,12 +33,9 @@ pub spec fn true_flow(strip: Strip) -> Int {
 pub fn cut(readings: [Reading]) -> List<Strip> {
   claim is_permutation(result.map(strip => strip.reading), readings)
   claim tiles(result)
+  claim has_banks_outermost(result.map(strip => strip.reading))
 
-  // At a sheer bank, the edge and the first wet reading share a distance. They have to stay in the
-  // order that they were waded in, or the dry one would get the strip.
-  counts_down = (readings.first()?.distance else 0) > (readings.last()?.distance else 0)
-  from_zero = if counts_down { readings.reversed() } else { readings.list() }
-  along = from_zero.sorted_by(reading => reading.distance)
+  along = in_tape_order(readings)
   var strips = List<Strip>()
   for i, reading in along {
     invariant strips.size == i and strips.map(strip => strip.reading) == along[..i]
@@ -54,6 +51,41 @@ pub fn cut(readings: [Reading]) -> List<Strip> {
   }
 
   strips
+}
+
+// At a sheer bank or a pier, a dry reading and a wet one share a distance. If they changed places,
+// the dry one would get the strip. So they stay in the order that they were waded in, except that
+// at either end the dry one goes outside, since an edge is often added afterward.
+fn in_tape_order(readings: [Reading]) -> List<Reading> {
+  claim is_permutation(result, readings)
+  claim every i in 1..result.size { result[i - 1].distance <= result[i].distance }
+  claim has_banks_outermost(result)
+
+  first = readings.first_where(reading => not reading.is_extra)?.distance else 0
+  last = readings.last_where(reading => not reading.is_extra)?.distance else 0
+  from_zero = if first > last { readings.reversed() } else { readings.list() }
+
+  distances = readings.map(reading => reading.distance)
+  (near_end, far_end) = (distances.min() else 0, distances.max() else 0)
+  from_zero.sorted_by(reading => (reading.distance, outward(reading, near_end, far_end)))
+}
+
+fn outward(reading: Reading, near_end: Milli, far_end: Milli) -> Int {
+  if reading.depth > 0 { return 0 }
+  if reading.distance == near_end { -1 } else if reading.distance == far_end { 1 } else { 0 }
+}
+
+// Of two readings at one end of the tape, the outer one has no width. That's never water if the
+// other is dry.
+pub spec fn has_banks_outermost(along: [Reading]) -> Bool {
+  if along.size == 0 { return true }
+  (near, far) = (along[0], along[along.size - 1])
+  near.distance == far.distance or every reading in along {
+    if reading.depth == 0 {
+      (reading.distance != near.distance or near.depth == 0)
+        and (reading.distance != far.distance or far.depth == 0)
+    }
+  }
 }
 
 // The strips cover the tape from the first reading to the last, with no gap and no overlap.
