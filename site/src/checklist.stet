@@ -3,6 +3,7 @@ import icons { Icon }
 import ./marks { Mark }
 import ./notebook { Lamp }
 import ./session
+import ./spots
 import ./wording
 
 pub view Checklist() {
@@ -30,7 +31,7 @@ view MoreReadings() {
   <section class="panel more" aria-labelledby="more-title">
     <header><h2 id="more-title">"Take more readings"</h2></header>
     <ul class="spots" aria-label="Where to measure">
-      for spot in session.reviewed.spots() {
+      for spot in spots.across(session.reviewed.discharge) {
         <li><Icon name={icons.map_pin}/>{wording.length(spot, session.units)}</li>
       }
     </ul>

@@ -25,6 +25,7 @@ pub type Discharge {
   pub readonly precision: Precision,
   pub readonly is_incomplete: Bool,
 }
+  claim strips.tiles(@portions.map(portion => portion.strip))
   // The strips add up to the discharge as they're shown, and their shares to 100.0%.
   claim @portions.sum(portion => portion.flow) == @total
   claim @total == 0 or @portions.sum(portion => portion.share) == 1000
@@ -58,7 +59,6 @@ pub fn of(lines: [Line]) -> Discharge {
     strips_of(result).map(strip => strip.reading),
     lines.filter_map(line => line.reading()),
   )
-  claim strips.tiles(strips_of(result))
   claim strips.has_banks_outermost(strips_of(result).map(strip => strip.reading))
 
   cut = strips.cut(lines.filter_map(line => line.reading()))
@@ -66,6 +66,7 @@ pub fn of(lines: [Line]) -> Discharge {
 }
 
 fn add_up(cut: [Strip], is_incomplete: Bool) -> Discharge {
+  proved require strips.tiles(cut)
   claim identical(strips_of(result), cut) and result.is_incomplete == is_incomplete
 
   exact = cut.map(strip => strip.exact_flow())
@@ -98,6 +99,14 @@ pub spec fn net_flow(portions: [Portion]) -> Int {
 pub spec fn is_share(share: Int, part: Int, whole: Int) -> Bool {
   opaque
   (1000 * part - share * whole).abs() < whole.abs()
+}
+
+// A share that's shown as 10.0% or less is really under 10.1%.
+pub proof fn small_share_is_small(share: Int, part: Int, whole: Int) {
+  about is_share
+  claim if is_share(share, part, whole) and share.abs() <= 100 {
+    1000 * part.abs() < 101 * whole.abs()
+  }
 }
 
 // Nothing has a share of a discharge of zero.

@@ -3,6 +3,7 @@ import ./marks { Level }
 import ./margin { Row }
 import ./numbers { Milli }
 import ./review { Review }
+import ./spots
 
 pub const width = 480.0
 pub const height = 190.0
@@ -60,7 +61,12 @@ pub fn of(reviewed: Review, rows: [Row]) -> Profile? {
     }
   })
 
-  Profile { columns, ticks: ticks(axis), pins: pins(reviewed.spots(), axis), deepest }
+  Profile {
+    columns,
+    ticks: ticks(axis),
+    pins: pins(spots.across(reviewed.discharge), axis),
+    deepest,
+  }
 }
 
 fn ticks(axis: Axis) -> List<Tick> {
@@ -85,9 +91,9 @@ fn tick_step(span: Int) -> Int {
   }
 }
 
-fn pins(spots: [Milli], axis: Axis) -> List<Pin> {
+fn pins(distances: [Milli], axis: Axis) -> List<Pin> {
   var found = List<Pin>(), free_from = [0.0, 0.0]
-  for distance in spots {
+  for distance in distances {
     x = axis.x(distance)
     tier = free_from.find_where(edge => edge <= x)
     if tier is some(taken) { free_from[taken] = x + label_width }

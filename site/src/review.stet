@@ -3,7 +3,6 @@ import ./discharge { Discharge, Portion }
 import ./limits { Units }
 import ./marks { Mark }
 import ./notes { Line }
-import ./numbers { Milli }
 import ./soundings
 import ./spots
 import ./strips { true_flow }
@@ -56,6 +55,7 @@ pub fn of(text: Str, units: Units) -> Review {
 
   lines = notes.read(text)
   measured = discharge.of(lines)
+  prove if measured.total > 0 { discharge.net_flow(measured.portions) > 0 }
   found = lines.filter_map(unreadable_mark)
     + doubts(lines, measured, units)
     + measured.portions.filter_map(overload_mark)
@@ -92,16 +92,6 @@ fn verdict_on(found: [Mark], measured: Discharge) -> Verdict {
   }
 
   if found.is_empty() { :clear } else { :look_again }
-}
-
-// Where to take more readings, in the tape's order. Two strips can share the spot between them.
-pub fn Review.spots(self) -> List<Milli> {
-  var found = List<Milli>()
-  for spot in @discharge.portions.flat_map(spots.beside) {
-    if found.last() != spot { found.push(spot) }
-  }
-
-  found
 }
 
 // The marks that question what was written, in the order of their lines.

@@ -1,5 +1,6 @@
 import ./helpers { corrected_sample, even_crossing }
 import ./sample
+import ./numbers
 
 fn levels(text: Str) -> List<Text> {
   of(text, :metres).marks.map(mark => "{mark.line} {mark.finding.level().name}")
@@ -11,7 +12,7 @@ test "the sample's mistakes are found, and nothing else" {
 }
 
 test "the sample is cleared by doing what the page says" {
-  expect of(corrected_sample(), :metres).spots() == [4500, 5000]
+  expect spots.across(of(corrected_sample(), :metres).discharge) == [4500, 5000]
   finished = corrected_sample() + "\n4.5 0.75 0.88 extra\n5.0 0.74 0.87 extra"
   expect of(finished, :metres).verdict == :clear
 }
@@ -36,15 +37,15 @@ test "notes with no downstream flow are never cleared" {
 }
 
 test "any numbers can be reviewed, and no spot has been measured already" (
-  rows: List<(Milli, Milli, Milli)>,
+  rows: List<(numbers.Milli, numbers.Milli, numbers.Milli)>,
   units: Units,
 ) {
   text = rows.map(((a, b, c)) => [a, b.abs(), c].map(it => numbers.show(it)).join(" ")).join("\n")
   found = of(text, units)
   expect found.discharge.portions.size == rows.size
-  expect found.spots() == found.spots().sorted()
-    and Set.of(found.spots()).size == found.spots().size
-  for spot in found.spots() { expect not rows.any(row => row.0 == spot) }
+  places = spots.across(found.discharge)
+  expect places == places.sorted() and Set.of(places).size == places.size
+  for spot in places { expect not rows.any(row => row.0 == spot) }
 }
 
 test "any text can be reviewed" (text: Text) {
