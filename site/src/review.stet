@@ -42,6 +42,13 @@ pub fn of(text: Str, units: Units) -> Review {
     }
   }
 
+  // A distance that runs backward is marked, even if its line says "checked", and keeps her in the
+  // river. A tape that's in order gets no such mark.
+  spec waded = tape.waded(result.lines.filter_map(line => line.reading()))
+  claim tape.catches_all(result.marks, waded, 1) or tape.catches_all(result.marks, waded, -1)
+  claim tape.is_in_order(waded) == every mark in result.marks { not tape.is_about_order(mark) }
+  claim tape.is_in_order(waded) or result.verdict == :stay
+
   // Nobody is sent home with a mark on the page, or with a total that's incomplete or isn't a flow.
   claim (result.verdict == :clear) == (result.marks.is_empty() and result.discharge.total > 0)
   claim if result.discharge.is_incomplete { result.verdict == :stay }
@@ -74,6 +81,11 @@ fn overload_mark(portion: Portion) -> Mark? {
 
 // What looks wrong in the readings, apart from what the hydrographer has vouched for.
 fn doubts(lines: [Line], measured: Discharge, units: Units) -> List<Mark> {
+  spec waded = tape.waded(lines.filter_map(line => line.reading()))
+  claim tape.catches_all(result, waded, 1) or tape.catches_all(result, waded, -1)
+  claim tape.is_in_order(waded) == every mark in result { not tape.is_about_order(mark) }
+  claim every mark in result { mark.finding is not (:unreadable(_) | :overloaded(_)) }
+
   as_written = lines.filter_map(line => line.reading())
   strips = measured.portions.map(portion => portion.strip)
   checked = Set.of(as_written.filter(reading => reading.is_checked).map(reading => reading.line))

@@ -6,6 +6,8 @@ import ./numbers
 
 // `along` has to be in the tape's order.
 pub fn check(along: [Reading], units: Units) -> List<Mark> {
+  claim every mark in result { mark.finding.field() is some(:depth | :velocity) }
+
   depths = check_column(:depth, along.map(reading => Int(reading.depth)), units.deepest)
   velocities = check_column(:velocity, along.map(reading => Int(reading.velocity)), units.fastest)
   var found = List<Mark>()

@@ -8,16 +8,87 @@ import ./strips { Strip }
 // Marks the fewest lines that leave the rest in order, so that one wild distance doesn't condemn
 // all those after it. The tape may count up or down, since a crossing can start from either bank.
 pub fn check_order(readings: [Reading]) -> List<Mark> {
+  claim result.is_empty() == is_in_order(waded(readings))
+  claim catches_all(result, waded(readings), 1) or catches_all(result, waded(readings), -1)
+  claim every mark in result {
+    is_about_order(mark) and any reading in waded(readings) { reading.line == mark.line }
+  }
+
   crossing = readings.filter(reading => not reading.is_extra)
   counting_up = out_of_order(crossing, 1)
   counting_down = out_of_order(crossing, -1)
   if counting_down.size < counting_up.size { counting_down } else { counting_up }
 }
 
+pub spec fn waded(readings: [Reading]) -> [Reading] {
+  readings.filter(reading => not reading.is_extra)
+}
+
+pub spec fn is_about_order(mark: Mark) -> Bool { mark.finding is :runs_backward(_) | :jumps_ahead }
+
+pub spec fn is_in_order(readings: [Reading]) -> Bool {
+  counts_one_way(readings, 1) or counts_one_way(readings, -1)
+}
+
+spec fn counts_one_way(readings: [Reading], direction: Int) -> Bool {
+  every i in 1..readings.size {
+    not goes_back(readings[i - 1].distance, readings[i].distance, direction)
+  }
+}
+
+// Of any two readings that are the wrong way round, at least one is marked.
+pub spec fn catches_all(found: [Mark], readings: [Reading], direction: Int) -> Bool {
+  every later in 0..readings.size {
+    every earlier in 0..later {
+      if goes_back(readings[earlier].distance, readings[later].distance, direction) {
+        is_marked(readings[earlier], found) or is_marked(readings[later], found)
+      }
+    }
+  }
+}
+
+spec fn goes_back(from: Int, to: Int, direction: Int) -> Bool {
+  if direction > 0 { to < from } else { to > from }
+}
+
+spec fn is_marked(reading: Reading, found: [Mark]) -> Bool {
+  any mark in found { mark.line == reading.line and is_about_order(mark) }
+}
+
 fn out_of_order(readings: [Reading], direction: Int) -> List<Mark> {
+  proved require direction == 1 or direction == -1
+  claim result.is_empty() == counts_one_way(readings, direction)
+  claim catches_all(result, readings, direction)
+  claim every mark in result {
+    is_about_order(mark) and any reading in readings { reading.line == mark.line }
+  }
+
   runs = longest_rises(readings.map(reading => reading.distance * direction))
   var found = List<Mark>(), to_keep = runs.max() else 0, last_kept: numbers.Milli? = none
   for i, reading in readings {
+    invariant every mark in found {
+      is_about_order(mark) and any it in readings { it.line == mark.line }
+    }
+
+    invariant every later in 0..i {
+      every earlier in 0..later {
+        if goes_back(readings[earlier].distance, readings[later].distance, direction) {
+          is_marked(readings[earlier], found) or is_marked(readings[later], found)
+        }
+      }
+    }
+
+    invariant every earlier in 0..i {
+      is_marked(readings[earlier], found)
+        or (last_kept is some(kept) and not goes_back(readings[earlier].distance, kept, direction))
+    }
+
+    invariant if counts_one_way(readings, direction) {
+      found.is_empty()
+        and to_keep == readings.size - i
+        and last_kept == readings.get(i - 1)?.distance
+    }
+
     if last_kept is some(last) and (reading.distance - last) * direction < 0 {
       found.push(Mark { line: reading.line, finding: :runs_backward(last) })
     } else if runs[i] < to_keep {
@@ -33,9 +104,21 @@ fn out_of_order(readings: [Reading], direction: Int) -> List<Mark> {
 
 // For each value, the most values that can be picked from there on without ever going down.
 fn longest_rises(values: [Int]) -> List<Int> {
+  spec never_falls = every i in 1..values.size { values[i - 1] <= values[i] }
+  claim result.size == values.size
+  claim if never_falls {
+    every i in 0..values.size { result[i] == values.size - i }
+  }
+
   // best_starts[n] is the highest value so far from which n + 1 can be picked.
   var best_starts = List<Int>(), lengths = List.filled(values.size, 0)
   for i, value in reverse values {
+    invariant if never_falls {
+      best_starts.size == values.size - i
+        and (every start in best_starts { start >= values[i] })
+        and every j in i..values.size { lengths[j] == values.size - j }
+    }
+
     followers = best_starts.partition_point(start => start >= value)
     if followers == best_starts.size {
       best_starts.push(value)
@@ -50,6 +133,8 @@ fn longest_rises(values: [Int]) -> List<Int> {
 }
 
 pub fn check_spacing(strips: [Strip]) -> List<Mark> {
+  claim every mark in result { mark.finding is :repeated(_) | :wide_gap(_, _) }
+
   usual = numbers.usual_size(strips.map(strip => strip.after - strip.reading.distance))
   var found = List<Mark>()
   for i in 1..strips.size {
