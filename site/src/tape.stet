@@ -14,6 +14,13 @@ pub fn check_order(readings: [Reading]) -> List<Mark> {
     is_about_order(mark) and any reading in waded(readings) { reading.line == mark.line }
   }
 
+  // No other choice of readings to keep would mark fewer.
+  claim every picks: List<Int> {
+    if keeps_order(picks, waded(readings), 1) or keeps_order(picks, waded(readings), -1) {
+      result.size <= waded(readings).size - picks.size
+    }
+  }
+
   crossing = readings.filter(reading => not reading.is_extra)
   counting_up = out_of_order(crossing, 1)
   counting_down = out_of_order(crossing, -1)
@@ -47,6 +54,14 @@ pub spec fn catches_all(found: [Mark], readings: [Reading], direction: Int) -> B
   }
 }
 
+// `picks` are the positions of some of the readings, and those are in order.
+spec fn keeps_order(picks: [Int], readings: [Reading], direction: Int) -> Bool {
+  (every pick in picks { 0 <= pick < readings.size }) and every i in 1..picks.size {
+    picks[i - 1] < picks[i]
+      and not goes_back(readings[picks[i - 1]].distance, readings[picks[i]].distance, direction)
+  }
+}
+
 spec fn goes_back(from: Int, to: Int, direction: Int) -> Bool {
   if direction > 0 { to < from } else { to > from }
 }
@@ -63,9 +78,26 @@ fn out_of_order(readings: [Reading], direction: Int) -> List<Mark> {
     is_about_order(mark) and any reading in readings { reading.line == mark.line }
   }
 
+  claim every picks: List<Int> {
+    if keeps_order(picks, readings, direction) { result.size <= readings.size - picks.size }
+  }
+
   runs = longest_rises(readings.map(reading => reading.distance * direction))
   var found = List<Mark>(), to_keep = runs.max() else 0, last_kept: numbers.Milli? = none
+  spec longest = to_keep
+  prove every picks: List<Int> {
+    if keeps_order(picks, readings, direction) { picks.size <= longest }
+  } by {
+    picks_fit_their_run(picks, readings, direction, runs, 0)
+  }
+
   for i, reading in readings {
+    invariant found.size + longest - to_keep == i
+    invariant to_keep <= 0 or any next in i..readings.size {
+      runs[next] >= to_keep
+        and if last_kept is some(kept) { not goes_back(kept, readings[next].distance, direction) }
+    }
+
     invariant every mark in found {
       is_about_order(mark) and any it in readings { it.line == mark.line }
     }
@@ -102,10 +134,35 @@ fn out_of_order(readings: [Reading], direction: Int) -> List<Mark> {
   found
 }
 
+proof fn picks_fit_their_run(
+  picks: [Int],
+  readings: [Reading],
+  direction: Int,
+  runs: [Int],
+  from: Int,
+) {
+  require keeps_order(picks, readings, direction) and runs.size == readings.size and from >= 0
+  require every run in runs { run >= 1 }
+  require every later in 0..runs.size {
+    every earlier in 0..later {
+      goes_back(readings[earlier].distance, readings[later].distance, direction)
+        or runs[earlier] > runs[later]
+    }
+  }
+
+  decreases picks.size - from
+  claim if from < picks.size { picks.size - from <= runs[picks[from]] }
+
+  if from + 1 < picks.size {
+    picks_fit_their_run(picks, readings, direction, runs, from + 1)
+  }
+}
+
 // For each value, the most values that can be picked from there on without ever going down.
 fn longest_rises(values: [Int]) -> List<Int> {
   spec never_falls = every i in 1..values.size { values[i - 1] <= values[i] }
   claim result.size == values.size
+  claim are_longest_rises(result, values, 0)
   claim if never_falls {
     every i in 0..values.size { result[i] == values.size - i }
   }
@@ -113,6 +170,19 @@ fn longest_rises(values: [Int]) -> List<Int> {
   // best_starts[n] is the highest value so far from which n + 1 can be picked.
   var best_starts = List<Int>(), lengths = List.filled(values.size, 0)
   for i, value in reverse values {
+    invariant lengths.size == values.size and are_longest_rises(lengths, values, i)
+    invariant every n in 0..best_starts.size {
+      every m in 0..n { best_starts[m] >= best_starts[n] }
+    }
+
+    invariant every j in i..values.size {
+      1 <= lengths[j] <= best_starts.size and values[j] <= best_starts[lengths[j] - 1]
+    }
+
+    invariant every n in 0..best_starts.size {
+      any j in i..values.size { lengths[j] == n + 1 and values[j] == best_starts[n] }
+    }
+
     invariant if never_falls {
       best_starts.size == values.size - i
         and (every start in best_starts { start >= values[i] })
@@ -130,6 +200,21 @@ fn longest_rises(values: [Int]) -> List<Int> {
   }
 
   lengths
+}
+
+// Each length is one more than the longest that could follow it.
+spec fn are_longest_rises(lengths: [Int], values: [Int], from: Int) -> Bool {
+  require lengths.size == values.size and from >= 0
+
+  every i in from..values.size {
+    lengths[i] >= 1
+      and (every next in i + 1..values.size {
+        values[next] < values[i] or lengths[next] < lengths[i]
+      })
+      and (lengths[i] == 1 or any next in i + 1..values.size {
+        values[next] >= values[i] and lengths[next] == lengths[i] - 1
+      })
+  }
 }
 
 pub fn check_spacing(strips: [Strip]) -> List<Mark> {
