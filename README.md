@@ -27,6 +27,12 @@ A number straight after the velocity is either averaged in or makes its line unr
 - Any other number with only spaces and punctuation before it is a fourth number, so `0.6 & 0.4`, `0.6 - 0.4` and `0.6/0.4 0.3` are unreadable. A first word such as `O.4` or `2nd` is taken for one too, though `stage:0.42` is a remark.
 - A time of day written with a colon, such as `10:42`, anything after `#`, and a remark whose first word has letters and no digits aren't counted, even with a dash before the time or the remark. **Numbers later in a remark are neither counted nor marked.** So `0.5 - rock 2 m upstream` is 0.5, and `0.6 and 0.4` is 0.6.
 
+A line above the first reading is a heading, and is tagged as one, unless it could be a spoiled reading. Then it's unreadable, and `#` makes it a remark.
+
+- It could be one if its first word has a digit in it, or is LEW, REW, LWE, RWE, LB or RB.
+- It could also be one if it has two numbers in a row, or three or more that make up at least a third of its words. A letter O counts as a zero here, so `? 0.4 0.3O` is unreadable.
+- A first reading with less than that left of it, such as `? ? 0.3` or `edge 0.6m 0m`, passes for a heading, as `stage 0.42` does.
+
 The notes stay in your browser, and are there after a reload. Once it's been opened over HTTPS, the page opens without a signal.
 
 ## What it decides for itself

@@ -64,7 +64,7 @@ fn read_line(text: Str, line: Int, has_begun: Bool) -> Content {
 // A title may have a date in it. But with two numbers in a row, or three among few words, it could
 // be a reading whose start was mistyped.
 fn is_heading(all: [Word]) -> Bool {
-  is_number = all.map(word => word.is_numeric())
+  is_number = all.map(word => word.looks_numeric())
   for i in 1..all.size {
     if is_number[i - 1] and is_number[i] { return false }
   }

@@ -112,6 +112,40 @@ test "a spoiled first reading isn't passed over as a heading" {
     == ["distance O", "no depth", "distance tape"]
 }
 
+test "a letter O for a zero doesn't turn a first reading into a heading" {
+  expect kinds("O 0 O LEW\nO O O\n? 0.4 0.3O\nl o.4 o.3\nO,6 O O\ntape 0.6 depth O.1 speed 0.2")
+    == ["distance O", "distance O", "distance ?", "distance l", "distance O", "distance tape"]
+  expect kinds("Site O\nO Burgo ford, 8 Jan\nat 2 o clock") == ["heading", "heading", "heading"]
+}
+
+test "a first reading with any one word spoiled is unreadable, whichever zeros became letters" {
+  for spoiled in 0..3 {
+    for smudge in ["?", "x", "edge", "--", "l.5", "0.4m", "1..2", "12000"] {
+      for zeros in 0..8 {
+        var written: List<Text> = ["0.6", "0", "-0.30"]
+        for i in 0..3 {
+          if ((zeros >> i) & 1) == 1 { written[i] = written[i].replace("0", "O") }
+        }
+
+        written[spoiled] = smudge
+        for gap in [" ", "\t", ", ", ";", " | "] {
+          expect read("Alder Creek\n" + written.join(gap))[1].is_unreadable()
+        }
+      }
+    }
+  }
+}
+
+test "three numbers make a title only in a line of ten words or more" {
+  expect kinds("Alder Creek at Highway 12 bridge, 8 Jan 2027") == ["distance Alder"]
+  expect kinds("Alder Creek at the Highway 12 bridge, 8 Jan 2027") == ["heading"]
+}
+
+test "every edge label starts a reading, and never a heading" {
+  label = each("LEW", "rew", "Lwe", "RWE:", "LB", "rb:")
+  expect kinds("{label}\n{label} 0.6\n{label} 0.6 0 0") == ["no distance", "no depth", "reading"]
+}
+
 test "spaces around a slash neither hide a spoiled first reading nor spoil a title" {
   spoiled = each("O 0.8 0.6/ 0.4", "O 0.8 0.6 / O.4", "Left bank 0 / 0.8 / 0.5")
   expect read(spoiled)[0].is_unreadable()

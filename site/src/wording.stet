@@ -79,8 +79,7 @@ fn why_unreadable(problem: Problem) -> Text {
 
 // On the screen, a letter O is nearly impossible to tell from a zero.
 fn lookalike_hint(word: Word) -> Str {
-  mended = Word { ..word, text: word.text.lower_ascii().replace("o", "0") }
-  if mended.is_numeric() and not word.is_numeric() { " It has a letter O in it." } else { "" }
+  if word.looks_numeric() and not word.is_numeric() { " It has a letter O in it." } else { "" }
 }
 
 fn quoted(word: Word) -> Text {

@@ -28,6 +28,13 @@ pub fn Word.pair(self) -> (Milli, Milli)? {
 
 pub fn Word.is_numeric(self) -> Bool { @number() is not none or @pair() is not none }
 
+// Whether it's a number, or would be one with a zero for each letter O. A small "o" alone is a
+// word.
+pub fn Word.looks_numeric(self) -> Bool {
+  (@has_digit() or @text.has('O'))
+    and Word { ..self, text: @text.lower_ascii().replace("o", "0") }.is_numeric()
+}
+
 // The word from its first letter or numeral. That's empty if it's all punctuation.
 pub fn Word.bare(self) -> Str { unicode.split_prefix_where(@text, is_punctuation).1 }
 
