@@ -28,15 +28,53 @@ pub fn read(notes: Str) -> List<Line> {
   // Every line comes back, in its place and exactly as it was written.
   claim result.map(line => line.text) == notes.lines()
   claim every i in 0..result.size { result[i].number == i + 1 }
+  claim every line in result {
+    if line.content is :reading(reading) { reading.line == line.number }
+  }
+
+  // A line is a heading just when it's a title, and there's no reading above it.
+  claim every i, line in result {
+    if words.of(line.text) returns apart {
+      if line.content is :heading { is_title(apart) and not has_a_reading(result[..i]) }
+    }
+  }
+
+  claim every i, line in result {
+    if words.of(line.text) returns apart {
+      if is_title(apart) and not line.text.has('/') and not has_a_reading(result[..i]) {
+        line.content is :heading
+      }
+    }
+  }
+
+  // Any other line that has a word before its "#" is either counted or unreadable.
+  claim every line in result {
+    if words.of(line.text) returns apart { (line.content is :blank | :comment) == apart.is_empty() }
+  }
 
   var lines = List<Line>(), has_begun = false
   for index, text in notes.lines() {
+    invariant has_begun == has_a_reading(lines)
+
     content = read_line(text, index + 1, has_begun)
     if content is :reading(_) { has_begun = true }
     lines.push(Line { number: index + 1, text, content })
   }
 
   lines
+}
+
+spec fn has_a_reading(lines: [Line]) -> Bool {
+  any line in lines { line.content is :reading(_) }
+}
+
+spec fn is_title(all: [Word]) -> Bool {
+  figures = all.count(word => word.looks_numeric())
+  all.size > 0
+    and not all[0].has_digit()
+    and not is_edge_label(all[0])
+    and (figures < 3 or 3 * figures < all.size)
+    and every i in 1..all.size { not (all[i - 1].looks_numeric() and all[i].looks_numeric()) }
 }
 
 pub fn Line.reading(self) -> Reading? {
@@ -46,9 +84,20 @@ pub fn Line.reading(self) -> Reading? {
 pub fn Line.is_unreadable(self) -> Bool { @content is :unreadable(_) }
 
 fn read_line(text: Str, line: Int, has_begun: Bool) -> Content {
+  claim if result is :reading(reading) { reading.line == line }
+  claim if words.of(text) returns apart {
+    (result is :blank | :comment) == apart.is_empty()
+      and if result is :heading {
+        is_title(apart) and not has_begun
+      } else {
+        has_begun or text.has('/') or not is_title(apart)
+      }
+  }
+
   apart = words.of(text)
+  prove if words.of(text) returns again { identical(again, apart) }
   first = apart.first() else return if text.has('#') { :comment } else { :blank }
-  has_label = edge_labels.has(first.text.trim_suffix(":").lower_ascii())
+  has_label = is_edge_label(first)
   start = if has_label { 1 } else { 0 }
 
   // A slash reaches over spaces only to pair two velocities, and not in a title or a remark.
@@ -61,9 +110,13 @@ fn read_line(text: Str, line: Int, has_begun: Bool) -> Content {
   :reading(reading)
 }
 
+fn is_edge_label(word: Word) -> Bool { edge_labels.has(word.text.trim_suffix(":").lower_ascii()) }
+
 // A title may have a date in it. But with two numbers in a row, or three among few words, it could
 // be a reading whose start was mistyped.
 fn is_heading(all: [Word]) -> Bool {
+  claim is_title(all) == (result and not is_edge_label(all[0]))
+
   is_number = all.map(word => word.looks_numeric())
   for i in 1..all.size {
     if is_number[i - 1] and is_number[i] { return false }

@@ -31,6 +31,9 @@ pub fn Word.is_numeric(self) -> Bool { @number() is not none or @pair() is not n
 // Whether it's a number, or would be one with a zero for each letter O. A small "o" alone is a
 // word.
 pub fn Word.looks_numeric(self) -> Bool {
+  claim if @is_numeric() { result }
+
+  if @is_numeric() { return true }
   (@has_digit() or @text.has('O'))
     and Word { ..self, text: @text.lower_ascii().replace("o", "0") }.is_numeric()
 }
