@@ -52,6 +52,11 @@ pub fn read(notes: Str) -> List<Line> {
     if words.of(line.text) returns apart { (line.content is :blank | :comment) == apart.is_empty() }
   }
 
+  // However words are told apart, a line that starts with a digit is never passed over.
+  claim every line in result {
+    if words.starts_with_figure(line.text.bytes) { line.content is :reading(_) | :unreadable(_) }
+  }
+
   var lines = List<Line>(), has_begun = false
   for index, text in notes.lines() {
     invariant has_begun == has_a_reading(lines)
@@ -85,6 +90,7 @@ pub fn Line.is_unreadable(self) -> Bool { @content is :unreadable(_) }
 
 fn read_line(text: Str, line: Int, has_begun: Bool) -> Content {
   claim if result is :reading(reading) { reading.line == line }
+  claim if words.starts_with_figure(text.bytes) { result is :reading(_) | :unreadable(_) }
   claim if words.of(text) returns apart {
     (result is :blank | :comment) == apart.is_empty()
       and if result is :heading {

@@ -63,7 +63,23 @@ pub fn Word.runs_on(self) -> Bool {
 
 // The words before any "#". A comma is a decimal mark if that makes its word a number, as in
 // "1,5 0,42 0,3". Otherwise it separates words, as in "1.5,0.42,0.3".
-pub fn of(line: Str) -> List<Word> { split_line(line, Span { start: 0, end: 0 }) }
+pub fn of(line: Str) -> List<Word> {
+  claim if starts_with_figure(line.bytes) { opens_with_digit(result) }
+
+  split_line(line, Span { start: 0, end: 0 })
+}
+
+// The first thing after any spaces and tabs is a digit.
+pub spec fn starts_with_figure(text: [u8]) -> Bool {
+  first = text.first() else return false
+  if first is ' ' | '\t' { starts_with_figure(text[1..]) } else { first is '0'..='9' }
+}
+
+pub spec fn opens_with_digit(all: [Word]) -> Bool {
+  all.size > 0 and starts_with_digit(all[0].text.bytes)
+}
+
+spec fn starts_with_digit(text: [u8]) -> Bool { text.size > 0 and text[0] is '0'..='9' }
 
 // The words that the line would have if there were no spaces around its first slash. Those spaces
 // stay in the slash's word, so that it's still what was written.
@@ -75,9 +91,21 @@ pub fn joined_at_slash(line: Str) -> List<Word>? {
 }
 
 fn split_line(line: Str, unbroken: Span) -> List<Word> {
+  claim if unbroken.start == unbroken.end and starts_with_figure(line.bytes) {
+    opens_with_digit(result)
+  }
+
   whole = Word { text: line.cut('#').0, start: 0 }
   var words = List<Word>()
-  for chunk in split(whole, (at, char) => is_gap(char) and not unbroken.has(at)) {
+  proof figure_outlasts_a_comment(line.bytes, whole.text.size)
+  chunks = split(whole, (at, char) => is_gap(char) and not unbroken.has(at))
+  for done, chunk in chunks {
+    invariant if done == 0 {
+      words.is_empty()
+    } else if opens_with_digit(chunks) {
+      opens_with_digit(words)
+    }
+
     word = Word { text: chunk.text.trim_suffix(","), start: chunk.start }
     if word.is_numeric() {
       words.push(word)
@@ -87,6 +115,13 @@ fn split_line(line: Str, unbroken: Span) -> List<Word> {
   }
 
   words
+}
+
+proof fn figure_outlasts_a_comment(line: [u8], end: Int) {
+  require 0 <= end <= line.size and (end == line.size or line[end] == '#')
+  claim if starts_with_figure(line) { starts_with_figure(line[..end]) }
+
+  if end > 0 { figure_outlasts_a_comment(line[1..], end - 1) }
 }
 
 fn is_gap(char: Char) -> Bool { is_space(char) or char is ';' | '|' }
@@ -102,8 +137,28 @@ fn is_punctuation(char: Char) -> Bool {
 }
 
 fn split(whole: Word, is_separator: fn(Int, Char) -> Bool) -> List<Word> {
+  spec keeps_digits = every at: Int {
+    every char: Char { char is not '0'..='9' or not is_separator(at, char) }
+  }
+
+  spec drops_spaces = every at: Int { is_separator(at, ' ') and is_separator(at, '\t') }
+  spec finds_figure = keeps_digits
+    and (starts_with_digit(whole.text.bytes)
+      or (drops_spaces and starts_with_figure(whole.text.bytes)))
+  claim if finds_figure { opens_with_digit(result) }
+
   var words = List<Word>(), current = Word { text: "", start: whole.start }
   for char in whole.text.chars {
+    invariant if finds_figure {
+      if words.any(word => not word.text.is_empty()) {
+        opens_with_digit(words.filter(word => not word.text.is_empty()))
+      } else if current.text.is_empty() {
+        starts_with_digit(_rest.bytes) or (drops_spaces and starts_with_figure(_rest.bytes))
+      } else {
+        starts_with_digit(current.text.bytes)
+      }
+    }
+
     if is_separator(current.span().end, char) {
       next = Word { text: "", start: current.span().end + "{char}".size }
       words.push(replace(edit current, next))
