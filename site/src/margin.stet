@@ -19,6 +19,24 @@ pub data Row {
 }
 
 pub fn rows(reviewed: Review) -> List<Row> {
+  claim result.size == reviewed.lines.size
+  claim every i, row in result { row.line == reviewed.lines[i] }
+
+  // A row has all of its own line's marks and no others, and likewise its strip.
+  claim every i, row in result {
+    row.findings == reviewed.marks.filter(mark => mark.line == i + 1).map(mark => mark.finding)
+  }
+
+  claim every portion in reviewed.discharge.portions {
+    result.get(portion.strip.reading.line - 1)?.portion is not none
+  }
+
+  claim every i, row in result {
+    if row.portion is some(portion) {
+      portion.strip.reading.line == i + 1 and reviewed.discharge.portions.has(portion)
+    }
+  }
+
   var all = reviewed.lines.map(line => Row { number: line.number, line })
   for mark in reviewed.marks { all[mark.line - 1].findings.push(mark.finding) }
 
@@ -47,9 +65,14 @@ fn worst(findings: [Finding]) -> Level? {
 
 // The line's own text, in pieces, so that the words in doubt can be coloured.
 pub fn Row.pieces(self) -> List<Piece> {
+  claim result.flat_map(piece => piece.text.bytes) == @line.text.bytes
+
   var pieces = List<Piece>(), done = 0
   doubtful = @findings.filter_map(finding => span_of(finding, @line))
   for span in Set.of(doubtful.sorted_by(span => span.start)) {
+    invariant 0 <= done <= @line.text.size
+      and pieces.flat_map(piece => piece.text.bytes) == @line.text.bytes[..done]
+
     level = worst(@findings.filter(finding => span_of(finding, @line) == span))
     pieces.push(Piece { text: @line.text[done..span.start], level: none })
     pieces.push(Piece { text: @line.text[span.start..span.end], level })

@@ -42,6 +42,15 @@ pub fn of(text: Str, units: Units) -> Review {
     }
   }
 
+  // No other strip is.
+  claim every mark in result.marks {
+    if mark.finding is :overloaded(share) {
+      share.abs() > 100 and any portion in result.discharge.portions {
+        portion.share == share and portion.strip.reading.line == mark.line
+      }
+    }
+  }
+
   // A distance that runs backward is marked, even if its line says "checked", and keeps her in the
   // river. A tape that's in order gets no such mark.
   spec waded = tape.waded(result.lines.filter_map(line => line.reading()))
@@ -108,6 +117,8 @@ fn verdict_on(found: [Mark], measured: Discharge) -> Verdict {
 
 // The marks that question what was written, in the order of their lines.
 pub fn Review.queries(self) -> List<Mark> {
+  claim every mark in @marks { result.has(mark) == (mark.finding is not :overloaded(_)) }
+
   @marks.filter(mark => mark.finding is not :overloaded(_)).sorted_by(mark => mark.line)
 }
 

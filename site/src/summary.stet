@@ -33,6 +33,9 @@ fn work_left(reviewed: Review) -> Text {
 
 // Why the discharge can't be taken at face value, if it can't.
 pub fn caveat(reviewed: Review) -> Text? {
+  claim reviewed.discharge.is_incomplete
+    == (result is some(label) and label.starts_with("Incomplete"))
+
   if reviewed.discharge.is_incomplete {
     unreadable = reviewed.lines.count(line => line.is_unreadable())
     return "Incomplete: {unreadable.with_noun("line", "lines")} unreadable"
