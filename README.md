@@ -39,7 +39,8 @@ The notes stay in your browser, and are there after a reload. Once it's been ope
 
 - The discharge is by the mid-section method, with the readings in the tape's order, which may count up or down. No flow is assumed beyond the first and last readings.
 - Readings at one distance, as at a sheer bank or a pier, stay in the order that they're written in. At either end of the tape a dry one goes outside, so the wet one keeps the strip.
-- The thresholds are the page's own, and its **Thresholds** tab lists them. A strip is amber over 10% of the discharge and red over 15%. A slipped decimal is suspected at four times the neighbours, or a quarter of them. A mistake that leaves a plausible number gets past it.
+- The thresholds are the page's own, and its **Thresholds** tab lists them. A strip is amber over 10% of the discharge and red over 15%. A mistake that leaves a plausible number gets past it.
+- A slipped decimal is suspected at four times the neighbours and over one and a half times the crossing's median, or at a quarter of them and under half the median. A small value beside a bank, or where the current turns, is left alone. Of the first two readings from a bank either could be the slip, so both may be marked.
 - A doubtful line is counted as it's written, and the total says so. An unreadable line is left out, and its neighbours' strips widen over the gap.
 - A negative depth, a fourth number, or a number of 10,000 or more makes a line unreadable. Numbers are read to three decimals.
 - Shares are of the net discharge, so an eddy's is negative. If the discharge is zero, there are none.

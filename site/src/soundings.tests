@@ -31,6 +31,17 @@ test "a slip starts at four times" {
   expect found("0 .4 1.6 .4 0").size == 1 and found("0 .4 .1 .4 0").size == 1
 }
 
+test "a slip is also over one and a half times the usual size, or under half of it" {
+  expect found(".1 .6 .1 0 .4 .4 .4") == [] and found(".8 .8 .2 .8 .8 0 .4 .4 .4 .4") == []
+  expect found(".1 .601 .1 0 .4 .4 .4") == [(2, :slipped(:depth, 60))]
+  expect found(".8 .8 .199 .8 .8 0 .4 .4 .4 .4") == [(3, :slipped(:depth, 1990))]
+}
+
+test "by a bank, either of two depths could be the slip, so both are marked" {
+  expect found("0 .46 .03 .3 .3 .3 0") == [(2, :slipped(:depth, 46)), (3, :slipped(:depth, 300))]
+  expect found("0 1.2 .1 .4 .5 .4 0") == [(2, :slipped(:depth, 120)), (3, :slipped(:depth, 1000))]
+}
+
 test "what can be waded depends on the units" {
   expect found("0 2 2.1 0") == [(3, :beyond_wading(:depth))]
   expect found("0 1 1 0", velocities: "0 3 3.1 0") == [(3, :beyond_wading(:velocity))]
