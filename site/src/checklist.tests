@@ -60,3 +60,42 @@ test "a line with several doubts has an item for each, and is counted once" {
   expect tab.texts(css("mark")) == ["17", "4.2"] and tab.is_visible("Wide gap +3")
   expect tab.texts(css(".verdict p")) == ["1 line to check, and 1 strip carrying too much flow."]
 }
+
+test "each amber doubt names itself, colours its own number, and can be vouched for" {
+  (line, written, title, doubted) = each(
+    ("11 0 0", "11 0 0\n11.0 0 0", "Repeated distance", "11.0"),
+    ("11 0 0", "11 0.5 0\n16 0 0", "Wide gap", "16"),
+    ("11 0 0", "11 0.5 0\n12 0.2 -0.01", "No water’s edge", ""),
+    ("11 0 0", "11 0.0 0.1", "No depth?", "0.0"),
+    ("5 0.5 0.4", "5 0.5 4.0", "Slipped decimal?", "4.0"),
+    ("5 0.5 0.4", "4.5 0.5 1\n5 0.5 3.1", "Too fast to wade", "3.1"),
+    ("5 0.5 0.4", "4.5 1 0.4\n5 2.1 0.4", "Too deep to wade", "2.1"),
+    ("5 0.5 0.4", "5 0.5 -0.4", "Stray minus?", "-0.4"),
+    ("5 0.5 0.4", "5 0.5 0.00", "No current?", "0.00"),
+  )
+  tab = open_tab("/")
+  tab.type("Gauging notes", even_crossing().replace(line, written))
+  expect tab.texts(css(".queries [data-level=amber] strong")) == [title]
+  expect tab.texts(css("mark[data-level=amber]")).join(" ") == doubted
+  tab.type("Gauging notes", even_crossing().replace(line, "{written} checked"))
+  expect tab.count(css(".queries")) == 0
+}
+
+test "an overloaded eddy gets the same advice as a strip that runs downstream" {
+  tab = open_tab("/")
+  tab.type("Gauging notes", "0 0 0\n1 1 0.6\n2 1 -0.2\n3 0 0")
+  expect tab.texts(css(".spots li")) == ["0.50 m", "1.50 m", "2.50 m"]
+  expect tab.texts(css(".more .remedy")) == [
+    "150.0% of the discharge rests on this reading. Measure at 0.50 m and 1.50 m.",
+    "50.0% of the discharge rests on this reading. Measure at 1.50 m and 2.50 m.",
+  ]
+}
+
+test "an overloaded strip with no room beside it is to be repeated" {
+  tab = open_tab("/")
+  tab.type("Gauging notes", "0 0 0\n0.019 1 1\n0.038 0 0")
+  expect tab.count(css(".spots li")) == 0
+  expect tab.texts(css(".more .remedy")) == [
+    "100.0% of the discharge rests on this reading. There’s no room for another beside it, so repeat it.",
+  ]
+}

@@ -9,6 +9,13 @@ test "bars share one scale, and an eddy's points the other way" {
   expect bars[0] is none and bars[2] is none
 }
 
+test "bars start from zero, even when no strip is still" {
+  expect rows_of("0 1 0.2\n2 1 0.8").filter_map(row => row.bar)
+    == [Bar { left: 0.0, width: 25.0 }, Bar { left: 0.0, width: 100.0 }]
+  expect rows_of("0 1 -0.2\n2 1 -0.8").filter_map(row => row.bar)
+    == [Bar { left: 75.0, width: 25.0 }, Bar { left: 0.0, width: 100.0 }]
+}
+
 test "however the sample is mistyped, a row's pieces spell its line" (typos: List<(u16, Text)>) {
   var text = Text(sample.notes)
   for (place, typed) in typos {

@@ -38,6 +38,13 @@ test "flows that cancel have no shares" {
   expect tab.texts(css(".sum .figures span")) == ["0.000", "–"]
 }
 
+test "a river that runs upstream on the whole still has shares" {
+  tab = open_tab("/")
+  tab.type("Gauging notes", "0 1 -0.6\n2 1 0.2")
+  expect tab.texts(css(".share")) == ["150.0%", "−50.0%"]
+  expect tab.texts(css(".sum .figures span")) == ["−0.4000", "100.0%"]
+}
+
 test "mending a line takes its mark away" {
   tab = open_tab("/")
   tab.type("Gauging notes", sample.notes.replace("0.052", "0.52"))

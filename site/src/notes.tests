@@ -40,6 +40,11 @@ test "two velocities with a slash between them are averaged" {
   expect not reading_of("3 0.9 0.62").is_mean
 }
 
+test "a mean's fourth decimal is rounded as a written one is" {
+  expect reading_of("3 0.9 0.621/0.47").velocity == 546
+  expect reading_of("3 0.9 -0.621/-0.47").velocity == -546
+}
+
 test "a line that can't be read says why" {
   expect kinds("1.5\n1.5 0.4\nO.5 0.4 0.3\n1.5 ? 0.3\n1.5 0.4 0.3O\n1.5 -0.4 0.3\n1.5 0. 4 0.3")
     == [

@@ -37,3 +37,12 @@ test "with no readings there's no total, and with one there's no flow" {
   expect tab.texts(css(".verdict *"))
     == ["No downstream flow", "One reading has no width. Add the rest."]
 }
+
+test "a spoiled first reading makes the total incomplete, and a heading doesn't" {
+  tab = open_tab("/")
+  tab.type("Gauging notes", "Alder Creek, 8 Jan 2027\n" + even_crossing())
+  expect tab.texts(css(".discharge p")) == ["2.000 m³/s"] and tab.texts(css(".tag")) == ["Heading"]
+  tab.type("Gauging notes", "? 0.4 0.3O\n" + even_crossing())
+  expect tab.texts(css(".discharge p")) == ["2.000 m³/s", "Incomplete: 1 line unreadable"]
+  expect tab.texts(css(".tag")) == ["Unreadable"] and tab.is_visible("Keep your waders on")
+}
