@@ -11,6 +11,10 @@ import ./session
 // There's often no signal on a riverbank.
 const config = site.Config { base: "./", offline: site.Offline { files: ["icon.svg"] } }
 
+// Wherever a button for one of these is put, it can't throw her notes away without the check.
+claim before session.show_sample() { toolbar.may_discard returned true }
+claim before toolbar.start_afresh() { toolbar.may_discard returned true }
+
 view Page() {
   <div class="dark instrument" on.paste={start_from(event)}>
     <header class="masthead">

@@ -1,3 +1,4 @@
+import random
 import test_tabs { css, open_tab }
 import ./helpers { even_crossing }
 import ./sample
@@ -83,4 +84,66 @@ test "a paste outside the notes starts a crossing, but never replaces hers" {
   tab.paste("Metres", even_crossing())
   tab.paste("Metres", "1 1 1\n2 2 2")
   expect tab.value("Gauging notes") == even_crossing()
+}
+
+test "one pasted line is added to the sample, and doesn't replace it" {
+  tab = open_tab("/")
+  tab.paste("Gauging notes", " checked")
+  expect tab.value("Gauging notes") == sample.notes + " checked"
+}
+
+type Action =
+  | type_notes
+  | paste_outside
+  | choose(Units)
+  | reload
+  | clear(agrees: Bool)
+  | show_sample(agrees: Bool)
+
+const actions: List<Action> = [
+  :type_notes, :paste_outside, :choose(:feet), :choose(:metres), :reload, :clear(true),
+  :clear(false), :show_sample(true), :show_sample(false),
+]
+
+test "two tabs that take turns change the notes only as she asks" {
+  set_time_limit(120s)
+  var rng = random.new(each(1, 2, 3, 4)), turns = actions + actions
+  rng.shuffle(edit turns)
+  tabs = [open_tab("/"), open_tab("/")]
+  var notes = Text(sample.notes)
+  for turn, action in turns {
+    tab = tabs[rng.below(2)]
+    untidy = "\n  LEW\t{turn}\t0\t0 \n\n12;0,40;.3 <b>rock</b> 🐟\n ??? \n"
+    are_hers = notes != sample.notes and notes != ""
+    match action {
+      :type_notes => {
+        tab.type("Gauging notes", untidy)
+        notes = untidy
+      }
+      :paste_outside => {
+        tab.paste("Metres", untidy)
+        if not are_hers { notes = untidy }
+      }
+      :choose(units) => tab.click(units.label)
+      :reload => tab.reload()
+      :clear(agrees) => {
+        tab.click("New crossing")
+        if are_hers {
+          tab.click(if agrees { "Discard" } else { "Keep them" })
+        }
+
+        if agrees or not are_hers { notes = "" }
+      }
+      :show_sample(agrees) => if notes != sample.notes {
+        tab.click("Sample")
+        if are_hers {
+          tab.click(if agrees { "Discard" } else { "Keep them" })
+        }
+
+        if agrees or not are_hers { notes = sample.notes }
+      }
+    }
+
+    for either in tabs { expect either.value("Gauging notes") == notes }
+  }
 }
