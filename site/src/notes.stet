@@ -101,7 +101,6 @@ fn read_line(text: Str, line: Int, has_begun: Bool) -> Content {
   }
 
   apart = words.of(text)
-  prove if words.of(text) returns again { identical(again, apart) }
   first = apart.first() else return if text.has('#') { :comment } else { :blank }
   has_label = is_edge_label(first)
   start = if has_label { 1 } else { 0 }

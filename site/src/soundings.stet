@@ -6,6 +6,7 @@ import ./numbers
 
 // `along` has to be in the tape's order.
 pub fn check(along: [Reading], units: Units) -> List<Mark> {
+  // The review's claims rely on this check adding no other kind of mark.
   claim every mark in result { mark.finding.field() is some(:depth | :velocity) }
 
   depths = check_column(:depth, along.map(reading => Int(reading.depth)), units.deepest)

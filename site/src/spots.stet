@@ -44,6 +44,7 @@ pub fn across(measured: Discharge) -> List<Milli> {
 
   var found = List<Milli>()
   for done, portion in portions {
+    // Only the last spot can be in the gap before this strip, so only that one can come up again.
     invariant is_rising(found)
     invariant if found.last() is some(last) {
       done > 0
@@ -58,16 +59,6 @@ pub fn across(measured: Discharge) -> List<Milli> {
     invariant every earlier in portions[..done] {
       if needs_a_spot(earlier) {
         any spot in found { narrows(spot, earlier.strip) }
-      }
-    }
-
-    invariant every spot in found {
-      any earlier in portions { needs_a_spot(earlier) and narrows(spot, earlier.strip) }
-    }
-
-    invariant every earlier in portions[..done] {
-      if beside(earlier) returns own {
-        every spot in own { found.has(spot) }
       }
     }
 

@@ -92,16 +92,14 @@ fn out_of_order(readings: [Reading], direction: Int) -> List<Mark> {
   }
 
   for i, reading in readings {
+    // Each reading is kept or marked, and the rest of a longest run can still be reached.
     invariant found.size + longest - to_keep == i
     invariant to_keep <= 0 or any next in i..readings.size {
       runs[next] >= to_keep
         and if last_kept is some(kept) { not goes_back(kept, readings[next].distance, direction) }
     }
 
-    invariant every mark in found {
-      is_about_order(mark) and any it in readings { it.line == mark.line }
-    }
-
+    // The readings that were kept are in order, and end at `last_kept`.
     invariant every later in 0..i {
       every earlier in 0..later {
         if goes_back(readings[earlier].distance, readings[later].distance, direction) {
@@ -134,6 +132,7 @@ fn out_of_order(readings: [Reading], direction: Int) -> List<Mark> {
   found
 }
 
+// No readings in order outnumber the run that starts at the first of them.
 proof fn picks_fit_their_run(
   picks: [Int],
   readings: [Reading],
@@ -170,6 +169,7 @@ fn longest_rises(values: [Int]) -> List<Int> {
   // best_starts[n] is the highest value so far from which n + 1 can be picked.
   var best_starts = List<Int>(), lengths = List.filled(values.size, 0)
   for i, value in reverse values {
+    // The lengths from here to the end are settled.
     invariant lengths.size == values.size and are_longest_rises(lengths, values, i)
     invariant every n in 0..best_starts.size {
       every m in 0..n { best_starts[m] >= best_starts[n] }
@@ -181,12 +181,6 @@ fn longest_rises(values: [Int]) -> List<Int> {
 
     invariant every n in 0..best_starts.size {
       any j in i..values.size { lengths[j] == n + 1 and values[j] == best_starts[n] }
-    }
-
-    invariant if never_falls {
-      best_starts.size == values.size - i
-        and (every start in best_starts { start >= values[i] })
-        and every j in i..values.size { lengths[j] == values.size - j }
     }
 
     followers = best_starts.partition_point(start => start >= value)
@@ -218,6 +212,7 @@ spec fn are_longest_rises(lengths: [Int], values: [Int], from: Int) -> Bool {
 }
 
 pub fn check_spacing(strips: [Strip]) -> List<Mark> {
+  // The review's claims rely on this check adding no other kind of mark.
   claim every mark in result { mark.finding is :repeated(_) | :wide_gap(_, _) }
 
   usual = numbers.usual_size(strips.map(strip => strip.after - strip.reading.distance))

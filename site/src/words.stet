@@ -97,7 +97,6 @@ fn split_line(line: Str, unbroken: Span) -> List<Word> {
 
   whole = Word { text: line.cut('#').0, start: 0 }
   var words = List<Word>()
-  proof figure_outlasts_a_comment(line.bytes, whole.text.size)
   chunks = split(whole, (at, char) => is_gap(char) and not unbroken.has(at))
   for done, chunk in chunks {
     invariant if done == 0 {
@@ -115,13 +114,6 @@ fn split_line(line: Str, unbroken: Span) -> List<Word> {
   }
 
   words
-}
-
-proof fn figure_outlasts_a_comment(line: [u8], end: Int) {
-  require 0 <= end <= line.size and (end == line.size or line[end] == '#')
-  claim if starts_with_figure(line) { starts_with_figure(line[..end]) }
-
-  if end > 0 { figure_outlasts_a_comment(line[1..], end - 1) }
 }
 
 fn is_gap(char: Char) -> Bool { is_space(char) or char is ';' | '|' }
