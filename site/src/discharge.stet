@@ -59,6 +59,12 @@ pub fn of(lines: [Line]) -> Discharge {
     strips_of(result).map(strip => strip.reading),
     lines.filter_map(line => line.reading()),
   )
+  claim every line in lines {
+    if line.content is :reading(reading) {
+      strips_of(result).map(strip => strip.reading).has(reading)
+    }
+  }
+
   claim strips.has_banks_outermost(strips_of(result).map(strip => strip.reading))
 
   cut = strips.cut(lines.filter_map(line => line.reading()))

@@ -83,6 +83,12 @@ spec fn is_title(all: [Word]) -> Bool {
 }
 
 pub fn Line.reading(self) -> Reading? {
+  claim if result is some(reading) {
+    @content == :reading(reading)
+  } else {
+    @content is not :reading(_)
+  }
+
   if @content is :reading(reading) { reading } else { none }
 }
 

@@ -20,6 +20,7 @@ pub type Review {
 
 pub fn of(text: Str, units: Units) -> Review {
   claim result.lines.map(line => line.text) == text.lines()
+  claim identical(result.lines, notes.read(text))
   claim identical(result.discharge, discharge.of(result.lines))
 
   // An unreadable line is marked, and the total is incomplete just when there is one.
