@@ -50,14 +50,19 @@ The notes stay in your browser, and are there after a reload. Once it's been ope
 
 | Rule | Proved | Only tested |
 |-|-|-|
-| The strips add up | The rounded flows add up to exactly the rounded discharge, and the shares to 100.0% unless that's zero. The discharge is the exact sum, rounded to the nearest, and each flow is off by less than one in its last digit. Each line that's read has one strip, and the strips leave no gap or overlap. | A strip's formula, the size of each share, the area and mean velocity, and printing the figures |
-| An eddy subtracts | An upstream strip's flow is never positive, and a downstream one's is never negative. | That it subtracts the right amount |
-| An unreadable line shows | Each unreadable line is marked, and the total is incomplete just when there is one. | Reading the numbers, and telling which lines are unreadable, including that a number straight after the velocity is never dropped |
-| The text is never altered | The review holds every line, in order and as it was written. | The text box, the coloured copy and saving. As in any text box, line endings become `\n` |
-| An overloaded strip gets a suggestion | Each strip with a share over 10.0% is marked. It gets a place to measure, strictly between its reading and a neighbour, unless both gaps are under 0.02. | That the place is a round number near the middle, and the combined list of places |
-| Nobody leaves too early | The verdict is clear just when there are no marks and the discharge is positive, and never when it's incomplete. | All the other checks, such as for backward distances and slipped decimals |
+| The strips add up | The rounded flows add up to exactly the rounded discharge. Each flow is its strip's width times its depth times its velocity, off by less than one in its last digit, and the discharge is their exact sum, rounded to the nearest. Each line that's read has one strip, and the strips leave no gap or overlap. At an end of the tape, a dry reading never takes a wet one's strip. | Other readings that share a distance, how many decimals to show, the area and mean velocity, and printing the figures |
+| An eddy subtracts | An upstream strip's flow is never positive, and a downstream one's is never negative. The formula takes the velocity with its sign, so an eddy subtracts all that it carries. | Reading the minus sign |
+| A share is its strip's | Each share is less than 0.1% from its strip's exact part of the discharge, and they add up to 100.0%. If the discharge rounds to zero, there are none. | The length of the bars |
+| An unreadable line shows | Each unreadable line is marked, and the total is labelled incomplete just when there is one. A line that starts with a digit, after any spaces or tabs, is always either counted or unreadable. So is any other line with a word before its `#`, unless it's a heading. | Splitting a line into words, reading the numbers, and telling a reading from an unreadable line, including that a number straight after the velocity is never dropped |
+| A heading hides no reading | A heading has no reading above it, and couldn't be a spoiled one by the rule under **Using it**. Each line that meets both conditions and has no slash is a heading. | Which words have a digit, are numbers or are edge labels, and that a title with a slash is accepted |
+| A backward distance is marked | Leaving out `extra` lines, a tape that only counts up, or only down, gets no mark for its order. Any other tape gets one, even if it's `checked`, and the waders stay on. The lines without such a mark are in order, and no other choice would mark fewer. | Which of two equally likely lines is blamed, whether it "runs backward" or "jumps ahead", and reading the word `extra` |
+| The text is never altered | The review holds every line, in order and as it was written, and a line's coloured pieces spell it exactly. **Sample** and **New crossing** only go ahead once the check on discarding has passed. | That the check asks her, pasting, the text box and saving. As in any text box, line endings become `\n` |
+| An overloaded strip gets a suggestion | Just the strips shown with over 10.0% are marked for it, in red if that's over 15.0%. The list of places to measure has one for each, strictly between its reading and a neighbour, unless both gaps are under 0.02. It has every place that a strip's advice names, in order along the tape. No place is repeated, already measured, or away from an overloaded strip. The advice names whole hundredths, within a tenth of the gap from its middle, or 0.005 if that's more. | Which side of the strip gets a place, or whether both do, and that it's the roundest number |
+| Nobody leaves too early | The verdict is clear just when there are no marks and the discharge is positive. It's never clear when the total is incomplete, or when a strip has 10.1% or more before rounding. Each mark reaches its own line's row in the margin. | The checks for slipped decimals, gaps, repeats, edges, wading limits and odd currents, and that `checked` settles them. All but repeats are compared with a plain model |
 
-The proofs are about calls that return, and don't cover what's drawn. Page tests read back the figures, marks, bars and cross-section. Opening without a signal was tried by hand, and has no test.
+The proofs are about calls that return, and don't cover what's drawn. The one on discarding relies on Stet's experimental model of a page. Page tests read back the figures, marks, bars and cross-section. Opening without a signal was tried by hand, and has no test.
+
+None of these rules rests on a check at run time. Overflows and indexes that aren't proved safe are checked as the page runs, and tests try the largest numbers and drawn text.
 
 ## The code
 
