@@ -59,6 +59,12 @@ pub fn of(text: Str, units: Units) -> Review {
   claim tape.is_in_order(waded) == every mark in result.marks { not tape.is_about_order(mark) }
   claim tape.is_in_order(waded) or result.verdict == :stay
 
+  // Nobody is sent home with a strip that may have been laid over a pier.
+  spec cut = result.discharge.portions.map(portion => portion.strip)
+  claim every strip in cut {
+    if tape.has_unknown_side(strip, cut) { result.verdict != :clear }
+  }
+
   // Nobody is sent home with a mark on the page, or with a total that's incomplete or isn't a flow.
   claim (result.verdict == :clear) == (result.marks.is_empty() and result.discharge.total > 0)
   claim if result.discharge.is_incomplete { result.verdict == :stay }

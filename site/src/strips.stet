@@ -76,17 +76,21 @@ fn outward(reading: Reading, near_end: Milli, far_end: Milli) -> Int {
 }
 
 // Of two readings at one end of the tape, the outer one has no width. That's never water if the
-// other is dry.
+// other is dry, and never carries flow if the other carries none.
 pub spec fn has_banks_outermost(along: [Reading]) -> Bool {
   if along.size == 0 { return true }
   (near, far) = (along[0], along[along.size - 1])
   near.distance == far.distance or every reading in along {
-    if reading.depth == 0 {
-      (reading.distance != near.distance or near.depth == 0)
-        and (reading.distance != far.distance or far.depth == 0)
-    }
+    (reading.distance != near.distance or may_stand_outside(near, reading))
+      and (reading.distance != far.distance or may_stand_outside(far, reading))
   }
 }
+
+spec fn may_stand_outside(outer: Reading, inner: Reading) -> Bool {
+  (outer.depth == 0 or inner.depth > 0) and (is_slack(outer) or not is_slack(inner))
+}
+
+pub spec fn is_slack(reading: Reading) -> Bool { reading.depth == 0 or reading.velocity == 0 }
 
 // The strips cover the tape from the first reading to the last, with no gap and no overlap.
 pub spec fn tiles(strips: [Strip]) -> Bool {

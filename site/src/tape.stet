@@ -3,7 +3,7 @@ import ./limits
 import ./marks { Mark }
 import ./notes { Reading }
 import ./numbers
-import ./strips { Strip }
+import ./strips { Strip, is_slack }
 
 // Marks the fewest lines that leave the rest in order, so that one wild distance doesn't condemn
 // all those after it. The tape may count up or down, since a crossing can start from either bank.
@@ -209,6 +209,18 @@ spec fn are_longest_rises(lengths: [Int], values: [Int], from: Int) -> Bool {
         values[next] >= values[i] and lengths[next] == lengths[i] - 1
       })
   }
+}
+
+// A reading that was taken afterward shares a distance in mid-river with another, and just one of
+// them carries flow. Nothing in the notes says which side of that distance the flow is on.
+pub spec fn has_unknown_side(strip: Strip, all: [Strip]) -> Bool {
+  here = strip.reading
+  here.is_extra
+    and all.size > 0
+    and all[0].reading.distance < here.distance < all[all.size - 1].reading.distance
+    and any other in all {
+      other.reading.distance == here.distance and is_slack(other.reading) != is_slack(here)
+    }
 }
 
 pub fn check_spacing(strips: [Strip]) -> List<Mark> {
