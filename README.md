@@ -38,19 +38,19 @@ The notes stay in your browser, and are there after a reload. Once it's been ope
 ## What it decides for itself
 
 - The discharge is by the mid-section method, with the readings in the tape's order, which may count up or down. No flow is assumed beyond the first and last readings.
-- Readings at one distance, as at a sheer bank or a pier, stay in the order that they're written in. At either end of the tape a dry one goes outside, so the wet one keeps the strip.
+- Readings at one distance, as at a sheer bank or a pier, stay in the order that they're written in. At either end of the tape a dry or still one goes outside, so the one with flow keeps the strip. Anywhere else, if one has flow and another has none, any that says `extra` is marked red until it's put in its place.
 - The thresholds are the page's own, and its **Thresholds** tab lists them. A strip is amber over 10% of the discharge and red over 15%. A mistake that leaves a plausible number gets past it.
 - A slipped decimal is suspected at four times the neighbours and over one and a half times the crossing's median, or at a quarter of them and under half the median. A small value beside a bank, or where the current turns, is left alone. Of the first two readings from a bank either could be the slip, so both may be marked.
 - A doubtful line is counted as it's written, and the total says so. An unreadable line is left out, and its neighbours' strips widen over the gap.
 - A negative depth, a fourth number, or a number of 10,000 or more makes a line unreadable. Numbers are read to three decimals.
 - Shares are of the net discharge, so an eddy's is negative. If the discharge is zero, there are none.
-- `checked` doesn't settle an overloaded strip, or a distance that's out of order.
+- `checked` doesn't settle an overloaded strip, a distance that's out of order, or an `extra` reading at a pier's face.
 
 ## The rules that it keeps
 
 | Rule | Proved | Only tested |
 |-|-|-|
-| The strips add up | The rounded flows add up to exactly the rounded discharge. Each flow is its strip's width times its depth times its velocity, off by less than one in its last digit, and the discharge is their exact sum, rounded to the nearest. Each line that's read has one strip, and the strips leave no gap or overlap. At an end of the tape, a dry reading never takes a wet one's strip. | Other readings that share a distance, how many decimals to show, the area and mean velocity, and printing the figures |
+| The strips add up | The rounded flows add up to exactly the rounded discharge. Each flow is its strip's width times its depth times its velocity, off by less than one in its last digit, and the discharge is their exact sum, rounded to the nearest. Each line that's read has one strip, and the strips leave no gap or overlap. At an end of the tape, the outermost reading is a dry or still one, if there's one at that distance. The verdict is never clear with an `extra` reading at a pier's face. | That other readings at one distance keep their order, how many decimals to show, the area and mean velocity, and printing the figures |
 | An eddy subtracts | An upstream strip's flow is never positive, and a downstream one's is never negative. The formula takes the velocity with its sign, so an eddy subtracts all that it carries. | Reading the minus sign |
 | A share is its strip's | Each share is less than 0.1% from its strip's exact part of the discharge, and they add up to 100.0%. If the discharge rounds to zero, there are none. | The length of the bars |
 | An unreadable line shows | Each unreadable line is marked, and the total is labelled incomplete just when there is one. A line that starts with a digit, after any spaces or tabs, is always either counted or unreadable. So is any other line with a word before its `#`, unless it's a heading. | Splitting a line into words, reading the numbers, and telling a reading from an unreadable line, including that a number straight after the velocity is never dropped |

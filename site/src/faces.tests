@@ -16,6 +16,7 @@ test "a reading at a pier's face has to be in its place before she can leave" wi
   tab.type("Gauging notes", "{near}{far}10 0.8 0.5 extra checked")
   expect tab.texts(css(".verdict strong")) == ["Keep your waders on"]
   expect tab.texts(css(".queries .place")) == ["Line 24, at 10.00 m"]
+  expect tab.texts(css(".queries strong")) == ["Which side?"] and tab.texts(css("mark")) == ["10"]
 
   tab.type("Gauging notes", "{near}10 0.8 0.5\n{far}")
   expect tab.texts(css(".discharge p")) == ["7.600 m³/s"] and tab.is_visible("Waders off")

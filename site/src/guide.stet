@@ -24,8 +24,9 @@ pub view Thresholds() {
     </dd>
     <dt>"The tape"</dt>
     <dd>
-      "Red for a distance that’s out of order. Amber for a repeat, or a gap over "
-      "{limits.gap_ratio} times the usual one. The tape may count up or down."
+      "Red for a distance that’s out of order, or an extra reading at a pier’s face. "
+      "Amber for a repeat, or a gap over {limits.gap_ratio} times the usual one. "
+      "The tape may count up or down."
     </dd>
     <dt>"Wading"</dt>
     <dd>

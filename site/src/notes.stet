@@ -17,6 +17,8 @@ pub data Reading {
   is_extra: Bool = false,    // It was taken afterward, so it may be out of order.
 }
 
+pub fn Reading.has_flow(self) -> Bool { @depth > 0 and @velocity != 0 }
+
 pub type Problem = missing(Field) | not_a_number(Field, Word) | negative_depth(Word) | surplus(Word)
 pub type Content = blank | comment | heading | reading(Reading) | unreadable(Problem)
 pub data Line { key number: Int, text: Text, content: Content }

@@ -101,12 +101,19 @@ fn doubts(lines: [Line], measured: Discharge, units: Units) -> List<Mark> {
   claim tape.catches_all(result, waded, 1) or tape.catches_all(result, waded, -1)
   claim tape.is_in_order(waded) == every mark in result { not tape.is_about_order(mark) }
   claim every mark in result { mark.finding is not (:unreadable(_) | :overloaded(_)) }
+  spec cut = measured.portions.map(portion => portion.strip)
+  claim every strip in cut {
+    if tape.has_unknown_side(strip, cut) {
+      result.has(Mark { line: strip.reading.line, finding: :unknown_side })
+    }
+  }
 
   as_written = lines.filter_map(line => line.reading())
   strips = measured.portions.map(portion => portion.strip)
   checked = Set.of(as_written.filter(reading => reading.is_checked).map(reading => reading.line))
 
   var found = tape.check_order(as_written)
+  found.append(tape.check_faces(strips))
   found.append(tape.check_spacing(strips))
   found.append(soundings.check(strips.map(strip => strip.reading), units))
   found.append(tape.check_edges(strips))

@@ -55,7 +55,7 @@ pub fn cut(readings: [Reading]) -> List<Strip> {
 
 // At a sheer bank or a pier, a dry reading and a wet one share a distance. If they changed places,
 // the dry one would get the strip. So they stay in the order that they were waded in, except that
-// at either end the dry one goes outside, since an edge is often added afterward.
+// at either end a dry or still one goes outside, since an edge is often added afterward.
 fn in_tape_order(readings: [Reading]) -> List<Reading> {
   claim is_permutation(result, readings)
   claim every i in 1..result.size { result[i - 1].distance <= result[i].distance }
@@ -71,8 +71,9 @@ fn in_tape_order(readings: [Reading]) -> List<Reading> {
 }
 
 fn outward(reading: Reading, near_end: Milli, far_end: Milli) -> Int {
-  if reading.depth > 0 { return 0 }
-  if reading.distance == near_end { -1 } else if reading.distance == far_end { 1 } else { 0 }
+  steps = if reading.depth == 0 { 2 } else if reading.velocity == 0 { 1 } else { 0 }
+  if reading.distance == near_end { return -steps }
+  if reading.distance == far_end { steps } else { 0 }
 }
 
 // Of two readings at one end of the tape, the outer one has no width. That's never water if the

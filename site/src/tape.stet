@@ -211,6 +211,26 @@ spec fn are_longest_rises(lengths: [Int], values: [Int], from: Int) -> Bool {
   }
 }
 
+// At a pier's face, only the order of the lines says which side the flow is on, and an extra
+// reading has no place in that order.
+pub fn check_faces(strips: [Strip]) -> List<Mark> {
+  claim every mark in result { mark.finding == :unknown_side }
+  claim every strip in strips {
+    if has_unknown_side(strip, strips) {
+      result.has(Mark { line: strip.reading.line, finding: :unknown_side })
+    }
+  }
+
+  if strips.is_empty() { return [] }
+  (near_end, far_end) = (strips[0].reading.distance, strips[strips.size - 1].reading.distance)
+  along = strips.map(strip => strip.reading)
+  measured = Set.of(along.map(it => (it.distance, it.has_flow())))
+  along
+    .filter(it => it.is_extra and near_end < it.distance < far_end)
+    .filter(it => measured.has((it.distance, not it.has_flow())))
+    .map(it => Mark { line: it.line, finding: :unknown_side })
+}
+
 // A reading that was taken afterward shares a distance in mid-river with another, and just one of
 // them carries flow. Nothing in the notes says which side of that distance the flow is on.
 pub spec fn has_unknown_side(strip: Strip, all: [Strip]) -> Bool {
@@ -252,6 +272,6 @@ pub fn check_spacing(strips: [Strip]) -> List<Mark> {
 pub fn check_edges(strips: [Strip]) -> List<Mark> {
   if strips.size < 2 { return [] }
   [strips[0].reading, strips[strips.size - 1].reading]
-    .filter(end => end.depth > 0 and end.velocity != 0)
+    .filter(end => end.has_flow())
     .map(end => Mark { line: end.line, finding: :open_edge })
 }
