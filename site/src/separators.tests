@@ -1,0 +1,16 @@
+// A comma may be a decimal mark or a separator. Either way, a spoiled line mustn't be read as some
+// other reading.
+import ./review
+
+// Fourteen strips of 1 × 0.8 × 1.5, with `line` in place of the one at 6.
+fn crossing_with(line: Str) -> Text {
+  water = List.filled_by(14, i => if i == 5 { Text(line) } else { "{i + 1} 0,8 1,5" })
+  "0 0 0\n{water.join("\n")}\n15 0 0"
+}
+
+test "a number that's spoiled after its decimal comma makes the total incomplete" {
+  expect review.of(crossing_with("6 0,8 1,5"), :metres).verdict == :clear
+  line = each("6 0,8 1,??", "6;0,8;1,S", "6 0,8 2/1,l", "6 1,2,rock")
+  found = review.of(crossing_with(line), :metres)
+  expect found.discharge.is_incomplete and found.queries().map(mark => mark.line) == [7]
+}
