@@ -1,5 +1,6 @@
 // A comma may be a decimal mark or a separator. Either way, a spoiled line mustn't be read as some
 // other reading.
+import ./notes
 import ./review
 
 // Fourteen strips of 1 × 0.8 × 1.5, with `line` in place of the one at 6.
@@ -13,4 +14,23 @@ test "a number that's spoiled after its decimal comma makes the total incomplete
   line = each("6 0,8 1,??", "6;0,8;1,S", "6 0,8 2/1,l", "6 1,2,rock")
   found = review.of(crossing_with(line), :metres)
   expect found.discharge.is_incomplete and found.queries().map(mark => mark.line) == [7]
+}
+
+fn figures(line: Str) -> (Int, Int, Int)? {
+  reading = try notes.read(line)[0].reading()
+  (reading.distance, reading.depth, reading.velocity)
+}
+
+test "however it's smudged, a line reads the same with decimal commas as with points" {
+  fields: List<Text> = each(["6", "0.8", "1.5"], ["6.5", "1.25", "-0.15"], ["6", "1", "2/1.5"])
+  line = fields.join(each(" ", "\t", ";", ", ", " | ")) + each("", " rock")
+  for start in 0..line.size {
+    for end in start..=min(start + 2, line.size) {
+      for smudge in ["", " ", "?", "??", "O", "l", "S", "-", "*", "…", "m", "/"] {
+        smudged = line[..start] + smudge + line[end..]
+        if smudged.replace(", ", " ").has(',') { continue }  // That's neither way of writing.
+        expect (smudged, figures(smudged.replace(".", ","))) == (smudged, figures(smudged))
+      }
+    }
+  }
 }
