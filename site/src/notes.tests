@@ -34,6 +34,11 @@ test "a reading may be laid out in any of the usual ways" {
   expect (reading.distance, reading.depth, reading.velocity) == (1500, 420, -300)
 }
 
+test "a comma separates whole numbers in a line that starts that way, or has a decimal point" {
+  reading = reading_of(each("6,1,0", "6,1,0,rock", "LEW,6,1,0", "LEW 6,1,0", "6.0 1 0,rock"))
+  expect (reading.distance, reading.depth, reading.velocity) == (6000, 1000, 0)
+}
+
 test "two velocities with a slash between them are averaged" {
   reading = reading_of(each("3 0.9 0.62/0.47", "3 0,9 0,62/0,47", "3,0.9,0.62/0.47"))
   expect reading.velocity == 545 and reading.is_mean
@@ -55,13 +60,13 @@ test "a line that can't be read says why" {
 
 test "a mistyped number isn't taken for a shorter one and a remark" {
   expect kinds("1,5 0,4 0,3O\n1.5 0.4 0 .3O\n1.5 0.4 0.6/")
-    == ["surplus 3O", "surplus .3O", "velocity 0.6/"]
+    == ["velocity 0,3O", "surplus .3O", "velocity 0.6/"]
 }
 
 test "a colon doesn't make a number a time of day" {
   after = each(":0.4", "0.4:", "0.4: rock", "0.4:0.3", "0.4@10:42", "1:2", "1:250", "25:00", "9:60")
   expect read("6 0.8 0.6 {after}")[0].is_unreadable()
-  expect kinds("6 0,8 0,6-10:42") == ["surplus 6-10:42"]
+  expect kinds("6 0,8 0,6-10:42") == ["velocity 0,6-10:42"]
 }
 
 test "a fourth number may be mistyped, or in other numerals" {

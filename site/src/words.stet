@@ -61,8 +61,8 @@ pub fn Word.runs_on(self) -> Bool {
   rest.first_chars(1).chars.any(is_punctuation)
 }
 
-// The words before any "#". A comma is a decimal mark if that makes its word a number, as in
-// "1,5 0,42 0,3". Otherwise it separates words, as in "1.5,0.42,0.3".
+// The words before any "#". A comma is a decimal mark if that makes its word a number, or a spoiled
+// one, as in "1,5 0,42 0,??". Otherwise it separates words, as in "1.5,0.42,0.3".
 pub fn of(line: Str) -> List<Word> {
   claim if starts_with_figure(line.bytes) { opens_with_digit(result) }
 
@@ -106,7 +106,7 @@ fn split_line(line: Str, unbroken: Span) -> List<Word> {
     }
 
     word = Word { text: chunk.text.trim_suffix(","), start: chunk.start }
-    if word.is_numeric() {
+    if word.is_numeric() or could_have_decimal_comma(word, words) {
       words.push(word)
     } else {
       words.append(split(chunk, (_, char) => char == ','))
@@ -114,6 +114,15 @@ fn split_line(line: Str, unbroken: Span) -> List<Word> {
   }
 
   words
+}
+
+// Cutting "1,??" at its comma would leave a good number and a remark. But a line that has a decimal
+// point, or starts as "6,1,0" does, uses its commas as separators.
+fn could_have_decimal_comma(word: Word, earlier: [Word]) -> Bool {
+  (start, some(rest)) = word.text.cut(',') else return false
+  if word.text.has('.') or not Word { ..word, text: start }.is_numeric() { return false }
+  figures = earlier[..min(earlier.size, 4)].filter(it => it.is_numeric())  // A label and a reading.
+  if figures.is_empty() { not rest.has(',') } else { not figures.any(it => it.text.has('.')) }
 }
 
 fn is_gap(char: Char) -> Bool { is_space(char) or char is ';' | '|' }
