@@ -34,3 +34,9 @@ test "however it's smudged, a line reads the same with decimal commas as with po
     }
   }
 }
+
+test "a row with an empty cell makes the total incomplete" {
+  line = each("6,,1.2,0.8", "6;;1,2;0,8", "| 6 | | 1.2 | 0.8 |", "6,0.8,,2")
+  found = review.of(crossing_with(line), :metres)
+  expect found.discharge.is_incomplete and found.queries().map(mark => mark.line) == [7]
+}
