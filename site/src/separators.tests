@@ -40,3 +40,22 @@ test "a row with an empty cell makes the total incomplete" {
   found = review.of(crossing_with(line), :metres)
   expect found.discharge.is_incomplete and found.queries().map(mark => mark.line) == [7]
 }
+
+test "whichever cells are empty, a row's numbers come from their own columns or not at all" {
+  (separator, empty) = (each(",", ", ", ";", " ; ", "|", " | "), each("", " ", "\t"))
+  for label in ["", "LEW{separator}", "{separator}"] {
+    for filled in 0..16 {
+      var cells: List<Text> = ["6.5", "0.8", "1.5", "1.2", "40"]
+      for i in 0..4 {
+        if ((filled >> i) & 1) == 0 { cells[i + 1] = empty }
+      }
+
+      line = label + cells.join(separator)
+      if filled == 0b0011 {
+        expect figures(line) == (6500, 800, 1500)
+      } else {
+        expect notes.read(line)[0].is_unreadable()
+      }
+    }
+  }
+}
