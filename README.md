@@ -42,7 +42,7 @@ The notes stay in your browser, and are there after a reload. Once it's been ope
 - The thresholds are the page's own, and its **Thresholds** tab lists them. A strip is amber over 10% of the discharge and red over 15%. A mistake that leaves a plausible number gets past it.
 - A slipped decimal is suspected at four times the neighbours and over one and a half times the crossing's median, or at a quarter of them and under half the median. A small value beside a bank, or where the current turns, is left alone. Of the first two readings from a bank either could be the slip, so both may be marked.
 - A doubtful line is counted as it's written, and the total says so. An unreadable line is left out, and its neighbours' strips widen over the gap.
-- A negative depth, a fourth number, or a number of 10,000 or more makes a line unreadable. Numbers are read to three decimals.
+- A negative depth, a fourth number, or a number of 10,000 or more makes a line unreadable. So does an empty cell for the depth or the velocity, between two commas, semicolons or bars. Numbers are read to three decimals.
 - A comma that's tight between a whole number and something else, as in `6 0,8 1,??` or `0 0 0,LEW`, is taken for a spoiled decimal. It's a separator if the reading has a decimal point before it, or starts as `6,1,0` does.
 - Shares are of the net discharge, so an eddy's is negative. If the discharge is zero, there are none.
 - `checked` doesn't settle an overloaded strip, a distance that's out of order, or an `extra` reading at a pier's face.

@@ -141,6 +141,10 @@ fn is_heading(all: [Word]) -> Bool {
 
 fn read_reading(text: Str, all: [Word], line: Int) -> Reading fails Problem {
   distance = read_field(all, :distance)
+  for field in [Field.depth, Field.velocity] {
+    if is_empty_cell(text, all, field) { fail Problem.missing(field) }
+  }
+
   depth = Depth.of(read_field(all, :depth)) else fail Problem.negative_depth(all[1])
   mean = all.get(2)?.pair().map(((upper, lower)) => mean_of(upper, lower))
   velocity = mean else read_field(all, :velocity)
@@ -167,6 +171,15 @@ fn read_reading(text: Str, all: [Word], line: Int) -> Reading fails Problem {
 fn read_field(all: [Word], field: Field) -> Milli fails Problem {
   word = all.get(Int(field)) else fail Problem.missing(field)
   word.number() else fail Problem.not_a_number(field, word)
+}
+
+// Two of one separator leave a cell empty, so the next number belongs to some other column. Two
+// tabs may only be lining the columns up.
+fn is_empty_cell(text: Str, all: [Word], field: Field) -> Bool {
+  next = all.get(Int(field)) else return false
+  previous = all[Int(field) - 1]
+  between = text[previous.start + previous.text.trim_suffix(",").size..next.start]
+  ",;|".bytes.any(separator => between.bytes.count(byte => byte == separator) > 1)
 }
 
 // A velocity, a slash, and whatever stands where the second velocity should, as one word to mark.

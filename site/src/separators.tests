@@ -29,14 +29,18 @@ test "however it's smudged, a line reads the same with decimal commas as with po
       for smudge in ["", " ", "?", "??", "O", "l", "S", "-", "*", "…", "m", "/"] {
         smudged = line[..start] + smudge + line[end..]
         if smudged.replace(", ", " ").has(',') { continue }  // That's neither way of writing.
-        expect (smudged, figures(smudged.replace(".", ","))) == (smudged, figures(smudged))
+        with_commas = smudged.replace(".", ",")
+
+        // A decimal comma that has lost its digits can make an empty cell, as in "6, 0,, 1,5".
+        if with_commas.replace(" ", "").contains(",,") and figures(with_commas) is none { continue }
+        expect (smudged, figures(with_commas)) == (smudged, figures(smudged))
       }
     }
   }
 }
 
 test "a row with an empty cell makes the total incomplete" {
-  line = each("6,,1.2,0.8", "6;;1,2;0,8", "| 6 | | 1.2 | 0.8 |", "6,0.8,,2")
+  line = each("6,,1.2,0.8", "6,, 1.2, 0.8", "6;;1,2;0,8", "| 6 | | 1.2 | 0.8 |", "6,0.8,,2")
   found = review.of(crossing_with(line), :metres)
   expect found.discharge.is_incomplete and found.queries().map(mark => mark.line) == [7]
 }
