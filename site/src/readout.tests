@@ -46,3 +46,12 @@ test "a spoiled first reading makes the total incomplete, and a heading doesn't"
   expect tab.texts(css(".discharge p")) == ["2.000 m³/s", "Incomplete: 1 line unreadable"]
   expect tab.texts(css(".tag")) == ["Unreadable"] and tab.is_visible("Keep your waders on")
 }
+
+test "a first reading with little left of it makes the total incomplete too" {
+  tab = open_tab("/")
+  for spoiled in ["? ? 0.3", "edge 0.6m 0m", "- - 0.3", "l.O 0.l4 0.09", "０.６ ０ ０"] {
+    tab.type("Gauging notes", "{spoiled}\n{even_crossing()}")
+    expect tab.texts(css(".discharge p")) == ["2.000 m³/s", "Incomplete: 1 line unreadable"]
+    expect tab.texts(css(".tag")) == ["Unreadable"] and tab.is_visible("Keep your waders on")
+  }
+}
