@@ -26,6 +26,8 @@ pub data Line { key number: Int, text: Text, content: Content }
 // Left and right edge of water, or bank, which some people write before the numbers.
 const edge_labels: List<Text> = ["lew", "rew", "lwe", "rwe", "lb", "rb"]
 
+const unit_names: List<Text> = ["m", "cm", "mm", "ft", "m/s", "cm/s", "ft/s", "fps"]
+
 pub fn read(notes: Str) -> List<Line> {
   // Every line comes back, in its place and exactly as it was written.
   claim result.map(line => line.text) == notes.lines()
@@ -81,6 +83,7 @@ spec fn is_title(all: [Word]) -> Bool {
     and not all[0].has_digit()
     and not is_edge_label(all[0])
     and (figures < 3 or 3 * figures < all.size)
+    and all.count(word => word.could_be_figure()) <= all.count(is_prose)
     and every i in 1..all.size { not (all[i - 1].looks_numeric() and all[i].looks_numeric()) }
 }
 
@@ -124,6 +127,14 @@ fn read_line(text: Str, line: Int, has_begun: Bool) -> Content {
 }
 
 fn is_edge_label(word: Word) -> Bool { edge_labels.has(word.text.trim_suffix(":").lower_ascii()) }
+
+// A word that a reading wouldn't have, except in a remark.
+fn is_prose(word: Word) -> Bool {
+  word.starts_with_letter()
+    and not word.looks_numeric()
+    and not is_edge_label(word)
+    and not unit_names.has(word.text.lower_ascii())
+}
 
 // A title may have a date in it. But with two numbers in a row, or three among few words, it could
 // be a reading whose start was mistyped.

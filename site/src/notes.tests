@@ -146,6 +146,37 @@ test "a first reading with any one word spoiled is unreadable, whichever zeros b
   }
 }
 
+test "a first reading is unreadable even if all of its numbers are spoiled" {
+  smudges: List<Text> = ["?", "??", "0.?", "0,?", "(0.4)", "0.4m", "0,4m", "0.4 ft", "0.l4", "٠٫٤"]
+  (before, after) = each(("", ""), ("", " LEW"), ("", " big rock"), ("left edge ", ""), ("- ", ""))
+  for depth in smudges {
+    for velocity in smudges + ["0.3", "0.3 m/s"] {
+      expect read("edge {depth} {velocity}")[0].is_unreadable()
+      for distance in smudges {
+        expect read("{before}{distance} {depth} {velocity}{after}")[0].is_unreadable()
+      }
+    }
+  }
+}
+
+test "the lines at the top of a field sheet are headings" {
+  title = each(
+    "stage 0.42",
+    "Stage: 0.42 m at 10:42",
+    "Pegel 0,42m",
+    "stage 0.42m, water 12°C",
+    "Date: 8 Jan 2027",
+    "Date 8/1/2027 10:42",
+    "USGS 12345678 2027-01-08",
+    "Alder Creek, 8 Jan 2027, 50m below the bridge",
+    "tape (m) depth (m) velocity (m/s)",
+    "tape depth v0.2 v0.6 v0.8",
+    "m m m/s",
+    "| --- | --- | --- |",
+  )
+  expect kinds(title) == ["heading"]
+}
+
 test "three numbers make a title only in a line of ten words or more" {
   expect kinds("Alder Creek at Highway 12 bridge, 8 Jan 2027") == ["distance Alder"]
   expect kinds("Alder Creek at the Highway 12 bridge, 8 Jan 2027") == ["heading"]

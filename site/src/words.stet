@@ -38,6 +38,16 @@ pub fn Word.looks_numeric(self) -> Bool {
     and Word { ..self, text: @text.lower_ascii().replace("o", "0") }.is_numeric()
 }
 
+// Whether it could be what's left of a measurement, as "0.6m", "0.l4" and "??" could. A date or a
+// station's number has too many numerals for that.
+pub fn Word.could_be_figure(self) -> Bool {
+  claim if @looks_numeric() { result }
+
+  if @looks_numeric() { return true }
+  if @bare().is_empty() { return @text.has('?') }
+  not @starts_with_letter() and not @is_time() and @text.char_list().count(unicode.is_digit) <= 5
+}
+
 // The word from its first letter or numeral. That's empty if it's all punctuation.
 pub fn Word.bare(self) -> Str { unicode.split_prefix_where(@text, is_punctuation).1 }
 
