@@ -27,11 +27,11 @@ A number straight after the velocity is either averaged in or makes its line unr
 - Any other number with only spaces and punctuation before it is a fourth number, so `0.6 & 0.4`, `0.6 - 0.4` and `0.6/0.4 0.3` are unreadable. A first word such as `O.4` or `2nd` is taken for one too, though `stage:0.42` is a remark.
 - A time of day written with a colon, such as `10:42`, anything after `#`, and a remark whose first word has letters and no digits aren't counted, even with a dash before the time or the remark. **Numbers later in a remark are neither counted nor marked.** So `0.5 - rock 2 m upstream` is 0.5, and `0.6 and 0.4` is 0.6.
 
-A line above the first reading is a heading, and is tagged as one, unless it could be a spoiled reading. Then it's unreadable, and `#` makes it a remark.
+A line above the first reading is a heading, and is dimmed, unless it could be a spoiled reading. Then it's unreadable, and `#` makes it a remark.
 
 - It could be one if its first word has a digit in it, or is LEW, REW, LWE, RWE, LB or RB.
 - It could also be one if it has two numbers in a row, or three or more that make up at least a third of its words. A letter O counts as a zero here, so `? 0.4 0.3O` is unreadable.
-- A first reading with less than that left of it, such as `? ? 0.3` or `edge 0.6m 0m`, passes for a heading, as `stage 0.42` does.
+- And it could be one if it has more figures than words, like `? ? 0.3` or `edge 0.6m 0m`. A figure may be smudged or have a unit, but a time or a date such as `8/1/2027` isn't one. Units and edge labels aren't counted as words.
 
 The notes stay in your browser, and are there after a reload. Once it's been opened over HTTPS, the page opens without a signal.
 
@@ -55,7 +55,7 @@ The notes stay in your browser, and are there after a reload. Once it's been ope
 | An eddy subtracts | An upstream strip's flow is never positive, and a downstream one's is never negative. The formula takes the velocity with its sign, so an eddy subtracts all that it carries. | Reading the minus sign |
 | A share is its strip's | Each share is less than 0.1% from its strip's exact part of the discharge, and they add up to 100.0%. If the discharge rounds to zero, there are none. | The length of the bars |
 | An unreadable line shows | Each unreadable line is marked, and the total is labelled incomplete just when there is one. A line that starts with a digit, after any spaces or tabs, is always either counted or unreadable. So is any other line with a word before its `#`, unless it's a heading. | Splitting a line into words, reading the numbers, and telling a reading from an unreadable line, including that a number straight after the velocity is never dropped |
-| A heading hides no reading | A heading has no reading above it, and couldn't be a spoiled one by the rule under **Using it**. Each line that meets both conditions and has no slash is a heading. | Which words have a digit, are numbers or are edge labels, and that a title with a slash is accepted |
+| A heading hides no reading | A heading has no reading above it, and couldn't be a spoiled one by the rule under **Using it**. Each line that meets both conditions and has no slash is a heading. | Which words have a digit, or are numbers, figures, units or edge labels, and that a title with a slash is accepted |
 | A backward distance is marked | Leaving out `extra` lines, a tape that only counts up, or only down, gets no mark for its order. Any other tape gets one, even if it's `checked`, and the waders stay on. The lines without such a mark are in order, and no other choice would mark fewer. | Which of two equally likely lines is blamed, whether it "runs backward" or "jumps ahead", and reading the word `extra` |
 | The text is never altered | The review holds every line, in order and as it was written, and a line's coloured pieces spell it exactly. **Sample** and **New crossing** only go ahead once the check on discarding has passed. | That the check asks her, pasting, the text box and saving. As in any text box, line endings become `\n` |
 | An overloaded strip gets a suggestion | Just the strips shown with over 10.0% are marked for it, in red if that's over 15.0%. The list of places to measure has one for each, strictly between its reading and a neighbour, unless both gaps are under 0.02. It has every place that a strip's advice names, in order along the tape. No place is repeated, already measured, or away from an overloaded strip. The advice names whole hundredths, within a tenth of the gap from its middle, or 0.005 if that's more. | Which side of the strip gets a place, or whether both do, and that it's the roundest number |

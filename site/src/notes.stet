@@ -136,8 +136,8 @@ fn is_prose(word: Word) -> Bool {
     and not unit_names.has(word.text.lower_ascii())
 }
 
-// A title may have a date in it. But with two numbers in a row, or three among few words, it could
-// be a reading whose start was mistyped.
+// A title may have a date in it. But with two numbers in a row, three among few words, or more
+// figures than prose, it could be a reading whose start was mistyped.
 fn is_heading(all: [Word]) -> Bool {
   claim is_title(all) == (result and not is_edge_label(all[0]))
 
@@ -146,6 +146,7 @@ fn is_heading(all: [Word]) -> Bool {
     if is_number[i - 1] and is_number[i] { return false }
   }
 
+  if all.count(word => word.could_be_figure()) > all.count(is_prose) { return false }
   count = is_number.count(it => it)
   not all[0].has_digit() and (count < 3 or all.size > 3 * count)
 }
