@@ -60,3 +60,8 @@ test "an eddy can be overloaded too" {
   // This takes 0.25 from 1.8, which is 16% of what's left.
   expect levels(even_crossing().replace("10 0.5 0.4", "10 0.5 -0.5")).has("11 red")
 }
+
+test "two slipped depths beside a bank keep her in the river" {
+  finished = corrected_sample() + "\n4.5 0.75 0.88 extra\n5.0 0.74 0.87 extra"
+  expect levels(finished.replace("0.14", "1.4").replace("0.23", "1.9")) == ["4 red", "5 red"]
+}
