@@ -152,3 +152,22 @@ test "on any believable bed, a slipped decimal is marked with the depth that was
     }
   }
 }
+
+test "on any believable bed, two depths in a row that are ten times too large are both marked" (
+  bumps: [u8; 8],
+  counts_down: Bool,
+) {
+  // The stream is shallow, so that the wading limit catches none of them.
+  depths: List<Int> = [0] + bumps.map(bump => 100 + Int(bump) % 100) + [0]
+  for first in 1..8 {
+    var river = List<Vertical>(), expected = List.filled(10, List<Finding>())
+    for i, depth in depths {
+      has_slipped = i == first or i == first + 1
+      written = if has_slipped { depth * 10 } else { depth }
+      river.push(Vertical { distance: 500 * i, depth: written, velocity: min(depth, 100) })
+      if has_slipped { expected[i].push(:slipped(:depth, depth)) }
+    }
+
+    expect doubts(river, :metres, counts_down) == expected
+  }
+}
