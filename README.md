@@ -40,7 +40,7 @@ The notes stay in your browser, and are there after a reload. Once it's been ope
 - The discharge is by the mid-section method, with the readings in the tape's order, which may count up or down. No flow is assumed beyond the first and last readings.
 - Readings at one distance, as at a sheer bank or a pier, stay in the order that they're written in. At either end of the tape a dry or still one goes outside, so the one with flow keeps the strip. Anywhere else, if one has flow and another has none, any that says `extra` is marked red until it's put in its place.
 - The thresholds are the page's own, and its **Thresholds** tab lists them. A strip is amber over 10% of the discharge and red over 15%. A mistake that leaves a plausible number gets past it.
-- A slipped decimal is suspected at four times the neighbours and over one and a half times the crossing's median, or at a quarter of them and under half the median. A small value beside a bank, or where the current turns, is left alone. Of the first two readings from a bank either could be the slip, so both may be marked.
+- A slipped decimal is suspected at four times the neighbours and over one and a half times the crossing's median, or at a quarter of them and under half the median. A small value beside a bank, or where the current turns, is left alone. Of the first two readings from a bank either could be the slip, so both may be marked. Two in a row can slip together, but a pair by a bank isn't blamed if its one neighbour is only a quarter of the next reading. Two readings in a row can slip together, but a pair by a bank isn't blamed if its one neighbour looks like a slip itself.
 - A doubtful line is counted as it's written, and the total says so. An unreadable line is left out, and its neighbours' strips widen over the gap.
 - A negative depth, a fourth number, or a number of 10,000 or more makes a line unreadable. So does an empty cell for the depth or the velocity, between two commas, semicolons or bars. Numbers are read to three decimals.
 - A comma that's tight between a whole number and something else, as in `6 0,8 1,??` or `0 0 0,LEW`, is taken for a spoiled decimal. It's a separator if the reading has a decimal point before it, or starts as `6,1,0` does.

@@ -80,7 +80,13 @@ fn meant(values: [Int], i: Int) -> Int? {
     (one, other) = (values[first].abs(), values[last].abs())
     (low, high) = (min(one, other), max(one, other))
 
-    has_witnesses = if first == last { left != 0 or right != 0 } else { left != 0 and right != 0 }
+    (far_left, far_right) = (values.get(first - 2) else 0, values.get(last + 2) else 0)
+    has_witnesses = if first == last {
+      left != 0 or right != 0
+    } else {
+      left * right != 0 or far_left.abs() < 4 * left.abs() or far_right.abs() < 4 * right.abs()
+    }
+
     if has_witnesses and low >= 4 * max(left.abs(), right.abs()) and 2 * low > 3 * usual(values) {
       return values[i] / 10
     }

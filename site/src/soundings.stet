@@ -39,12 +39,24 @@ fn likely_value(values: [Int], i: Int, usual: Int) -> Int? {
     if start < 0 or end > values.size { continue }
     flanks = [values.get(start - 1), values.get(end)].filter_map(it => it).filter(it => it != 0)
     run = values[start..end]
-    if flanks.size < run.size { continue }  // One reading can't outvote two.
+    if flanks.is_empty() { continue }
+    if flanks.size < run.size
+        and not is_backed(values, start - 1, -1)
+        and not is_backed(values, end, 1) {
+      continue
+    }
+
     if run.all(value => is_spike(value, flanks, usual)) { return values[i] / 10 }
     if run.all(value => is_notch(value, flanks, usual)) { return values[i] * 10 }
   }
 
   none
+}
+
+// One reading can outvote two only if it isn't out of line with the next one beyond it.
+fn is_backed(values: [Int], at: Int, step: Int) -> Bool {
+  (flank, beyond) = (values.get(at) else 0, values.get(at + step) else 0)
+  limits.slip_ratio * flank.abs() > beyond.abs()
 }
 
 // The comparison with the usual value stops a good reading from looking large beside a bad one.

@@ -42,6 +42,12 @@ test "by a bank, either of two depths could be the slip, so both are marked" {
   expect found("0 1.2 .1 .4 .5 .4 0") == [(2, :slipped(:depth, 120)), (3, :slipped(:depth, 1000))]
 }
 
+test "two depths by a bank are blamed only if their neighbour is in line with the next" {
+  expect found("0 .6 .6 .075 .3 .3 .3 0") == [(4, :slipped(:depth, 750))]
+  expect found("0 1.2 1.5 .2 .3 .3 .3 0")
+    == [(2, :slipped(:depth, 120)), (3, :slipped(:depth, 150))]
+}
+
 test "what can be waded depends on the units" {
   expect found("0 2 2.1 0") == [(3, :beyond_wading(:depth))]
   expect found("0 1 1 0", velocities: "0 3 3.1 0") == [(3, :beyond_wading(:velocity))]

@@ -48,8 +48,7 @@ pub fn advice(finding: Finding, units: Units) -> Text {
     :unreadable(problem) => "{why_unreadable(problem)} The line isn’t counted."
     :runs_backward(from) => "The tape had already reached {length(from, units)}. {out_of_order}"
     :jumps_ahead => "It’s farther along the tape than the lines after it. {out_of_order}"
-    :unknown_side =>
-      "One reading at this distance has flow and another has none, so their order matters. Put this line in its place, without “extra”."
+    :unknown_side => "One reading at this distance has flow and another has none, so their order matters. Put this line in its place, without “extra”."
     :repeated(first) => "Line {first} has this distance too. To drop one of them, start it with #."
     :wide_gap(gap, usual) => "It borders a gap of {length(gap, units)}, where {length(usual, units)} is usual. Check the distance, or fill the gap."
     :open_edge =>
