@@ -99,3 +99,11 @@ test "an overloaded strip with no room beside it is to be repeated" {
     "100.0% of the discharge rests on this reading. There’s no room for another beside it, so repeat it.",
   ]
 }
+
+test "the caret finds its number in notes that start with a byte order mark" {
+  tab = open_tab("/")
+  tab.paste("Gauging notes", "\u{feff}1 1 0.5x\n2 0 0")
+  tab.click(css(".place", text: "Line 1"))
+  tab.press("backspace")
+  expect tab.value("Gauging notes") == "\u{feff}1 1 0.5\n2 0 0"
+}
