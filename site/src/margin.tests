@@ -26,3 +26,11 @@ test "however the sample is mistyped, a row's pieces spell its line" (typos: Lis
   spelled = rows_of(text).map(row => row.pieces().map(piece => piece.text).join(""))
   expect spelled == text.lines().map(line => Text(line))
 }
+
+test "whatever the notes hold, the text before a row's caret is how they start" (typed: Text) {
+  text = each("", "\u{feff}") + typed + "1 1 0.5x\n" + typed
+  for row in rows_of(text) {
+    before = row.text_before_caret(text)
+    expect text.starts_with(before) and before.bytes.count(byte => byte == '\n') == row.number - 1
+  }
+}
