@@ -94,5 +94,9 @@ fn span_of(finding: Finding, line: Line) -> Span? {
 pub fn Row.text_before_caret(self, text: Str) -> Text {
   doubtful = @findings.filter_map(finding => span_of(finding, @line))
   end = doubtful.first()?.end else @line.text.size
-  text.split_inclusive('\n')[..@number - 1].join("") + @line.text[..end]
+  lines = text.split_inclusive('\n')
+
+  // A byte order mark is in the notes, but not in their first line.
+  start = if @number == 1 { text.size - text.trim_prefix("\u{feff}").size } else { 0 }
+  lines[..@number - 1].join("") + lines[@number - 1][..start + end]
 }
