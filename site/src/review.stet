@@ -136,4 +136,9 @@ pub fn Review.queries(self) -> List<Mark> {
   @marks.filter(mark => mark.finding is not :overloaded(_)).sorted_by(mark => mark.line)
 }
 
-pub fn Review.overloaded(self) -> List<Portion> { @discharge.portions.filter(spots.is_overloaded) }
+// The page says where to measure only if there are some of these.
+pub fn Review.overloaded(self) -> List<Portion> {
+  claim every portion in @discharge.portions { result.has(portion) == (portion.share.abs() > 100) }
+
+  @discharge.portions.filter(spots.is_overloaded)
+}
