@@ -15,6 +15,9 @@ const config = site.Config { base: "./", offline: site.Offline { files: ["icon.s
 claim before session.show_sample() { toolbar.may_discard returned true }
 claim before toolbar.start_afresh() { toolbar.may_discard returned true }
 
+// Nor can it go round those. Otherwise only typing and pasting write to her notes.
+claim never uses session.write except [toolbar.start_afresh, start_from, notebook.keep_typing]
+
 view Page() {
   <div class="dark instrument" on.paste={start_from(event)}>
     <header class="masthead">

@@ -44,7 +44,7 @@ pub view Notebook() {
             autocorrect="off"
             placeholder={placeholder}
             value={session.text}
-            on.input={session.write(value)}
+            on.input={keep_typing(value)}
           ></textarea>
         </div>
       </div>
@@ -52,6 +52,9 @@ pub view Notebook() {
     <Sum/>
   </section>
 }
+
+// This has a name so that the claim in app.stet can let it write.
+fn keep_typing(text: Str) { session.write(text) }
 
 view MarkedLine(row: Row) {
   <div class="line">
