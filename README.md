@@ -8,6 +8,19 @@ It's a web page with no server, written in Stet. Stet's pages are experimental, 
     stet release        # writes the site to site/dist
     stet prove --thorough && stet test --thorough --scripts
 
+## Open questions
+
+The spec doesn't settle these. Each of the first seven can end in **Waders off** when it shouldn't, so they want an answer before a release.
+
+1. **Should a remark that starts with a keyword count as that keyword?** It does, so `6.4 0.34 0.15 extra weed on the rod` hides a backward distance. If it had to stand alone, `extra reading` and `checked by Ana` would stop working.
+2. **Should `checked` settle "No water's edge"?** It settles every doubt that it can on its line. So notes that break off in mid-river are cleared if their last line was checked for its depth. She could be made to add the edge.
+3. **Should repeats be averaged?** Two readings at one distance split its strip, so a copy of an overloaded line, with `checked`, clears it. Of three, the middle one has no width. Averaging them would keep the strip whole.
+4. **Should a whole reading inside a remark be marked?** In `7.8 0.31 -0.08 eddy 8.2 0.24 -0.16`, where a line break was lost, the second isn't counted. The same can happen at a break such as U+2028, which a text box doesn't treat as one.
+5. **Are two tabs an empty cell?** They count as one, so a spreadsheet's row with no depth and two velocities is misread. Calling them a cell would refuse notes that are lined up with tabs. An empty first cell is passed over too.
+6. **Should more slips be suspected?** A tenth of the depth beside a bank isn't, and nor is one of two velocities, as in `0.62/0.05`. Marking them would also mark real shallows and weedy beds.
+7. **Should a heading with a number in it need a `#`?** `edge 0.6`, `x x 0.3` and `left edge 0.6m 0m` pass for headings, as `stage 0.42` does.
+8. **Is it right to mark both depths in `0 .46 .03 .3`?** Either could be the slip, and picking one would sometimes send her to the wrong place.
+
 ## Using it
 
 The page opens on a sample crossing with a few mistakes in it. Paste your notes over that, or press **New crossing**, and choose metres or feet, which converts nothing. Then edit the notes in place until it says **Waders off**. Clicking a warning, or a strip in the cross-section, takes you to its line.
@@ -51,13 +64,13 @@ The notes stay in your browser, and are there after a reload. Once it's been ope
 
 | Rule | Proved | Only tested |
 |-|-|-|
-| The strips add up | The rounded flows add up to exactly the rounded discharge. Each flow is its strip's width times its depth times its velocity, off by less than one in its last digit, and the discharge is their exact sum, rounded to the nearest. Each line that's read has one strip, and the strips leave no gap or overlap. At an end of the tape, the outermost reading is a dry or still one, if there's one at that distance. The verdict is never clear with an `extra` reading at a pier's face. | That other readings at one distance keep their order, how many decimals to show, the area and mean velocity, and printing the figures |
+| The strips add up | The rounded flows add up to exactly the rounded discharge. Each flow is its strip's width times its depth times its velocity, off by less than one in its last digit, and the discharge is their exact sum, rounded to the nearest. Each line that's read has one strip, and the strips leave no gap or overlap. At an end of the tape, the outermost reading is a dry or still one, if there's one at that distance. The verdict is never clear while an `extra` reading shares any other distance with one that differs from it in having flow. | That other readings at one distance keep their order, how many decimals to show, the area and mean velocity, and printing the figures |
 | An eddy subtracts | An upstream strip's flow is never positive, and a downstream one's is never negative. The formula takes the velocity with its sign, so an eddy subtracts all that it carries. | Reading the minus sign |
 | A share is its strip's | Each share is less than 0.1% from its strip's exact part of the discharge, and they add up to 100.0%. If the discharge rounds to zero, there are none. | The length of the bars |
 | An unreadable line shows | Each unreadable line is marked, and the total is labelled incomplete just when there is one. A line that starts with a digit, after any spaces or tabs, is always either counted or unreadable. So is any other line with a word before its `#`, unless it's a heading. | Splitting a line into words, reading the numbers, and telling a reading from an unreadable line, including that a number straight after the velocity is never dropped |
-| A heading hides no reading | A heading has no reading above it, and couldn't be a spoiled one by the rule under **Using it**. Each line that meets both conditions and has no slash is a heading. | Which words have a digit, or are numbers, figures, units or edge labels, and that a title with a slash is accepted |
+| Only a title is a heading | A heading has no reading above it, and couldn't be a spoiled one by the rule under **Using it**. Each line that meets both conditions and has no slash is a heading. | Which words have a digit, or are numbers, figures, units or edge labels, and that a title with a slash is accepted |
 | A backward distance is marked | Leaving out `extra` lines, a tape that only counts up, or only down, gets no mark for its order. Any other tape gets one, even if it's `checked`, and the waders stay on. The lines without such a mark are in order, and no other choice would mark fewer. | Which of two equally likely lines is blamed, whether it "runs backward" or "jumps ahead", and reading the word `extra` |
-| The text is never altered | The review holds every line, in order and as it was written, and a line's coloured pieces spell it exactly. **Sample** and **New crossing** only go ahead once the check on discarding has passed. | That the check asks her, pasting, the text box and saving. As in any text box, line endings become `\n` |
+| The text is never altered | The review holds every line, in order and as it was written, apart from an opening byte order mark, and a line's coloured pieces spell it exactly. **Sample** and **New crossing** only go ahead once the check on discarding has passed, and only typing and pasting also call the function that writes her notes. | That the check asks her, that a paste never replaces her own notes, the rest of session.stet, the text box and saving. As in any text box, line endings become `\n` |
 | An overloaded strip gets a suggestion | Just the strips shown with over 10.0% are marked for it, in red if that's over 15.0%. The list of places to measure has one for each, strictly between its reading and a neighbour, unless both gaps are under 0.02. It has every place that a strip's advice names, in order along the tape. No place is repeated, already measured, or away from an overloaded strip. The advice names whole hundredths, within a tenth of the gap from its middle, or 0.005 if that's more. | Which side of the strip gets a place, or whether both do, and that it's the roundest number |
 | Nobody leaves too early | The verdict is clear just when there are no marks and the discharge is positive. It's never clear when the total is incomplete, or when a strip has 10.1% or more before rounding. Each mark reaches its own line's row in the margin. | The checks for slipped decimals, gaps, repeats, edges, wading limits and odd currents, and that `checked` settles them. All but repeats are compared with a plain model |
 
