@@ -141,13 +141,12 @@ fn is_prose(word: Word) -> Bool {
 fn is_heading(all: [Word]) -> Bool {
   claim is_title(all) == (result and not is_edge_label(all[0]))
 
-  is_number = all.map(word => word.looks_numeric())
   for i in 1..all.size {
-    if is_number[i - 1] and is_number[i] { return false }
+    if all[i - 1].looks_numeric() and all[i].looks_numeric() { return false }
   }
 
   if all.count(word => word.could_be_figure()) > all.count(is_prose) { return false }
-  count = is_number.count(it => it)
+  count = all.count(word => word.looks_numeric())
   not all[0].has_digit() and (count < 3 or all.size > 3 * count)
 }
 
