@@ -10,3 +10,9 @@ pub fn corrected_sample() -> Text {
 pub fn even_crossing() -> Text {
   "0 0 0\n{List.filled_by(10, i => "{i + 1} 0.5 0.4\n").join("")}11 0 0"
 }
+
+// Fourteen strips that each carry 0.4. The one at n is on line n + 1, so `at_6` starts on line 7.
+pub fn plain_crossing(at_6: Str = "6 0.8 0.5") -> Text {
+  water = List.filled_by(14, i => if i == 5 { Text(at_6) } else { "{i + 1} 0.8 0.5" })
+  "0 0 0\n{water.join("\n")}\n15 0 0"
+}
