@@ -5,7 +5,7 @@ import ./marks { Mark }
 import ./notes { Line }
 import ./soundings
 import ./spots
-import ./strips { true_flow }
+import ./strips { is_slack, true_flow }
 import ./tape
 
 pub type Verdict = no_readings | no_flow | stay | look_again | clear
@@ -63,6 +63,11 @@ pub fn of(text: Str, units: Units) -> Review {
   spec cut = result.discharge.portions.map(portion => portion.strip)
   claim every strip in cut {
     if tape.has_unknown_side(strip, cut) { result.verdict != :clear }
+  }
+
+  // Whatever the lines say, nobody is sent home while there's flow at either end of the tape.
+  claim if result.verdict == :clear {
+    cut.size > 0 and is_slack(cut[0].reading) and is_slack(cut[cut.size - 1].reading)
   }
 
   // Nobody is sent home with a mark on the page, or with a total that's incomplete or isn't a flow.
