@@ -13,7 +13,6 @@ It's a web page with no server, written in Stet. Stet's pages are experimental, 
 The spec doesn't settle these. Each of the first seven can end in **Waders off** when it shouldn't, so they want an answer before a release.
 
 1. **Should a remark that starts with a keyword count as that keyword?** It does, so `6.4 0.34 0.15 extra weed on the rod` hides a backward distance. If it had to stand alone, `extra reading` and `checked by Ana` would stop working.
-2. **Should `checked` settle "No water's edge"?** It settles every doubt that it can on its line. So notes that break off in mid-river are cleared if their last line was checked for its depth. She could be made to add the edge.
 3. **Should repeats be averaged?** Two readings at one distance split its strip, so a copy of an overloaded line, with `checked`, clears it. Of three, the middle one has no width. Averaging them would keep the strip whole.
 4. **Should a whole reading inside a remark be marked?** In `7.8 0.31 -0.08 eddy 8.2 0.24 -0.16`, where a line break was lost, the second isn't counted. The same can happen at a break such as U+2028, which a text box doesn't treat as one.
 5. **Are two tabs an empty cell?** They count as one, so a spreadsheet's row with no depth and two velocities is misread. Calling them a cell would refuse notes that are lined up with tabs. An empty first cell is passed over too.
@@ -58,7 +57,8 @@ The notes stay in your browser, and are there after a reload. Once it's been ope
 - A negative depth, a fourth number, or a number of 10,000 or more makes a line unreadable. So does an empty cell for the depth or the velocity, between two commas, semicolons or bars. Numbers are read to three decimals.
 - A comma that's tight between a whole number and something else, as in `6 0,8 1,??` or `0 0 0,LEW`, is taken for a spoiled decimal. It's a separator if the reading has a decimal point before it, or starts as `6,1,0` does.
 - Shares are of the net discharge, so an eddy's is negative. If the discharge is zero, there are none.
-- `checked` doesn't settle an overloaded strip, a distance that's out of order, or an `extra` reading at a pier's face.
+- `checked` doesn't settle an overloaded strip, a distance that's out of order, an `extra` reading at a pier's face, or "No water's edge".
+- At a wall, the edge is a dry line at the same distance. That's a repeat until the second of the two lines is `checked`.
 
 ## The rules that it keeps
 
@@ -72,7 +72,7 @@ The notes stay in your browser, and are there after a reload. Once it's been ope
 | A backward distance is marked | Leaving out `extra` lines, a tape that only counts up, or only down, gets no mark for its order. Any other tape gets one, even if it's `checked`, and the waders stay on. The lines without such a mark are in order, and no other choice would mark fewer. | Which of two equally likely lines is blamed, whether it "runs backward" or "jumps ahead", and reading the word `extra` |
 | The text is never altered | The review holds every line, in order and as it was written, apart from an opening byte order mark, and a line's coloured pieces spell it exactly. **Sample** and **New crossing** only go ahead once the check on discarding has passed, and only typing and pasting also call the function that writes her notes. | That the check asks her, that a paste never replaces her own notes, the rest of session.stet, the text box and saving. As in any text box, line endings become `\n` |
 | An overloaded strip gets a suggestion | Just the strips shown with over 10.0% are marked for it, in red if that's over 15.0%. The list of places to measure has one for each, strictly between its reading and a neighbour, unless both gaps are under 0.02. It has every place that a strip's advice names, in order along the tape. No place is repeated, already measured, or away from an overloaded strip. The advice names whole hundredths, within a tenth of the gap from its middle, or 0.005 if that's more. | Which side of the strip gets a place, or whether both do, and that it's the roundest number |
-| Nobody leaves too early | The verdict is clear just when there are no marks and the discharge is positive. It's never clear when the total is incomplete, or when a strip has 10.1% or more before rounding. Each mark reaches its own line's row in the margin. | The checks for slipped decimals, gaps, repeats, edges, wading limits and odd currents, and that `checked` settles them. All but repeats are compared with a plain model |
+| Nobody leaves too early | The verdict is clear just when there are no marks and the discharge is positive. It's never clear when the total is incomplete, when the outermost reading at either end has flow, or when a strip has 10.1% or more before rounding. Each mark reaches its own line's row in the margin. | The checks for slipped decimals, gaps, repeats, edges, wading limits and odd currents, and that `checked` settles them. All but repeats are compared with a plain model |
 
 The proofs are about calls that return, and don't cover what's drawn. The one on discarding relies on Stet's experimental model of a page. Page tests read back the figures, marks, bars and cross-section. Opening without a signal was tried by hand, and has no test.
 

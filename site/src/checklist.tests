@@ -61,11 +61,10 @@ test "a line with several doubts has an item for each, and is counted once" {
   expect tab.texts(css(".verdict p")) == ["1 line to check, and 1 strip carrying too much flow."]
 }
 
-test "each amber doubt names itself, colours its own number, and can be vouched for" {
+test "each amber doubt about a number names itself, colours its own number, and can be vouched for" {
   (line, written, title, doubted) = each(
     ("11 0 0", "11 0 0\n11.0 0 0", "Repeated distance", "11.0"),
     ("11 0 0", "11 0.5 0\n16 0 0", "Wide gap", "16"),
-    ("11 0 0", "11 0.5 0\n12 0.2 -0.01", "No water’s edge", ""),
     ("11 0 0", "11 0.0 0.1", "No depth?", "0.0"),
     ("5 0.5 0.4", "5 0.5 4.0", "Slipped decimal?", "4.0"),
     ("5 0.5 0.4", "4.5 0.5 1\n5 0.5 3.1", "Too fast to wade", "3.1"),

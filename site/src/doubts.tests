@@ -29,7 +29,6 @@ fn doubts(river: [Vertical], units: Units, counts_down: Bool) -> List<List<Findi
 
 fn model(river: [Vertical], i: Int, units: Units) -> List<Finding> {
   here = river[i]
-  if here.is_checked { return [] }
   (deepest, fastest) = if units == :feet { (6500, 10_000) } else { (2000, 3000) }
   var found = List<Finding>()
 
@@ -64,7 +63,7 @@ fn model(river: [Vertical], i: Int, units: Units) -> List<Finding> {
     if here.velocity == 0 { found.push(:lone_still) }
   }
 
-  found
+  found.filter(it => not here.is_checked or it == :open_edge)
 }
 
 // The median of the sizes that aren't zero.

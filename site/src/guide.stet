@@ -35,9 +35,10 @@ pub view Thresholds() {
     </dd>
     <dt>"The current"</dt>
     <dd>
-      "Amber for water that’s moving at either end, a lone still or upstream reading, "
-      "or a velocity with no depth."
+      "Amber for a lone still or upstream reading, or a velocity with no depth."
     </dd>
+    <dt>"The edges"</dt>
+    <dd>"Amber for water that’s moving at either end, even if its line is checked."</dd>
   </dl>
 }
 

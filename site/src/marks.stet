@@ -48,5 +48,9 @@ pub fn Finding.field(self) -> Field? {
 // Whether writing "checked" on the line settles it. Some things are wrong even if the numbers are
 // right.
 pub fn Finding.can_be_vouched_for(self) -> Bool {
-  self is not (:unreadable(_) | :runs_backward(_) | :jumps_ahead | :unknown_side | :overloaded(_))
+  match self {
+    :unreadable(_) | :runs_backward(_) | :jumps_ahead | :unknown_side => false
+    :open_edge | :overloaded(_) => false
+    else => true
+  }
 }

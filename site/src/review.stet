@@ -113,6 +113,10 @@ fn doubts(lines: [Line], measured: Discharge, units: Units) -> List<Mark> {
     }
   }
 
+  claim if result.is_empty() and cut.size > 1 {
+    is_slack(cut[0].reading) and is_slack(cut[cut.size - 1].reading)
+  }
+
   as_written = lines.filter_map(line => line.reading())
   strips = measured.portions.map(portion => portion.strip)
   checked = Set.of(as_written.filter(reading => reading.is_checked).map(reading => reading.line))

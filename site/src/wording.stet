@@ -52,7 +52,7 @@ pub fn advice(finding: Finding, units: Units) -> Text {
     :repeated(first) => "Line {first} has this distance too. To drop one of them, start it with #."
     :wide_gap(gap, usual) => "It borders a gap of {length(gap, units)}, where {length(usual, units)} is usual. Check the distance, or fill the gap."
     :open_edge =>
-      "The water is still moving here, and no flow beyond it is counted. Add a line for the edge."
+      "The water is still moving here, and no flow beyond it is counted. Add a line for the edge. At a wall, that’s a dry line at the same distance, with “checked” on the second of the two."
     :slipped(field, likely) => "The {field.name} is far from its neighbours’. Was it {quantity(likely, field, units)}? If you can’t be sure, measure it again."
     :beyond_wading(field) => "Check the {field.name}, and that these notes are in {units.name}."
     :lone_upstream => "It runs upstream between two readings that run down, and so it subtracts."
