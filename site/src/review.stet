@@ -81,6 +81,16 @@ pub fn of(text: Str, units: Units) -> Review {
     }
   }
 
+  // Nor with over 10.0% shown at one distance that has room beside it, on however many lines.
+  spec portions = result.discharge.portions
+  claim if result.verdict == :clear {
+    every portion in portions {
+      if spots.has_room(portion.strip) {
+        spots.share_at(portion.strip.reading.distance, portions).abs() <= 100
+      }
+    }
+  }
+
   lines = notes.read(text)
   measured = discharge.of(lines)
   prove if measured.total > 0 { discharge.net_flow(measured.portions) > 0 }

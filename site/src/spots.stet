@@ -138,8 +138,16 @@ fn between(near: Milli, far: Milli) -> Milli {
 
 // It's over 10.0%, and there's a gap of 0.02 or more beside it.
 pub spec fn needs_a_spot(portion: Portion) -> Bool {
-  here = portion.strip.reading.distance
-  portion.share.abs() > 100 and max(here - portion.strip.before, portion.strip.after - here) >= 20
+  portion.share.abs() > 100 and has_room(portion.strip)
+}
+
+pub spec fn has_room(strip: Strip) -> Bool {
+  max(strip.reading.distance - strip.before, strip.after - strip.reading.distance) >= 20
+}
+
+// The shown shares of all the readings at a distance, added together.
+pub spec fn share_at(distance: Milli, portions: [Portion]) -> Int {
+  portions.filter(it => it.strip.reading.distance == distance).sum(it => it.share)
 }
 
 pub spec fn narrows(spot: Milli, strip: Strip) -> Bool {
