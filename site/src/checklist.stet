@@ -2,6 +2,7 @@
 import icons { Icon }
 import ./marks { Mark }
 import ./notebook { Lamp }
+import ./review
 import ./session
 import ./spots
 import ./wording
@@ -36,9 +37,9 @@ view MoreReadings() {
       }
     </ul>
     <ul>
-      for portion in session.reviewed.overloaded() key portion.strip.reading.line {
-        mark = Mark { line: portion.strip.reading.line, finding: :overloaded(portion.share) }
-        <Item mark={mark} advice={wording.overload_advice(portion, session.units)}/>
+      for overload in session.reviewed.overloaded() key overload.portion.strip.reading.line {
+        advice = wording.overload_advice(overload, session.units)
+        <Item mark={review.overload_mark(overload)} advice={advice}/>
       }
     </ul>
     <p class="footnote">

@@ -43,6 +43,9 @@ pub type Discharge {
       is_share(portion.share, true_flow(portion.strip), net_flow(@portions))
     }
   }
+  claim every portion in @portions {
+    if strips.is_slack(portion.strip.reading) { portion.share == 0 }
+  }
   // Upstream flow never adds to the discharge, and downstream flow never takes from it.
   claim every portion in @portions {
     if portion.strip.reading.velocity <= 0 { portion.flow <= 0 }
@@ -113,6 +116,11 @@ pub proof fn small_share_is_small(share: Int, part: Int, whole: Int) {
   claim if is_share(share, part, whole) and share.abs() <= 100 {
     1000 * part.abs() < 101 * whole.abs()
   }
+}
+
+pub proof fn nothing_has_no_share(share: Int, part: Int, whole: Int) {
+  about is_share
+  claim if is_share(share, part, whole) and part == 0 { share == 0 }
 }
 
 // Nothing has a share of a discharge of zero.

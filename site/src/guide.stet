@@ -17,6 +17,11 @@ pub view Thresholds() {
       "Amber when one strip has over {numbers.percent(limits.amber_share)} of the discharge, "
       "and red over {numbers.percent(limits.red_share)}."
     </dd>
+    <dt>"One distance"</dt>
+    <dd>
+      "The same limits apply to all the readings at one distance, added together, unless both gaps "
+      "beside it are under {wording.length(limits.narrowest_gap, units)}."
+    </dd>
     <dt>"Slipped decimal"</dt>
     <dd>
       "One reading, or two together, at least {limits.slip_ratio} times larger or smaller than "
@@ -34,9 +39,7 @@ pub view Thresholds() {
       "or over {numbers.show(units.fastest)} {units.speed}. These catch mistakes, and aren’t safety limits."
     </dd>
     <dt>"The current"</dt>
-    <dd>
-      "Amber for a lone still or upstream reading, or a velocity with no depth."
-    </dd>
+    <dd>"Amber for a lone still or upstream reading, or a velocity with no depth."</dd>
     <dt>"The edges"</dt>
     <dd>"Amber for water that’s moving at either end, even if its line is checked."</dd>
   </dl>

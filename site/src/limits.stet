@@ -1,9 +1,12 @@
 // The page's own thresholds. They're rules of thumb, and not any agency's standard.
 import ./numbers { Milli }
 
-// A strip is overloaded above these shares of the discharge, in tenths of a percent.
+// A strip or a distance is overloaded above these shares of the discharge, in tenths of a percent.
 pub const amber_share = 100
 pub const red_share = 150
+
+// Nobody can stand a wading rod between two readings that are closer than this.
+pub const narrowest_gap = 20
 
 // A slipped decimal is out by ten times. A real bed slopes, so less than that has to be enough.
 pub const slip_ratio = 4

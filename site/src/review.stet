@@ -3,8 +3,8 @@ import ./discharge { Discharge, Portion }
 import ./limits { Units }
 import ./marks { Mark }
 import ./notes { Line }
+import ./overloads { Overload, load }
 import ./soundings
-import ./spots
 import ./strips { is_slack, true_flow }
 import ./tape
 
@@ -33,22 +33,19 @@ pub fn of(text: Str, units: Units) -> Review {
   claim result.discharge.is_incomplete
     == any line in result.lines { line.content is :unreadable(_) }
 
-  // A strip that's shown with over 10.0% of the flow is marked, even if its line says "checked".
-  claim every portion in result.discharge.portions {
-    if portion.share.abs() > 100 {
-      result.marks.has(Mark {
-        line: portion.strip.reading.line,
-        finding: :overloaded(portion.share),
-      })
+  // A strip that's shown with over 10.0% of the flow is marked, even if its line says "checked". So
+  // is each one with flow at a distance that's over 10.0%, with the worse of the two shares.
+  spec portions = result.discharge.portions
+  claim every portion in portions {
+    if load(portion, portions).abs() > 100 {
+      any mark in result.marks { is_overload_of(mark, portion, portions) }
     }
   }
 
   // No other strip is.
   claim every mark in result.marks {
     if mark.finding is :overloaded(share) {
-      share.abs() > 100 and any portion in result.discharge.portions {
-        portion.share == share and portion.strip.reading.line == mark.line
-      }
+      share.abs() > 100 and any portion in portions { is_overload_of(mark, portion, portions) }
     }
   }
 
@@ -82,21 +79,14 @@ pub fn of(text: Str, units: Units) -> Review {
   }
 
   // Nor with over 10.0% shown at one distance that has room beside it, on however many lines.
-  spec portions = result.discharge.portions
-  claim if result.verdict == :clear {
-    every portion in portions {
-      if spots.has_room(portion.strip) {
-        spots.share_at(portion.strip.reading.distance, portions).abs() <= 100
-      }
-    }
-  }
+  claim if result.verdict == :clear { overloads.is_spread_out(portions) }
 
   lines = notes.read(text)
   measured = discharge.of(lines)
   prove if measured.total > 0 { discharge.net_flow(measured.portions) > 0 }
   found = lines.filter_map(unreadable_mark)
     + doubts(lines, measured, units)
-    + measured.portions.filter_map(overload_mark)
+    + overloads.of(measured).map(overload_mark)
   Review { units, lines, discharge: measured, marks: found, verdict: verdict_on(found, measured) }
 }
 
@@ -105,9 +95,14 @@ fn unreadable_mark(line: Line) -> Mark? {
   Mark { line: line.number, finding: :unreadable(problem) }
 }
 
-fn overload_mark(portion: Portion) -> Mark? {
-  if not spots.is_overloaded(portion) { return none }
-  Mark { line: portion.strip.reading.line, finding: :overloaded(portion.share) }
+pub fn overload_mark(overload: Overload) -> Mark {
+  Mark { line: overload.portion.strip.reading.line, finding: :overloaded(overload.share()) }
+}
+
+spec fn is_overload_of(mark: Mark, portion: Portion, all: [Portion]) -> Bool {
+  mark.line == portion.strip.reading.line
+    and mark.finding is :overloaded(share)
+    and share == load(portion, all)
 }
 
 // What looks wrong in the readings, apart from what the hydrographer has vouched for.
@@ -156,8 +151,9 @@ pub fn Review.queries(self) -> List<Mark> {
 }
 
 // The page says where to measure only if there are some of these.
-pub fn Review.overloaded(self) -> List<Portion> {
-  claim every portion in @discharge.portions { result.has(portion) == (portion.share.abs() > 100) }
+pub fn Review.overloaded(self) -> List<Overload> {
+  spec all = @discharge.portions
+  claim result.map(it => it.portion) == all.filter(it => load(it, all).abs() > 100)
 
-  @discharge.portions.filter(spots.is_overloaded)
+  overloads.of(@discharge)
 }

@@ -1,6 +1,7 @@
 import ./helpers { corrected_sample, even_crossing }
 import ./sample
 import ./numbers
+import ./spots
 
 fn levels(text: Str) -> List<Text> {
   of(text, :metres).marks.map(mark => "{mark.line} {mark.finding.level().name}")

@@ -1,92 +1,80 @@
-// Finds the strips that carry too much of the flow, and where another reading would narrow them.
+// Finds where another reading would narrow the strips that carry too much of the flow.
 import ./discharge { Discharge, Portion }
-import ./limits
+import ./limits { narrowest_gap }
 import ./numbers { Milli }
-import ./strips { Strip }
-
-// Nobody can stand a wading rod between two readings that are closer than this.
-pub const narrowest_gap = 20
-
-// An eddy counts by its size, since an error in it moves the total just as far.
-pub fn is_overloaded(portion: Portion) -> Bool { portion.share.abs() > limits.amber_share }
+import ./overloads { Overload, at, has_room, is_overloaded, is_pooled, load }
+import ./strips { Strip, is_slack }
 
 // Every strip's spots, in the tape's order. Two strips can share the spot between them.
 pub fn across(measured: Discharge) -> List<Milli> {
-  // No overloaded strip is left out, and nobody is sent where there's no need to go.
-  claim every portion in measured.portions {
-    if needs_a_spot(portion) {
-      any spot in result { narrows(spot, portion.strip) }
-    }
-  }
-
-  claim every spot in result {
-    any portion in measured.portions { needs_a_spot(portion) and narrows(spot, portion.strip) }
-  }
+  // No overloaded strip or distance is left out, and nobody is sent where there's no need to go.
+  spec all = measured.portions
+  claim every portion in all { is_relieved(portion, result, all) }
+  claim every spot in result { is_needed(spot, all) }
 
   // It has each place that the advice on a strip names.
-  claim every portion in measured.portions {
-    if beside(portion) returns own {
-      every spot in own { result.has(spot) }
+  claim if overloads.of(measured) returns listed {
+    every overload in listed {
+      if relieving(overload) returns own {
+        every spot in own { result.has(spot) }
+      }
     }
   }
 
   // Nobody is sent to one place twice, or to a place that's been measured.
   claim is_rising(result)
-  claim every portion in measured.portions { not result.has(portion.strip.reading.distance) }
+  claim every portion in all { not result.has(portion.strip.reading.distance) }
 
-  portions = measured.portions
-  prove every j in 0..portions.size {
+  prove every j in 0..all.size {
     every i in 0..j {
-      portions[i].strip.after <= portions[j].strip.reading.distance
-        and portions[i].strip.reading.distance <= portions[j].strip.before
+      all[i].strip.after <= all[j].strip.reading.distance
+        and all[i].strip.reading.distance <= all[j].strip.before
     }
   }
 
   var found = List<Milli>()
-  for done, portion in portions {
-    // Only the last spot can be in the gap before this strip, so only that one can come up again.
-    invariant is_rising(found)
-    invariant if found.last() is some(last) {
-      done > 0
-        and (last < portions[done - 1].strip.reading.distance
-          or splits(
-            last,
-            portions[done - 1].strip.reading.distance,
-            portions[done - 1].strip.after,
-          ))
-    }
-
-    invariant every earlier in portions[..done] {
-      if needs_a_spot(earlier) {
-        any spot in found { narrows(spot, earlier.strip) }
+  overloaded = overloads.of(measured)
+  for done, overload in overloaded {
+    invariant every it in overloaded[..done] { is_relieved(it.portion, found, all) }
+    invariant every spot in found { is_needed(spot, all) }
+    invariant every it in overloaded[..done] {
+      if relieving(it) returns own {
+        every spot in own { found.has(spot) }
       }
     }
 
-    add_new(edit found, beside(portion))
+    own = relieving(overload)
+    proof meets_the_need(own, overload, all)
+    found.append(own)
   }
 
+  prove every portion in all {
+    load(portion, all).abs() <= 100 or any it in overloaded { it.portion == portion }
+  }
+
+  prove every portion in all { is_relieved(portion, found, all) }
+  in_order(found)
+}
+
+// The spots for a reading's own strip, and for its pool.
+pub fn relieving(overload: Overload) -> List<Milli> {
+  claim fits(result, overload)
+
+  in_order(beside(overload.portion) + (overload.pool.map(beside) else []))
+}
+
+fn in_order(spots: [Milli]) -> List<Milli> {
+  claim is_rising(result)
+  claim every spot in spots { result.has(spot) }
+  claim every spot in result { spots.has(spot) }
+
+  var found = spots.sorted()
+  found.dedup()
   found
 }
 
-fn add_new(edit found: List<Milli>, more: [Milli]) {
-  proved require is_rising(found) and is_rising(more)
-  proved require if found.last() is some(last) {
-    every spot in more { last <= spot }
-  }
-
-  claim is_rising(found)
-  claim every spot in found { (old found).has(spot) or more.has(spot) }
-  claim every spot in old found { found.has(spot) }
-  claim every spot in more { found.has(spot) }
-  claim found.last() == if more.is_empty() { (old found).last() } else { more.last() }
-
-  for spot in more {
-    if found.last() != spot { found.push(spot) }
-  }
-}
-
 // One spot in the strip's wider gap, or one on each side if that wouldn't narrow it enough.
-pub fn beside(portion: Portion) -> List<Milli> {
+fn beside(portion: Portion) -> List<Milli> {
   spec here = portion.strip.reading.distance
   claim (result.size > 0) == needs_a_spot(portion)
   claim every spot in result { narrows(spot, portion.strip) }
@@ -100,7 +88,7 @@ pub fn beside(portion: Portion) -> List<Milli> {
   strip = portion.strip
   distance = strip.reading.distance
   (gap_before, gap_after) = (distance - strip.before, strip.after - distance)
-  both = needs_two(portion, max(gap_before, gap_after))
+  both = needs_two(portion)
 
   var found = List<Milli>()
   if gap_before >= narrowest_gap and (both or gap_before > gap_after) {
@@ -115,9 +103,9 @@ pub fn beside(portion: Portion) -> List<Milli> {
 }
 
 // A reading in the middle of a gap takes over half of what the strip had on that side.
-fn needs_two(portion: Portion, wider_gap: Int) -> Bool {
+fn needs_two(portion: Portion) -> Bool {
   span = i128(portion.strip.double_width())
-  (2 * span - wider_gap) * portion.share.abs() > 2 * span * limits.amber_share
+  (2 * span - portion.strip.wider_gap()) * portion.share.abs() > 2 * span * limits.amber_share
 }
 
 // The roundest mark on the tape that's within a tenth of the gap from its middle.
@@ -141,17 +129,50 @@ pub spec fn needs_a_spot(portion: Portion) -> Bool {
   portion.share.abs() > 100 and has_room(portion.strip)
 }
 
-pub spec fn has_room(strip: Strip) -> Bool {
-  max(strip.reading.distance - strip.before, strip.after - strip.reading.distance) >= 20
-}
-
-// The shown shares of all the readings at a distance, added together.
-pub spec fn share_at(distance: Milli, portions: [Portion]) -> Int {
-  portions.filter(it => it.strip.reading.distance == distance).sum(it => it.share)
-}
-
 pub spec fn narrows(spot: Milli, strip: Strip) -> Bool {
   strip.before < spot < strip.after and spot != strip.reading.distance
+}
+
+// An overloaded strip has a spot of its own, and an overloaded distance has one in its flow.
+spec fn is_relieved(portion: Portion, spots: [Milli], all: [Portion]) -> Bool {
+  together = at(portion.strip.reading.distance, all)
+  (not needs_a_spot(portion) or any spot in spots { narrows(spot, portion.strip) })
+    and if is_pooled(portion, together) and has_room(portion.strip) {
+      any spot in spots { narrows_flow(spot, together) }
+    }
+}
+
+spec fn narrows_flow(spot: Milli, together: [Portion]) -> Bool {
+  any it in together { not is_slack(it.strip.reading) and narrows(spot, it.strip) }
+}
+
+spec fn is_needed(spot: Milli, all: [Portion]) -> Bool {
+  any portion in all {
+    load(portion, all).abs() > 100 and narrows(spot, portion.strip)
+  }
+}
+
+// The spots narrow the reading's strip and its pool, where those need it, and nothing else.
+spec fn fits(spots: [Milli], overload: Overload) -> Bool {
+  (own, pool) = (overload.portion, overload.pool else overload.portion)
+  (not needs_a_spot(own) or any spot in spots { narrows(spot, own.strip) })
+    and (not needs_a_spot(pool) or any spot in spots { narrows(spot, pool.strip) })
+    and every spot in spots { narrows(spot, own.strip) or narrows(spot, pool.strip) }
+}
+
+proof fn meets_the_need(spots: [Milli], overload: Overload, all: [Portion]) {
+  require all.has(overload.portion) and load(overload.portion, all).abs() > 100
+  require overloads.is_judged(overload, all) and fits(spots, overload)
+  claim is_relieved(overload.portion, spots, all)
+  claim every spot in spots { is_needed(spot, all) }
+
+  together = at(overload.portion.strip.reading.distance, all)
+  if overload.pool is some(pool) {
+    prove every spot in spots { narrows(spot, pool.strip) == narrows_flow(spot, together) }
+    prove if has_room(overload.portion.strip) { needs_a_spot(pool) }
+    prove every it in together { is_slack(it.strip.reading) or load(it, all).abs() > 100 }
+    prove every spot in spots { not narrows_flow(spot, together) or is_needed(spot, all) }
+  }
 }
 
 pub spec fn is_rising(spots: [Milli]) -> Bool {

@@ -11,6 +11,8 @@ pub data Strip { reading: Reading, before: Milli, after: Milli }
 // Twice the width is always a whole number of thousandths.
 pub fn Strip.double_width(self) -> Int { @after - @before }
 
+pub fn Strip.wider_gap(self) -> Int { max(@reading.distance - @before, @after - @reading.distance) }
+
 // How many of an exact flow's units make one cubic metre, or foot, a second.
 pub const flow_scale = 2_000_000_000
 

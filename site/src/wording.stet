@@ -1,7 +1,7 @@
 // What the page says about each finding.
-import ./discharge { Portion }
 import ./limits { Units }
 import ./notes { Field, Line, Problem }
+import ./overloads { Overload }
 import ./spots
 import ./words { Word }
 import ./margin { Row }
@@ -51,8 +51,7 @@ pub fn advice(finding: Finding, units: Units) -> Text {
     :unknown_side => "One reading at this distance has flow and another has none, so their order matters. Put this line in its place, without “extra”."
     :repeated(first) => "Line {first} has this distance too. To drop one of them, start it with #."
     :wide_gap(gap, usual) => "It borders a gap of {length(gap, units)}, where {length(usual, units)} is usual. Check the distance, or fill the gap."
-    :open_edge =>
-      "The water is still moving here, and no flow beyond it is counted. Add a line for the edge. At a wall, that’s a dry line at the same distance, with “checked” on the second of the two."
+    :open_edge => "The water is still moving here, and no flow beyond it is counted. Add a line for the edge. At a wall, that’s a dry line at the same distance, with “checked” on the second of the two."
     :slipped(field, likely) => "The {field.name} is far from its neighbours’. Was it {quantity(likely, field, units)}? If you can’t be sure, measure it again."
     :beyond_wading(field) => "Check the {field.name}, and that these notes are in {units.name}."
     :lone_upstream => "It runs upstream between two readings that run down, and so it subtracts."
@@ -89,15 +88,21 @@ fn quoted(word: Word) -> Text {
   if start == word.text { "“{start}”" } else { "“{start}…”" }
 }
 
-pub fn overload_advice(portion: Portion, units: Units) -> Text {
-  places = spots.beside(portion).map(spot => length(spot, units))
+pub fn overload_advice(overload: Overload, units: Units) -> Text {
+  places = spots.relieving(overload).map(spot => length(spot, units))
   remedy = if places.is_empty() {
     "There’s no room for another beside it, so repeat it."
   } else {
     "Measure at {places.join(" and ")}."
   }
 
-  "{advice(:overloaded(portion.share), units)} {remedy}"
+  own = overload.portion.share
+  pooled = overload.pool?.share else own
+  alone = advice(:overloaded(own), units)
+  together =
+    "{numbers.percent(pooled.abs())} of the discharge rests on the readings at this distance."
+  if pooled == own { return "{alone} {remedy}" }
+  if overload.share() == pooled { "{together} {remedy}" } else { "{alone} {together} {remedy}" }
 }
 
 // Names a line, and where to stand to measure it again.
