@@ -74,6 +74,19 @@ test "a repeat settles a distance only if both of its gaps are under 0.02" {
   expect review.of(repeated, :metres).verdict == verdict
 }
 
+test "the middle one of three readings at a distance is red until it's dropped" with test_tabs {
+  notes = plain_crossing(at_6: "6 0.8 0.5\n6 0.8 0.8 checked\n6 0.8 0.5 checked")
+  tab = open_with(notes)
+  expect tab.texts(css(".verdict strong")) == ["Keep your waders on"]
+  expect tab.texts(css(".total")) == ["5.600 m³/s"] and marked(tab) == ["8 red"]
+  expect tab.texts(css(".queries .remedy")) == [
+    "It stands between two other readings at this distance, so its strip has no width and it adds nothing. Drop one of these lines by starting it with #.",
+  ]
+
+  tab.type("Gauging notes", notes.replace("6 0.8 0.8", "#6 0.8 0.8"))
+  expect tab.texts(css(".discharge p")) == ["5.600 m³/s"] and tab.is_visible("Waders off")
+}
+
 // Every line is checked, and many share a distance.
 fn drawn_notes(seed: u32, counts_down: Bool) -> Text {
   var rng = random.new(seed), lines: List<Text> = ["0 0 0 checked"], distance = 0
