@@ -67,6 +67,11 @@ pub fn of(text: Str, units: Units) -> Review {
     cut.size > 0 and is_slack(cut[0].reading) and is_slack(cut[cut.size - 1].reading)
   }
 
+  // Nor while a reading's flow is lost in a strip that has no width.
+  claim if result.verdict == :clear {
+    every strip in cut { is_slack(strip.reading) or strip.before < strip.after }
+  }
+
   // Nobody is sent home with a mark on the page, or with a total that's incomplete or isn't a flow.
   claim (result.verdict == :clear) == (result.marks.is_empty() and result.discharge.total > 0)
   claim if result.discharge.is_incomplete { result.verdict == :stay }
