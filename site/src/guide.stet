@@ -29,7 +29,8 @@ pub view Thresholds() {
     </dd>
     <dt>"The tape"</dt>
     <dd>
-      "Red for a distance that’s out of order, or an extra reading at a pier’s face. "
+      "Red for a distance that’s out of order, an extra reading at a pier’s face, "
+      "or a reading with flow between two others at its distance. "
       "Amber for a repeat, or a gap over {limits.gap_ratio} times the usual one. "
       "The tape may count up or down."
     </dd>

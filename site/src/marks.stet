@@ -10,6 +10,7 @@ pub type Finding =
   | runs_backward(from: Milli)
   | jumps_ahead
   | unknown_side
+  | no_width
   | repeated(first_line: Int)
   | wide_gap(gap: Int, usual: Int)
   | open_edge
@@ -26,7 +27,8 @@ pub fn Finding.level(self) -> Level {
   claim if self is :overloaded(share) { (result == :red) == (share > 150 or share < -150) }
 
   match self {
-    :unreadable(_) | :runs_backward(_) | :jumps_ahead | :unknown_side | :slipped(:depth, _) => :red
+    :unreadable(_) | :runs_backward(_) | :jumps_ahead | :unknown_side | :no_width => :red
+    :slipped(:depth, _) => :red
     :overloaded(share) => if share.abs() > limits.red_share { :red } else { :amber }
     // A rock can change the velocity tenfold, so that's less sure to be a slip than a depth is.
     :slipped(_, _) | :beyond_wading(_) | :lone_upstream | :lone_still | :dry_but_moving => :amber
@@ -37,7 +39,8 @@ pub fn Finding.level(self) -> Level {
 // The number in a reading that the finding casts doubt on.
 pub fn Finding.field(self) -> Field? {
   match self {
-    :runs_backward(_) | :jumps_ahead | :unknown_side | :repeated(_) | :wide_gap(_, _) => :distance
+    :runs_backward(_) | :jumps_ahead | :unknown_side | :no_width => :distance
+    :repeated(_) | :wide_gap(_, _) => :distance
     :slipped(field, _) | :beyond_wading(field) => field
     :dry_but_moving => :depth
     :lone_upstream | :lone_still => :velocity
@@ -50,7 +53,7 @@ pub fn Finding.field(self) -> Field? {
 pub fn Finding.can_be_vouched_for(self) -> Bool {
   match self {
     :unreadable(_) | :runs_backward(_) | :jumps_ahead | :unknown_side => false
-    :open_edge | :overloaded(_) => false
+    :no_width | :open_edge | :overloaded(_) => false
     else => true
   }
 }

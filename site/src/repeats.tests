@@ -117,3 +117,17 @@ test "the marks for too much flow agree with a plain model" (seed: u32, counts_d
     expect own.map(it => it.finding.level().name).join(" ") == expected
   }
 }
+
+test "a reading adds nothing just when it has flow between two others at its distance" (
+  seed: u32,
+  counts_down: Bool,
+) {
+  found = review.of(drawn_notes(seed, counts_down), :metres)
+  along = found.discharge.portions.map(it => it.strip.reading)
+  for i, here in along {
+    is_between = along[..i].any(it => it.distance == here.distance)
+      and along[i + 1..].any(it => it.distance == here.distance)
+    expect found.marks.any(it => it.line == here.line and it.finding == :no_width)
+      == (is_between and here.depth * here.velocity != 0)
+  }
+}

@@ -127,12 +127,17 @@ fn doubts(lines: [Line], measured: Discharge, units: Units) -> List<Mark> {
     is_slack(cut[0].reading) and is_slack(cut[cut.size - 1].reading)
   }
 
+  claim if result.is_empty() and cut.size > 1 {
+    every strip in cut { is_slack(strip.reading) or strip.before < strip.after }
+  }
+
   as_written = lines.filter_map(line => line.reading())
   strips = measured.portions.map(portion => portion.strip)
   checked = Set.of(as_written.filter(reading => reading.is_checked).map(reading => reading.line))
 
   var found = tape.check_order(as_written)
   found.append(tape.check_faces(strips))
+  found.append(tape.check_widths(strips))
   found.append(tape.check_spacing(strips))
   found.append(soundings.check(strips.map(strip => strip.reading), units))
   found.append(tape.check_edges(strips))

@@ -243,6 +243,21 @@ pub spec fn has_unknown_side(strip: Strip, all: [Strip]) -> Bool {
     }
 }
 
+// Of the readings at one distance, only the first and the last have any width.
+pub fn check_widths(strips: [Strip]) -> List<Mark> {
+  claim every mark in result { mark.finding == :no_width }
+  claim every i in 1..strips.size - 1 {
+    if not is_slack(strips[i].reading) and strips[i].before == strips[i].after {
+      result.has(Mark { line: strips[i].reading.line, finding: :no_width })
+    }
+  }
+
+  if strips.size < 3 { return [] }
+  strips[1..strips.size - 1]
+    .filter(strip => strip.reading.has_flow() and strip.double_width() == 0)
+    .map(strip => Mark { line: strip.reading.line, finding: :no_width })
+}
+
 pub fn check_spacing(strips: [Strip]) -> List<Mark> {
   // The review's claims rely on this check adding no other kind of mark.
   claim every mark in result { mark.finding is :repeated(_) | :wide_gap(_, _) }

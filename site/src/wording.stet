@@ -14,6 +14,7 @@ pub fn title(finding: Finding) -> Str {
     :runs_backward(_) => "Runs backward"
     :jumps_ahead => "Jumps ahead"
     :unknown_side => "Which side?"
+    :no_width => "Adds nothing"
     :repeated(_) => "Repeated distance"
     :wide_gap(_, _) => "Wide gap"
     :open_edge => "No water’s edge"
@@ -49,6 +50,7 @@ pub fn advice(finding: Finding, units: Units) -> Text {
     :runs_backward(from) => "The tape had already reached {length(from, units)}. {out_of_order}"
     :jumps_ahead => "It’s farther along the tape than the lines after it. {out_of_order}"
     :unknown_side => "One reading at this distance has flow and another has none, so their order matters. Put this line in its place, without “extra”."
+    :no_width => "It stands between two other readings at this distance, so its strip has no width and it adds nothing. Drop one of these lines by starting it with #."
     :repeated(first) => "Line {first} has this distance too. To drop one of them, start it with #."
     :wide_gap(gap, usual) => "It borders a gap of {length(gap, units)}, where {length(usual, units)} is usual. Check the distance, or fill the gap."
     :open_edge => "The water is still moving here, and no flow beyond it is counted. Add a line for the edge. At a wall, that’s a dry line at the same distance, with “checked” on the second of the two."
