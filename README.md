@@ -13,7 +13,6 @@ It's a web page with no server, written in Stet. Stet's pages are experimental, 
 The spec doesn't settle these. Each of the first seven can end in **Waders off** when it shouldn't, so they want an answer before a release.
 
 1. **Should a remark that starts with a keyword count as that keyword?** It does, so `6.4 0.34 0.15 extra weed on the rod` hides a backward distance. If it had to stand alone, `extra reading` and `checked by Ana` would stop working.
-4. **Should a whole reading inside a remark be marked?** In `7.8 0.31 -0.08 eddy 8.2 0.24 -0.16`, where a line break was lost, the second isn't counted. The same can happen at a break such as U+2028, which a text box doesn't treat as one.
 5. **Are two tabs an empty cell?** They count as one, so a spreadsheet's row with no depth and two velocities is misread. Calling them a cell would refuse notes that are lined up with tabs. An empty first cell is passed over too.
 6. **Should more slips be suspected?** A tenth of the depth beside a bank isn't, and nor is one of two velocities, as in `0.62/0.05`. Marking them would also mark real shallows and weedy beds.
 7. **Should a heading with a number in it need a `#`?** `edge 0.6`, `x x 0.3` and `left edge 0.6m 0m` pass for headings, as `stage 0.42` does.
@@ -36,7 +35,8 @@ A number straight after the velocity is either averaged in or makes its line unr
 
 - A slash after the first velocity needs just one number after it. `0.6 /`, `0.6 / O.4` and `0.6 / 0.5 / 0.4` are unreadable.
 - Any other number with only spaces and punctuation before it is a fourth number, so `0.6 & 0.4`, `0.6 - 0.4` and `0.6/0.4 0.3` are unreadable. A first word such as `O.4` or `2nd` is taken for one too, though `stage:0.42` is a remark.
-- A time of day written with a colon, such as `10:42`, anything after `#`, and a remark whose first word has letters and no digits aren't counted, even with a dash before the time or the remark. **Numbers later in a remark are neither counted nor marked.** So `0.5 - rock 2 m upstream` is 0.5, and `0.6 and 0.4` is 0.6.
+- A time of day written with a colon, such as `10:42`, anything after `#`, and a remark whose first word has letters and no digits aren't counted, even with a dash before the time or the remark. **Numbers later in a remark aren't counted, and only three in a row are marked.** So `0.5 - rock 2 m upstream` is 0.5, and `0.6 and 0.4` is 0.6.
+- Three numbers in a row in a remark, before any `#`, make the line unreadable, since a line break may have been lost, as in `6 0.8 0.5 rock 7 0.8 0.9`. They're written and separated as a reading's may be, and may come straight after a break such as U+2028, which a text box doesn't treat as one.
 
 A line above the first reading is a heading, and is dimmed, unless it could be a spoiled reading. Then it's unreadable, and `#` makes it a remark.
 
@@ -68,7 +68,7 @@ The notes stay in your browser, and are there after a reload. Once it's been ope
 | The strips add up | The rounded flows add up to exactly the rounded discharge. Each flow is its strip's width times its depth times its velocity, off by less than one in its last digit, and the discharge is their exact sum, rounded to the nearest. Each line that's read has one strip, and the strips leave no gap or overlap. At an end of the tape, the outermost reading is a dry or still one, if there's one at that distance. The verdict is never clear while an `extra` reading shares any other distance with one that differs from it in having flow. | That other readings at one distance keep their order, how many decimals to show, the area and mean velocity, and printing the figures |
 | An eddy subtracts | An upstream strip's flow is never positive, and a downstream one's is never negative. The formula takes the velocity with its sign, so an eddy subtracts all that it carries. | Reading the minus sign |
 | A share is its strip's | Each share is less than 0.1% from its strip's exact part of the discharge, and they add up to 100.0%. If the discharge rounds to zero, there are none. | The length of the bars |
-| An unreadable line shows | Each unreadable line is marked, and the total is labelled incomplete just when there is one. A line that starts with a digit, after any spaces or tabs, is always either counted or unreadable. So is any other line with a word before its `#`, unless it's a heading. | Splitting a line into words, reading the numbers, and telling a reading from an unreadable line, including that a number straight after the velocity is never dropped |
+| An unreadable line shows | Each unreadable line is marked, and the total is labelled incomplete just when there is one. A line that starts with a digit, after any spaces or tabs, is always either counted or unreadable. So is any other line with a word before its `#`, unless it's a heading. | Splitting a line into words, reading the numbers, and telling a reading from an unreadable line, including that a number straight after the velocity is never dropped, and nor is a reading inside a remark |
 | Only a title is a heading | A heading has no reading above it, and couldn't be a spoiled one by the rule under **Using it**. Each line that meets both conditions and has no slash is a heading. | Which words have a digit, or are numbers, figures, units or edge labels, and that a title with a slash is accepted |
 | A backward distance is marked | Leaving out `extra` lines, a tape that only counts up, or only down, gets no mark for its order. Any other tape gets one, even if it's `checked`, and the waders stay on. The lines without such a mark are in order, and no other choice would mark fewer. | Which of two equally likely lines is blamed, whether it "runs backward" or "jumps ahead", and reading the word `extra` |
 | The text is never altered | The review holds every line, in order and as it was written, apart from an opening byte order mark, and a line's coloured pieces spell it exactly. **Sample** and **New crossing** only go ahead once the check on discarding has passed, and only typing and pasting also call the function that writes her notes. | That the check asks her, that a paste never replaces her own notes, the rest of session.stet, the text box and saving. As in any text box, line endings become `\n` |

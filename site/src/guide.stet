@@ -34,6 +34,8 @@ pub view Thresholds() {
       "Amber for a repeat, or a gap over {limits.gap_ratio} times the usual one. "
       "The tape may count up or down."
     </dd>
+    <dt>"Remarks"</dt>
+    <dd>"Three numbers in a row, before any #, make the line unreadable. A line break may be lost."</dd>
     <dt>"Wading"</dt>
     <dd>
       "Amber over {wording.length(units.deepest, units)} deep, "

@@ -86,6 +86,7 @@ pub fn Row.pieces(self) -> List<Piece> {
 fn span_of(finding: Finding, line: Line) -> Span? {
   match finding {
     :unreadable(:not_a_number(_, word) | :negative_depth(word) | :surplus(word)) => word.span()
+    :unreadable(:another_reading(word)) => word.span()
     else => (try line.reading()).spans[Int(try finding.field())]
   }
 }

@@ -19,7 +19,13 @@ pub data Reading {
 
 pub fn Reading.has_flow(self) -> Bool { @depth > 0 and @velocity != 0 }
 
-pub type Problem = missing(Field) | not_a_number(Field, Word) | negative_depth(Word) | surplus(Word)
+pub type Problem =
+  | missing(Field)
+  | not_a_number(Field, Word)
+  | negative_depth(Word)
+  | surplus(Word)
+  | another_reading(Word)
+
 pub type Content = blank | comment | heading | reading(Reading) | unreadable(Problem)
 pub data Line { key number: Int, text: Text, content: Content }
 
@@ -164,6 +170,8 @@ fn read_reading(text: Str, all: [Word], line: Int) -> Reading fails Problem {
     fail Problem.not_a_number(:velocity, word)
   }
 
+  if reading_inside(text, all[3..]) is some(word) { fail Problem.another_reading(word) }
+
   // With a fourth number, there's no telling which three were meant.
   if fourth_number(all[3..]) is some(word) { fail Problem.surplus(word) }
 
@@ -199,6 +207,33 @@ fn spoiled_pair(text: Str, rest: [Word]) -> Word? {
   if not slash.text.starts_with("/") { return none }
   last = if slash.text == "/" { rest.get(2) else slash } else { slash }
   Word { text: text[velocity.start..last.span().end], start: velocity.start }
+}
+
+// Three numbers in a row, as one word to mark. They're read apart from the rest of the line, since
+// its own commas and slashes would change how they're split.
+fn reading_inside(text: Str, remark: [Word]) -> Word? {
+  all = remark.flat_map(word => word.split_at_breaks())
+  for i, first in all {
+    if not first.has_digit() { continue }
+
+    // The line may have cut three numbers into six words at their decimal commas.
+    for last in all[i..min(i + 6, all.size)] {
+      stretch = text[first.start..last.span().end]
+      if starts_as_reading(stretch) { return Word { text: stretch, start: first.start } }
+    }
+  }
+
+  none
+}
+
+fn starts_as_reading(text: Str) -> Bool {
+  all = words.joined_at_slash(text) else words.of(text)
+  [distance, depth, velocity, ..] = all else return false
+  distance.number() is not none
+    and depth.number() is not none
+    and velocity.is_numeric()
+    and not is_empty_cell(text, all, :depth)
+    and not is_empty_cell(text, all, :velocity)
 }
 
 // The first word past any punctuation, if it could be a number, even a mistyped one such as "O.4".

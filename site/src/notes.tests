@@ -9,6 +9,7 @@ fn kinds(notes: Str) -> List<Text> {
     :unreadable(:missing(field)) => "no {field.name}"
     :unreadable(:not_a_number(field, word)) => "{field.name} {word.text}"
     :unreadable(:negative_depth(word)) => "negative {word.text}"
+    :unreadable(:another_reading(word)) => "another {word.text}"
     :unreadable(:surplus(word)) => "surplus {word.text}"
   })
 }
@@ -91,6 +92,16 @@ test "a time or a remark may follow the velocity, even after punctuation" {
   )
   reading = reading_of("6 0.8 0.5 {each("", "-", "- ", "— ", "* * ")}{after}")
   expect reading.velocity == 500 and not reading.is_mean
+}
+
+test "three numbers in a remark are a reading only if they're written as one may be" {
+  for inside in ["7 -0.8 0.9", "7,1,0", "7 0,8 0,6/ 0,4", "8 1 2027"] {
+    expect kinds("6 1 0,6 / 0,4 rock {inside} eddy") == ["another {inside}"]
+  }
+
+  for remark in ["7;;0.8;0.9", "7 0.8/0.9 1", "7 / 0.8 0.9", "7 0.8 0.9m", "12000 0.8 0.9"] {
+    expect kinds("6 0.8 0.5 rock {remark}") == ["reading"]
+  }
 }
 
 test "a slash pairs nothing across a separator, or before the velocity" {

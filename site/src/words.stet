@@ -71,6 +71,11 @@ pub fn Word.runs_on(self) -> Bool {
   rest.first_chars(1).chars.any(is_punctuation)
 }
 
+// Text from a document can have line breaks that a text box doesn't treat as such.
+pub fn Word.split_at_breaks(self) -> List<Word> {
+  split(self, (_, char) => char is '\u{b}' | '\u{c}' | '\u{85}' | '\u{2028}' | '\u{2029}')
+}
+
 // The words before any "#". A comma is a decimal mark if that makes its word a number, or a spoiled
 // one, as in "1,5 0,42 0,??". Otherwise it separates words, as in "1.5,0.42,0.3".
 pub fn of(line: Str) -> List<Word> {
