@@ -84,3 +84,28 @@ test "a time or a remark after the velocity isn't counted" {
   expect flows(tab, [7]) == ["0.400"]
   expect tab.texts(css(".discharge p")) == ["5.600 m³/s"] and tab.is_visible("Waders off")
 }
+
+test "a slip in one of two velocities is amber, and is counted as written" {
+  tab = open_with(with_line_7("0.62/0.05"))
+  expect tab.texts(css(".verdict strong")) == ["Look again before you go"]
+  expect tab.texts(css(".discharge p")) == ["5.468 m³/s", "Counts doubtful lines as written"]
+  expect tab.texts(css(".margin [data-level=amber] .gutter")) == ["7"]
+  expect tab.texts(css("mark[data-level=amber]")) == ["0.62/0.05"]
+  expect tab.texts(css(".queries .remedy")) == [
+    "Its two velocities, 0.62 m/s and 0.05 m/s, are far apart. Did one slip, or is the bed weedy?",
+  ]
+
+  tab.type("Gauging notes", with_line_7("0.62/0.05 checked"))
+  expect tab.texts(css(".discharge p")) == ["5.468 m³/s"] and tab.is_visible("Waders off")
+}
+
+test "two velocities are doubted at four times, whatever their order and signs" {
+  tab = open_with(with_line_7(each("0.8/0.2", "0.2 / 0.8", "1/0", "1.2/-0.2")))
+  expect tab.texts(css(".margin [data-level=amber] .gutter")) == ["7"]
+  expect tab.texts(css(".total")) == ["5.600 m³/s"] and tab.is_visible("Look again before you go")
+}
+
+test "two velocities aren't doubted at under four times, or when both are zero" {
+  tab = open_with(each(with_line_7("0.79/0.21"), crossing("0.5").replace("0 0 0", "0 0 0/0")))
+  expect tab.texts(css(".discharge p")) == ["5.600 m³/s"] and tab.is_visible("Waders off")
+}
