@@ -1,6 +1,7 @@
 // Compares the review's doubts with a plain model of the page's thresholds, which calls none of
 // the checks. The tape's order and overloaded strips are left out, since those are proved.
 import random
+import ./helpers { plain_crossing }
 import ./limits { Units }
 import ./marks { Finding }
 import ./numbers
@@ -175,4 +176,29 @@ test "on any believable bed, two depths in a row that are ten times too large ar
 
     expect doubts(river, :metres, counts_down) == expected
   }
+}
+
+test "in any believable vertical, a slipped decimal in either velocity is marked" (
+  surface: u8,
+  drop: u8,
+) {
+  // The water by the bed has at least half the speed of that above it.
+  upper = 400 + 10 * (Int(surface) % 30)
+  lower = upper - 10 * (Int(drop) % (upper / 20))
+  expect lines_queried(upper, lower, "") == []
+  for (first, second) in [
+    (upper * 10, lower),
+    (upper / 10, lower),
+    (upper, lower * 10),
+    (upper, lower / 10),
+  ] {
+    expect lines_queried(first, second, "") == [7]
+    expect lines_queried(first, second, "checked") == []
+  }
+}
+
+fn lines_queried(upper: Int, lower: Int, remark: Str) -> List<Int> {
+  text = plain_crossing(at_6: "6 0.8 {numbers.show(upper)}/{numbers.show(lower)} {remark}")
+  queries = review.of(text, :metres).queries()
+  List.filled_by(16, i => i + 1).filter(line => queries.any(mark => mark.line == line))
 }
