@@ -14,7 +14,7 @@ The spec doesn't settle these. Each of the first seven can end in **Waders off**
 
 1. **Should a remark that starts with a keyword count as that keyword?** It does, so `6.4 0.34 0.15 extra weed on the rod` hides a backward distance. If it had to stand alone, `extra reading` and `checked by Ana` would stop working.
 5. **Are two tabs an empty cell?** They count as one, so a spreadsheet's row with no depth and two velocities is misread. Calling them a cell would refuse notes that are lined up with tabs. An empty first cell is passed over too.
-6. **Should more slips be suspected?** A tenth of the depth beside a bank isn't, and nor is one of two velocities, as in `0.62/0.05`. Marking them would also mark real shallows and weedy beds.
+6. **Should more slips be suspected?** A tenth of the depth beside a bank isn't. Marking it would also mark real shallows.
 7. **Should a heading with a number in it need a `#`?** `edge 0.6`, `x x 0.3` and `left edge 0.6m 0m` pass for headings, as `stage 0.42` does.
 8. **Is it right to mark both depths in `0 .46 .03 .3`?** Either could be the slip, and picking one would sometimes send her to the wrong place.
 
@@ -54,6 +54,7 @@ The notes stay in your browser, and are there after a reload. Once it's been ope
 - The thresholds are the page's own, and its **Thresholds** tab lists them. A strip is amber over 10% of the discharge and red over 15%. A mistake that leaves a plausible number gets past it.
 - The same limits apply to the shown shares of all the readings at one distance, added together. Each line there that has flow is marked once, in the worse of its own colour and the sum's. For the places to measure, their strips count as one, leaving out a dry or still side, so nobody is sent onto a pier. If both gaps beside the distance are under 0.02, the sum isn't used, and a repeat can settle it.
 - A slipped decimal is suspected at four times the neighbours and over one and a half times the crossing's median, or at a quarter of them and under half the median. A small value beside a bank, or where the current turns, is left alone. Of the first two readings from a bank either could be the slip, so both may be marked. Two in a row can slip together, but a pair by a bank isn't blamed if its one neighbour is only a quarter of the next reading. Two readings in a row can slip together, but a pair by a bank isn't blamed if its one neighbour looks like a slip itself.
+- Two velocities on a line are amber when one is at least four times the other, ignoring signs, unless both are zero. `checked` settles that, as for a weedy bed.
 - A doubtful line is counted as it's written, and the total says so. An unreadable line is left out, and its neighbours' strips widen over the gap.
 - A negative depth, a fourth number, or a number of 10,000 or more makes a line unreadable. So does an empty cell for the depth or the velocity, between two commas, semicolons or bars. Numbers are read to three decimals.
 - A comma that's tight between a whole number and something else, as in `6 0,8 1,??` or `0 0 0,LEW`, is taken for a spoiled decimal. It's a separator if the reading has a decimal point before it, or starts as `6,1,0` does.
@@ -73,7 +74,7 @@ The notes stay in your browser, and are there after a reload. Once it's been ope
 | A backward distance is marked | Leaving out `extra` lines, a tape that only counts up, or only down, gets no mark for its order. Any other tape gets one, even if it's `checked`, and the waders stay on. The lines without such a mark are in order, and no other choice would mark fewer. | Which of two equally likely lines is blamed, whether it "runs backward" or "jumps ahead", and reading the word `extra` |
 | The text is never altered | The review holds every line, in order and as it was written, apart from an opening byte order mark, and a line's coloured pieces spell it exactly. **Sample** and **New crossing** only go ahead once the check on discarding has passed, and only typing and pasting also call the function that writes her notes. | That the check asks her, that a paste never replaces her own notes, the rest of session.stet, the text box and saving. As in any text box, line endings become `\n` |
 | An overloaded strip gets a suggestion | A strip is marked just when it's shown with over 10.0%, or has flow at a distance whose shares add up to over 10.0% and that has a gap of 0.02 or more beside it. It's red if either is over 15.0%. The list of places to measure has one for each strip that's over by itself, strictly between its reading and a neighbour, unless both gaps are under 0.02. It has one for each such distance too, unless the gaps on the sides with flow are under 0.02. It has every place that a strip's advice names, in order along the tape. No place is repeated, already measured, or away from a marked strip. The advice names whole hundredths, within a tenth of the gap from its middle, or 0.005 if that's more. | That a line is marked only once, which side of the strip gets a place, or whether both do, that it's the roundest number, and the sum in the advice |
-| Nobody leaves too early | The verdict is clear just when there are no marks and the discharge is positive. It's never clear when the total is incomplete, when the outermost reading at either end has flow, when a reading with flow has a strip of no width, when a strip has 10.1% or more before rounding, or when over 10.0% is shown at one distance that has room beside it. Each mark reaches its own line's row in the margin. | The checks for slipped decimals, gaps, repeats, edges, wading limits and odd currents, and that `checked` settles them. All but repeats are compared with a plain model |
+| Nobody leaves too early | The verdict is clear just when there are no marks and the discharge is positive. It's never clear when the total is incomplete, when the outermost reading at either end has flow, when a reading with flow has a strip of no width, when a strip has 10.1% or more before rounding, or when over 10.0% is shown at one distance that has room beside it. Each mark reaches its own line's row in the margin. | The checks for slipped decimals, two velocities that differ, gaps, repeats, edges, wading limits and odd currents, and that `checked` settles them. All but repeats are compared with a plain model |
 
 The proofs are about calls that return, and don't cover what's drawn. The one on discarding relies on Stet's experimental model of a page. Page tests read back the figures, marks, bars and cross-section. Opening without a signal was tried by hand, and has no test.
 

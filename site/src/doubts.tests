@@ -7,13 +7,24 @@ import ./marks { Finding }
 import ./numbers
 import ./review
 
-// These are in thousandths.
-data Vertical { distance: Int, depth: Int, velocity: Int, is_checked: Bool = false }
+// These are in thousandths. With a spread, two velocities are written, that far to either side.
+data Vertical {
+  distance: Int,
+  depth: Int,
+  velocity: Int,
+  spread: Int? = none,
+  is_checked: Bool = false,
+}
 
 fn notes_for(river: [Vertical]) -> Text {
   river
     .map(it => {
-      figures = [it.distance, it.depth, it.velocity].map(numbers.show).join(" ")
+      velocity = match it.spread {
+        some(spread) => "{numbers.show(it.velocity + spread)}/{numbers.show(it.velocity - spread)}"
+        none => numbers.show(it.velocity)
+      }
+
+      figures = "{numbers.show(it.distance)} {numbers.show(it.depth)} {velocity}"
       if it.is_checked { "{figures} checked" } else { figures }
     })
     .join("\n")
@@ -52,6 +63,12 @@ fn model(river: [Vertical], i: Int, units: Units) -> List<Finding> {
     found.push(:slipped(:velocity, velocity))
   } else if here.velocity > fastest or here.velocity < -fastest {
     found.push(:beyond_wading(:velocity))
+  }
+
+  if here.spread is some(spread) {
+    (one, other) = (here.velocity + spread, here.velocity - spread)
+    is_uneven = one.abs() >= 4 * other.abs() or other.abs() >= 4 * one.abs()
+    if is_uneven and (one, other) != (0, 0) { found.push(:uneven_pair(one, other)) }
   }
 
   if here.depth == 0 {
@@ -104,6 +121,8 @@ fn meant(values: [Int], i: Int) -> Int? {
 // These sit on the thresholds, and just to either side of them.
 const strides = [500, 500, 500, 400, 2000, 2001]
 
+const spreads = [0, 59, 60, -60, 100, 240, -239, 1000]
+
 const magnitudes = [
   0, 0, 0, 40, 99, 100, 101, 200, 400, 400, 600, 601, 1599, 1600, 2000, 2001, 3000, 3001, 6500,
   6501, 10_000, 10_001,
@@ -119,6 +138,7 @@ test "the doubts agree with a plain model" (seed: u32, units: Units, counts_down
         distance,
         depth: magnitudes[rng.below(magnitudes.size)],
         velocity: magnitudes[rng.below(magnitudes.size)] * (if rng.below(3) == 0 { -1 } else { 1 }),
+        spread: spreads.get(rng.below(2 * spreads.size)),
         is_checked: rng.below(8) == 0,
       })
     }

@@ -27,6 +27,11 @@ pub view Thresholds() {
       "One reading, or two together, at least {limits.slip_ratio} times larger or smaller than "
       "those beside it, and unusual for the crossing. Red for a depth, and amber for a velocity."
     </dd>
+    <dt>"Two velocities"</dt>
+    <dd>
+      "Amber when one is at least {limits.pair_ratio} times the other, ignoring signs, "
+      "unless both are zero."
+    </dd>
     <dt>"The tape"</dt>
     <dd>
       "Red for a distance that’s out of order, an extra reading at a pier’s face, "

@@ -11,6 +11,9 @@ pub const narrowest_gap = 20
 // A slipped decimal is out by ten times. A real bed slopes, so less than that has to be enough.
 pub const slip_ratio = 4
 
+// Two velocities in one vertical are suspect when one is at least this many times the other.
+pub const pair_ratio = 4
+
 // A gap between readings is suspect when it's more than this many times the usual one.
 pub const gap_ratio = 4
 

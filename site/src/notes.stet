@@ -10,11 +10,11 @@ pub data Reading {
   line: Int,  // Lines count from 1.
   distance: Milli,
   depth: Depth,
-  velocity: Milli,           // This is negative where the water runs upstream.
-  spans: List<Span> = [],    // Where each Field is in the line.
-  is_mean: Bool = false,     // The velocity is the mean of two.
-  is_checked: Bool = false,  // The hydrographer vouches for it, however odd it looks.
-  is_extra: Bool = false,    // It was taken afterward, so it may be out of order.
+  velocity: Milli,               // This is negative where the water runs upstream.
+  spans: List<Span> = [],        // Where each Field is in the line.
+  pair: (Milli, Milli)? = none,  // The two velocities, if `velocity` is their mean.
+  is_checked: Bool = false,      // The hydrographer vouches for it, however odd it looks.
+  is_extra: Bool = false,        // It was taken afterward, so it may be out of order.
 }
 
 pub fn Reading.has_flow(self) -> Bool { @depth > 0 and @velocity != 0 }
@@ -163,10 +163,10 @@ fn read_reading(text: Str, all: [Word], line: Int) -> Reading fails Problem {
   }
 
   depth = Depth.of(read_field(all, :depth)) else fail Problem.negative_depth(all[1])
-  mean = all.get(2)?.pair().map(((upper, lower)) => mean_of(upper, lower))
-  velocity = mean else read_field(all, :velocity)
+  pair = all.get(2)?.pair()
+  velocity = pair.map(((upper, lower)) => mean_of(upper, lower)) else read_field(all, :velocity)
 
-  if mean is none and spoiled_pair(text, all[2..]) is some(word) {
+  if pair is none and spoiled_pair(text, all[2..]) is some(word) {
     fail Problem.not_a_number(:velocity, word)
   }
 
@@ -181,7 +181,7 @@ fn read_reading(text: Str, all: [Word], line: Int) -> Reading fails Problem {
     depth,
     velocity,
     spans: all[..3].map(word => word.span()),
-    is_mean: mean is not none,
+    pair,
     is_checked: has_keyword(all[3..], "checked"),
     is_extra: has_keyword(all[3..], "extra"),
   }

@@ -42,8 +42,8 @@ test "a comma separates whole numbers in a line that starts that way, or has a d
 
 test "two velocities with a slash between them are averaged" {
   reading = reading_of(each("3 0.9 0.62/0.47", "3 0,9 0,62/0,47", "3,0.9,0.62/0.47"))
-  expect reading.velocity == 545 and reading.is_mean
-  expect not reading_of("3 0.9 0.62").is_mean
+  expect reading.velocity == 545 and reading.pair == (620, 470)
+  expect reading_of("3 0.9 0.62").pair is none
 }
 
 test "a mean's fourth decimal is rounded as a written one is" {
@@ -91,7 +91,7 @@ test "a time or a remark may follow the velocity, even after punctuation" {
     "石 2 m",
   )
   reading = reading_of("6 0.8 0.5 {each("", "-", "- ", "— ", "* * ")}{after}")
-  expect reading.velocity == 500 and not reading.is_mean
+  expect reading.velocity == 500 and reading.pair is none
 }
 
 test "three numbers in a remark are a reading only if they're written as one may be" {
@@ -260,7 +260,7 @@ test "two velocities are averaged, whatever spaces their slash has" (
   remark = each("", " checked", ", extra", " - 10:42", " rock / weed 2 m up", " / rock", "# 1 / 2")
   text = layout.start + pair + remark
   reading = reading_of(text)
-  expect reading.is_mean and (2 * reading.velocity - upper - lower).abs() <= 1
+  expect reading.pair == (upper, lower) and (2 * reading.velocity - upper - lower).abs() <= 1
   expect text[reading.spans[2].start..reading.spans[2].end] == pair
   expect (reading.is_checked, reading.is_extra) == (remark == " checked", remark == ", extra")
 }

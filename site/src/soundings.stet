@@ -13,7 +13,7 @@ pub fn check(along: [Reading], units: Units) -> List<Mark> {
   velocities = check_column(:velocity, along.map(reading => Int(reading.velocity)), units.fastest)
   var found = List<Mark>()
   for i, reading in along {
-    for doubt in [depths[i], velocities[i], check_current(along, i)] {
+    for doubt in [depths[i], velocities[i], check_pair(reading), check_current(along, i)] {
       if doubt is some(finding) { found.push(Mark { line: reading.line, finding }) }
     }
   }
@@ -70,6 +70,17 @@ fn is_notch(value: Int, flanks: [Int], usual: Int) -> Bool {
   flanks.size == 2
     and flanks.all(flank => flank * value > 0 and flank.abs() >= limits.slip_ratio * value.abs())
     and 2 * value.abs() < usual
+}
+
+// A slip in one of two velocities may move their mean too little to stand out from its neighbours.
+fn check_pair(reading: Reading) -> Finding? {
+  (upper, lower) = try reading.pair
+  (slower, faster) = (min(upper.abs(), lower.abs()), max(upper.abs(), lower.abs()))
+  if faster > 0 and faster >= limits.pair_ratio * slower {
+    :uneven_pair(upper, lower)
+  } else {
+    none
+  }
 }
 
 fn check_current(along: [Reading], i: Int) -> Finding? {
