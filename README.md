@@ -8,16 +8,6 @@ It's a web page with no server, written in Stet. Stet's pages are experimental, 
     stet release        # writes the site to site/dist
     stet prove --thorough && stet test --thorough --scripts
 
-## Open questions
-
-The spec doesn't settle these. Each of the first seven can end in **Waders off** when it shouldn't, so they want an answer before a release.
-
-1. **Should a remark that starts with a keyword count as that keyword?** It does, so `6.4 0.34 0.15 extra weed on the rod` hides a backward distance. If it had to stand alone, `extra reading` and `checked by Ana` would stop working.
-5. **Are two tabs an empty cell?** They count as one, so a spreadsheet's row with no depth and two velocities is misread. Calling them a cell would refuse notes that are lined up with tabs. An empty first cell is passed over too.
-6. **Should more slips be suspected?** A tenth of the depth beside a bank isn't. Marking it would also mark real shallows.
-7. **Should a heading with a number in it need a `#`?** `edge 0.6`, `x x 0.3` and `left edge 0.6m 0m` pass for headings, as `stage 0.42` does.
-8. **Is it right to mark both depths in `0 .46 .03 .3`?** Either could be the slip, and picking one would sometimes send her to the wrong place.
-
 ## Using it
 
 The page opens on a sample crossing with a few mistakes in it. Paste your notes over that, or press **New crossing**, and choose metres or feet, which converts nothing. Then edit the notes in place until it says **Waders off**. Clicking a warning, or a strip in the cross-section, takes you to its line.
@@ -51,9 +41,9 @@ The notes stay in your browser, and are there after a reload. Once it's been ope
 - The discharge is by the mid-section method, with the readings in the tape's order, which may count up or down. No flow is assumed beyond the first and last readings.
 - Readings at one distance, as at a sheer bank or a pier, stay in the order that they're written in. At either end of the tape a dry or still one goes outside, so the one with flow keeps the strip. Anywhere else, if one has flow and another has none, any that says `extra` is marked red until it's put in its place.
 - Repeats aren't averaged. The first at a distance gets the strip on one side, and the last gets the other. A reading with flow between them adds nothing, and is red until a line is dropped with `#`.
-- The thresholds are the page's own, and its **Thresholds** tab lists them. A strip is amber over 10% of the discharge and red over 15%. A mistake that leaves a plausible number gets past it.
+- The thresholds are the page's own, and its **Thresholds** tab lists them. A strip is amber over 10% of the discharge and red over 15%.
 - The same limits apply to the shown shares of all the readings at one distance, added together. Each line there that has flow is marked once, in the worse of its own colour and the sum's. For the places to measure, their strips count as one, leaving out a dry or still side, so nobody is sent onto a pier. If both gaps beside the distance are under 0.02, the sum isn't used, and a repeat can settle it.
-- A slipped decimal is suspected at four times the neighbours and over one and a half times the crossing's median, or at a quarter of them and under half the median. A small value beside a bank, or where the current turns, is left alone. Of the first two readings from a bank either could be the slip, so both may be marked. Two in a row can slip together, but a pair by a bank isn't blamed if its one neighbour is only a quarter of the next reading. Two readings in a row can slip together, but a pair by a bank isn't blamed if its one neighbour looks like a slip itself.
+- A slipped decimal is suspected at four times the neighbours and over one and a half times the crossing's median, or at a quarter of them and under half the median. Two readings in a row can slip together, but a pair by a bank isn't blamed if its one neighbour is only a quarter of the next reading.
 - Two velocities on a line are amber when one is at least four times the other, ignoring signs, unless both are zero. `checked` settles that, as for a weedy bed.
 - A doubtful line is counted as it's written, and the total says so. An unreadable line is left out, and its neighbours' strips widen over the gap.
 - A negative depth, a fourth number, or a number of 10,000 or more makes a line unreadable. So does an empty cell for the depth or the velocity, between two commas, semicolons or bars. Numbers are read to three decimals.
@@ -61,6 +51,19 @@ The notes stay in your browser, and are there after a reload. Once it's been ope
 - Shares are of the net discharge, so an eddy's is negative. If the discharge is zero, there are none.
 - `checked` doesn't settle an overloaded strip, a distance that's out of order, an `extra` reading at a pier's face, a reading that adds nothing, or "No water's edge".
 - At a wall, the edge is a dry line at the same distance. That's a repeat until the second of the two lines is `checked`.
+
+## Limits
+
+A mistake that leaves a plausible number gets past the page. So can these:
+
+- A remark that starts with a keyword counts as that keyword, so that `extra reading` and `checked by Ana` work. `6.4 0.34 0.15 extra weed on the rod` therefore hides a backward distance.
+- Two tabs count as one, since people line up columns with them. So a spreadsheet's row with no depth and two velocities is misread. An empty first cell is passed over too.
+- A small depth or velocity beside a bank, or where the current turns, isn't taken for a slip, since that would mark real shallows.
+- A heading with a number in it needs no `#`, so `edge 0.6`, `x x 0.3` and `left edge 0.6m 0m` pass for headings, as `stage 0.42` does.
+- Only readings at exactly the same distance are added together, so a copy at 6.001 counts as a new place.
+- A lost line break is missed if it joins the next distance to a word, as in `6 0.8 0.5 big rock7 0.8 0.9`.
+
+It can also mark a good line. Of the first two readings from a bank either could be the slip, so both depths in `0 .46 .03 .3` are marked.
 
 ## The rules that it keeps
 

@@ -17,6 +17,19 @@ test "the thresholds are given as the page's own, in the chosen units" {
   expect tab.has_text(css(".reference"), "Amber over 6.50\u{a0}ft deep, or over 10.00 ft/s.")
 }
 
+test "the thresholds cover one distance, two velocities, remarks and the edges" {
+  tab = open_tab("/")
+  tab.click("Thresholds")
+  rule = each(
+    "all the readings at one distance, added together, unless both gaps beside it are under 0.02",
+    "a reading with flow between two others at its distance",
+    "at least 4 times the other, ignoring signs, unless both are zero",
+    "Three numbers in a row, before any #, make the line unreadable",
+    "moving at either end, even if its line is checked",
+  )
+  expect tab.has_text(css(".reference"), rule)
+}
+
 test "the arithmetic has each strip in the tape's order" {
   tab = open_tab("/")
   tab.click("Arithmetic")
