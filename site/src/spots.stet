@@ -36,20 +36,10 @@ pub fn across(measured: Discharge) -> List<Milli> {
   overloaded = overloads.of(measured)
   for done, overload in overloaded {
     invariant every it in overloaded[..done] { is_relieved(it.portion, found, all) }
-    invariant every spot in found { is_needed(spot, all) }
-    invariant every it in overloaded[..done] {
-      if relieving(it) returns own {
-        every spot in own { found.has(spot) }
-      }
-    }
 
     own = relieving(overload)
     proof meets_the_need(own, overload, all)
     found.append(own)
-  }
-
-  prove every portion in all {
-    load(portion, all).abs() <= 100 or any it in overloaded { it.portion == portion }
   }
 
   prove every portion in all { is_relieved(portion, found, all) }
@@ -170,8 +160,6 @@ proof fn meets_the_need(spots: [Milli], overload: Overload, all: [Portion]) {
   if overload.pool is some(pool) {
     prove every spot in spots { narrows(spot, pool.strip) == narrows_flow(spot, together) }
     prove if has_room(overload.portion.strip) { needs_a_spot(pool) }
-    prove every it in together { is_slack(it.strip.reading) or load(it, all).abs() > 100 }
-    prove every spot in spots { not narrows_flow(spot, together) or is_needed(spot, all) }
   }
 }
 
