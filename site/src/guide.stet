@@ -40,7 +40,9 @@ pub view Thresholds() {
       "The tape may count up or down."
     </dd>
     <dt>"Remarks"</dt>
-    <dd>"Three numbers in a row, before any #, make the line unreadable. A line break may be lost."</dd>
+    <dd>
+      "Three numbers in a row, before any #, make the line unreadable. A line break may be lost."
+    </dd>
     <dt>"Wading"</dt>
     <dd>
       "Amber over {wording.length(units.deepest, units)} deep, "

@@ -24,15 +24,15 @@ pub fn of(measured: Discharge) -> List<Overload> {
   claim every it in result { is_judged(it, all) }
   claim if result.is_empty() { is_spread_out(all) }
 
-  by_distance = measured.portions.group_by(it => it.strip.reading.distance)
+  pools = overloaded_pools(measured.portions)
   var found = List<Overload>()
   for done, portion in measured.portions {
     invariant found.map(it => it.portion) == all[..done].filter(it => load(it, all).abs() > 100)
     invariant every it in found { is_judged(it, all) }
 
-    together = by_distance.get(portion.strip.reading.distance) else panic("it's in a group")
-    prove identical(together, at(portion.strip.reading.distance, all))
-    pool = overloaded_pool(portion, together)
+    reading = portion.strip.reading
+    pool = if reading.has_flow() { pools.get(reading.distance) } else { none }
+    prove at(reading.distance, all).has(portion)
     prove is_judged(Overload { portion, pool }, all)
     if pool is not none or is_overloaded(portion) { found.push(Overload { portion, pool }) }
   }
@@ -49,24 +49,54 @@ pub fn of(measured: Discharge) -> List<Overload> {
   found
 }
 
-fn overloaded_pool(portion: Portion, together: [Portion]) -> Portion? {
-  proved require together.has(portion)
-  proved require every it in together {
-    it.strip.reading.distance == portion.strip.reading.distance
+fn overloaded_pools(portions: [Portion]) -> Map<Milli, Portion> {
+  claim every distance, pool in result { is_pool(pool, distance, at(distance, portions)) }
+  claim every it in portions {
+    here = it.strip.reading.distance
+    is_slack(it.strip.reading) or result.has(here) == is_over(at(here, portions))
   }
 
-  claim (result is not none) == is_pooled(portion, together)
-  claim if result is some(pool) { is_pool(pool, portion, together) }
+  var pools = Map<Milli, Portion>()
+  groups = portions.group_by(it => it.strip.reading.distance)
+  for distance, together in groups {
+    invariant every here, pool in pools {
+      not _rest.has(here)
+        and is_over(at(here, portions))
+        and is_pool(pool, here, at(here, portions))
+    }
+
+    invariant every it in portions {
+      here = it.strip.reading.distance
+      _rest.has(here) or pools.has(here) or not is_pooled(it, at(here, portions))
+    }
+
+    prove identical(together, at(distance, portions))
+    if overloaded_pool(distance, together) is some(pool) { pools[distance] = pool }
+  }
+
+  pools
+}
+
+fn overloaded_pool(distance: Milli, together: [Portion]) -> Portion? {
+  proved require every it in together { it.strip.reading.distance == distance }
+  claim if result is some(pool) {
+    is_over(together) and is_pool(pool, distance, together)
+  } else {
+    every it in together { not is_pooled(it, together) }
+  }
 
   share = together.sum(it => it.share)
-  if not portion.strip.reading.has_flow() or share.abs() <= limits.amber_share { return none }
+  if share.abs() <= limits.amber_share { return none }
   if together.all(it => it.strip.wider_gap() < limits.narrowest_gap) { return none }
 
   // It only reaches as far as the flow does, so that nobody is sent to measure on a pier.
   flowing = together.filter(it => it.strip.reading.has_flow())
-  before = flowing.map(it => it.strip.before).min() else panic("this one has flow")
-  after = flowing.map(it => it.strip.after).max() else panic("this one has flow")
-  strip = Strip { reading: portion.strip.reading, before, after }
+  strip = Strip {
+    reading: (try flowing.first()).strip.reading,
+    before: try flowing.map(it => it.strip.before).min(),
+    after: try flowing.map(it => it.strip.after).max(),
+  }
+
   Portion { strip, flow: together.sum(it => it.flow), share }
 }
 
@@ -81,11 +111,13 @@ pub spec fn at(distance: Milli, all: [Portion]) -> [Portion] {
   all.filter(it => it.strip.reading.distance == distance)
 }
 
-// It has flow, and the readings at its distance have over 10.0% and room beside them.
 pub spec fn is_pooled(portion: Portion, together: [Portion]) -> Bool {
-  not is_slack(portion.strip.reading)
-    and together.sum(it => it.share).abs() > 100
-    and any it in together { has_room(it.strip) }
+  not is_slack(portion.strip.reading) and is_over(together)
+}
+
+// The readings at a distance have over 10.0% between them, and there's room beside it.
+spec fn is_over(together: [Portion]) -> Bool {
+  together.sum(it => it.share).abs() > 100 and any it in together { has_room(it.strip) }
 }
 
 // No distance that has room beside it is shown with over 10.0%, on however many lines.
@@ -102,16 +134,17 @@ pub spec fn has_room(strip: Strip) -> Bool {
 }
 
 pub spec fn is_judged(overload: Overload, all: [Portion]) -> Bool {
-  together = at(overload.portion.strip.reading.distance, all)
+  here = overload.portion.strip.reading.distance
+  together = at(here, all)
   overload.share() == load(overload.portion, all)
     and (overload.pool is not none) == is_pooled(overload.portion, together)
-    and if overload.pool is some(pool) { is_pool(pool, overload.portion, together) }
+    and if overload.pool is some(pool) { is_pool(pool, here, together) }
 }
 
 // It has the distance's whole share, and covers just the strips that have flow there.
-pub spec fn is_pool(pool: Portion, portion: Portion, together: [Portion]) -> Bool {
+spec fn is_pool(pool: Portion, distance: Milli, together: [Portion]) -> Bool {
   flowing = together.filter(it => not is_slack(it.strip.reading))
-  pool.strip.reading.distance == portion.strip.reading.distance
+  pool.strip.reading.distance == distance
     and pool.share == together.sum(it => it.share)
     and (any it in flowing { it.strip.before == pool.strip.before })
     and (any it in flowing { it.strip.after == pool.strip.after })

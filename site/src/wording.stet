@@ -78,8 +78,7 @@ fn why_unreadable(problem: Problem) -> Text {
     :not_a_number(field, word) =>
       "Can’t read {quoted(word)} as a {field.name}.{lookalike_hint(word)}"
     :negative_depth(_) => "A depth can’t be negative."
-    :another_reading(word) =>
-      "{quoted(word)} looks like another reading. Break the line before it, or start the remark with #."
+    :another_reading(word) => "{quoted(word)} looks like another reading. Break the line before it, or start the remark with #."
     :surplus(word) => "{quoted(word)} is one number too many. {two_velocities}"
   }
 }
