@@ -42,7 +42,7 @@ The notes stay in your browser, and are there after a reload. Once it's been ope
 - Readings at one distance, as at a sheer bank or a pier, stay in the order that they're written in. At either end of the tape a dry or still one goes outside, so the one with flow keeps the strip. Anywhere else, if one has flow and another has none, any that says `extra` is marked red until it's put in its place.
 - Repeats aren't averaged. The first at a distance gets the strip on one side, and the last gets the other. A reading with flow between them adds nothing, and is red until a line is dropped with `#`.
 - The thresholds are the page's own, and its **Thresholds** tab lists them. A strip is amber over 10% of the discharge and red over 15%.
-- The same limits apply to the shown shares of all the readings at one distance, added together. Each line there that has flow is marked once, in the worse of its own colour and the sum's. For the places to measure, their strips count as one, leaving out a dry or still side, so nobody is sent onto a pier. If both gaps beside the distance are under 0.02, the sum isn't used, and a repeat can settle it.
+- The same limits apply to the shown shares of all the readings at one distance, added together. Each line there that has flow is marked once, in the worse of its own colour and the sum's. For the places to measure, their strips count as one, leaving out a dry or still side, so nobody is sent onto a pier, even if the wet side has no room. If both gaps beside the distance are under 0.02, the sum isn't used, and a repeat settles it once each half is within the limit.
 - A slipped decimal is suspected at four times the neighbours and over one and a half times the crossing's median, or at a quarter of them and under half the median. Two readings in a row can slip together, but a pair by a bank isn't blamed if its one neighbour is only a quarter of the next reading.
 - Two velocities on a line are amber when one is at least four times the other, ignoring signs, unless both are zero. `checked` settles that, as for a weedy bed.
 - A doubtful line is counted as it's written, and the total says so. An unreadable line is left out, and its neighbours' strips widen over the gap.
@@ -77,7 +77,7 @@ It can also mark a good line. Of the first two readings from a bank either could
 | A backward distance is marked | Leaving out `extra` lines, a tape that only counts up, or only down, gets no mark for its order. Any other tape gets one, even if it's `checked`, and the waders stay on. The lines without such a mark are in order, and no other choice would mark fewer. | Which of two equally likely lines is blamed, whether it "runs backward" or "jumps ahead", and reading the word `extra` |
 | The text is never altered | The review holds every line, in order and as it was written, apart from an opening byte order mark, and a line's coloured pieces spell it exactly. **Sample** and **New crossing** only go ahead once the check on discarding has passed, and only typing and pasting also call the function that writes her notes. | That the check asks her, that a paste never replaces her own notes, the rest of session.stet, the text box and saving. As in any text box, line endings become `\n` |
 | An overloaded strip gets a suggestion | A strip is marked just when it's shown with over 10.0%, or has flow at a distance whose shares add up to over 10.0% and that has a gap of 0.02 or more beside it. It's red if either is over 15.0%. The list of places to measure has one for each strip that's over by itself, strictly between its reading and a neighbour, unless both gaps are under 0.02. It has one for each such distance too, unless the gaps on the sides with flow are under 0.02. It has every place that a strip's advice names, in order along the tape. No place is repeated, already measured, or away from a marked strip. The advice names whole hundredths, within a tenth of the gap from its middle, or 0.005 if that's more. | That a line is marked only once, which side of the strip gets a place, or whether both do, that it's the roundest number, and the sum in the advice |
-| Nobody leaves too early | The verdict is clear just when there are no marks and the discharge is positive. It's never clear when the total is incomplete, when the outermost reading at either end has flow, when a reading with flow has a strip of no width, when a strip has 10.1% or more before rounding, or when over 10.0% is shown at one distance that has room beside it. Each mark reaches its own line's row in the margin. | The checks for slipped decimals, two velocities that differ, gaps, repeats, edges, wading limits and odd currents, and that `checked` settles them. All but repeats are compared with a plain model |
+| Nobody leaves too early | The verdict is clear just when there are no marks and the discharge is positive. It's never clear when the total is incomplete, when the outermost reading at either end has flow, when a reading with flow has a strip of no width, when a strip has 10.1% or more before rounding, or when over 10.0% is shown at one distance that has room beside it. Each mark reaches its own line's row in the margin. | The checks for slipped decimals, two velocities that differ, gaps, repeats, edges, wading limits and odd currents, and which of them `checked` settles. All but the amber mark for a repeat are compared with a plain model |
 
 The proofs are about calls that return, and don't cover what's drawn. The one on discarding relies on Stet's experimental model of a page. Page tests read back the figures, marks, bars and cross-section. Opening without a signal was tried by hand, and has no test.
 

@@ -41,7 +41,7 @@ pub view Thresholds() {
     </dd>
     <dt>"Remarks"</dt>
     <dd>
-      "Three numbers in a row, before any #, make the line unreadable. A line break may be lost."
+      "Three numbers in a row, before any #, make the line unreadable. A line break may have been lost."
     </dd>
     <dt>"Wading"</dt>
     <dd>

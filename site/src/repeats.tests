@@ -66,6 +66,11 @@ test "nobody is sent to measure on a pier, though it's the wider gap" with test_
   expect marked(tab) == ["7 amber"] and tab.texts(css(".spots li")) == ["5.50 m"]
 }
 
+test "a pier's face gets no place if its wet side has no room" with test_tabs {
+  tab = open_with("0 0 0\n0.019 1 1\n0.019 0 0 checked\n1 0 0")
+  expect marked(tab) == ["2 red"] and tab.count(css(".spots li")) == 0
+}
+
 test "a repeat settles a distance only if both of its gaps are under 0.02" {
   (gap, verdict) = each((19, review.Verdict.clear), (20, review.Verdict.look_again))
   water = List.filled_by(14, i => "{numbers.show(19 * i + if i > 5 { gap } else { 19 })} 0.8 0.5")

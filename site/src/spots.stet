@@ -119,8 +119,11 @@ pub spec fn needs_a_spot(portion: Portion) -> Bool {
   portion.share.abs() > 100 and has_room(portion.strip)
 }
 
+// It's strictly inside one of the strip's gaps, and that gap is 0.02 or more.
 pub spec fn narrows(spot: Milli, strip: Strip) -> Bool {
-  strip.before < spot < strip.after and spot != strip.reading.distance
+  here = strip.reading.distance
+  (strip.before < spot < here and here - strip.before >= 20)
+    or (here < spot < strip.after and strip.after - here >= 20)
 }
 
 // An overloaded strip has a spot of its own, and an overloaded distance has one in its flow.
