@@ -36,6 +36,36 @@ A line above the first reading is a heading, and is dimmed, unless it could be a
 
 The notes stay in your browser, and are there after a reload. Once it's been opened over HTTPS, the page opens without a signal.
 
+## Field sheets
+
+A sheet is read by the names of its columns. The page shows how it took each one, and names those that it didn't use.
+
+    No;Tape;Depth (cm);V0.2;V0.6;V0.8;Remarks
+    1;0,6;0;;;;LEW
+    2;1,0;14;;0,09;;
+    3;1,4;80;0,62;;0,48;"rock; weed"
+
+**The header** is the first line, above any reading, whose cells name both a distance and a depth. Its separator is the tab if it has one, else the semicolon, else the comma. Names come in any order, and ignore case and spaces. Other columns aren't used.
+
+| Column | Names | Units, in round or square brackets |
+|-|-|-|
+| Distance | `Tape`, `Distance`, `Dist` or `Chainage`, or else `Station` | `m`, `cm` or `ft` |
+| Depth | `Depth` | `m`, `cm` or `ft` |
+| Velocities | `V0.2`, `V0.6` and `V0.8`, also with decimal commas. `Velocity`, `Vel`, `V` and `Speed` mean `V0.6` | `m/s`, `cm/s` or `ft/s` |
+| Remark | `Remarks`, `Notes` or `Comments`, or else the cell after the header's last name | |
+
+Centimetres become metres, to three decimals, and a column with no unit is in the page's units. The header and all its rows are unreadable if it has no velocity column, two columns for one thing, an unclosed quote, or a used number column whose unit is unknown or disagrees with the choice of Metres or Feet.
+
+**Rows** are the lines below it, cut at every separator, so an empty cell keeps its place.
+
+- Spaces around a cell don't matter, and decimal commas work. A cell in double quotes may hold the separator, and `""` for a quote.
+- A lone `-` is empty, as are cells missing from the end. A row of empty cells is blank.
+- `#` at the start drops a line. Elsewhere it hides only the rest of its cell.
+- The velocity is V0.6 alone, which may be a pair with a slash; or the mean of V0.2 and V0.8; or (V0.2 + 2 × V0.6 + V0.8) / 4. It's rounded to three decimals, halves away from zero. A row of depth zero needs none.
+- Any other mix of velocities makes a row unreadable, even a dry one. So does a missing or spoiled distance or depth, a spoiled velocity, an unclosed quote, or a filled cell beyond both the header and the remark. A remark has the same rules as on a plain line, so it can't start with a number.
+- `checked` and `extra` count after the number in any used cell, as well as at the start of the remark. Any other word spoils a number's cell.
+- A line without the separator is read as a plain line, in the page's units, if it says `extra` after its numbers. Otherwise it's unreadable.
+
 ## What it decides for itself
 
 - The discharge is by the mid-section method, with the readings in the tape's order, which may count up or down. No flow is assumed beyond the first and last readings.
@@ -44,7 +74,7 @@ The notes stay in your browser, and are there after a reload. Once it's been ope
 - The thresholds are the page's own, and its **Thresholds** tab lists them. A strip is amber over 10% of the discharge and red over 15%.
 - The same limits apply to the shown shares of all the readings at one distance, added together. Each line there that has flow is marked once, in the worse of its own colour and the sum's. For the places to measure, their strips count as one, leaving out a dry or still side, so nobody is sent onto a pier, even if the wet side has no room. If both gaps beside the distance are under 0.02, the sum isn't used, and a repeat settles it once each half is within the limit.
 - A slipped decimal is suspected at four times the neighbours and over one and a half times the crossing's median, or at a quarter of them and under half the median. Two readings in a row can slip together, but a pair by a bank isn't blamed if its one neighbour is only a quarter of the next reading.
-- Two velocities on a line are amber when one is at least four times the other, ignoring signs, unless both are zero. `checked` settles that, as for a weedy bed.
+- Two or three velocities on a line are amber when the largest is at least four times the smallest, ignoring signs, unless all are zero. `checked` settles that, as for a weedy bed.
 - A doubtful line is counted as it's written, and the total says so. An unreadable line is left out, and its neighbours' strips widen over the gap.
 - A negative depth, a fourth number, or a number of 10,000 or more makes a line unreadable. So does an empty cell for the depth or the velocity, between two commas, semicolons or bars. Numbers are read to three decimals.
 - A comma that's tight between a whole number and something else, as in `6 0,8 1,??` or `0 0 0,LEW`, is taken for a spoiled decimal. It's a separator if the reading has a decimal point before it, or starts as `6,1,0` does.
@@ -57,13 +87,15 @@ The notes stay in your browser, and are there after a reload. Once it's been ope
 A mistake that leaves a plausible number gets past the page. So can these:
 
 - A remark that starts with a keyword counts as that keyword, so that `extra reading` and `checked by Ana` work. `6.4 0.34 0.15 extra weed on the rod` therefore hides a backward distance.
-- Two tabs count as one, since people line up columns with them. So a spreadsheet's row with no depth and two velocities is misread. An empty first cell is passed over too.
+- Without a header, two tabs count as one, since people line up columns with them. So a spreadsheet's row with no depth and two velocities is misread. An empty first cell is passed over too.
 - A small depth or velocity beside a bank, or where the current turns, isn't taken for a slip, since that would mark real shallows.
 - A heading with a number in it needs no `#`, so `edge 0.6`, `x x 0.3` and `left edge 0.6m 0m` pass for headings, as `stage 0.42` does.
 - Only readings at exactly the same distance are added together, so a copy at 6.001 counts as a new place.
 - A lost line break is missed if it joins the next distance to a word, as in `6 0.8 0.5 big rock7 0.8 0.9`.
 
 It can also mark a good line. Of the first two readings from a bank either could be the slip, so both depths in `0 .46 .03 .3` are marked.
+
+A repeat can't settle every overloaded strip. If both gaps beside a distance are under 0.02 and it carries over about 20%, both halves stay marked. The advice still says to repeat it, though a third reading there adds nothing, and is red.
 
 ## The rules that it keeps
 
