@@ -68,7 +68,7 @@ fn model(river: [Vertical], i: Int, units: Units) -> List<Finding> {
   if here.spread is some(spread) {
     (one, other) = (here.velocity + spread, here.velocity - spread)
     is_uneven = one.abs() >= 4 * other.abs() or other.abs() >= 4 * one.abs()
-    if is_uneven and (one, other) != (0, 0) { found.push(:uneven_pair(one, other)) }
+    if is_uneven and (one, other) != (0, 0) { found.push(:uneven([one, other])) }
   }
 
   if here.depth == 0 {

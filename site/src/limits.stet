@@ -11,7 +11,7 @@ pub const narrowest_gap = 20
 // A slipped decimal is out by ten times. A real bed slopes, so less than that has to be enough.
 pub const slip_ratio = 4
 
-// Two velocities in one vertical are suspect when one is at least this many times the other.
+// The velocities in one vertical are suspect when one is at least this many times another.
 pub const pair_ratio = 4
 
 // A gap between readings is suspect when it's more than this many times the usual one.

@@ -68,12 +68,12 @@ pub fn Row.pieces(self) -> List<Piece> {
   claim result.flat_map(piece => piece.text.bytes) == @line.text.bytes
 
   var pieces = List<Piece>(), done = 0
-  doubtful = @findings.filter_map(finding => span_of(finding, @line))
+  doubtful = @findings.flat_map(finding => spans_of(finding, @line))
   for span in Set.of(doubtful.sorted_by(span => span.start)) {
     invariant 0 <= done <= @line.text.size
       and pieces.flat_map(piece => piece.text.bytes) == @line.text.bytes[..done]
 
-    level = worst(@findings.filter(finding => span_of(finding, @line) == span))
+    level = worst(@findings.filter(finding => spans_of(finding, @line).has(span)))
     pieces.push(Piece { text: @line.text[done..span.start], level: none })
     pieces.push(Piece { text: @line.text[span.start..span.end], level })
     done = span.end
@@ -83,17 +83,20 @@ pub fn Row.pieces(self) -> List<Piece> {
   pieces
 }
 
-fn span_of(finding: Finding, line: Line) -> Span? {
+fn spans_of(finding: Finding, line: Line) -> List<Span> {
   match finding {
-    :unreadable(:not_a_number(_, word) | :negative_depth(word) | :surplus(word)) => word.span()
-    :unreadable(:another_reading(word)) => word.span()
-    else => (try line.reading()).spans[Int(try finding.field())]
+    :unreadable(:not_a_number(_, word) | :negative_depth(word) | :surplus(word)) => [word.span()]
+    :unreadable(:another_reading(word)) => [word.span()]
+    else => {
+      reading = line.reading() else return []
+      reading.spans.filter(((field, _)) => finding.field() == field).map(((_, span)) => span)
+    }
   }
 }
 
 // The notes as far as the end of the row's first doubtful word, or else to the end of its line.
 pub fn Row.text_before_caret(self, text: Str) -> Text {
-  doubtful = @findings.filter_map(finding => span_of(finding, @line))
+  doubtful = @findings.flat_map(finding => spans_of(finding, @line))
   end = doubtful.first()?.end else @line.text.size
   lines = text.split_inclusive('\n')
 

@@ -15,7 +15,7 @@ pub type Finding =
   | wide_gap(gap: Int, usual: Int)
   | open_edge
   | slipped(field: Field, likely: Int)
-  | uneven_pair(upper: Milli, lower: Milli)
+  | uneven(velocities: List<Milli>)
   | beyond_wading(Field)
   | lone_upstream
   | lone_still
@@ -33,7 +33,7 @@ pub fn Finding.level(self) -> Level {
     :overloaded(share) => if share.abs() > limits.red_share { :red } else { :amber }
     // A rock can change the velocity tenfold, so that's less sure to be a slip than a depth is.
     :slipped(_, _) | :beyond_wading(_) | :lone_upstream | :lone_still | :dry_but_moving => :amber
-    :uneven_pair(_, _) | :repeated(_) | :wide_gap(_, _) | :open_edge => :amber
+    :uneven(_) | :repeated(_) | :wide_gap(_, _) | :open_edge => :amber
   }
 }
 
@@ -44,7 +44,7 @@ pub fn Finding.field(self) -> Field? {
     :repeated(_) | :wide_gap(_, _) => :distance
     :slipped(field, _) | :beyond_wading(field) => field
     :dry_but_moving => :depth
-    :uneven_pair(_, _) | :lone_upstream | :lone_still => :velocity
+    :uneven(_) | :lone_upstream | :lone_still => :velocity
     :unreadable(_) | :open_edge | :overloaded(_) => none
   }
 }

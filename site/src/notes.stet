@@ -10,11 +10,11 @@ pub data Reading {
   line: Int,  // Lines count from 1.
   distance: Milli,
   depth: Depth,
-  velocity: Milli,               // This is negative where the water runs upstream.
-  spans: List<Span> = [],        // Where each Field is in the line.
-  pair: (Milli, Milli)? = none,  // The two velocities, if `velocity` is their mean.
-  is_checked: Bool = false,      // The hydrographer vouches for it, however odd it looks.
-  is_extra: Bool = false,        // It was taken afterward, so it may be out of order.
+  velocity: Milli,                  // This is negative where the water runs upstream.
+  spans: List<(Field, Span)> = [],  // Where each Field is. A velocity may be in several places.
+  averaged: List<Milli> = [],       // The two or three velocities, if `velocity` is their mean.
+  is_checked: Bool = false,         // The hydrographer vouches for it, however odd it looks.
+  is_extra: Bool = false,           // It was taken afterward, so it may be out of order.
 }
 
 pub fn Reading.has_flow(self) -> Bool { @depth > 0 and @velocity != 0 }
@@ -180,8 +180,8 @@ fn read_reading(text: Str, all: [Word], line: Int) -> Reading fails Problem {
     distance,
     depth,
     velocity,
-    spans: all[..3].map(word => word.span()),
-    pair,
+    spans: Field.all.map(field => (field, all[Int(field)].span())),
+    averaged: if pair is some((upper, lower)) { [upper, lower] } else { [] },
     is_checked: has_keyword(all[3..], "checked"),
     is_extra: has_keyword(all[3..], "extra"),
   }

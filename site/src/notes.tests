@@ -42,8 +42,8 @@ test "a comma separates whole numbers in a line that starts that way, or has a d
 
 test "two velocities with a slash between them are averaged" {
   reading = reading_of(each("3 0.9 0.62/0.47", "3 0,9 0,62/0,47", "3,0.9,0.62/0.47"))
-  expect reading.velocity == 545 and reading.pair == (620, 470)
-  expect reading_of("3 0.9 0.62").pair is none
+  expect reading.velocity == 545 and reading.averaged == [620, 470]
+  expect reading_of("3 0.9 0.62").averaged.is_empty()
 }
 
 test "a mean's fourth decimal is rounded as a written one is" {
@@ -91,7 +91,7 @@ test "a time or a remark may follow the velocity, even after punctuation" {
     "石 2 m",
   )
   reading = reading_of("6 0.8 0.5 {each("", "-", "- ", "— ", "* * ")}{after}")
-  expect reading.velocity == 500 and reading.pair is none
+  expect reading.velocity == 500 and reading.averaged.is_empty()
 }
 
 test "three numbers in a remark are a reading only if they're written as one may be" {
@@ -214,8 +214,8 @@ test "keywords count only straight after the numbers" {
 
 test "a field's span is where it was written" {
   text = "LEW\u{a0}1.5,0.42  −0.3 rock"
-  expect reading_of(text).spans.map(span => Text(text[span.start..span.end]))
-    == ["1.5", "0.42", "−0.3"]
+  expect reading_of(text).spans.map(((field, span)) => "{field.name} {text[span.start..span.end]}")
+    == ["distance 1.5", "depth 0.42", "velocity −0.3"]
 }
 
 test "every word is where it says that it is" (line: Text) {
@@ -260,8 +260,8 @@ test "two velocities are averaged, whatever spaces their slash has" (
   remark = each("", " checked", ", extra", " - 10:42", " rock / weed 2 m up", " / rock", "# 1 / 2")
   text = layout.start + pair + remark
   reading = reading_of(text)
-  expect reading.pair == (upper, lower) and (2 * reading.velocity - upper - lower).abs() <= 1
-  expect text[reading.spans[2].start..reading.spans[2].end] == pair
+  expect reading.averaged == [upper, lower] and (2 * reading.velocity - upper - lower).abs() <= 1
+  expect text[reading.spans[2].1.start..reading.spans[2].1.end] == pair
   expect (reading.is_checked, reading.is_extra) == (remark == " checked", remark == ", extra")
 }
 

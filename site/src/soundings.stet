@@ -13,7 +13,7 @@ pub fn check(along: [Reading], units: Units) -> List<Mark> {
   velocities = check_column(:velocity, along.map(reading => Int(reading.velocity)), units.fastest)
   var found = List<Mark>()
   for i, reading in along {
-    for doubt in [depths[i], velocities[i], check_pair(reading), check_current(along, i)] {
+    for doubt in [depths[i], velocities[i], check_vertical(reading), check_current(along, i)] {
       if doubt is some(finding) { found.push(Mark { line: reading.line, finding }) }
     }
   }
@@ -72,12 +72,12 @@ fn is_notch(value: Int, flanks: [Int], usual: Int) -> Bool {
     and 2 * value.abs() < usual
 }
 
-// A slip in one of two velocities may move their mean too little to stand out from its neighbours.
-fn check_pair(reading: Reading) -> Finding? {
-  (upper, lower) = try reading.pair
-  (slower, faster) = (min(upper.abs(), lower.abs()), max(upper.abs(), lower.abs()))
-  if faster > 0 and faster >= limits.pair_ratio * slower {
-    :uneven_pair(upper, lower)
+// A slip in one velocity may move the mean too little to stand out from its neighbours.
+fn check_vertical(reading: Reading) -> Finding? {
+  speeds = reading.averaged.map(velocity => velocity.abs())
+  (slowest, fastest) = (try speeds.min(), try speeds.max())
+  if fastest > 0 and fastest >= limits.pair_ratio * slowest {
+    :uneven(reading.averaged)
   } else {
     none
   }

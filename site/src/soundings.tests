@@ -1,3 +1,5 @@
+import ./numbers { Milli }
+
 // Checks a crossing that has these depths and velocities, a metre apart.
 fn found(depths: Str, velocities: Str = "", units: Units = :metres) -> List<(Int, Finding)> {
   speeds = velocities.words().list()
@@ -68,4 +70,25 @@ test "an eddy by the bank is left alone, but not one odd reading in the current"
 test "a gravel bar is fine, unless it has a velocity" {
   expect found(".3 0 .3") == []
   expect found(".3 0 .3", velocities: ".2 .2 .2") == [(2, :dry_but_moving)]
+}
+
+test "of three velocities, the largest is compared with the smallest, ignoring signs" {
+  (averaged, differ) = each(
+    ([800, 500, 200], true),
+    ([500, -800, 200], true),
+    ([300, 0, 300], true),
+    ([799, 500, 200], false),
+    ([-500, 500, 400], false),
+    ([0, 0, 0], false),
+  )
+  reading = Reading {
+    line: 1,
+    distance: 0,
+    depth: 800,
+    velocity: 500,
+    averaged: averaged.map(it => Milli(it)),
+  }
+
+  expect check([reading], :metres).map(it => it.finding)
+    == if differ { [Finding.uneven(reading.averaged)] } else { [] }
 }

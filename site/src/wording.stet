@@ -6,7 +6,7 @@ import ./spots
 import ./words { Word }
 import ./margin { Row }
 import ./marks { Finding }
-import ./numbers
+import ./numbers { Milli }
 
 pub fn title(finding: Finding) -> Str {
   match finding {
@@ -19,7 +19,7 @@ pub fn title(finding: Finding) -> Str {
     :wide_gap(_, _) => "Wide gap"
     :open_edge => "No water’s edge"
     :slipped(_, _) => "Slipped decimal?"
-    :uneven_pair(_, _) => "Velocities differ"
+    :uneven(_) => "Velocities differ"
     :beyond_wading(:depth) => "Too deep to wade"
     :beyond_wading(_) => "Too fast to wade"
     :lone_upstream => "Stray minus?"
@@ -38,7 +38,7 @@ pub fn tag(row: Row) -> Text? {
   match row.line.content {
     :heading => "Heading"
     :reading(reading) if reading.is_checked => "Vouched for"
-    :reading(reading) if reading.pair is not none => "Mean {numbers.show(reading.velocity)}"
+    :reading(reading) if not reading.averaged.is_empty() => "Mean {numbers.show(reading.velocity)}"
     :reading(reading) if reading.velocity < 0 => "Subtracts"
     else => none
   }
@@ -56,13 +56,19 @@ pub fn advice(finding: Finding, units: Units) -> Text {
     :wide_gap(gap, usual) => "It borders a gap of {length(gap, units)}, where {length(usual, units)} is usual. Check the distance, or fill the gap."
     :open_edge => "The water is still moving here, and no flow beyond it is counted. Add a line for the edge. At a wall, that’s a dry line at the same distance, with “checked” on the second of the two."
     :slipped(field, likely) => "The {field.name} is far from its neighbours’. Was it {quantity(likely, field, units)}? If you can’t be sure, measure it again."
-    :uneven_pair(upper, lower) => "Its two velocities, {quantity(upper, :velocity, units)} and {quantity(lower, :velocity, units)}, are far apart. Did one slip, or is the bed weedy?"
+    :uneven(velocities) => "Its {listed(velocities, units)}, are far apart. Did one slip, or is the bed weedy?"
     :beyond_wading(field) => "Check the {field.name}, and that these notes are in {units.name}."
     :lone_upstream => "It runs upstream between two readings that run down, and so it subtracts."
     :lone_still => "The water moves on both sides. Was there a rock, or was the meter fouled?"
     :dry_but_moving => "It has a velocity but a depth of zero, so it adds nothing."
     :overloaded(share) => "{numbers.percent(share.abs())} of the discharge rests on this reading."
   }
+}
+
+fn listed(velocities: [Milli], units: Units) -> Text {
+  all = velocities.map(velocity => quantity(velocity, :velocity, units))
+  count = if all.size == 2 { "two" } else { "three" }
+  "{count} velocities, {all[..all.size - 1].join(", ")} and {all[all.size - 1]}"
 }
 
 const out_of_order = "If you took this one afterward, write “extra” after its numbers."
