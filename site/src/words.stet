@@ -14,6 +14,11 @@ pub data Word { text: Text, start: Int }
 
 pub fn Word.span(self) -> Span { Span { start: @start, end: @start + @text.size } }
 
+pub fn Word.trimmed(self) -> Word {
+  (spaces, rest) = unicode.split_prefix_where(@text, is_space)
+  Word { text: unicode.split_suffix_where(rest, is_space).0, start: @start + spaces.size }
+}
+
 pub fn Word.has_digit(self) -> Bool { @text.bytes.any(byte => byte.is_digit()) }
 
 pub fn Word.number(self) -> Milli? { numbers.read(@text) }
@@ -143,7 +148,7 @@ fn could_have_decimal_comma(word: Word, earlier: [Word]) -> Bool {
 fn is_gap(char: Char) -> Bool { is_space(char) or char is ';' | '|' }
 
 // Text from a document or a phone can bring other spaces with it, and a byte order mark.
-fn is_space(char: Char) -> Bool {
+pub fn is_space(char: Char) -> Bool {
   char is ' ' | '\t' | '\u{a0}' | '\u{2000}'..='\u{200b}' | '\u{202f}' | '\u{feff}'
 }
 

@@ -1,0 +1,56 @@
+// Cuts a line of a field sheet into cells, and remembers where each one is.
+import unicode
+import ./words { Word, is_space }
+
+pub table Separator | byte: Ascii {
+  tab               | '\t'
+  semicolon         | ';'
+  comma             | ','
+}
+
+// A cell's word leaves out its quotes, the spaces around it and anything after a "#". A quote that
+// never closes takes the rest of the line, which is then `unclosed` and not a cell.
+pub data Cells { all: List<Word>, unclosed: Word? }
+
+pub fn cut(line: Str, separator: Separator) -> Cells {
+  var all = List<Word>(), start = 0
+  while start <= line.size {
+    var end = next_separator(line, start, separator)
+    var cell = Word { text: line[start..end], start }.trimmed()
+    if cell.text.starts_with("\"") {
+      open = cell.start
+      close = closing_quote(line, open)
+        else return Cells { all, unclosed: Word { text: line[open..], start: open } }
+      end = next_separator(line, close, separator)
+
+      // A word may be typed after the closing quote. A space in the quote's place keeps its offset.
+      cell = Word { text: "{line[open + 1..close]} {line[close + 1..end]}", start: open + 1 }
+    }
+
+    all.push(Word { text: cell.text.cut('#').0, start: cell.start }.trimmed())
+    start = end + 1
+  }
+
+  Cells { all, unclosed: none }
+}
+
+fn next_separator(line: Str, from: Int, separator: Separator) -> Int {
+  from + line[from..].cut(separator.byte).0.size
+}
+
+// Two quotes together stand for one, and don't close the cell.
+fn closing_quote(line: Str, open: Int) -> Int? {
+  var from = open + 1
+  loop {
+    at = from + try line.bytes[from..].find('"')
+    if line.get(at + 1) != '"' { return at }
+    from = at + 2
+  }
+}
+
+pub fn is_empty(cell: Word) -> Bool { cell.text == "" or cell.text == "-" }
+
+// A tab before the "#" is an empty cell if tabs are the separator, and otherwise only a space.
+pub fn is_dropped(line: Str, separator: Separator) -> Bool {
+  unicode.trim_where(line.cut(separator.byte).0, is_space).starts_with("#")
+}
