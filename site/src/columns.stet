@@ -1,0 +1,126 @@
+// Recognizes a field sheet's header, and works out what each of its columns holds.
+import ./cells { Separator }
+import ./limits { Units }
+import ./notes { Field }
+import ./words { Word, is_space }
+
+// The three velocities are named for how far down the meter was.
+pub table Role | label: Str | field: Field? {
+  distance     | "distance" | :distance
+  depth        | "depth"    | :depth
+  upper        | "V0.2"     | :velocity
+  middle       | "V0.6"     | :velocity
+  lower        | "V0.8"     | :velocity
+  remark       | "remark"   | none
+}
+
+// `shift` is how many places the decimal point moves left to give `units`.
+pub table Scale | length: Str | speed: Str | units: Units | shift: Int {
+  metres        | "m"         | "m/s"      | :metres      | 0
+  centimetres   | "cm"        | "cm/s"     | :metres      | 2
+  feet          | "ft"        | "ft/s"     | :feet        | 0
+}
+
+// A column with no role isn't used. `unit` is what was in the brackets, if it holds numbers.
+pub data Column { name: Word, role: Role?, unit: Text? = none }
+
+// The remark always has a column, even if it's one past those that were written.
+pub data Header { separator: Separator, columns: List<Column>, unclosed: Word? }
+
+// Why no row can be read by a header. The words are the names of the columns at fault.
+pub type Fault =
+  | unclosed_quote(Word)
+  | no_velocity
+  | doubled(Role, first: Word, second: Word)
+  | unknown_unit(Role, Word)
+  | mixed_units(metric: Word, in_feet: Word)
+  | other_units(Units, Word)
+
+pub fn header_of(line: Str) -> Header? {
+  separator = try Separator.all.first_where(it => line.has(it.byte))
+  if cells.is_dropped(line, separator) { return none }
+  written = cells.cut(line, separator)
+
+  // A station is often the vertical's number, so it's only the distance if nothing else is.
+  has_tape = written.all.any(name => column_of(name, none).role == :distance)
+  var columns = written.all.map(name => column_of(name, if has_tape { none } else { :distance }))
+  if not has_role(columns, :distance) or not has_role(columns, :depth) { return none }
+
+  if not has_role(columns, :remark) {
+    // A spreadsheet ends the header with an empty cell if its remarks have no name.
+    after = (try columns.find_last_where(it => not cells.is_empty(it.name))) + 1
+    if after == columns.size {
+      columns.push(Column { name: Word { text: "", start: line.size }, role: none })
+    }
+
+    columns[after].role = :remark
+  }
+
+  Header { separator, columns, unclosed: written.unclosed }
+}
+
+fn has_role(columns: [Column], role: Role) -> Bool { columns.any(it => it.role == role) }
+
+fn column_of(name: Word, station: Role?) -> Column {
+  var plain = ""
+  for char in name.text.lower_ascii().chars {
+    if not is_space(char) { plain.push_char(char) }
+  }
+
+  (bare, unit) = cut_unit(plain)
+  role = if bare == "station" { station } else { role_named(bare.replace(",", ".")) }
+  Column { name, role, unit: if role?.field is none { none } else { unit } }
+}
+
+fn cut_unit(name: Str) -> (Str, Str?) {
+  if name.strip_suffix(")")?.cut('(') is some((bare, some(unit))) { return (bare, unit) }
+  if name.strip_suffix("]")?.cut('[') is some((bare, some(unit))) { return (bare, unit) }
+  (name, none)
+}
+
+table role_named(name: Str) -> Role? {
+  "tape" or "distance" or "dist" or "chainage" => :distance
+  "depth"                                      => :depth
+  "v0.2"                                       => :upper
+  "v0.6" or "velocity" or "vel" or "v" or "speed" => :middle
+  "v0.8"                                       => :lower
+  "remarks" or "notes" or "comments"           => :remark
+  else                                         => none
+}
+
+pub fn Scale.symbol(self, role: Role) -> Str {
+  if role.field == :velocity { @speed } else { @length }
+}
+
+// This is none if the column has no unit, or one that's unknown.
+pub fn Column.scale(self) -> Scale? {
+  (role, unit) = (try @role, try @unit)
+  Scale.all.first_where(scale => scale.symbol(role) == unit)
+}
+
+// Choosing other units is only advised once it would be enough.
+pub fn Header.fault(self, units: Units) -> Fault? {
+  if @unclosed is some(word) { return :unclosed_quote(word) }
+  if not @columns.any(it => it.role?.field == :velocity) { return :no_velocity }
+  for role in Role.all {
+    if @columns.filter(it => it.role == role) is [first, second, ..] {
+      return :doubled(role, first.name, second.name)
+    }
+  }
+
+  for column in @columns {
+    role = column.role else continue
+    if column.unit is not none and column.scale() is none {
+      return :unknown_unit(role, column.name)
+    }
+  }
+
+  metric = @columns.first_where(it => it.scale()?.units == :metres)
+  in_feet = @columns.first_where(it => it.scale()?.units == :feet)
+  match (metric, in_feet) {
+    (some(one), some(other)) => :mixed_units(one.name, other.name)
+    (some(column), none) if units != :metres => :other_units(:metres, column.name)
+    (none, some(column)) if units != :feet => :other_units(:feet, column.name)
+    else => none
+  }
+}
