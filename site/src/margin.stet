@@ -86,7 +86,8 @@ pub fn Row.pieces(self) -> List<Piece> {
 fn spans_of(finding: Finding, line: Line) -> List<Span> {
   match finding {
     :unreadable(:not_a_number(_, word) | :negative_depth(word) | :surplus(word)) => [word.span()]
-    :unreadable(:another_reading(word)) => [word.span()]
+    :unreadable(:another_reading(word) | :misplaced_pair(word) | :no_column(word)) => [word.span()]
+    :unreadable(:empty_cell(_, some(word))) => [word.span()]
     else => {
       reading = line.reading() else return []
       reading.spans.filter(((field, _)) => finding.field() == field).map(((_, span)) => span)

@@ -1,5 +1,6 @@
 // Works out what each line of the notes is. It never guesses at a number: a line that might be a
 // reading, but can't be read as one, is unreadable.
+import ./columns { Role }
 import ./numbers { Milli }
 import ./words { Span, Word }
 
@@ -25,6 +26,10 @@ pub type Problem =
   | negative_depth(Word)
   | surplus(Word)
   | another_reading(Word)
+  // The rest are only found in a sheet.
+  | empty_cell(Role, Word?)  // There's no word if the row stops short, or there's no such column.
+  | misplaced_pair(Word)
+  | no_column(Word)
 
 pub type Content = blank | comment | heading | reading(Reading) | unreadable(Problem)
 pub data Line { key number: Int, text: Text, content: Content }
@@ -211,7 +216,7 @@ fn spoiled_pair(text: Str, rest: [Word]) -> Word? {
 
 // Three numbers in a row, as one word to mark. They're read apart from the rest of the line, since
 // its own commas and slashes would change how they're split.
-fn reading_inside(text: Str, remark: [Word]) -> Word? {
+pub fn reading_inside(text: Str, remark: [Word]) -> Word? {
   all = remark.flat_map(word => word.split_at_breaks())
   for i, first in all {
     if not first.has_digit() { continue }
@@ -238,7 +243,7 @@ fn starts_as_reading(text: Str) -> Bool {
 
 // The first word past any punctuation, if it could be a number, even a mistyped one such as "O.4".
 // A time of day is no such risk, and nor is a figure with a name, such as "stage:0.42".
-fn fourth_number(remark: [Word]) -> Word? {
+pub fn fourth_number(remark: [Word]) -> Word? {
   word = try remark.first_where(word => not word.bare().is_empty())
   could_be_number = if word.starts_with_letter() {
     word.has_digit() and not word.text.has(':')
@@ -249,13 +254,13 @@ fn fourth_number(remark: [Word]) -> Word? {
   if could_be_number { word } else { none }
 }
 
-fn mean_of(upper: Milli, lower: Milli) -> Milli {
+pub fn mean_of(upper: Milli, lower: Milli) -> Milli {
   sum = upper + lower
   sum / 2 + sum % 2
 }
 
 // Keywords only count straight after the numbers, so that "not checked" vouches for nothing.
-fn has_keyword(remark: [Word], keyword: Str) -> Bool {
+pub fn has_keyword(remark: [Word], keyword: Str) -> Bool {
   for word in remark {
     plain = word.text.lower_ascii()
     if plain == keyword { return true }

@@ -11,6 +11,7 @@ fn kinds(notes: Str) -> List<Text> {
     :unreadable(:negative_depth(word)) => "negative {word.text}"
     :unreadable(:another_reading(word)) => "another {word.text}"
     :unreadable(:surplus(word)) => "surplus {word.text}"
+    :unreadable(_) => "a sheet's problem"
   })
 }
 

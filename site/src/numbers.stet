@@ -4,20 +4,21 @@
 // Thousandths of a metre or a foot, or of one of those a second.
 pub type Milli = Int where -10_000_000 < it < 10_000_000
 
-// Reads a number such as "0.42", "0,42", ".42" or "−3". A fourth decimal is rounded away.
-pub fn read(word: Str) -> Milli? {
+// Reads a number such as "0.42", "0,42", ".42" or "−3". A fourth decimal is rounded away, after the
+// point has been moved `shift` places to the left, as it is for centimetres.
+pub fn read(word: Str, shift: Int = 0) -> Milli? {
   negated = word.strip_prefix("-") else word.strip_prefix("−") else word.strip_prefix("–")
-  size = try read_unsigned(negated else word.trim_prefix("+"))
+  size = try read_unsigned(negated else word.trim_prefix("+"), 4 - shift)
   Milli.of(if negated is none { size } else { -size })
 }
 
-fn read_unsigned(word: Str) -> Int? {
+fn read_unsigned(word: Str, places: Int) -> Int? {
   (whole, rest) = word.cut_in(ascii_set(".,"))
   decimals = rest else ""
   digits = whole + decimals
   if digits.is_empty() or not digits.bytes.all(byte => byte.is_digit()) { return none }
 
-  ten_thousandths = try (whole + decimals.first_bytes(4).pad_end(4, fill: '0')).to_int()
+  ten_thousandths = try (whole + decimals.first_bytes(places).pad_end(places, fill: '0')).to_int()
   ten_thousandths / 10 + (if ten_thousandths % 10 >= 5 { 1 } else { 0 })
 }
 

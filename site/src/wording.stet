@@ -73,6 +73,7 @@ fn listed(velocities: [Milli], units: Units) -> Text {
 
 const out_of_order = "If you took this one afterward, write “extra” after its numbers."
 const two_velocities = "Write two velocities as 0.62/0.48, and start a remark with #."
+const mixes = "Give V0.6 alone, V0.2 and V0.8, or all three."
 
 fn why_unreadable(problem: Problem) -> Text {
   match problem {
@@ -86,6 +87,11 @@ fn why_unreadable(problem: Problem) -> Text {
     :negative_depth(_) => "A depth can’t be negative."
     :another_reading(word) => "{quoted(word)} looks like another reading. Break the line before it, or start the remark with #."
     :surplus(word) => "{quoted(word)} is one number too many. {two_velocities}"
+    :empty_cell(:middle, _) => "There’s no velocity. {mixes}"
+    :empty_cell(role, _) if role.field == :velocity => "There’s no {role.label}. {mixes}"
+    :empty_cell(role, _) => "There’s no {role.label}."
+    :misplaced_pair(word) => "A pair such as {quoted(word)} goes in V0.6, with V0.2 and V0.8 empty."
+    :no_column(word) => "{quoted(word)} is beyond the last column. Look for a separator too many, or put the remark in double quotes."
   }
 }
 

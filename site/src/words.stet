@@ -21,13 +21,13 @@ pub fn Word.trimmed(self) -> Word {
 
 pub fn Word.has_digit(self) -> Bool { @text.bytes.any(byte => byte.is_digit()) }
 
-pub fn Word.number(self) -> Milli? { numbers.read(@text) }
+pub fn Word.number(self, shift: Int = 0) -> Milli? { numbers.read(@text, shift) }
 
 // Reads two numbers with a slash between them, such as "0.62/0.48" or "0.62 / 0.48".
-pub fn Word.pair(self) -> (Milli, Milli)? {
+pub fn Word.pair(self, shift: Int = 0) -> (Milli, Milli)? {
   (first, some(second)) = @text.cut('/') else return none
-  upper = try numbers.read(unicode.trim_where(first, is_space))
-  lower = try numbers.read(unicode.trim_where(second, is_space))
+  upper = try numbers.read(unicode.trim_where(first, is_space), shift)
+  lower = try numbers.read(unicode.trim_where(second, is_space), shift)
   (upper, lower)
 }
 

@@ -1,0 +1,95 @@
+import ./notes
+
+const plain_header = "No;Tape;Depth;V0.2;V0.6;V0.8;Remarks"
+
+fn row(line: Str, names: Str = plain_header) -> Reading fails Problem {
+  header = columns.header_of(names) else panic("it isn't a header")
+  read(cells.cut(line, header.separator).all, header, 1)
+}
+
+fn figures(reading: Reading) -> (Int, Int, Int) {
+  (reading.distance, reading.depth, reading.velocity)
+}
+
+test "the velocity is V0.6, the mean of V0.2 and V0.8, or a weighted mean of all three" {
+  expect figures(row("7;6;0.8;;0.5")) == (6000, 800, 500) and row("7;6;0.8;;0.5").averaged == []
+  expect row("7;6;0.8;;0.6 / 0.3").velocity == 450
+    and row("7;6;0.8;;0.6/0.3").averaged == [600, 300]
+  expect row("7;6;0.8;0.7;-;0.4").velocity == 550 and row("7;6;0.8;0.7;;0.4").averaged == [700, 400]
+  expect row("7;6;0.8;0.8;0.7;0.4").velocity == 650
+  expect row("7;6;0.8;0.8;0.7;0.4").averaged == [800, 700, 400]
+}
+
+test "a mean is rounded to three decimals, with halves away from zero" {
+  (sign, one) = each(("", 1), ("-", -1))
+  for (upper, mean) in [("0.501", 500), ("0.502", 501), ("0.503", 501), ("0.498", 500)] {
+    expect row("7;6;0.8;{sign}{upper};{sign}0.5;{sign}0.5").velocity == one * mean
+  }
+
+  expect row("7;6;0.8;{sign}0.501;;{sign}0.5").velocity == one * 501
+  expect row("7;6;0.8;{sign}9999.999;{sign}9999.999;{sign}9999.999").velocity == one * 9_999_999
+}
+
+test "a dry row needs no velocity, but half of a mix is unreadable at any depth" {
+  expect figures(row(each("1;6;0", "1;6;0.0;-;;-;LEW"))) == (6000, 0, 0)
+  expect row("1;6;0.001;;;") fails :empty_cell(:middle, some(_))
+  depth = each("0", "0.8")
+  middle = each("", "0.5")
+  expect row("7;6;{depth};0.7;{middle};") fails :empty_cell(:lower, some(_))
+  expect row("7;6;{depth};;{middle};0.7") fails :empty_cell(:upper, some(_))
+  expect row("6;{depth};0.7", names: "Tape;Depth;V0.2") fails :empty_cell(:lower, none)
+}
+
+test "a pair is only for V0.6 by itself" {
+  velocities = each("0.7;0.6/0.4;0.5", "0.7;0.6/0.4;", ";0.6/0.4;0.5", "0.6/0.4;;0.5", ";;0.6/0.4")
+  expect row("7;6;0.8;{velocities}") fails :misplaced_pair(Word { text: "0.6/0.4", .. })
+  expect row("7;6;0.6/0.4;;0.5") fails :not_a_number(:depth, _)
+}
+
+test "a spoiled number makes the row unreadable, in whichever column" {
+  spoiled = each("O.5", "0.5 0.4", "0.5 rock", "0.5m", "--", "?", "0.5/", "10000", `"0.5"5`)
+  for at in 1..6 {
+    var written: List<Text> = ["7", "6", "0.8", "0.7", "0.6", "0.5"]
+    written[at] = spoiled
+    expect row(written.join(";")) fails :not_a_number(_, _)
+  }
+
+  expect row("7;6;-0.8;;0.5") fails :negative_depth(_)
+  expect row("7;-;0.8;;0.5") fails :empty_cell(:distance, _)
+  expect row("7;6") fails :empty_cell(:depth, none)
+}
+
+test "centimetres become metres, and are rounded only once" {
+  names = "Tape (cm);Depth (cm);V (cm/s)"
+  expect figures(row("12000;80,05;-12.3496", names: names)) == (120_000, 801, -123)
+  expect row("600;8;62/47.1", names: names).averaged == [620, 471]
+  expect row("1000000;8;50", names: names) fails :not_a_number(:distance, _)
+  expect row("6;0.8;70;0.5", names: "Tape;Depth;V0.2 (cm/s);V0.8").velocity == 600
+}
+
+test "only empty cells may stand beyond the header and the remark" {
+  expect row("7;6;0.8;;0.5;;rock;;-;# 8") succeeds
+  expect row("7;6;0.8;;0.5;;;;weed") fails :no_column(Word { text: "weed", .. })
+  expect row("6;0.8;0.5;checked", names: "Tape;Depth;V").is_checked
+  expect row("6;0.8;0.5;rock;8", names: "Tape;Depth;V") fails :no_column(_)
+}
+
+test "an unused cell may hold anything, and says nothing" {
+  reading = row("{each("", "O.4", "1 2 3", "checked", "extra")};6;0.8;;0.5")
+  expect figures(reading) == (6000, 800, 500) and not reading.is_checked and not reading.is_extra
+}
+
+const remark_words: List<Text> = [
+  "rock", "checked", "Extra,", "not", "7", "0,8", "O.4", "0.6/0.4", "7,1,0", "10:42", "stage:0.42",
+  "-", "&", "#", "2nd", "石",
+]
+
+test "a remark has the same rules as on a plain line" (picks: List<u8>) {
+  remark = picks.map(pick => remark_words[Int(pick) % remark_words.size]).join(" ")
+  line = "7;6;0.8;;0.5;;{remark}"
+  if notes.read("6 0.8 0.5 {remark}")[0].reading() is some(plain) {
+    expect (row(line).is_checked, row(line).is_extra) == (plain.is_checked, plain.is_extra)
+  } else {
+    expect row(line) fails :surplus(_) | :another_reading(_)
+  }
+}
