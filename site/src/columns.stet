@@ -36,6 +36,15 @@ pub type Fault =
   | mixed_units(metric: Word, in_feet: Word)
   | other_units(Units, Word)
 
+// The names to colour.
+pub fn Fault.names(self) -> List<Word> {
+  match self {
+    :no_velocity => []
+    :unclosed_quote(name) | :unknown_unit(_, name) | :other_units(_, name) => [name]
+    :doubled(_, one, other) | :mixed_units(one, other) => [one, other]
+  }
+}
+
 pub fn header_of(line: Str) -> Header? {
   separator = try Separator.all.first_where(it => line.has(it.byte))
   if cells.is_dropped(line, separator) { return none }

@@ -58,7 +58,7 @@ fn keep_typing(text: Str) { session.write(text) }
 
 view MarkedLine(row: Row) {
   <div class="line">
-    <span class="written" class.aside={row.line.content is :heading | :comment}>
+    <span class="written" class.aside={row.line.content is :heading | :header(_) | :comment}>
       for i, piece in row.pieces() key i {
         if piece.level is some(level) {
           <mark data-level={level.name}>{piece.text}</mark>

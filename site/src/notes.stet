@@ -1,6 +1,7 @@
 // Works out what each line of the notes is. It never guesses at a number: a line that might be a
 // reading, but can't be read as one, is unreadable.
-import ./columns { Role }
+import ./cells { Separator }
+import ./columns { Fault, Header, Role }
 import ./numbers { Milli }
 import ./words { Span, Word }
 
@@ -30,8 +31,19 @@ pub type Problem =
   | empty_cell(Role, Word?)  // There's no word if the row stops short, or there's no such column.
   | misplaced_pair(Word)
   | no_column(Word)
+  | unclosed_quote(Word)
+  | no_separator(Separator)
+  | bad_header(Header, Fault)
+  | under_bad_header
 
-pub type Content = blank | comment | heading | reading(Reading) | unreadable(Problem)
+pub type Content =
+  | blank
+  | comment
+  | heading
+  | header(Header)
+  | reading(Reading)
+  | unreadable(Problem)
+
 pub data Line { key number: Int, text: Text, content: Content }
 
 // Left and right edge of water, or bank, which some people write before the numbers.

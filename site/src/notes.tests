@@ -5,6 +5,7 @@ fn kinds(notes: Str) -> List<Text> {
     :blank => "blank"
     :comment => "comment"
     :heading => "heading"
+    :header(_) => "header"
     :reading(_) => "reading"
     :unreadable(:missing(field)) => "no {field.name}"
     :unreadable(:not_a_number(field, word)) => "{field.name} {word.text}"

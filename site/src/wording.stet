@@ -1,4 +1,5 @@
 // What the page says about each finding.
+import ./columns { Fault, Scale }
 import ./limits { Units }
 import ./notes { Field, Line, Problem }
 import ./overloads { Overload }
@@ -37,6 +38,7 @@ pub fn tag(row: Row) -> Text? {
 
   match row.line.content {
     :heading => "Heading"
+    :header(_) => "Header"
     :reading(reading) if reading.is_checked => "Vouched for"
     :reading(reading) if not reading.averaged.is_empty() => "Mean {numbers.show(reading.velocity)}"
     :reading(reading) if reading.velocity < 0 => "Subtracts"
@@ -47,6 +49,7 @@ pub fn tag(row: Row) -> Text? {
 // What's wrong and what to do about it.
 pub fn advice(finding: Finding, units: Units) -> Text {
   match finding {
+    :unreadable(:bad_header(_, fault)) => "{why_unusable(fault)} No row is counted until then."
     :unreadable(problem) => "{why_unreadable(problem)} The line isn’t counted."
     :runs_backward(from) => "The tape had already reached {length(from, units)}. {out_of_order}"
     :jumps_ahead => "It’s farther along the tape than the lines after it. {out_of_order}"
@@ -92,6 +95,20 @@ fn why_unreadable(problem: Problem) -> Text {
     :empty_cell(role, _) => "There’s no {role.label}."
     :misplaced_pair(word) => "A pair such as {quoted(word)} goes in V0.6, with V0.2 and V0.8 empty."
     :no_column(word) => "{quoted(word)} is beyond the last column. Look for a separator too many, or put the remark in double quotes."
+    :unclosed_quote(word) => "The quote at {quoted(word)} is never closed."
+    :no_separator(separator) => "It has no {separator.name}, so it can’t be cut into the header’s columns."
+    :bad_header(_, _) | :under_bad_header => "The header has to be put right first."
+  }
+}
+
+fn why_unusable(fault: Fault) -> Text {
+  match fault {
+    :unclosed_quote(word) => "The quote at {quoted(word)} is never closed. Close it."
+    :no_velocity => "The header has no velocity column. Name one V0.2, V0.6, V0.8 or Velocity."
+    :doubled(role, first, second) => "{quoted(first)} and {quoted(second)} are two columns for the {role.label}. Rename one."
+    :unknown_unit(role, name) => "The unit in {quoted(name)} is unknown. Use one of {Scale.all.map(it => Text(it.symbol(role))).join(", ")}."
+    :mixed_units(metric, in_feet) => "{quoted(metric)} needs Metres, but {quoted(in_feet)} needs Feet. Keep to one of them."
+    :other_units(needed, name) => "The unit in {quoted(name)} disagrees with the page’s. Choose {needed.label}."
   }
 }
 
