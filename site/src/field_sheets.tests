@@ -69,8 +69,10 @@ test "three velocities that differ are amber in their own cells, until they're c
     "Its three velocities, 0.80 m/s, 0.50 m/s and 0.20 m/s, are far apart. Did one slip, or is the bed weedy?",
   ]
 
-  write(tab, plain_sheet(line_8: "7;6;0.8;0.8;0.5;0.2;checked"))
-  expect outcome(tab) == clear
+  for line in ["7;6;0.8;0.8;0.5;0.2;checked", "7;6;0.8 checked;0.8;0.5;0.2;"] {
+    write(tab, plain_sheet(line_8: line))
+    expect outcome(tab) == clear and tab.texts(css(".tag")) == ["Header", "Vouched for"]
+  }
 }
 
 test "an unreadable row has its cell coloured, and its advice says why" {
@@ -190,4 +192,28 @@ test "an item puts the caret in the cell that's empty" {
   tab.click(css(".queries .place"))
   for key in ["0", ".", "8"] { tab.press(key) }
   expect tab.value("Gauging notes") == plain_sheet().replace(";", "\t")
+}
+
+test "extra readings settle an overloaded row, as rows or as plain lines" {
+  tab = open_tab("/")
+  sheet = plain_sheet(line_8: "7;6;0.8;;1.0;;")
+  write(tab, sheet)
+  expect outcome(tab) == "6.000 m³/s, Look again before you go" and marked(tab, "amber") == ["8"]
+  expect tab.texts(css(".tag")) == ["Header", "Too much flow"]
+
+  write(tab, "{sheet}\n5.5 0.8 0.5 extra\n17;6.5;0.8;;0.5;;extra")
+  expect outcome(tab) == "5.800 m³/s, Waders off"
+}
+
+test "a plain line under a header is in the page's units, and has to say extra" {
+  tab = open_tab("/")
+  sheet = plain_sheet().replace("Depth", "Depth (cm)").replace("0.8", "80").replace(";", "\t")
+  write(tab, "{sheet}\n5.5 0.8 0.75 checked extra")
+  expect outcome(tab) == "5.700 m³/s, Waders off"
+
+  write(tab, "{sheet}\n5.5 0.8 0.5 no extra\n5.5 O.8 0.5 extra")
+  expect tab.texts(css(".queries .remedy")) == [
+    "It has no tab, so it can’t be cut into the header’s columns. To add a reading without one, write its distance, depth and velocity in metres, and then “extra”. The line isn’t counted.",
+    "Can’t read “O.8” as a depth. It has a letter O in it. The line isn’t counted.",
+  ]
 }

@@ -274,10 +274,11 @@ pub fn mean_of(upper: Milli, lower: Milli) -> Milli {
 // Keywords only count straight after the numbers, so that "not checked" vouches for nothing.
 pub fn has_keyword(remark: [Word], keyword: Str) -> Bool {
   for word in remark {
-    plain = word.text.lower_ascii()
-    if plain == keyword { return true }
-    if plain != "checked" and plain != "extra" { break }
+    if word.text.lower_ascii() == keyword { return true }
+    if not is_keyword(word) { break }
   }
 
   false
 }
+
+pub fn is_keyword(word: Word) -> Bool { word.text.lower_ascii() is "checked" | "extra" }

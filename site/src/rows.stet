@@ -6,7 +6,7 @@ import ./numbers { Milli }
 import ./words { Word }
 
 // What a number's cell holds. If that's two velocities, `value` is their mean.
-data Figure { field: Field, word: Word, value: Milli, averaged: List<Milli> = [] }
+data Figure { field: Field, word: Word, value: Milli, averaged: List<Milli>, keywords: List<Word> }
 
 // The header mustn't have a fault.
 pub fn read(row: [Word], header: Header, line: Int) -> Reading fails Problem {
@@ -38,6 +38,7 @@ pub fn read(row: [Word], header: Header, line: Int) -> Reading fails Problem {
   }
 
   figures = [distance, depth] + [upper, middle, lower].filter_map(it => it)
+  keywords = figures.flat_map(it => it.keywords) + remark
   Reading {
     line,
     distance: distance.value,
@@ -45,8 +46,8 @@ pub fn read(row: [Word], header: Header, line: Int) -> Reading fails Problem {
     velocity,
     spans: figures.map(it => (it.field, it.word.span())),
     averaged,
-    is_checked: notes.has_keyword(remark, "checked"),
-    is_extra: notes.has_keyword(remark, "extra"),
+    is_checked: notes.has_keyword(keywords, "checked"),
+    is_extra: notes.has_keyword(keywords, "extra"),
   }
 }
 
@@ -65,15 +66,32 @@ fn figure(row: [Word], header: Header, role: Role) -> Figure? fails Problem {
   if cells.is_empty(cell) { none } else { read_cell(cell, header.columns[at]) }
 }
 
-fn read_cell(word: Word, column: Column) -> Figure fails Problem {
+fn read_cell(cell: Word, column: Column) -> Figure fails Problem {
   field = column.role?.field else panic("only a number's column has figures")
   shift = column.scale()?.shift else 0
+  (word, keywords) = cut_keywords(cell)
   if field == :velocity and word.pair(shift) is some((upper, lower)) {
     if column.role != :middle { fail Problem.misplaced_pair(word) }
-    return Figure { field, word, value: notes.mean_of(upper, lower), averaged: [upper, lower] }
+    return Figure {
+      field,
+      word,
+      value: notes.mean_of(upper, lower),
+      averaged: [upper, lower],
+      keywords,
+    }
   }
 
-  Figure { field, word, value: word.number(shift) else fail Problem.not_a_number(field, word) }
+  value = word.number(shift) else fail Problem.not_a_number(field, word)
+  Figure { field, word, value, averaged: [], keywords }
+}
+
+// A phone has no Tab key to reach the remark with, so keywords may follow a number in its cell.
+fn cut_keywords(cell: Word) -> (Word, List<Word>) {
+  all = words.of(cell.text)
+  last = all.find_last_where(word => not notes.is_keyword(word)) else return (cell, [])
+  first = all.get(last + 1) else return (cell, [])
+  before = Word { ..cell, text: cell.text[..first.start] }.trimmed()
+  (Word { ..before, text: before.text.trim_suffix(",") }.trimmed(), all[last + 1..])
 }
 
 fn weighted_mean(upper: Milli, middle: Milli, lower: Milli) -> Milli {

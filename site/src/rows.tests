@@ -93,3 +93,35 @@ test "a remark has the same rules as on a plain line" (picks: List<u8>) {
     expect row(line) fails :surplus(_) | :another_reading(_)
   }
 }
+
+test "keywords count after the number in any used cell, and leave the number as it is" {
+  (said, is_checked, is_extra) = each(
+    (" checked", true, false),
+    ("\u{a0}EXTRA", false, true),
+    (", extra, Checked # by Ana", true, true),
+    (" # checked", false, false),
+  )
+  for at in 1..6 {
+    var written: List<Text> = ["7", "6", "0,8", `"0.7"`, "0.6", "0.5", "rock"]
+    written[at] += said
+    reading = row(written.join(";"))
+    expect figures(reading) == (6000, 800, 600)
+    expect (reading.is_checked, reading.is_extra) == (is_checked, is_extra)
+  }
+
+  both = row("7;6;0.8;;0.6 / 0.4 extra;;checked")
+  expect both.averaged == [600, 400] and both.is_checked and both.is_extra
+}
+
+test "a keyword hides no other word or number in its cell, and needs a number before it" {
+  cell = each(
+    "checked",
+    "- checked",
+    "0.7checked",
+    "0.7 checked 0.4",
+    "0.7 0.4 extra",
+    "0.7 not checked",
+    "checked 0.7",
+  )
+  expect row("7;6;0.8;{cell};0.5;0.5") fails :not_a_number(:velocity, _)
+}

@@ -4,6 +4,7 @@ import ./columns { Header }
 import ./limits { Units }
 import ./notes { Content, Line }
 import ./rows
+import ./words
 
 pub fn read(text: Str, units: Units) -> List<Line> {
   var lines = notes.read(text)
@@ -38,9 +39,21 @@ fn read_below(plain: Line, header: Header, is_usable: Bool) -> Content {
   }
 
   if not is_usable { return :unreadable(:under_bad_header) }
-  if not plain.text.has(header.separator.byte) { return :unreadable(:no_separator(header.separator)) }
+  if not plain.text.has(header.separator.byte) { return read_uncut(plain, header) }
   if row.unclosed is some(word) { return :unreadable(:unclosed_quote(word)) }
   reading = rows.read(row.all, header, plain.number) catch problem { return :unreadable(problem) }
 
   :reading(reading)
+}
+
+// A phone has no Tab key, so a reading that's added on the bank may be a plain line. Any other line
+// could be a row that has lost its separators, with its numbers in some other order.
+fn read_uncut(plain: Line, header: Header) -> Content {
+  says_extra = match plain.content {
+    :reading(reading) => reading.is_extra
+    :unreadable(_) => words.of(plain.text).any(word => word.text.lower_ascii() == "extra")
+    else => false
+  }
+
+  if says_extra { plain.content } else { :unreadable(:no_separator(header.separator)) }
 }

@@ -50,7 +50,7 @@ pub fn tag(row: Row) -> Text? {
 pub fn advice(finding: Finding, units: Units) -> Text {
   match finding {
     :unreadable(:bad_header(_, fault)) => "{why_unusable(fault)} No row is counted until then."
-    :unreadable(problem) => "{why_unreadable(problem)} The line isn’t counted."
+    :unreadable(problem) => "{why_unreadable(problem, units)} The line isn’t counted."
     :runs_backward(from) => "The tape had already reached {length(from, units)}. {out_of_order}"
     :jumps_ahead => "It’s farther along the tape than the lines after it. {out_of_order}"
     :unknown_side => "One reading at this distance has flow and another has none, so their order matters. Put this line in its place, without “extra”."
@@ -78,7 +78,7 @@ const out_of_order = "If you took this one afterward, write “extra” after it
 const two_velocities = "Write two velocities as 0.62/0.48, and start a remark with #."
 const mixes = "Give V0.6 alone, V0.2 and V0.8, or all three."
 
-fn why_unreadable(problem: Problem) -> Text {
+fn why_unreadable(problem: Problem, units: Units) -> Text {
   match problem {
     :missing(field) => "There’s no {field.name}."
     :not_a_number(:distance, word) if not word.has_digit() =>
@@ -96,7 +96,7 @@ fn why_unreadable(problem: Problem) -> Text {
     :misplaced_pair(word) => "A pair such as {quoted(word)} goes in V0.6, with V0.2 and V0.8 empty."
     :no_column(word) => "{quoted(word)} is beyond the last column. Look for a separator too many, or put the remark in double quotes."
     :unclosed_quote(word) => "The quote at {quoted(word)} is never closed."
-    :no_separator(separator) => "It has no {separator.name}, so it can’t be cut into the header’s columns."
+    :no_separator(separator) => "It has no {separator.name}, so it can’t be cut into the header’s columns. To add a reading without one, write its distance, depth and velocity in {units.name}, and then “extra”."
     :bad_header(_, _) | :under_bad_header => "The header has to be put right first."
   }
 }
