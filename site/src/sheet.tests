@@ -1,0 +1,180 @@
+import random
+import ./cells { Separator }
+import ./helpers { plain_sheet }
+import ./margin
+import ./numbers
+import ./review
+
+fn kinds(text: Str) -> Text {
+  read(text, :metres)
+    .map(line => match line.content {
+      :blank => "blank"
+      :comment => "comment"
+      :heading => "heading"
+      :header(_) => "header"
+      :reading(_) => "reading"
+      :unreadable(_) => "unreadable"
+    })
+    .join(" ")
+}
+
+test "the header is the first line that could be one, above any reading" {
+  expect kinds("Mill Brook\n0.6 O\n# Depth;Tape;V\nTape;Depth;V\n0;0\nTape;Depth;V")
+    == "heading unreadable comment header reading unreadable"
+  expect kinds("0 0 0\nTape;Depth;V\n1 0.8 0.5") == "reading unreadable reading"
+  expect kinds("0,0,0,tape,depth,v\n1 0.8 0.5") == "reading reading"
+}
+
+test "a header may start with a digit, or a byte order mark" {
+  expect kinds(each("2nd pass;Tape;Depth;V\n1;0;0", "\u{feff}Tape;Depth;V\n0;0"))
+    == "header reading"
+}
+
+test "below a header, only empty rows and dropped lines are passed over" {
+  expect kinds(
+    "Tape\tDepth\tV\n\n \t-\t\"\"\n #1\t1\t1\n\t# rain\n\t#1\t1\nm\tm\tm/s\nrain\nextra\n\t\""
+  ) == "header blank blank comment comment unreadable unreadable unreadable unreadable unreadable"
+  expect kinds("No\tTape\tDepth\tV\n\t1\t1\t1\nNo\t1\t1\t1") == "header reading reading"
+  expect kinds("No\tNotes\tTape\tDepth\tV\n\t# weed\t1\t1\t1") == "header reading"
+}
+
+test "under a header that has a fault, an extra line is unreadable too" {
+  expect kinds("Tape;Depth\n0;0\n;\n#\n1 0.8 0.5 extra")
+    == "unreadable unreadable blank comment unreadable"
+}
+
+// These are in thousandths, and are what was measured. The model knows nothing of cells.
+data Vertical { distance: Int, depth: Int, speeds: [Int?; 3], remark: Text }
+
+fn drawn_river(edit rng: random.Rng) -> List<Vertical> {
+  var river = List<Vertical>(), distance = 0
+  for _ in 0..rng.below(14) {
+    distance += [0, 19, 500, 731, 1000, -300][rng.below(6)]
+    depth = if rng.below(4) == 0 { 0 } else { 1 + rng.below(2200) }
+    (a, b, c) = (rng.below(1200) - 200, rng.below(1200) - 200, rng.below(1200) - 200)
+    speeds: [Int?; 3] = match rng.below(4) {
+      0 if depth == 0 => [none, none, none]
+      1 => [a, none, c]
+      2 => [a, b, c]
+      else => [none, b, none]
+    }
+
+    remark = ["", "", "LEW", "checked", "extra", "rock, weed; 2 m up"][rng.below(6)]
+    river.push(Vertical { distance, depth, speeds, remark })
+  }
+
+  river
+}
+
+fn as_plain_line(it: Vertical) -> Text {
+  velocity = match (it.speeds[0], it.speeds[1], it.speeds[2]) {
+    (some(a), some(b), some(c)) => {
+      sum = a + b + b + c
+      numbers.show(if sum < 0 { -((2 - sum) / 4) } else { (sum + 2) / 4 })
+    }
+    (some(a), none, some(c)) => "{numbers.show(a)}/{numbers.show(c)}"
+    else => numbers.show(it.speeds[1] else 0)
+  }
+
+  "{numbers.show(it.distance)} {numbers.show(it.depth)} {velocity} {it.remark}"
+}
+
+fn as_sheet(river: [Vertical], separator: Separator, units: Units, edit rng: random.Rng) -> Text {
+  var table_of_cells = List.filled(river.size + 1, List<Text>())
+  var order = [0, 1, 2, 3, 4, 5, 6]
+  rng.shuffle(edit order)
+  for column in order {
+    unit = if units == :feet { ["", "ft"][rng.below(2)] } else { ["", "m", "cm"][rng.below(3)] }
+    name = ["Tape", "Depth", "V0.2", "V0.6", "V0.8", "Notes", "No"][column]
+    brackets = if column < 2 { " ({unit})" } else { "[{unit}/s]" }
+    table_of_cells[0].push(if unit == "" { Text(name) } else { name + brackets })
+    for i, it in river {
+      figure = [some(it.distance), it.depth, it.speeds[0], it.speeds[1], it.speeds[2]].get(column)
+      table_of_cells[i + 1].push(match figure {
+        some(some(value)) => numbers.fixed(value, if unit == "cm" { 1 } else { 3 })
+          .replace(".", [".", ","][rng.below(2)])
+        some(none) => ["", "-"][rng.below(2)]
+        none => if name == "No" { "{i + 1}" } else { it.remark }
+      })
+    }
+  }
+
+  table_of_cells
+    .map(
+      row => row
+        .map(cell => if cell.has(separator.byte) { "\"{cell}\"" } else { " {cell}" })
+        .join("{Char(separator.byte)}")
+    )
+    .join("\n")
+}
+
+test "in any order of columns, a sheet has the discharge, shares and marks of its plain lines" (
+  seed: u32,
+  separator: Separator,
+  units: Units,
+) {
+  var rng = random.new(seed)
+  river = drawn_river(edit rng)
+  sheet = review.of(as_sheet(river, separator, units, edit rng), units)
+  plain = review.of("Mill Brook\n" + river.map(as_plain_line).join("\n"), units)
+  expect not sheet.discharge.is_incomplete and sheet.discharge.portions.size == river.size
+  expect shown(sheet) == shown(plain)
+
+  // A plain line can't hold three velocities, so only a row can be doubted for them.
+  three = river.map(it => it.speeds.filter_map(speed => speed?.abs()))
+  expect sheet.marks.filter(it => it.finding is not :uneven([_, _, _])) == plain.marks
+  for i, speeds in three {
+    if speeds.size < 3 { continue }
+    differ = speeds.any(fast => fast > 0 and speeds.any(slow => fast >= 4 * slow))
+    expect sheet.marks.any(it => it.line == i + 2 and it.finding is :uneven(_))
+      == (differ and river[i].remark != "checked")
+  }
+}
+
+fn shown(found: review.Review) -> List<Text> {
+  measured = found.discharge
+  measured.portions.map(it => "{it.strip.reading.line} {measured.show(it.flow)} {it.share}")
+    + [measured.show(measured.total)]
+}
+
+test "each doubt colours its own cells, wherever they are" {
+  sheet = "V0.8;Depth;No;V0.2;Tape\n;0;1;;0\n0.4;0.8;2;0.6;1\n0.4;0.8;3;0.6;2\n-0.4;0.08;4;-0.6;3\n0.4;0.8;5;0.6;4\n0.4;0.8;6;0.6;4.0\n;0;7;;5"
+  coloured = margin.rows(review.of(sheet, :metres))
+    .map(row => row.pieces().filter(it => it.level is not none).map(it => it.text).join(" "))
+  expect coloured == ["", "", "", "", "-0.4 0.08 -0.6", "", "4.0", ""]
+}
+
+const slips: List<Text> = [
+  ";",
+  "\t",
+  ",",
+  `"`,
+  "#",
+  "-",
+  "/",
+  " ",
+  "\n",
+  "石",
+  "(cm)",
+  " extra",
+  "0",
+]
+
+test "however a sheet is mistyped, its lines come back whole, and none goes unmarked" (
+  typos: List<(u16, u8)>,
+  units: Units,
+) {
+  var text = plain_sheet(line_8: `7;"6";0,8 checked;0.8;0.5;0.2;"rock; weed"`)
+  for (place, pick) in typos {
+    start = Text(text.first_bytes(Int(place) % text.size))
+    text = start + slips[Int(pick) % slips.size] + text[start.size..]
+  }
+
+  all = margin.rows(review.of(text, units))
+  expect all.map(row => row.pieces().map(piece => piece.text).join(""))
+    == text.lines().map(line => Text(line))
+  for row in all {
+    expect text.starts_with(row.text_before_caret(text))
+    if row.line.is_unreadable() { expect row.level() == :red }
+  }
+}
