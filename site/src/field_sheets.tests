@@ -217,3 +217,21 @@ test "a plain line under a header is in the page's units, and has to say extra" 
     "Can’t read “O.8” as a depth. It has a letter O in it. The line isn’t counted.",
   ]
 }
+
+test "the page shows how it took each column, and names the unused ones" {
+  tab = open_tab("/")
+  expect tab.count(css(".column-key")) == 0
+  write(tab, plain_sheet())
+  expect tab.texts(css(".column-key li")) == [
+    "Tape → distance in m", "Depth → depth in m", "V0.2 → V0.2 in m/s", "V0.6 → V0.6 in m/s",
+    "V0.8 → V0.8 in m/s", "Remarks → remark", "Not used: No",
+  ]
+
+  // It does so for a header that has a fault too.
+  tab.click("Feet")
+  write(tab, `Speed [cm/s];Station;;Depth (in);"Rod ""A""";Dist`)
+  expect tab.texts(css(".column-key li")) == [
+    "Speed [cm/s] → V0.6 in cm/s", "Depth (in) → depth in an unknown unit", "Dist → distance in ft",
+    "Column 7 → remark", `Not used: Station, Column 3, Rod "A"`,
+  ]
+}

@@ -22,6 +22,21 @@
 
 .sum .figures { color: var(--foreground); font-weight: 700; }
 
+.column-key {
+  display: flex;
+  flex-wrap: wrap;
+  gap: 0.25rem 1.25rem;
+  margin: 0;
+  padding: 0.5rem 1rem;
+  border-bottom: 1px solid var(--rule);
+  color: var(--dim);
+  font-size: 0.8125rem;
+  list-style: none;
+}
+
+.column-key li { margin: 0; overflow-wrap: anywhere; }
+.column-key code, .unused { color: var(--foreground); }
+
 /* The margin and the writing share one cell, and line up because every row is the same height. */
 .sheet { display: grid; grid-template-columns: minmax(0, 1fr); padding-top: 0.5rem; }
 

@@ -1,6 +1,7 @@
 // The notes, with their marks and their margin. They're typed into an ordinary textarea whose text
 // is clear, over a coloured copy, so pasting, selecting and undoing are all the browser's own.
 import icons { Icon }
+import ./columns { Header }
 import ./margin { Row }
 import ./marks { Level }
 import ./numbers
@@ -25,6 +26,7 @@ pub view Notebook() {
       }
       <span class="figures"><span>{session.units.flow}</span><span>"share"</span></span>
     </header>
+    if session.header is some(header) { <ColumnKey header={header}/> }
     <div class="sheet">
       <ol class="margin" aria-label="Each line’s flow and share">
         for row in session.rows { <MarginRow row={row}/> }
@@ -55,6 +57,17 @@ pub view Notebook() {
 
 // This has a name so that the claim in app.stet can let it write.
 fn keep_typing(text: Str) { session.write(text) }
+
+view ColumnKey(header: Header) {
+  <ul class="column-key" aria-label="How each column was taken">
+    for i, column in header.columns key i {
+      if wording.column_use(column, session.units) is some(use) {
+        <li><code>{wording.column_name(column, i)}</code>" → {use}"</li>
+      }
+    }
+    if wording.unused_columns(header) is some(unused) { <li class="unused">{unused}</li> }
+  </ul>
+}
 
 view MarkedLine(row: Row) {
   <div class="line">

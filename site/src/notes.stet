@@ -120,6 +120,10 @@ pub fn Line.reading(self) -> Reading? {
   if @content is :reading(reading) { reading } else { none }
 }
 
+pub fn Line.header(self) -> Header? {
+  if @content is :header(header) | :unreadable(:bad_header(header, _)) { header } else { none }
+}
+
 pub fn Line.is_unreadable(self) -> Bool { @content is :unreadable(_) }
 
 fn read_line(text: Str, line: Int, has_begun: Bool) -> Content {

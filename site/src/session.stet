@@ -18,6 +18,7 @@ pub live units = @saved.value.units
 pub live is_sample = @text == sample.notes
 pub live reviewed = review.of(@text, @units)
 pub live rows = margin.rows(@reviewed)
+pub live header = @reviewed.lines.filter_map(line => line.header()).first()
 
 // The line that the pointer is on, which is lit both in the notes and in the cross-section.
 pub var pointed: Int? = none

@@ -1,5 +1,6 @@
 // What the page says about each finding.
-import ./columns { Fault, Scale }
+import ./cells
+import ./columns { Column, Fault, Header, Scale }
 import ./limits { Units }
 import ./notes { Field, Line, Problem }
 import ./overloads { Overload }
@@ -139,6 +140,27 @@ pub fn overload_advice(overload: Overload, units: Units) -> Text {
   if overload.share() == pooled { "{together} {remedy}" } else { "{alone} {together} {remedy}" }
 }
 
+pub fn column_name(column: Column, index: Int) -> Text {
+  if cells.is_empty(column.name) { "Column {index + 1}" } else { column.name.text.replace(`""`, `"`) }
+}
+
+// How a column was taken, if it's used.
+pub fn column_use(column: Column, units: Units) -> Text? {
+  role = try column.role
+  field = role.field else return role.label
+  if column.unit is none { return "{role.label} in {symbol(field, units)}" }
+  "{role.label} in {column.scale()?.symbol(role) else "an unknown unit"}"
+}
+
+pub fn unused_columns(header: Header) -> Text? {
+  var names = List<Text>()
+  for i, column in header.columns {
+    if column.role is none { names.push(column_name(column, i)) }
+  }
+
+  if names.is_empty() { none } else { "Not used: {names.join(", ")}" }
+}
+
 // Names a line, and where to stand to measure it again.
 pub fn place(line: Line, units: Units) -> Text {
   reading = line.reading() else return "Line {line.number}"
@@ -148,5 +170,9 @@ pub fn place(line: Line, units: Units) -> Text {
 pub fn length(thousandths: Int, units: Units) -> Text { quantity(thousandths, :distance, units) }
 
 fn quantity(thousandths: Int, field: Field, units: Units) -> Text {
-  "{numbers.show(thousandths)}\u{a0}{if field == :velocity { units.speed } else { units.length }}"
+  "{numbers.show(thousandths)}\u{a0}{symbol(field, units)}"
+}
+
+fn symbol(field: Field, units: Units) -> Str {
+  if field == :velocity { units.speed } else { units.length }
 }
