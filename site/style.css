@@ -79,6 +79,10 @@ main { display: grid; grid-template-columns: minmax(0, 1fr); align-items: start;
       "reference advice" 1fr / minmax(0, 3fr) minmax(0, 2fr);
   }
 
+  /* A field sheet needs more width than plain lines do. */
+  main:has([data-separator]) { grid-template-columns: minmax(0, 1fr) 20rem; }
+  main:has([data-separator]) .advice text { font-size: 13px; }
+
   .notebook { grid-area: notebook; }
   .readout { grid-area: readout; }
   .advice { grid-area: advice; }

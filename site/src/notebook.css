@@ -183,6 +183,15 @@ textarea::selection {
   .bar { transition: left 0.25s, width 0.25s; }
 }
 
+/* A field sheet is in smaller type, and the bars give way until seven columns and a tag fit. */
+@media (width > 40rem) {
+  .notebook[data-separator] { --track: clamp(4rem, 100cqw - 45rem, 27cqw); }
+  .notebook[data-separator="tab"] { --track: clamp(4rem, 100cqw - 52rem, 27cqw); }
+  [data-separator] :is(.writing, textarea) { font-size: 0.8125rem; }
+  [data-separator] .line { gap: 0.5rem; padding-right: 0.5rem; }
+  [data-separator] .tag { right: 0.5rem; }
+}
+
 /* A phone has no room for the tags, and its bars go under their figures. */
 @media (max-width: 40rem) {
   .notebook { --row: 1.75rem; --gutter: 2.375rem; --track: 0rem; --figures: 7.5rem; }
