@@ -30,7 +30,7 @@ pub view Thresholds() {
     <dt>"Two velocities"</dt>
     <dd>
       "Amber when one is at least {limits.pair_ratio} times the other, ignoring signs, "
-      "unless both are zero."
+      "unless both are zero. Of three, the largest and the smallest are compared."
     </dd>
     <dt>"The tape"</dt>
     <dd>
@@ -68,6 +68,24 @@ const examples: List<(Text, Text)> = [
   ("# stage 0.42", "Not counted. Nor is a heading above the first reading."),
 ]
 
+pub const sheet = """
+  No;Tape;Depth (cm);V0.2;V0.6;V0.8;Remarks
+  1;0.6;0;;;;LEW
+  2;1.0;24;;0.29;;
+  3;1.4;80;0.62;;0.48;weed
+  4;1.8;92;0.71;0.64;0.50;
+  """
+
+const sheet_rules: List<(Text, Text)> = [
+  (
+    "Names",
+    "Tape, Distance, Dist, Chainage or else Station. Depth. V0.2, V0.6 and V0.8, where Velocity, Vel, V and Speed mean V0.6. Remarks, Notes or Comments. Other columns aren’t used.",
+  ),
+  ("Units", "m, cm or ft, or m/s, cm/s or ft/s, in brackets. With none, a column is in the page’s units."),
+  ("Velocity", "V0.6 alone, the mean of V0.2 and V0.8, or (V0.2 + 2 × V0.6 + V0.8) / 4. A dry row needs none."),
+  ("On a phone", "Write checked or extra after the number in any used cell. A plain line works too, if it says extra."),
+]
+
 pub view Format() {
   <dl>
     for (line, meaning) in examples key line {
@@ -75,4 +93,14 @@ pub view Format() {
       <dd>{meaning}</dd>
     }
   </dl>
+  <section class="field-sheet" aria-label="Field sheets">
+    <p>"Or paste a sheet with its header. Its columns may be in any order, with tabs, semicolons or commas between."</p>
+    <pre>{sheet}</pre>
+    <dl>
+      for (topic, rule) in sheet_rules key topic {
+        <dt>{topic}</dt>
+        <dd>{rule}</dd>
+      }
+    </dl>
+  </section>
 }

@@ -1,11 +1,22 @@
 import test_tabs { css, open_tab }
+import ./guide
 
 with test_tabs
 
 test "every example of how to write notes can be read" {
   tab = open_tab("/")
-  tab.type("Gauging notes", tab.texts(css(".reference dt")).join("\n"))
+  tab.type("Gauging notes", tab.texts(css(".reference dt code")).join("\n"))
   expect tab.count(css(".share")) == 6 and tab.is_visible("Sum of strips")
+}
+
+test "the example of a sheet can be read" {
+  tab = open_tab("/")
+  expect tab.texts(css(".reference pre")) == [guide.sheet.replace("\n", " ")]
+  tab.paste("Gauging notes", guide.sheet)
+  expect tab.texts(css(".unused")) == ["Not used: No"]
+
+  // These are 0.4 × 0.24 × 0.29, 0.4 × 0.8 × 0.55 and 0.2 × 0.92 × 0.623.
+  expect tab.texts(css(".strip-flow")) == ["0.0000", "0.0279", "0.1760", "0.1146"]
 }
 
 test "the thresholds are given as the page's own, in the chosen units" {
@@ -24,6 +35,7 @@ test "the thresholds cover one distance, two velocities, remarks and the edges" 
     "all the readings at one distance, added together, unless both gaps beside it are under 0.02",
     "a reading with flow between two others at its distance",
     "at least 4 times the other, ignoring signs, unless both are zero",
+    "Of three, the largest and the smallest are compared",
     "Three numbers in a row, before any #, make the line unreadable",
     "moving at either end, even if its line is checked",
   )
