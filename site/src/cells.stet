@@ -1,6 +1,5 @@
 // Cuts a line of a field sheet into cells, and remembers where each one is.
-import unicode
-import ./words { Word, is_space }
+import ./words { Word }
 
 pub table Separator | byte: Ascii {
   tab               | '\t'
@@ -13,9 +12,21 @@ pub table Separator | byte: Ascii {
 pub data Cells { all: List<Word>, unclosed: Word? }
 
 pub fn cut(line: Str, separator: Separator) -> Cells {
+  claim if words.starts_with_figure(line.bytes) { result.all.any(cell => not is_empty(cell)) }
+
   var all = List<Word>(), start = 0
   while start <= line.size {
+    invariant start >= 0
+    invariant if words.starts_with_figure(line.bytes) {
+      all.any(cell => not is_empty(cell))
+        or (start <= line.size and words.starts_with_figure(line.bytes[start..]))
+    }
+
     var end = next_separator(line, start, separator)
+    proof if words.starts_with_figure(line.bytes[start..]) {
+      words.figure_survives_cut(line.bytes[start..], end - start)
+    }
+
     var cell = Word { text: line[start..end], start }.trimmed()
     if cell.text.starts_with("\"") {
       open = cell.start
@@ -52,5 +63,12 @@ pub fn is_empty(cell: Word) -> Bool { cell.text == "" or cell.text == "-" }
 
 // A tab before the "#" is an empty cell if tabs are the separator, and otherwise only a space.
 pub fn is_dropped(line: Str, separator: Separator) -> Bool {
-  unicode.trim_where(line.cut(separator.byte).0, is_space).starts_with("#")
+  claim if words.starts_with_figure(line.bytes) { not result }
+
+  first = line.cut(separator.byte).0
+  proof if words.starts_with_figure(line.bytes) {
+    words.figure_survives_cut(line.bytes, first.size)
+  }
+
+  Word { text: first, start: 0 }.trimmed().text.starts_with("#")
 }

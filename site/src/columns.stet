@@ -109,6 +109,8 @@ pub fn Column.scale(self) -> Scale? {
 
 // Choosing other units is only advised once it would be enough.
 pub fn Header.fault(self, units: Units) -> Fault? {
+  claim if result is none { is_unambiguous(self) and is_in(self, units) }
+
   if @unclosed is some(word) { return :unclosed_quote(word) }
   if not @columns.any(it => it.role?.field == :velocity) { return :no_velocity }
   for role in Role.all {
@@ -131,5 +133,16 @@ pub fn Header.fault(self, units: Units) -> Fault? {
     (some(column), none) if units != :metres => :other_units(:metres, column.name)
     (none, some(column)) if units != :feet => :other_units(:feet, column.name)
     else => none
+  }
+}
+
+pub spec fn is_unambiguous(header: Header) -> Bool {
+  every role: Role { header.columns.count(it => it.role == role) <= 1 }
+}
+
+// No used column has a unit that's unknown, or that belongs to the other choice.
+pub spec fn is_in(header: Header, units: Units) -> Bool {
+  every column in header.columns {
+    column.role is none or column.unit is none or column.scale()?.units == units
   }
 }

@@ -81,9 +81,18 @@ const sheet_rules: List<(Text, Text)> = [
     "Names",
     "Tape, Distance, Dist, Chainage or else Station. Depth. V0.2, V0.6 and V0.8, where Velocity, Vel, V and Speed mean V0.6. Remarks, Notes or Comments. Other columns aren’t used.",
   ),
-  ("Units", "m, cm or ft, or m/s, cm/s or ft/s, in brackets. With none, a column is in the page’s units."),
-  ("Velocity", "V0.6 alone, the mean of V0.2 and V0.8, or (V0.2 + 2 × V0.6 + V0.8) / 4. A dry row needs none."),
-  ("On a phone", "Write checked or extra after the number in any used cell. A plain line works too, if it says extra."),
+  (
+    "Units",
+    "m, cm or ft, or m/s, cm/s or ft/s, in brackets. With none, a column is in the page’s units.",
+  ),
+  (
+    "Velocity",
+    "V0.6 alone, the mean of V0.2 and V0.8, or (V0.2 + 2 × V0.6 + V0.8) / 4. A dry row needs none.",
+  ),
+  (
+    "On a phone",
+    "Write checked or extra after the number in any used cell. A plain line works too, if it says extra.",
+  ),
 ]
 
 pub view Format() {
@@ -94,7 +103,9 @@ pub view Format() {
     }
   </dl>
   <section class="field-sheet" aria-label="Field sheets">
-    <p>"Or paste a sheet with its header. Its columns may be in any order, with tabs, semicolons or commas between."</p>
+    <p>
+      "Or paste a sheet with its header. Its columns may be in any order, with tabs, semicolons or commas between."
+    </p>
     <pre>{sheet}</pre>
     <dl>
       for (topic, rule) in sheet_rules key topic {

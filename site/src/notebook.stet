@@ -18,7 +18,11 @@ const placeholder = """
   """
 
 pub view Notebook() {
-  <section class="panel notebook" aria-labelledby="notebook-title" data-separator={session.header?.separator.name}>
+  <section
+    class="panel notebook"
+    aria-labelledby="notebook-title"
+    data-separator={session.header?.separator.name}
+  >
     <header>
       <h2 id="notebook-title">"Field notes"</h2>
       if session.is_sample {

@@ -96,7 +96,7 @@ pub fn read(notes: Str) -> List<Line> {
   lines
 }
 
-spec fn has_a_reading(lines: [Line]) -> Bool {
+pub spec fn has_a_reading(lines: [Line]) -> Bool {
   any line in lines { line.content is :reading(_) }
 }
 

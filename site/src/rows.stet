@@ -8,8 +8,10 @@ import ./words { Word }
 // What a number's cell holds. If that's two velocities, `value` is their mean.
 data Figure { field: Field, word: Word, value: Milli, averaged: List<Milli>, keywords: List<Word> }
 
-// The header mustn't have a fault.
 pub fn read(row: [Word], header: Header, line: Int) -> Reading fails Problem {
+  proved require columns.is_unambiguous(header)
+  claim if succeeds { result.line == line and is_read_from(result, row, header) }
+
   distance = figure(row, header, :distance) else fail missing(row, header, :distance)
   depth = figure(row, header, :depth) else fail missing(row, header, :depth)
   if depth.value < 0 { fail Problem.negative_depth(depth.word) }
@@ -33,8 +35,12 @@ pub fn read(row: [Word], header: Header, line: Int) -> Reading fails Problem {
   }
 
   remark = read_remark(cell_for(row, header, :remark) else Word { text: "", start: 0 })
-  for at in header.columns.size..max(row.size, header.columns.size) {
-    if not cells.is_empty(row[at]) { fail Problem.no_column(row[at]) }
+  for at, cell in row {
+    if at >= header.columns.size and not cells.is_empty(cell) { fail Problem.no_column(cell) }
+  }
+
+  prove every at, column in header.columns {
+    if column.role is some(role) { header.columns.find_where(it => it.role == role) == at }
   }
 
   figures = [distance, depth] + [upper, middle, lower].filter_map(it => it)
@@ -51,6 +57,79 @@ pub fn read(row: [Word], header: Header, line: Int) -> Reading fails Problem {
   }
 }
 
+pub spec fn is_read_from(reading: Reading, row: [Word], header: Header) -> Bool {
+  numbers_under(:distance, row, header) == [reading.distance]
+    and numbers_under(:depth, row, header) == [reading.depth]
+    and has_velocity_of(reading, row, header)
+    and leaves_nothing_out(reading, row, header)
+}
+
+spec fn has_velocity_of(reading: Reading, row: [Word], header: Header) -> Bool {
+  upper = numbers_under(:upper, row, header)
+  middle = numbers_under(:middle, row, header)
+  lower = numbers_under(:lower, row, header)
+  match (upper.size, middle.size, lower.size) {
+    (0, 0, 0) => reading.depth == 0 and reading.velocity == 0
+    (0, 1, 0) => reading.velocity == middle[0]
+    (0, 2, 0) => is_rounded(reading.velocity, middle[0] + middle[1], 2)
+    (1, 0, 1) => is_rounded(reading.velocity, upper[0] + lower[0], 2)
+    (1, 1, 1) => is_rounded(reading.velocity, upper[0] + 2 * middle[0] + lower[0], 4)
+    else => false
+  }
+}
+
+// To the nearest, with halves away from zero.
+spec fn is_rounded(mean: Int, sum: Int, count: Int) -> Bool {
+  error = 2 * (mean * count - sum)
+  if sum < 0 { -count <= error < count } else { -count < error <= count }
+}
+
+// Each filled cell has a column. One under a velocity has a number, which the reading has kept.
+spec fn leaves_nothing_out(reading: Reading, row: [Word], header: Header) -> Bool {
+  every at, cell in row {
+    cells.is_empty(cell)
+      or (at < header.columns.size and is_kept(cell, header.columns[at], reading))
+  }
+}
+
+spec fn is_kept(cell: Word, column: Column, reading: Reading) -> Bool {
+  written = numbers_in(cell, column)
+  column.role is not some(:upper | :middle | :lower)
+    or (written.size > 0 and every it in written {
+      if reading.averaged.size == 0 { it == reading.velocity } else { reading.averaged.has(it) }
+    })
+}
+
+spec fn numbers_under(role: Role, row: [Word], header: Header) -> [Milli] {
+  at = header.columns.find_where(column => column.role == role) else return []
+  if at >= row.size or cells.is_empty(row[at]) {
+    []
+  } else {
+    numbers_in(row[at], header.columns[at])
+  }
+}
+
+spec fn numbers_in(cell: Word, column: Column) -> [Milli] {
+  word = cut_keywords(cell).0
+  shift = if column.scale() == :centimetres { 2 } else { 0 }
+  if column.role == :middle and word.pair(shift) is some((one, other)) { return [one, other] }
+  if word.number(shift) is some(value) { [value] } else { [] }
+}
+
+spec fn is_vacant(cell: Word?) -> Bool {
+  if cell is some(word) { cells.is_empty(word) } else { true }
+}
+
+spec fn is_figure_of(found: Figure, role: Role, written: [Milli]) -> Bool {
+  if written.size == 2 {
+    role == :middle
+      and found.averaged == written
+      and is_rounded(found.value, written[0] + written[1], 2)
+  } else {
+    written == [found.value] and found.averaged.size == 0
+  }
+}
+
 fn cell_for(row: [Word], header: Header, role: Role) -> Word? {
   row.get(try header.columns.find_where(column => column.role == role))
 }
@@ -61,6 +140,12 @@ fn missing(row: [Word], header: Header, role: Role) -> Problem {
 
 // This is none if the cell is empty, or the sheet has no such column.
 fn figure(row: [Word], header: Header, role: Role) -> Figure? fails Problem {
+  proved require role != :remark
+  claim if succeeds {
+    (result is none) == is_vacant(cell_for(row, header, role))
+      and if result is some(found) { is_figure_of(found, role, numbers_under(role, row, header)) }
+  }
+
   at = try header.columns.find_where(column => column.role == role)
   cell = try row.get(at)
   if cells.is_empty(cell) { none } else { read_cell(cell, header.columns[at]) }

@@ -7,6 +7,33 @@ import ./rows
 import ./words
 
 pub fn read(text: Str, units: Units) -> List<Line> {
+  // Every line comes back, in its place and exactly as it was written.
+  claim result.map(line => line.text) == text.lines()
+  claim every i in 0..result.size { result[i].number == i + 1 }
+  claim every line in result {
+    if line.content is :reading(reading) { reading.line == line.number }
+  }
+
+  // Notes without a header are plain lines, and so are the lines above one.
+  spec plain = notes.read(text)
+  claim match find_header(plain) {
+    none => identical(result, plain)
+    some((top, _)) => identical(result[..top], plain[..top])
+  }
+
+  claim if find_header(plain) is some((top, header)) {
+    result[top].is_unreadable() == (header.fault(units) is not none)
+      and result[top].header() == header
+      and every i in top + 1..result.size { is_row(result[i].content, plain[i], header, units) }
+  }
+
+  // A line that starts with a digit is never passed over, unless it's the header.
+  claim every line in result {
+    if words.starts_with_figure(line.text.bytes) {
+      line.content is :reading(_) | :unreadable(_) | :header(_)
+    }
+  }
+
   var lines = notes.read(text)
   (top, header) = find_header(lines) else return lines
   fault = header.fault(units)
@@ -22,7 +49,37 @@ pub fn read(text: Str, units: Units) -> List<Line> {
   lines
 }
 
+// A line below the header is passed over just when it's dropped or empty. Otherwise it's
+// unreadable, or else it's counted from its own cells, or as a plain line that says "extra".
+spec fn is_row(content: Content, plain: Line, header: Header, units: Units) -> Bool {
+  row = cells.cut(plain.text, header.separator)
+  is_void = cells.is_dropped(plain.text, header.separator)
+    or (row.unclosed is none and every cell in row.all { cells.is_empty(cell) })
+  match content {
+    :blank | :comment => is_void
+    :heading | :header(_) => false
+    :unreadable(_) => not is_void
+    :reading(reading) => not is_void
+      and header.fault(units) is none
+      and if plain.text.has(header.separator.byte) {
+        row.unclosed is none and rows.is_read_from(reading, row.all, header)
+      } else {
+        reading.is_extra and content == plain.content
+      }
+  }
+}
+
 fn find_header(plain: [Line]) -> (Int, Header)? {
+  claim if result is some((top, header)) {
+    0 <= top < plain.size
+      and columns.header_of(plain[top].text) == header
+      and not notes.has_a_reading(plain[..top + 1])
+  }
+
+  claim every i in 0..(result?.0 else plain.size) {
+    columns.header_of(plain[i].text) is none or notes.has_a_reading(plain[..i + 1])
+  }
+
   for i, line in plain {
     if line.content is :reading(_) { break }
     if columns.header_of(line.text) is some(header) { return (i, header) }
@@ -32,6 +89,8 @@ fn find_header(plain: [Line]) -> (Int, Header)? {
 }
 
 fn read_below(plain: Line, header: Header, is_usable: Bool) -> Content {
+  proved require if is_usable { columns.is_unambiguous(header) }
+
   if cells.is_dropped(plain.text, header.separator) { return :comment }
   row = cells.cut(plain.text, header.separator)
   if row.unclosed is none and row.all.all(cells.is_empty) {

@@ -60,7 +60,8 @@ pub fn advice(finding: Finding, units: Units) -> Text {
     :wide_gap(gap, usual) => "It borders a gap of {length(gap, units)}, where {length(usual, units)} is usual. Check the distance, or fill the gap."
     :open_edge => "The water is still moving here, and no flow beyond it is counted. Add a line for the edge. At a wall, that’s a dry line at the same distance, with “checked” on the second of the two."
     :slipped(field, likely) => "The {field.name} is far from its neighbours’. Was it {quantity(likely, field, units)}? If you can’t be sure, measure it again."
-    :uneven(velocities) => "Its {listed(velocities, units)}, are far apart. Did one slip, or is the bed weedy?"
+    :uneven(velocities) =>
+      "Its {listed(velocities, units)}, are far apart. Did one slip, or is the bed weedy?"
     :beyond_wading(field) => "Check the {field.name}, and that these notes are in {units.name}."
     :lone_upstream => "It runs upstream between two readings that run down, and so it subtracts."
     :lone_still => "The water moves on both sides. Was there a rock, or was the meter fouled?"
@@ -106,10 +107,13 @@ fn why_unusable(fault: Fault) -> Text {
   match fault {
     :unclosed_quote(word) => "The quote at {quoted(word)} is never closed. Close it."
     :no_velocity => "The header has no velocity column. Name one V0.2, V0.6, V0.8 or Velocity."
-    :doubled(role, first, second) => "{quoted(first)} and {quoted(second)} are two columns for the {role.label}. Rename one."
+    :doubled(role, first, second) =>
+      "{quoted(first)} and {quoted(second)} are two columns for the {role.label}. Rename one."
     :unknown_unit(role, name) => "The unit in {quoted(name)} is unknown. Use one of {Scale.all.map(it => Text(it.symbol(role))).join(", ")}."
-    :mixed_units(metric, in_feet) => "{quoted(metric)} needs Metres, but {quoted(in_feet)} needs Feet. Keep to one of them."
-    :other_units(needed, name) => "The unit in {quoted(name)} disagrees with the page’s. Choose {needed.label}."
+    :mixed_units(metric, in_feet) =>
+      "{quoted(metric)} needs Metres, but {quoted(in_feet)} needs Feet. Keep to one of them."
+    :other_units(needed, name) =>
+      "The unit in {quoted(name)} disagrees with the page’s. Choose {needed.label}."
   }
 }
 
@@ -141,7 +145,11 @@ pub fn overload_advice(overload: Overload, units: Units) -> Text {
 }
 
 pub fn column_name(column: Column, index: Int) -> Text {
-  if cells.is_empty(column.name) { "Column {index + 1}" } else { column.name.text.replace(`""`, `"`) }
+  if cells.is_empty(column.name) {
+    "Column {index + 1}"
+  } else {
+    column.name.text.replace(`""`, `"`)
+  }
 }
 
 // How a column was taken, if it's used.

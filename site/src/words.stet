@@ -15,8 +15,31 @@ pub data Word { text: Text, start: Int }
 pub fn Word.span(self) -> Span { Span { start: @start, end: @start + @text.size } }
 
 pub fn Word.trimmed(self) -> Word {
-  (spaces, rest) = unicode.split_prefix_where(@text, is_space)
-  Word { text: unicode.split_suffix_where(rest, is_space).0, start: @start + spaces.size }
+  claim if starts_with_figure(@text.bytes) { starts_with_digit(result.text.bytes) }
+  claim if is_indent(@text.bytes) { result.text.is_empty() }
+
+  var kept = Word { text: "", start: @start }, spaces = ""
+  for char in @text.chars {
+    invariant if is_indent(@text.bytes) { kept.text.is_empty() and is_indent(_rest.bytes) }
+    invariant if kept.text.is_empty() { spaces.is_empty() }
+    invariant if starts_with_figure(@text.bytes) {
+      if kept.text.is_empty() {
+        starts_with_figure(_rest.bytes)
+      } else {
+        starts_with_digit(kept.text.bytes)
+      }
+    }
+
+    if not is_space(char) {
+      kept.text.add("{replace(edit spaces, "")}{char}")
+    } else if kept.text.is_empty() {
+      kept.start += "{char}".size
+    } else {
+      spaces.push_char(char)
+    }
+  }
+
+  kept
 }
 
 pub fn Word.has_digit(self) -> Bool { @text.bytes.any(byte => byte.is_digit()) }
@@ -95,11 +118,26 @@ pub spec fn starts_with_figure(text: [u8]) -> Bool {
   if first is ' ' | '\t' { starts_with_figure(text[1..]) } else { first is '0'..='9' }
 }
 
+pub spec fn is_indent(text: [u8]) -> Bool {
+  every byte in text { byte is ' ' | '\t' }
+}
+
+// Wherever such a line is cut, its digit starts one part or the other.
+pub proof fn figure_survives_cut(text: [u8], at: Int) {
+  require 0 <= at <= text.size and starts_with_figure(text)
+  claim starts_with_figure(text[..at]) or (is_indent(text[..at]) and starts_with_figure(text[at..]))
+
+  if at > 0 and text[0] is ' ' | '\t' {
+    figure_survives_cut(text[1..], at - 1)
+    prove text[..at][1..] == text[1..][..at - 1] and text[1..][at - 1..] == text[at..]
+  }
+}
+
 pub spec fn opens_with_digit(all: [Word]) -> Bool {
   all.size > 0 and starts_with_digit(all[0].text.bytes)
 }
 
-spec fn starts_with_digit(text: [u8]) -> Bool { text.size > 0 and text[0] is '0'..='9' }
+pub spec fn starts_with_digit(text: [u8]) -> Bool { text.size > 0 and text[0] is '0'..='9' }
 
 // The words that the line would have if there were no spaces around its first slash. Those spaces
 // stay in the slash's word, so that it's still what was written.
