@@ -58,8 +58,8 @@ Centimetres become metres, to three decimals, and a column with no unit is in th
 
 **Rows** are the lines below it, cut at every separator, so an empty cell keeps its place.
 
-- Spaces around a cell don't matter, and decimal commas work. A cell in double quotes may hold the separator, and `""` for a quote.
-- A lone `-` is empty, as are cells missing from the end. A row of empty cells is blank.
+- Spaces around a cell don't matter, and decimal commas work. A cell in double quotes may hold the separator, and `""` for a quote. A quote later in a cell, as in `rock 6" high`, is only a quote.
+- A lone `-` is empty, as are cells missing from the end. A row of empty cells is blank. If an empty cell is at fault, it's coloured, and clicking its warning puts the caret there.
 - `#` at the start drops a line. Elsewhere it hides only the rest of its cell.
 - The velocity is V0.6 alone, which may be a pair with a slash; or the mean of V0.2 and V0.8; or (V0.2 + 2 × V0.6 + V0.8) / 4. It's rounded to three decimals, halves away from zero. A row of depth zero needs none.
 - Any other mix of velocities makes a row unreadable, even a dry one. So does a missing or spoiled distance or depth, a spoiled velocity, an unclosed quote, or a filled cell beyond both the header and the remark. A remark has the same rules as on a plain line, so it can't start with a number.
@@ -92,8 +92,12 @@ A mistake that leaves a plausible number gets past the page. So can these:
 - A heading with a number in it needs no `#`, so `edge 0.6`, `x x 0.3` and `left edge 0.6m 0m` pass for headings, as `stage 0.42` does.
 - Only readings at exactly the same distance are added together, so a copy at 6.001 counts as a new place.
 - A lost line break is missed if it joins the next distance to a word, as in `6 0.8 0.5 big rock7 0.8 0.9`.
+- A misspelled velocity column, such as `V0.2 m/s` without brackets, isn't used. If V0.6 is there, rows are counted from that alone, and only the list of unused columns says so.
+- `#` drops a whole line even if it's meant for the first cell. So a header can't start with a column called `#`, and a row is dropped if it starts with a remark that does.
 
 It can also mark a good line. Of the first two readings from a bank either could be the slip, so both depths in `0 .46 .03 .3` are marked.
+
+A tabbed sheet of seven short columns fits a window 1280 wide. A wider one scrolls sideways, as any does on a phone, and a name of eight letters or more pushes the later names off their columns. Advice gives its figures in the page's units, even for a column in centimetres.
 
 A repeat can't settle every overloaded strip. If both gaps beside a distance are under 0.02 and it carries over about 20%, both halves stay marked. The advice still says to repeat it, though a third reading there adds nothing, and is red.
 
@@ -104,12 +108,14 @@ A repeat can't settle every overloaded strip. If both gaps beside a distance are
 | The strips add up | The rounded flows add up to exactly the rounded discharge. Each flow is its strip's width times its depth times its velocity, off by less than one in its last digit, and the discharge is their exact sum, rounded to the nearest. Each line that's read has one strip, and the strips leave no gap or overlap. At an end of the tape, the outermost reading is a dry or still one, if there's one at that distance. The verdict is never clear while an `extra` reading shares any other distance with one that differs from it in having flow. | That other readings at one distance keep their order, how many decimals to show, the area and mean velocity, and printing the figures |
 | An eddy subtracts | An upstream strip's flow is never positive, and a downstream one's is never negative. The formula takes the velocity with its sign, so an eddy subtracts all that it carries. | Reading the minus sign |
 | A share is its strip's | Each share is less than 0.1% from its strip's exact part of the discharge, and they add up to 100.0%. If the discharge rounds to zero, there are none. | The length of the bars |
-| An unreadable line shows | Each unreadable line is marked, and the total is labelled incomplete just when there is one. A line that starts with a digit, after any spaces or tabs, is always either counted or unreadable. So is any other line with a word before its `#`, unless it's a heading. | Splitting a line into words, reading the numbers, and telling a reading from an unreadable line, including that a number straight after the velocity is never dropped, and nor is a reading inside a remark |
-| Only a title is a heading | A heading has no reading above it, and couldn't be a spoiled one by the rule under **Using it**. Each line that meets both conditions and has no slash is a heading. | Which words have a digit, or are numbers, figures, units or edge labels, and that a title with a slash is accepted |
+| An unreadable line shows | Each unreadable line is marked, and the total is labelled incomplete just when there is one. A line that starts with a digit, after any spaces or tabs, is always either counted or unreadable, unless it's a sheet's header. So is any other plain line with a word before its `#`, unless it's a heading, and any row that isn't dropped or empty. | Splitting a line into words, reading the numbers, and telling a reading from an unreadable line, including that a number straight after the velocity is never dropped, and nor is a reading inside a remark |
+| Only a title is a heading | A heading has no reading above it, and couldn't be a spoiled one by the rule under **Using it**. Each line that meets both conditions and has no slash is a heading, unless it's a header or is below one. | Which words have a digit, or are numbers, figures, units or edge labels, and that a title with a slash is accepted |
+| A row is read by its columns | A counted row has the distance and depth that are in their own columns' cells. Its velocity is by the rule under **Field sheets**, correctly rounded, and no filled velocity cell is left out. It has no unclosed quote, and no filled cell beyond the columns. Its header has at most one column for each thing, and no used unit that's unknown or disagrees with the page's. A line without the separator is only counted as the plain `extra` reading that it would be without a header. | Recognizing names and units, cutting a line into cells, reading a cell's number and keywords, converting centimetres, the rules for remarks, and that a good row is accepted. So it's only tested, on drawn sheets in any order of columns, that a sheet has the discharge, shares and marks of its plain lines |
+| Plain notes are read as plain lines | Notes without a header, and the lines above one, are read just as if there were no such thing as a sheet. The header is the first line that could be one, and has no reading above it. | Which lines could be one |
 | A backward distance is marked | Leaving out `extra` lines, a tape that only counts up, or only down, gets no mark for its order. Any other tape gets one, even if it's `checked`, and the waders stay on. The lines without such a mark are in order, and no other choice would mark fewer. | Which of two equally likely lines is blamed, whether it "runs backward" or "jumps ahead", and reading the word `extra` |
 | The text is never altered | The review holds every line, in order and as it was written, apart from an opening byte order mark, and a line's coloured pieces spell it exactly. **Sample** and **New crossing** only go ahead once the check on discarding has passed, and only typing and pasting also call the function that writes her notes. | That the check asks her, that a paste never replaces her own notes, the rest of session.stet, the text box and saving. As in any text box, line endings become `\n` |
 | An overloaded strip gets a suggestion | A strip is marked just when it's shown with over 10.0%, or has flow at a distance whose shares add up to over 10.0% and that has a gap of 0.02 or more beside it. It's red if either is over 15.0%. The list of places to measure has one for each strip that's over by itself, strictly between its reading and a neighbour, unless both gaps are under 0.02. It has one for each such distance too, unless the gaps on the sides with flow are under 0.02. It has every place that a strip's advice names, in order along the tape. No place is repeated, already measured, or away from a marked strip. The advice names whole hundredths, within a tenth of the gap from its middle, or 0.005 if that's more. | That a line is marked only once, which side of the strip gets a place, or whether both do, that it's the roundest number, and the sum in the advice |
-| Nobody leaves too early | The verdict is clear just when there are no marks and the discharge is positive. It's never clear when the total is incomplete, when the outermost reading at either end has flow, when a reading with flow has a strip of no width, when a strip has 10.1% or more before rounding, or when over 10.0% is shown at one distance that has room beside it. Each mark reaches its own line's row in the margin. | The checks for slipped decimals, two velocities that differ, gaps, repeats, edges, wading limits and odd currents, and which of them `checked` settles. All but the amber mark for a repeat are compared with a plain model |
+| Nobody leaves too early | The verdict is clear just when there are no marks and the discharge is positive. It's never clear when the total is incomplete, when the outermost reading at either end has flow, when a reading with flow has a strip of no width, when a strip has 10.1% or more before rounding, or when over 10.0% is shown at one distance that has room beside it. Each mark reaches its own line's row in the margin. | The checks for slipped decimals, velocities that differ, gaps, repeats, edges, wading limits and odd currents, and which of them `checked` settles. All but the amber mark for a repeat are compared with a plain model |
 
 The proofs are about calls that return, and don't cover what's drawn. The one on discarding relies on Stet's experimental model of a page. Page tests read back the figures, marks, bars and cross-section. Opening without a signal was tried by hand, and has no test.
 
@@ -119,7 +125,7 @@ None of these rules rests on a check at run time. Overflows and indexes that are
 
 It's all in site/src, with each file's tests and styles beside it.
 
-- **Reading:** numbers, words and notes.
+- **Reading:** numbers, words and notes for plain lines, and cells, columns and rows for a field sheet. sheet chooses between them.
 - **Arithmetic:** strips, rounding and discharge, in whole numbers throughout.
 - **Checks:** limits, marks, tape, soundings, overloads and spots. review puts them together, and is the place to start.
 - **Layout and wording,** as plain functions: margin, profile, wording and summary.

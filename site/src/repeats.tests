@@ -136,3 +136,12 @@ test "a reading adds nothing just when it has flow between two others at its dis
       == (is_between and here.depth * here.velocity != 0)
   }
 }
+
+test "with no room and over a fifth of the flow, a repeat stays overloaded" with test_tabs {
+  repeated = "0 0 0\n0.019 1 1\n0.019 1 1 checked\n0.038 0 0"
+  tab = open_with(repeated)
+  expect marked(tab) == ["2 red", "3 red"] and tab.has_text(css(".more"), "so repeat it")
+
+  tab.type("Gauging notes", repeated.replace("checked", "checked\n0.019 1 1 checked"))
+  expect tab.texts(css(".queries strong")) == ["Adds nothing"]
+}
