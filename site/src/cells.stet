@@ -16,7 +16,6 @@ pub fn cut(line: Str, separator: Separator) -> Cells {
 
   var all = List<Word>(), start = 0
   while start <= line.size {
-    invariant start >= 0
     invariant if words.starts_with_figure(line.bytes) {
       all.any(cell => not is_empty(cell))
         or (start <= line.size and words.starts_with_figure(line.bytes[start..]))

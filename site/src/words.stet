@@ -127,10 +127,7 @@ pub proof fn figure_survives_cut(text: [u8], at: Int) {
   require 0 <= at <= text.size and starts_with_figure(text)
   claim starts_with_figure(text[..at]) or (is_indent(text[..at]) and starts_with_figure(text[at..]))
 
-  if at > 0 and text[0] is ' ' | '\t' {
-    figure_survives_cut(text[1..], at - 1)
-    prove text[..at][1..] == text[1..][..at - 1] and text[1..][at - 1..] == text[at..]
-  }
+  if at > 0 and text[0] is ' ' | '\t' { figure_survives_cut(text[1..], at - 1) }
 }
 
 pub spec fn opens_with_digit(all: [Word]) -> Bool {
