@@ -110,7 +110,7 @@ A repeat can't settle every overloaded strip. If both gaps beside a distance are
 | A share is its strip's | Each share is less than 0.1% from its strip's exact part of the discharge, and they add up to 100.0%. If the discharge rounds to zero, there are none. | The length of the bars |
 | An unreadable line shows | Each unreadable line is marked, and the total is labelled incomplete just when there is one. A line that starts with a digit, after any spaces or tabs, is always either counted or unreadable, unless it's a sheet's header. So is any other plain line with a word before its `#`, unless it's a heading, and any row that isn't dropped or empty. | Splitting a line into words, reading the numbers, and telling a reading from an unreadable line, including that a number straight after the velocity is never dropped, and nor is a reading inside a remark |
 | Only a title is a heading | A heading has no reading above it, and couldn't be a spoiled one by the rule under **Using it**. Each line that meets both conditions and has no slash is a heading, unless it's a header or is below one. | Which words have a digit, or are numbers, figures, units or edge labels, and that a title with a slash is accepted |
-| A row is read by its columns | A counted row has the distance and depth that are in their own columns' cells. Its velocity is by the rule under **Field sheets**, correctly rounded, and no filled velocity cell is left out. It has no unclosed quote, and no filled cell beyond the columns. Its header has at most one column for each thing, and no used unit that's unknown or disagrees with the page's. A line without the separator is only counted as the plain `extra` reading that it would be without a header. | Recognizing names and units, cutting a line into cells, reading a cell's number and keywords, converting centimetres, the rules for remarks, and that a good row is accepted. So it's only tested, on drawn sheets in any order of columns, that a sheet has the discharge, shares and marks of its plain lines |
+| A row is read by its columns | A counted row has the distance and depth that are in their own columns' cells. Its velocity is by the rule under **Field sheets**, correctly rounded, and no filled velocity cell is left out. It has no unclosed quote, and no filled cell beyond the columns. Its header has at most one column for each thing, and no used unit that's unknown or disagrees with the page's. A line without the separator is only counted as the plain `extra` reading that it would be without a header. | Recognizing names and units, cutting a line into cells, which of them are empty, reading a cell's number and keywords, converting centimetres, the rules for remarks, and that a good row is accepted. So it's only tested, on drawn sheets in any order of columns, that a sheet has the discharge, shares and marks of its plain lines |
 | Plain notes are read as plain lines | Notes without a header, and the lines above one, are read just as if there were no such thing as a sheet. The header is the first line that could be one, and has no reading above it. | Which lines could be one |
 | A backward distance is marked | Leaving out `extra` lines, a tape that only counts up, or only down, gets no mark for its order. Any other tape gets one, even if it's `checked`, and the waders stay on. The lines without such a mark are in order, and no other choice would mark fewer. | Which of two equally likely lines is blamed, whether it "runs backward" or "jumps ahead", and reading the word `extra` |
 | The text is never altered | The review holds every line, in order and as it was written, apart from an opening byte order mark, and a line's coloured pieces spell it exactly. **Sample** and **New crossing** only go ahead once the check on discarding has passed, and only typing and pasting also call the function that writes her notes. | That the check asks her, that a paste never replaces her own notes, the rest of session.stet, the text box and saving. As in any text box, line endings become `\n` |
