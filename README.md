@@ -66,6 +66,28 @@ Centimetres become metres, to three decimals, and a column with no unit is in th
 - `checked` and `extra` count after the number in any used cell, as well as at the start of the remark. Any other word spoils a number's cell.
 - A line without the separator is read as a plain line, in the page's units, if it says `extra` after its numbers. Otherwise it's unreadable.
 
+When tabs separate the cells, each name stands over its own column. All the columns are as wide as the longest cell that has another after it.
+
+## Copying the result
+
+**Copy result** copies the crossing as it stands, in the chosen units, with tabs between the cells for a spreadsheet. It changes nothing, and is disabled when there are no readings. The page then says "Copied", or that the browser refused, until the notes or units change.
+
+    Mill Brook                                the first heading as written, if there is one
+    Waders off
+    Discharge      5.60   m³/s
+    Width          15.00  m                   these three as on the page, if it shows them
+    Area           11.20  m²
+    Mean velocity  0.50   m/s
+    Tape           Width  Depth  Velocity  Flow
+    0.00           0.50   0.00   0.00      0.00
+    1.00           1.00   0.80   0.50      0.40     and so on, smallest distance first
+
+- The discharge has three significant figures. From 100 up it's in whole units, and it never has more decimals than the page shows.
+- It's rounded once, from the exact sum, so 5.6046 is 5.605 on the page and 5.60 in the copy. Halves go up, as on the page, which for a negative discharge is toward zero.
+- The flows have as many decimals as the copied discharge, and add up to it exactly. So, as on the page, a last digit may be rounded the other way. The other columns are as under **Arithmetic**.
+- A figure's minus sign is a hyphen.
+- **An incomplete total is labelled in the copy too,** by a fourth cell on the `Discharge` line, such as `Incomplete: 1 line unreadable`. No other line moves. A doubtful line shows only in the verdict.
+
 ## What it decides for itself
 
 - The discharge is by the mid-section method, with the readings in the tape's order, which may count up or down. No flow is assumed beyond the first and last readings.
