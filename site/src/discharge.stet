@@ -7,8 +7,11 @@ import ./strips { Strip, flow_scale, true_flow }
 // `flow` counts the last decimal place that's shown, and `share` is in tenths of a percent.
 pub data Portion { strip: Strip, flow: Int, share: Int }
 
-// `unit` is the exact flow that the last decimal place stands for.
+// `unit` is the exact flow that the last decimal place stands for. Only a report uses the first
+// two.
 pub table Precision | places: Int | unit: Int {
+  whole             | 0           | flow_scale
+  tenths            | 1           | flow_scale / 10
   river             | 2           | flow_scale / 100
   stream            | 3           | flow_scale / 1000
   brook             | 4           | flow_scale / 10_000
@@ -30,11 +33,11 @@ pub type Discharge {
   claim @portions.sum(portion => portion.flow) == @total
   claim @total == 0 or @portions.sum(portion => portion.share) == 1000
   // A flow is width times depth times velocity, and is off by less than its last digit. The total
-  // is their exact sum, correctly rounded, so an eddy subtracts all that it carries.
+  // is their exact sum, rounded with halves going up, so an eddy subtracts all that it carries.
   claim every portion in @portions {
     (true_flow(portion.strip) - portion.flow * @precision.unit).abs() < @precision.unit
   }
-  claim 2 * (net_flow(@portions) - @total * @precision.unit).abs() <= @precision.unit
+  claim -@precision.unit <= 2 * (net_flow(@portions) - @total * @precision.unit) < @precision.unit
   // A share is the strip's part of that exact sum, and is off by less than 0.1%.
   claim every portion in @portions {
     if @total == 0 {
@@ -71,15 +74,44 @@ pub fn of(lines: [Line]) -> Discharge {
   claim strips.has_banks_outermost(strips_of(result).map(strip => strip.reading))
 
   cut = strips.cut(lines.filter_map(line => line.reading()))
-  add_up(cut, lines.any(line => line.is_unreadable()))
+  precision = precision_for(cut.map(strip => strip.exact_flow()))
+  add_up(cut, precision, lines.any(line => line.is_unreadable()))
 }
 
-fn add_up(cut: [Strip], is_incomplete: Bool) -> Discharge {
+// The same strips, rounded as a report gives them. That starts again from their exact flows, since
+// rounding the page's 5.605 would turn 5.6046 into 5.61.
+pub fn Discharge.to_three_figures(self) -> Discharge {
+  claim identical(strips_of(result), strips_of(self)) and result.is_incomplete == @is_incomplete
+
+  // It has no more decimals than the page, and no more than three figures unless it's whole.
+  claim result.precision.places <= @precision.places
+  claim result.total.abs() < 1000 or result.precision.places == 0
+
+  // It has as many decimals as those two rules allow.
+  claim every finer: Precision {
+    if result.precision.places < finer.places <= @precision.places {
+      not rounds_under_1000(net_flow(@portions), finer.unit)
+    }
+  }
+
+  cut = @portions.map(portion => portion.strip)
+  net = cut.map(strip => strip.exact_flow()).sum()
+  precision = Precision.all.last_where(it => {
+    it.places <= @precision.places and rounding.divide([net], it.unit).sum().abs() < 1000
+  })
+
+  add_up(cut, precision else :whole, @is_incomplete)
+}
+
+// Halves go up, so 999.5 units round to 1000, and -999.5 to -999.
+spec fn rounds_under_1000(flow: Int, unit: Int) -> Bool { -1999 * unit <= 2 * flow < 1999 * unit }
+
+fn add_up(cut: [Strip], precision: Precision, is_incomplete: Bool) -> Discharge {
   proved require strips.tiles(cut)
   claim identical(strips_of(result), cut) and result.is_incomplete == is_incomplete
+  claim result.precision == precision
 
   exact = cut.map(strip => strip.exact_flow())
-  precision = precision_for(exact)
   flows = rounding.divide(exact, precision.unit)
   total = flows.sum()
   shares = if total == 0 { List.filled(cut.size, 0) } else { shares_of(exact) }

@@ -81,3 +81,49 @@ test "the total agrees with a plain sum in floating point" (steps: List<(u8, u8,
   found = measure(text)
   expect (F64(found.total) - expected * F64(10.pow(found.precision.places))).abs() < 0.500001
 }
+
+// The discharge on the page and in a report, for one strip that's 1 wide.
+fn both_totals(depth_and_velocity: Str) -> (Text, Text) {
+  shown = measure("0 0 0\n1 {depth_and_velocity}\n2 0 0")
+  reported = shown.to_three_figures()
+  (shown.show(shown.total), reported.show(reported.total))
+}
+
+test "a report has three figures, whole units from 100 up, and no more decimals than the page" {
+  expect both_totals("1 1234.4") == ("1234.40", "1234")
+  expect both_totals("1 123.44") == ("123.44", "123")
+  expect both_totals("1 12.344") == ("12.34", "12.3")
+  expect both_totals("1 1.234") == ("1.234", "1.23")
+  expect both_totals("0.1 1.234") == ("0.1234", "0.123")
+  expect both_totals("0.01 1.234") == ("0.01234", "0.0123")
+  expect both_totals("0.001 1.234") == ("0.00123", "0.00123")
+  expect both_totals("0.001 0.123") == ("0.00012", "0.00012")
+  expect both_totals("1 0") == ("0.00", "0.00")
+}
+
+test "an eddy that takes most of the flow doesn't give a report more decimals than the page" {
+  reported = measure("0 0 0\n1 1 6\n2 1 -5.877\n3 0 0").to_three_figures()
+  expect reported.show(reported.total) == "0.12"
+}
+
+test "a discharge that rounds up to a power of ten still has three figures" {
+  expect both_totals("1 9.994").1 == "9.99" and both_totals("1 9.995").1 == "10.0"
+  expect both_totals("1 99.949").1 == "99.9" and both_totals("1 99.95").1 == "100"
+  expect both_totals("0.1 0.999").1 == "0.0999" and both_totals("0.05 1.999").1 == "0.100"
+}
+
+test "a report is rounded from the exact sum, and not from the page's figure" {
+  expect both_totals("0.2 28.023") == ("5.605", "5.60")
+}
+
+test "halves go up in a report, as they do on the page" {
+  expect both_totals("0.5 2.469").0 == "1.235" and both_totals("0.5 -2.469").0 == "−1.234"
+  expect both_totals("1 1.225").1 == "1.23" and both_totals("1 -1.225").1 == "−1.22"
+  expect both_totals("1 -9.995").1 == "−9.99" and both_totals("1 -9.996").1 == "−10.0"
+}
+
+test "a report's flows add up to its discharge, though each alone would round down" {
+  reported = measure("0 0 0\n1 1 0.403\n2 1 0.404\n3 1 0.403\n4 0 0").to_three_figures()
+  expect flows(reported) == ["0.00", "0.40", "0.41", "0.40", "0.00"]
+  expect reported.show(reported.total) == "1.21"
+}

@@ -26,12 +26,18 @@ fn read_unsigned(word: Str, places: Int) -> Int? {
 pub fn fixed(count: Int, places: Int) -> Text {
   one = 10.pow(places)
   sign = if count < 0 { "−" } else { "" }
+  if places == 0 { return "{sign}{count.abs()}" }
   "{sign}{count.abs() / one}.{(count.abs() % one).zero_pad(places)}"
 }
 
 // Prints thousandths as a field book would, with a third decimal only where there is one.
 pub fn show(thousandths: Int) -> Text {
   if thousandths % 10 == 0 { fixed(thousandths / 10, 2) } else { fixed(thousandths, 3) }
+}
+
+// Half of a whole number of thousandths can need a fourth decimal.
+pub fn show_half(double: Int) -> Text {
+  if double % 2 == 0 { show(double / 2) } else { fixed(double * 5, 4) }
 }
 
 pub fn percent(tenths: Int) -> Text { "{fixed(tenths, 1)}%" }

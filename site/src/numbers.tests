@@ -22,6 +22,7 @@ test "a number has to be under ten thousand" {
 test "numbers print with their sign and their zeros" {
   expect show(400) == "0.40" and show(58) == "0.058" and show(-70) == "−0.07"
   expect fixed(-4, 3) == "−0.004" and fixed(0, 2) == "0.00" and percent(1000) == "100.0%"
+  expect fixed(168, 0) == "168" and fixed(-12, 0) == "−12" and fixed(0, 0) == "0"
 }
 
 test "what's printed reads back" (number: Milli) { expect read(show(number)) == number }

@@ -20,11 +20,6 @@ fn entry_for(portion: Portion) -> Entry {
   }
 }
 
-// Half of a whole number of thousandths can need a fourth decimal.
-fn half(double: Int) -> Text {
-  if double % 2 == 0 { numbers.show(double / 2) } else { numbers.fixed(double * 5, 4) }
-}
-
 pub view Working() {
   live columns = [
     data_table.column("line", "Line", width: 72),
@@ -49,7 +44,7 @@ pub view Working() {
     view cell(entry, field) {
       match field {
         "distance" => "{numbers.show(entry.distance)}"
-        "double_width" => "{half(entry.double_width)}"
+        "double_width" => "{numbers.show_half(entry.double_width)}"
         "depth" => "{numbers.show(entry.depth)}"
         "velocity" => "{numbers.show(entry.velocity)}"
         "flow" => "{session.reviewed.discharge.show(entry.flow)}"

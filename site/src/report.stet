@@ -1,0 +1,60 @@
+// The result as plain text, with tabs between its cells, for pasting into a spreadsheet.
+import ./discharge { Channel, Discharge, Portion }
+import ./limits { Units }
+import ./numbers
+import ./review { Review }
+import ./summary
+
+pub fn of(reviewed: Review) -> Text {
+  reported = reviewed.discharge.to_three_figures()
+
+  var lines = List<Text>()
+  if reviewed.lines.first_where(line => line.content is :heading) is some(heading) {
+    lines.push(heading.text)
+  }
+
+  lines.push(summary.headline(reviewed.verdict))
+  lines.push(row(total_cells(reviewed, reported)))
+  if reviewed.discharge.channel() is some(channel) {
+    lines.append(dimensions(channel, reviewed.units))
+  }
+
+  lines.push(row(["Tape", "Width", "Depth", "Velocity", "Flow"]))
+  lines.append(reported.portions.map(portion => strip_row(portion, reported)))
+  lines.join("\n")
+}
+
+// A spreadsheet takes a number with a true minus sign for text.
+fn row(cells: [Text]) -> Text { cells.join("\t").replace("−", "-") }
+
+fn total_cells(reviewed: Review, reported: Discharge) -> List<Text> {
+  // An incomplete total doesn't reach a report without its label, and no other has one.
+  claim result.size == if reviewed.discharge.is_incomplete { 4 } else { 3 }
+  claim if reviewed.discharge.is_incomplete { result[3].starts_with("Incomplete") }
+
+  var cells: List<Text> = ["Discharge", reported.show(reported.total), reviewed.units.flow]
+  if reviewed.discharge.is_incomplete and summary.caveat(reviewed) is some(label) {
+    cells.push(label)
+  }
+
+  cells
+}
+
+fn dimensions(channel: Channel, units: Units) -> List<Text> {
+  [
+    row(["Width", numbers.show(channel.width), units.length]),
+    row(["Area", numbers.show(channel.area), "{units.length}²"]),
+    row(["Mean velocity", numbers.show(channel.mean_velocity), units.speed]),
+  ]
+}
+
+fn strip_row(portion: Portion, reported: Discharge) -> Text {
+  reading = portion.strip.reading
+  row([
+    numbers.show(reading.distance),
+    numbers.show_half(portion.strip.double_width()),
+    numbers.show(reading.depth),
+    numbers.show(reading.velocity),
+    reported.show(portion.flow),
+  ])
+}
