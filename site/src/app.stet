@@ -1,6 +1,7 @@
 import icons { Icon }
 import site
 import ./checklist { Checklist }
+import ./copying { BrowserCopier, Copier }
 import ./section { CrossSection }
 import ./toolbar { Toolbar }
 import ./reference { Reference }
@@ -10,6 +11,8 @@ import ./session
 
 // There's often no signal on a riverbank.
 const config = site.Config { base: "./", offline: site.Offline { files: ["icon.svg"] } }
+
+with Copier = BrowserCopier {}
 
 // Wherever a button for one of these is put, it can't throw her notes away without the check.
 claim before session.show_sample() { toolbar.may_discard returned true }

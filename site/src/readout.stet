@@ -1,4 +1,5 @@
 // The verdict and the discharge.
+import ./copying { CopyResult }
 import ./discharge { Channel }
 import ./numbers
 import ./session
@@ -29,6 +30,7 @@ pub view Readout() {
       if measured.channel() is some(channel) {
         <Dimensions channel={channel} readings={measured.portions.size}/>
       }
+      <CopyResult/>
     </div>
   </section>
 }
