@@ -1,4 +1,5 @@
 // Lays out what the notebook draws on and beside each line.
+import unicode
 import ./discharge { Portion }
 import ./marks { Finding, Level }
 import ./notes { Line }
@@ -94,6 +95,21 @@ fn spans_of(finding: Finding, line: Line) -> List<Span> {
       reading.spans.filter(((field, _)) => finding.field() == field).map(((_, span)) => span)
     }
   }
+}
+
+// How many characters apart a tabbed sheet's columns have to be, so that no cell reaches into the
+// next. A text box spaces all its tab stops alike, so the longest cell decides for every column.
+pub fn column_spacing(lines: [Line]) -> Int? {
+  top = try lines.find_where(line => line.header()?.separator == :tab)
+  widths = lines[top..]
+    .filter(line => line.content is not (:blank | :comment))
+    .map(line => line.text.trim_end().split_text("\t").map(cell => unicode.display_width(cell)))
+
+  // A row's last cell pushes nothing along, but the last name mustn't stand over a longer row's.
+  columns = try widths.map(cells => cells.size).max()
+  names = widths[0][..min(widths[0].size, columns - 1)]
+  followed = widths[1..].flat_map(cells => cells[..cells.size - 1])
+  (try (names + followed).max()) + 1
 }
 
 // The notes as far as the end of the row's first doubtful word, or else to the end of its line.

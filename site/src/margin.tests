@@ -34,3 +34,33 @@ test "whatever the notes hold, the text before a row's caret is how they start" 
     expect text.starts_with(before) and before.bytes.count(byte => byte == '\n') == row.number - 1
   }
 }
+
+fn spacing_of(text: Str) -> Int? {
+  column_spacing(review.of(text.replace("→", "\t"), :metres).lines)
+}
+
+test "a tabbed sheet's columns are one wider than its longest name or cell" {
+  expect spacing_of("Tape→Depth→V\n6→0.8→0.5") == 6
+  expect spacing_of("Distance (m)→Depth→V\n6→0.8→0.5") == 13
+  expect spacing_of("Tape→Depth→V→Notes\n6→0.8→0.62 / 0.48→weed") == 12
+  expect spacing_of("Tape→Depth→V\n6→  spoiled→0.5") == 10
+  expect spacing_of("Distance (ft)→Depth→V") == 14
+}
+
+test "a name is measured as it's drawn, and not in bytes" {
+  expect spacing_of("Température→Tape→Depth→V") == 12 and spacing_of("測線番号→Tape→Depth→V") == 9
+}
+
+test "a heading, a comment and a row's last cell don't widen the columns" {
+  long = "by the old alder, ten paces down"
+  expect spacing_of("{long}→ford\nTape→Depth→V→Notes\n# {long}→x\n6→0.8→0.5→{long}→→\n{long}") == 6
+}
+
+test "the last name only widens the columns if a row goes on past it" {
+  expect spacing_of("Tape→Depth→Velocity (m/s)\n6→0.8→0.5→") == 6
+  expect spacing_of("Tape→Depth→Velocity (m/s)\n6→0.8→0.5→weed") == 15
+}
+
+test "other notes keep the usual tab stops" {
+  expect spacing_of(each("", "6→0.8→0.62 / 0.48→weed", "Distance (m);Depth;V\n6;→0.8;0.5")) is none
+}

@@ -121,7 +121,7 @@
 .writing, textarea {
   font: 0.9375rem / var(--row) var(--mono);
   font-variant-ligatures: none;
-  tab-size: 8;
+  tab-size: max(8, var(--column-spacing, 0));
 }
 
 .line {
@@ -204,5 +204,5 @@ textarea::selection {
   header { flex-wrap: wrap; padding-block: 0.5rem; }
   .badge { order: 1; }
   .sum .figures { font-size: 0.75rem; }
-  .writing, textarea { font-size: 1rem; tab-size: 7; }
+  .writing, textarea { font-size: 1rem; tab-size: max(7, var(--column-spacing, 0)); }
 }

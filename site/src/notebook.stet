@@ -36,7 +36,7 @@ pub view Notebook() {
         for row in session.rows { <MarginRow row={row}/> }
       </ol>
       <div class="scroller">
-        <div class="writing">
+        <div class="writing" style.--column-spacing={session.column_spacing}>
           <div aria-hidden="true">
             for row in session.rows { <MarkedLine row={row}/> }
           </div>

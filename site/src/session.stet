@@ -19,6 +19,7 @@ pub live is_sample = @text == sample.notes
 pub live reviewed = review.of(@text, @units)
 pub live rows = margin.rows(@reviewed)
 pub live header = @reviewed.lines.filter_map(line => line.header()).first()
+pub live column_spacing = margin.column_spacing(@reviewed.lines)
 
 // The line that the pointer is on, which is lit both in the notes and in the cross-section.
 pub var pointed: Int? = none
