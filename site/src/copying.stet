@@ -17,6 +17,11 @@ pub BrowserCopier is Copier {
 }
 
 pub view CopyResult() {
+  // Copying changes neither her notes nor their units, and all else on the page follows from those.
+  claim never uses session.write
+  claim never uses session.set_units
+  claim never uses session.show_sample
+
   // This is none until the browser has answered a press for these notes and units.
   var was_copied: Bool? = none
 

@@ -96,11 +96,25 @@ pub fn Discharge.to_three_figures(self) -> Discharge {
 
   cut = @portions.map(portion => portion.strip)
   net = cut.map(strip => strip.exact_flow()).sum()
-  precision = Precision.all.last_where(it => {
-    it.places <= @precision.places and rounding.divide([net], it.unit).sum().abs() < 1000
-  })
+  prove net == net_flow(@portions)
+  add_up(cut, three_figure_precision(net, @precision), @is_incomplete)
+}
 
-  add_up(cut, precision else :whole, @is_incomplete)
+fn three_figure_precision(flow: i128, finest: Precision) -> Precision {
+  claim result.places <= finest.places
+  claim rounds_under_1000(flow, result.unit) or result.places == 0
+  claim every finer: Precision {
+    if result.places < finer.places <= finest.places { not rounds_under_1000(flow, finer.unit) }
+  }
+
+  Precision.all.last_where(it => it.places <= finest.places and has_few_figures(flow, it))
+    else :whole
+}
+
+fn has_few_figures(flow: i128, precision: Precision) -> Bool {
+  claim result == rounds_under_1000(flow, precision.unit)
+
+  rounding.divide([flow], precision.unit)[0].abs() < 1000
 }
 
 // Halves go up, so 999.5 units round to 1000, and -999.5 to -999.
