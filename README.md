@@ -66,7 +66,7 @@ Centimetres become metres, to three decimals, and a column with no unit is in th
 - `checked` and `extra` count after the number in any used cell, as well as at the start of the remark. Any other word spoils a number's cell.
 - A line without the separator is read as a plain line, in the page's units, if it says `extra` after its numbers. Otherwise it's unreadable.
 
-When tabs separate the cells, each name stands over its own column. All the columns are as wide as the longest cell that has another after it.
+When tabs separate the cells, each name stands over its own column. All the columns widen to fit the longest cell that has another after it.
 
 ## Copying the result
 
@@ -119,7 +119,9 @@ A mistake that leaves a plausible number gets past the page. So can these:
 
 It can also mark a good line. Of the first two readings from a bank either could be the slip, so both depths in `0 .46 .03 .3` are marked.
 
-A tabbed sheet of seven short columns fits a window 1280 wide. A wider one scrolls sideways, as any does on a phone, and a name of eight letters or more pushes the later names off their columns. Advice gives its figures in the page's units, even for a column in centimetres.
+A tabbed sheet of seven short columns fits a window 1280 wide. A wider one scrolls sideways, as any does on a phone, and clicking a warning doesn't scroll across to its cell. A text box spaces its tab stops alike, so one long name or cell widens every column, unless it's a row's last. A tab inside a quoted cell still pushes the rest of its line along. Advice gives its figures in the page's units, even for a column in centimetres.
+
+The heading is copied as written, so a spreadsheet splits it at any tab, and may take one that starts with `=` or `"` for a formula or a quoted cell. Copied figures always have a decimal point, even if the notes have commas.
 
 A repeat can't settle every overloaded strip. If both gaps beside a distance are under 0.02 and it carries over about 20%, both halves stay marked. The advice still says to repeat it, though a third reading there adds nothing, and is red.
 
@@ -127,9 +129,11 @@ A repeat can't settle every overloaded strip. If both gaps beside a distance are
 
 | Rule | Proved | Only tested |
 |-|-|-|
-| The strips add up | The rounded flows add up to exactly the rounded discharge. Each flow is its strip's width times its depth times its velocity, off by less than one in its last digit, and the discharge is their exact sum, rounded to the nearest. Each line that's read has one strip, and the strips leave no gap or overlap. At an end of the tape, the outermost reading is a dry or still one, if there's one at that distance. The verdict is never clear while an `extra` reading shares any other distance with one that differs from it in having flow. | That other readings at one distance keep their order, how many decimals to show, the area and mean velocity, and printing the figures |
+| The strips add up | The rounded flows add up to exactly the rounded discharge. Each flow is its strip's width times its depth times its velocity, off by less than one in its last digit, and the discharge is their exact sum, rounded to the nearest, with halves going up. Each line that's read has one strip, and the strips leave no gap or overlap. At an end of the tape, the outermost reading is a dry or still one, if there's one at that distance. The verdict is never clear while an `extra` reading shares any other distance with one that differs from it in having flow. | That other readings at one distance keep their order, how many decimals to show, the area and mean velocity, and printing the figures |
 | An eddy subtracts | An upstream strip's flow is never positive, and a downstream one's is never negative. The formula takes the velocity with its sign, so an eddy subtracts all that it carries. | Reading the minus sign |
 | A share is its strip's | Each share is less than 0.1% from its strip's exact part of the discharge, and they add up to 100.0%. If the discharge rounds to zero, there are none. | The length of the bars |
+| A report has three figures | Rounding for a report keeps the page's strips, and the three rules above hold of them. It has the most decimals that give no more than three figures and no more decimals than the page, or else none. The copy's `Discharge` line gets a label starting "Incomplete" just when the total is incomplete. | Writing those figures out, the rest of the copy's text, and that it's of the notes and units at the press |
+| Copying changes nothing | The button never calls the functions that set the notes or the units. | That the page's figures and marks stay as they were, and when it says "Copied" or that the browser refused |
 | An unreadable line shows | Each unreadable line is marked, and the total is labelled incomplete just when there is one. A line that starts with a digit, after any spaces or tabs, is always either counted or unreadable, unless it's a sheet's header. So is any other plain line with a word before its `#`, unless it's a heading, and any row that isn't dropped or empty. | Splitting a line into words, reading the numbers, and telling a reading from an unreadable line, including that a number straight after the velocity is never dropped, and nor is a reading inside a remark |
 | Only a title is a heading | A heading has no reading above it, and couldn't be a spoiled one by the rule under **Using it**. Each line that meets both conditions and has no slash is a heading, unless it's a header or is below one. | Which words have a digit, or are numbers, figures, units or edge labels, and that a title with a slash is accepted |
 | A row is read by its columns | A counted row has the distance and depth that are in their own columns' cells. Its velocity is by the rule under **Field sheets**, correctly rounded, and no filled velocity cell is left out. It has no unclosed quote, and no filled cell beyond the columns. Its header has at most one column for each thing, and no used unit that's unknown or disagrees with the page's. A line without the separator is only counted as the plain `extra` reading that it would be without a header. | Recognizing names and units, cutting a line into cells, which of them are empty, reading a cell's number and keywords, converting centimetres, the rules for remarks, and that a good row is accepted. So it's only tested, on drawn sheets in any order of columns, that a sheet has the discharge, shares and marks of its plain lines |
@@ -139,7 +143,7 @@ A repeat can't settle every overloaded strip. If both gaps beside a distance are
 | An overloaded strip gets a suggestion | A strip is marked just when it's shown with over 10.0%, or has flow at a distance whose shares add up to over 10.0% and that has a gap of 0.02 or more beside it. It's red if either is over 15.0%. The list of places to measure has one for each strip that's over by itself, strictly between its reading and a neighbour, unless both gaps are under 0.02. It has one for each such distance too, unless the gaps on the sides with flow are under 0.02. It has every place that a strip's advice names, in order along the tape. No place is repeated, already measured, or away from a marked strip. The advice names whole hundredths, within a tenth of the gap from its middle, or 0.005 if that's more. | That a line is marked only once, which side of the strip gets a place, or whether both do, that it's the roundest number, and the sum in the advice |
 | Nobody leaves too early | The verdict is clear just when there are no marks and the discharge is positive. It's never clear when the total is incomplete, when the outermost reading at either end has flow, when a reading with flow has a strip of no width, when a strip has 10.1% or more before rounding, or when over 10.0% is shown at one distance that has room beside it. Each mark reaches its own line's row in the margin. | The checks for slipped decimals, velocities that differ, gaps, repeats, edges, wading limits and odd currents, and which of them `checked` settles. All but the amber mark for a repeat are compared with a plain model |
 
-The proofs are about calls that return, and don't cover what's drawn. The one on discarding relies on Stet's experimental model of a page. Page tests read back the figures, marks, bars and cross-section. Opening without a signal was tried by hand, and has no test.
+The proofs are about calls that return, and don't cover what's drawn. The one on discarding relies on Stet's experimental model of a page. Page tests read back the figures, marks, bars and cross-section. Three things were tried by hand, and have no test: opening without a signal, a real browser's refusal to copy, which the tests fake, and an edit made before the browser has answered a copy.
 
 None of these rules rests on a check at run time. Overflows and indexes that aren't proved safe are checked as the page runs, and tests try the largest numbers and drawn text.
 
@@ -150,11 +154,12 @@ It's all in site/src, with each file's tests and styles beside it.
 - **Reading:** numbers, words and notes for plain lines, and cells, columns and rows for a field sheet. sheet chooses between them.
 - **Arithmetic:** strips, rounding and discharge, in whole numbers throughout.
 - **Checks:** limits, marks, tape, soundings, overloads and spots. review puts them together, and is the place to start.
-- **Layout and wording,** as plain functions: margin, profile, wording and summary.
+- **Layout and wording,** as plain functions: margin, profile, wording, summary, and report for the copy.
 - **State:** session. The rest are views, apart from the sample.
 
-It uses Stet's look, icons, dialog, tabs and data_table. It leaves out three parts that might have fitted:
+It uses Stet's look, icons, dialog, tabs and data_table. It leaves out four parts that might have fitted:
 
 - code_view's `CodeField` has one kind of mark and no margin, and its Tab key indents the text. The notes need two colours and a bar for each line.
 - panes: the page scrolls as a whole, and becomes one column on a phone.
+- toasts: one goes away by itself, but "Copied" has to stay by its button until the notes change.
 - tooltips: a warning has to be readable on a touch screen, so each is written out in the list.
