@@ -127,25 +127,54 @@ A repeat can't settle every overloaded strip. If both gaps beside a distance are
 
 ## The rules that it keeps
 
+What's proved holds for any notes. What's only tested has been tried on examples and on generated notes. Three gaps apply to every rule:
+
+- **Reading the text is only tested.** That's cutting a line into words or cells, recognizing numbers, minus signs, units, column names, `checked` and `extra`, averaging a plain line's two velocities, and telling a good reading from an unreadable line. The proofs start from what was read.
+- **Showing the answer is only tested.** That's printing the figures, wording the verdict and the advice, and drawing the marks, bars and cross-section.
+- **The proofs don't rule out a crash.** Some overflows and indexes are checked as the page runs, and tests try the largest numbers and mistyped text. No rule below holds only because of such a check.
+
+### The figures
+
 | Rule | Proved | Only tested |
 |-|-|-|
-| The strips add up | The rounded flows add up to exactly the rounded discharge. Each flow is its strip's width times its depth times its velocity, off by less than one in its last digit, and the discharge is their exact sum, rounded to the nearest, with halves going up. Each line that's read has one strip, and the strips leave no gap or overlap. At an end of the tape, the outermost reading is a dry or still one, if there's one at that distance. The verdict is never clear while an `extra` reading shares any other distance with one that differs from it in having flow. | That other readings at one distance keep their order, how many decimals to show, the area and mean velocity, and printing the figures |
-| An eddy subtracts | An upstream strip's flow is never positive, and a downstream one's is never negative. The formula takes the velocity with its sign, so an eddy subtracts all that it carries. | Reading the minus sign |
-| A share is its strip's | Each share is less than 0.1% from its strip's exact part of the discharge, and they add up to 100.0%. If the discharge rounds to zero, there are none. | The length of the bars |
-| A report has three figures | Rounding for a report keeps the page's strips, and the three rules above hold of them. It has the most decimals that give no more than three figures and no more decimals than the page, or else none. The copy's `Discharge` line gets a label starting "Incomplete" just when the total is incomplete. | Writing those figures out, the rest of the copy's text, and that it's of the notes and units at the press |
-| Copying changes nothing | The button never calls the functions that set the notes or the units. | That the page's figures and marks stay as they were, and when it says "Copied" or that the browser refused |
-| An unreadable line shows | Each unreadable line is marked, and the total is labelled incomplete just when there is one. A line that starts with a digit, after any spaces or tabs, is always either counted or unreadable, unless it's a sheet's header. So is any other plain line with a word before its `#`, unless it's a heading, and any row that isn't dropped or empty. | Splitting a line into words, reading the numbers, and telling a reading from an unreadable line, including that a number straight after the velocity is never dropped, and nor is a reading inside a remark |
-| Only a title is a heading | A heading has no reading above it, and couldn't be a spoiled one by the rule under **Using it**. Each line that meets both conditions and has no slash is a heading, unless it's a header or is below one. | Which words have a digit, or are numbers, figures, units or edge labels, and that a title with a slash is accepted |
-| A row is read by its columns | A counted row has the distance and depth that are in their own columns' cells. Its velocity is by the rule under **Field sheets**, correctly rounded, and no filled velocity cell is left out. It has no unclosed quote, and no filled cell beyond the columns. Its header has at most one column for each thing, and no used unit that's unknown or disagrees with the page's. A line without the separator is only counted as the plain `extra` reading that it would be without a header. | Recognizing names and units, cutting a line into cells, which of them are empty, reading a cell's number and keywords, converting centimetres, the rules for remarks, and that a good row is accepted. So it's only tested, on drawn sheets in any order of columns, that a sheet has the discharge, shares and marks of its plain lines |
-| Plain notes are read as plain lines | Notes without a header, and the lines above one, are read just as if there were no such thing as a sheet. The header is the first line that could be one, and has no reading above it. | Which lines could be one |
-| A backward distance is marked | Leaving out `extra` lines, a tape that only counts up, or only down, gets no mark for its order. Any other tape gets one, even if it's `checked`, and the waders stay on. The lines without such a mark are in order, and no other choice would mark fewer. | Which of two equally likely lines is blamed, whether it "runs backward" or "jumps ahead", and reading the word `extra` |
-| The text is never altered | The review holds every line, in order and as it was written, apart from an opening byte order mark, and a line's coloured pieces spell it exactly. **Sample** and **New crossing** only go ahead once the check on discarding has passed, and only typing and pasting also call the function that writes her notes. | That the check asks her, that a paste never replaces her own notes, the rest of session.stet, the text box and saving. As in any text box, line endings become `\n` |
-| An overloaded strip gets a suggestion | A strip is marked just when it's shown with over 10.0%, or has flow at a distance whose shares add up to over 10.0% and that has a gap of 0.02 or more beside it. It's red if either is over 15.0%. The list of places to measure has one for each strip that's over by itself, strictly between its reading and a neighbour, unless both gaps are under 0.02. It has one for each such distance too, unless the gaps on the sides with flow are under 0.02. It has every place that a strip's advice names, in order along the tape. No place is repeated, already measured, or away from a marked strip. The advice names whole hundredths, within a tenth of the gap from its middle, or 0.005 if that's more. | That a line is marked only once, which side of the strip gets a place, or whether both do, that it's the roundest number, and the sum in the advice |
-| Nobody leaves too early | The verdict is clear just when there are no marks and the discharge is positive. It's never clear when the total is incomplete, when the outermost reading at either end has flow, when a reading with flow has a strip of no width, when a strip has 10.1% or more before rounding, or when over 10.0% is shown at one distance that has room beside it. Each mark reaches its own line's row in the margin. | The checks for slipped decimals, velocities that differ, gaps, repeats, edges, wading limits and odd currents, and which of them `checked` settles. All but the amber mark for a repeat are compared with a plain model |
+| The strips add up | The rounded flows add up to exactly the rounded discharge. Each flow is width times depth times velocity, off by less than one in its last digit. The discharge is the exact sum, rounded to the nearest, with halves going up. | How many decimals to show, and the crossing's width, area and mean velocity |
+| The strips cover the tape | Each counted line has one strip, and the strips leave no gap or overlap. If a dry or still reading shares an end of the tape with one that has flow, it goes outside. | That other readings at one distance keep their order |
+| An eddy subtracts | An upstream strip subtracts all that it carries. Its flow is never positive, and a downstream one's is never negative. | |
+| A share is its strip's | Each share is less than 0.1% from its strip's exact part of the discharge, and they add up to 100.0%. If the discharge rounds to zero, there are no shares. | |
+| A report has three figures | The rules above still hold after rounding for a report. The discharge gets three significant figures, or whole units from 100 up, but never more decimals than the page shows. It's labelled "Incomplete" just when the page's is. | That the copied text has those figures and that label, and is of the notes and units at the press |
 
-The proofs are about calls that return, and don't cover what's drawn. The one on discarding relies on Stet's experimental model of a page. Page tests read back the figures, marks, bars and cross-section. Three things were tried by hand, and have no test: opening without a signal, a real browser's refusal to copy, which the tests fake, and an edit made before the browser has answered a copy.
+### The notes
 
-None of these rules rests on a check at run time. Overflows and indexes that aren't proved safe are checked as the page runs, and tests try the largest numbers and drawn text.
+| Rule | Proved | Only tested |
+|-|-|-|
+| Your text is never altered | Checking and colouring keep every line, in order and as written, apart from an opening byte order mark. Only typing, pasting, **Sample** and **New crossing** write to the notes, and those two buttons go through the check on discarding first. | That the check asks you, that a paste outside the box never replaces your notes, and that what you type or paste is kept and saved unchanged. As in any text box, line endings become `\n` |
+| Copying changes nothing | The button never sets the notes or the units. | That the figures and marks stay as they were, and when it says "Copied" or that the browser refused |
+| An unreadable line shows | Each unreadable line is marked, and the total is labelled incomplete just when there is one. | That a number straight after the velocity, or a reading inside a remark, is never lost without a mark |
+| No line goes missing | A line that starts with a digit is counted or unreadable, unless it's a sheet's header. So is any other line, unless it's blank, dropped with `#`, or a heading. | Which of those other lines are blank or dropped |
+| Only a title is a heading | A heading has no reading above it, and couldn't be a spoiled reading by the rule under **Using it**. Any such line without a slash is a heading, unless it's a header or is below one. | That a title with a slash is accepted |
+| A row is read by its columns | A counted row takes its distance and depth from their own columns. Its velocity follows the rule under **Field sheets**, and leaves out no filled cell of a recognized velocity column. It has no unclosed quote, and no filled cell beyond the columns. A line without the separator is only counted if it's a plain `extra` reading. | Converting centimetres, the rules for remarks, and that a sheet gives the same discharge, shares and marks as its plain lines |
+| A bad header stops its rows | No row is counted if the header has two columns for one thing, or a used unit that's unknown or disagrees with the page's. | The header's other faults |
+| Plain notes are read as plain lines | Notes without a header, and the lines above one, are read as plain lines. The header is the first line that could be one, and has no reading above it. | Which lines could be one |
+
+### The warnings
+
+| Rule | Proved | Only tested |
+|-|-|-|
+| A backward distance is marked | Leaving out `extra` lines, a tape that only counts up, or only down, gets no mark for its order. Any other tape gets one, even if it's `checked`, and the waders stay on. The fewest lines are blamed that leave the rest in order. | Which of two equally likely lines is blamed, and whether it "runs backward" or "jumps ahead" |
+| An overloaded strip is marked | A strip is marked when its share is over 10.0%, upstream or down, and in red over 15.0%. The same goes for the readings with flow at one distance, added together, if there's a gap of 0.02 or more beside it. No other strip is marked for its flow. | That a line is marked only once, and the sum in the advice |
+| It says where to measure | An overloaded strip or distance gets a place in a gap beside it, if it has one of 0.02 or more on a side with flow. Every place is beside a marked strip, and none is at a counted reading. The list has each place that a strip's advice names, just once, in order along the tape. | That a listed place is a round number, in whole hundredths, near the middle of its gap. Which side gets one, or whether both do |
+| Nobody leaves too early | It's **Waders off** just when there are no marks and the discharge is positive. Each mark is given to its own line. | The checks for slipped decimals, velocities that differ, wide gaps, repeats, wading limits and odd currents, and which of them `checked` settles |
+
+It's also proved that, whatever is `checked`, it's never **Waders off** while:
+
+- the total is incomplete;
+- the outermost reading at either end has flow. Still water passes for an edge, however deep, so this doesn't prove that the notes reach the bank;
+- a reading with flow has a strip of no width;
+- an `extra` reading shares a distance in mid-river with another, and just one of the two has flow;
+- a strip has 10.1% or more before rounding; or
+- over 10.0% is shown at one distance that has a gap of 0.02 or more beside it.
+
+The proofs about what the buttons do rely on Stet's experimental model of a page. Three things were tried by hand, and have no test: opening without a signal, a real browser's refusal to copy, which the tests fake, and an edit made before the browser has answered a copy.
 
 ## The code
 
