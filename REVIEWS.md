@@ -33,3 +33,27 @@ Already under Limits, and seen again:
 - Without a header, a 6, two tabs, 0.6, a tab and 0.4 is read with a depth of 0.6: 5.440.
 - A heading such as `== Mill Brook ==` or `"Mill Brook` is copied as it is, which a spreadsheet may misread.
 - These two don't say Waders off: a repeat with no room that stays overloaded is still told to "repeat it", and `left edge 0m 0m` passes for a heading, so the total isn't labelled incomplete.
+
+## 2027-01-08, of cf2a20c
+
+**No bug found.** This looked where the review above didn't, again on the built page in Chromium.
+
+- **Following the advice:** 300 drawn rivers, adding each suggested place as an `extra` line until none was left. That took four rounds at most. 293 ended at Waders off, and 7 with only a "Wide gap". Every place was new and near mid-gap, and the bars, strips, pins and ticks were where the figures put them. Moving the `extra` lines into place kept the discharge and the verdict.
+- **Slips:** 876 tenfold slips in those rivers. 47 got no mark, 41 of them next to a bank, and the worst moved the discharge by 7%.
+- **Controls:** the Arithmetic table, sorted, edited under, and scrolled through 2,000 rows. Clicking warnings in notes with emoji, Hebrew and quoted cells, and clicking a strip. Double presses, Enter and Escape on the discard question, and text dropped on the sample.
+- **Keeping the notes:** Back after an edit in another tab, control characters, a damaged saved copy (it opens on the sample), a server that hangs or fails, a subfolder, and copying over plain HTTP.
+- **The rest:** about 65 odd notes and sheets by hand, windows 320 to 1920 wide, three zooms, print styles, forced colours, a line of 100,000 characters, and 1,000 empty columns. No other browser, real phone or spreadsheet was tried.
+
+### For the owner to decide
+
+These are in addition to those above, and also follow the written rules. In 1 to 7, which start from the plain crossing unless they say otherwise, **the page says Waders off**. Worst first:
+
+1. **Units on a second line are lost.** With `(cm)`, `(m)` and `(m/s)` in a row under `Tape`, `Depth` and `V`, and distances of 0 to 1500, the advice is to start that row with `#`. Doing so gives 560.00 for 5.600. If each name and its unit share a quoted cell of two lines, it gives 560.00 with no mark at all.
+2. **A word after the velocity doesn't change it.** `0.25 upstream` at 13 and 14 is added: 5.200, not 4.400. `0.5 ft/s` on every line is counted as 0.5 m/s.
+3. **Unused columns can hide a stray separator.** Under `Tape,Depth,V,Time`, the row `1,0.8,0,5,10:42` has a velocity of 0: 5.200, not 5.600, though it's unreadable as a plain line. Under `Tape;Depth;V;Remarks;;;`, with 20 wet rows, the lost line break in `6;0.8;0.5;;7;0.8;0.7` loses a reading: 8.000, not 8.160. Neither total is labelled incomplete.
+4. **A pier's faces can be written the wrong way round.** With 30 wet lines, put `7 0 0`, `7 0.8 0.5 checked`, `10 0.8 0.5` and `10 0 0 checked` in place of those from 7 to 10. The flow is laid over the pier: 11.60, not 10.80. The advice on a repeated distance doesn't say that order matters.
+5. **Sample switches to Metres.** Choose Feet, press Sample, and paste notes in feet over it. The result is in m³/s.
+6. **More slips get no mark.** A stray minus by the bank, `1 0.8 -0.5`, gives 4.800, and so does a fouled meter that reads 0 at both 6 and 7. `6 0 0` in mid-river gives 5.200.
+7. **A comma for thousands is a decimal comma.** Distances of `1,000` to `1,015` give 0.00560.
+8. **The copy's title may not be the river's name.** It's `-----` or `sep=;` if that's the first line, and `"Mill Brook, ford",,` from a CSV file.
+9. **Some views lose detail.** In print styles at 720 wide, a tabbed sheet of seven short columns has its remarks cut off. With forced colours, as in a high-contrast theme, the bars and the marks on numbers go, though the icons, tags and advice stay.
