@@ -1,27 +1,9 @@
 // What the page shows for a field sheet.
-import test_tabs { BrowserTab, css, open_tab }
-import ./helpers { plain_sheet }
+import test_tabs { css, open_tab }
+import ./helpers { clear, marked, one_left_out, outcome, plain_sheet, write }
 import ./sample
 
 with test_tabs
-
-fn write(tab: BrowserTab, notes: Str) {
-  tab.type("Gauging notes", "")
-  tab.paste("Gauging notes", notes)
-  expect tab.value("Gauging notes") == notes
-}
-
-// The discharge, any caveat, and the verdict.
-fn outcome(tab: BrowserTab) -> Text {
-  (tab.texts(css(".discharge p")) + tab.texts(css(".verdict strong"))).join(", ")
-}
-
-fn marked(tab: BrowserTab, level: Str) -> List<Text> {
-  tab.texts(css(".margin [data-level={level}] .gutter"))
-}
-
-const clear = "5.600 m³/s, Waders off"
-const one_left_out = "5.600 m³/s, Incomplete: 1 line unreadable, Keep your waders on"
 
 fn reversed(sheet: Str) -> Text {
   sheet.lines().map(line => line.split_text(";").reversed().join(";")).join("\n")

@@ -1,3 +1,4 @@
+import test_tabs { BrowserTab, css }
 import ./sample
 
 // The sample with its three slips of the pen put right.
@@ -22,3 +23,21 @@ pub fn plain_sheet(line_8: Str = "7;6;0.8;;0.5;;") -> Text {
   water = List.filled_by(14, i => if i == 5 { Text(line_8) } else { "{i + 2};{i + 1};0.8;;0.5;;" })
   "No;Tape;Depth;V0.2;V0.6;V0.8;Remarks\n1;0;0;;;;LEW\n{water.join("\n")}\n16;15;0;;;;REW"
 }
+
+pub fn write(tab: BrowserTab, notes: Str) {
+  tab.type("Gauging notes", "")
+  tab.paste("Gauging notes", notes)
+  expect tab.value("Gauging notes") == notes
+}
+
+// The discharge, any caveat, and the verdict.
+pub fn outcome(tab: BrowserTab) -> Text {
+  (tab.texts(css(".discharge p")) + tab.texts(css(".verdict strong"))).join(", ")
+}
+
+pub fn marked(tab: BrowserTab, level: Str) -> List<Text> {
+  tab.texts(css(".margin [data-level={level}] .gutter"))
+}
+
+pub const clear = "5.600 m³/s, Waders off"
+pub const one_left_out = "5.600 m³/s, Incomplete: 1 line unreadable, Keep your waders on"
