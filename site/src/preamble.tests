@@ -1,0 +1,89 @@
+// Units that are named above the first reading.
+import test_tabs { css, open_tab }
+import ./helpers { clear, marked, outcome, plain_crossing, write }
+
+fn in_metres() -> Text { plain_crossing().replace(" ", ";") }
+
+fn in_centimetres() -> Text {
+  "0;0;0\n{List.filled_by(14, i => "{i + 1}00;0.8;0.5\n").join("")}1500;0;0"
+}
+
+const use_brackets = "Put it in brackets after its column’s name, in a header of one line"
+const if_a_title = "If the line is only a title, start it with #."
+
+test "a unit that the page would ignore makes its line unreadable" with test_tabs {
+  tab = open_tab("/")
+  for (top, line, unit) in [
+    ("Tape cm;Depth;V", "1", "cm"),
+    ("TAPE (CM) DEPTH (M) V (M/S)", "1", "CM"),
+    ("Tape;Depth;V\n(cm);(m);(m/s)", "2", "cm"),
+    ("\"Tape\n(cm)\";\"Depth\n(m)\";\"V\n(m/s)\"", "2", "cm"),
+  ] {
+    write(tab, "{top}\n{in_centimetres()}")
+    expect outcome(tab) == "560.00 m³/s, Incomplete: 1 line unreadable, Keep your waders on"
+    expect marked(tab, "red") == [line] and tab.texts(css("mark")) == [unit]
+  }
+
+  write(tab, "Tape (cm);Depth;V\n{in_centimetres()}")
+  expect outcome(tab) == clear
+}
+
+test "the advice names the unit, and offers # only for a title" with test_tabs {
+  tab = open_tab("/")
+  for (top, offer) in [
+    ("Mill Brook, tape in cm", " {if_a_title}"),
+    ("Mill Brook, tape in cm\nTape;Depth;V", " {if_a_title}"),
+    ("Tape;Depth;V\n(cm);(m);(m/s)", ""),
+    ("Tape;Depth;V\ntape in cm", ""),
+    ("LEW 0 O (cm)", ""),
+  ] {
+    write(tab, "{top}\n{in_centimetres()}")
+    expect tab.texts(css(".queries .remedy"))
+      == ["The unit “cm” isn’t the page’s, and is ignored here. {use_brackets}.{offer}"]
+  }
+}
+
+test "the other units are offered, and settle it" with test_tabs {
+  (top, wrong, right, total) = each(
+    ("Tape (ft);Water depth (ft);V (ft/s)", "Metres", "Feet", "5.600 ft³/s"),
+    ("Tape m;Depth m;V m/s", "Feet", "Metres", "5.600 m³/s"),
+  )
+  tab = open_tab("/")
+  write(tab, "{top}\n{in_metres()}")
+  tab.click(wrong)
+  expect marked(tab, "red") == ["1"] and tab.is_visible("Incomplete: 1 line unreadable")
+  expect tab.has_text(css(".queries .remedy"), "{use_brackets}, or choose {right}. {if_a_title}")
+  tab.click(right)
+  expect outcome(tab) == "{total}, Waders off"
+}
+
+test "the other units aren't offered if some line would still disagree" with test_tabs {
+  tab = open_tab("/")
+  for top in [
+    "Tape ft;Depth m;V",
+    "Tape ft;Depth mm;V",
+    "Tape in ft\nDepths in m",
+    "Tape in ft\nTape;Depth (m);V",
+  ] {
+    write(tab, "{top}\n{in_metres()}")
+    expect marked(tab, "red") == ["1"]
+    expect tab.has_text(css(".queries .remedy"), "{use_brackets}. {if_a_title}")
+  }
+}
+
+test "a measurement, an abbreviation and a dropped line name no unit" with test_tabs {
+  tab = open_tab("/")
+  for top in [
+    "Stage 42 cm",
+    "Mill Brook, 20 ft below the bridge",
+    "Ft. Collins",
+    "Mill Brook 10 a.m.",
+    "# depths in cm",
+  ] {
+    write(tab, "{top}\n{in_metres()}")
+    tab.click("Feet")
+    expect (top, outcome(tab)) == (top, "5.600 ft³/s, Waders off")
+    tab.click("Metres")
+    expect (top, outcome(tab)) == (top, clear)
+  }
+}
