@@ -6,10 +6,15 @@ pub type Milli = Int where -10_000_000 < it < 10_000_000
 
 // Reads a number such as "0.42", "0,42", ".42" or "−3". A fourth decimal is rounded away, after the
 // point has been moved `shift` places to the left, as it is for centimetres.
-pub fn read(word: Str, shift: Int = 0) -> Milli? {
+pub fn read(word: Str, shift: Int = 0) -> Milli? { Milli.of(try read_any_size(word, shift)) }
+
+// This includes one that's too large for a reading, as an elevation in feet may be.
+pub fn is_number(word: Str) -> Bool { read_any_size(word, 0) is not none }
+
+fn read_any_size(word: Str, shift: Int) -> Int? {
   negated = word.strip_prefix("-") else word.strip_prefix("−") else word.strip_prefix("–")
   size = try read_unsigned(negated else word.trim_prefix("+"), 4 - shift)
-  Milli.of(if negated is none { size } else { -size })
+  if negated is none { size } else { -size }
 }
 
 fn read_unsigned(word: Str, places: Int) -> Int? {

@@ -1,6 +1,8 @@
 // Units that are named above the first reading.
 import test_tabs { css, open_tab }
 import ./helpers { clear, marked, outcome, plain_crossing, write }
+import ./review
+import ./sheet
 
 fn in_metres() -> Text { plain_crossing().replace(" ", ";") }
 
@@ -86,4 +88,76 @@ test "a measurement, an abbreviation and a dropped line name no unit" with test_
     tab.click("Metres")
     expect (top, outcome(tab)) == (top, clear)
   }
+}
+
+// The test below builds its line from these, so it knows the units in it without reading it.
+table Token        | text: Str | is_number: Bool | is_unit: Bool | own_to: Units? {
+  metre            | "m"       | false           | true          | :metres
+  metre_speed      | "M/S"     | false           | true          | :metres
+  foot             | "Ft"      | false           | true          | :feet
+  foot_speed       | "ft/s"    | false           | true          | :feet
+  centimetre       | "cm"      | false           | true          | none
+  centimetre_speed | "CM/s"    | false           | true          | none
+  millimetre       | "MM"      | false           | true          | none
+  millimetre_speed | "mm/s"    | false           | true          | none
+  whole            | "42"      | true            | false         | none
+  decimal          | "−0.42"   | true            | false         | none
+  decimal_comma    | "0,42"    | true            | false         | none
+  large            | "12500"   | true            | false         | none
+  name             | "stage"   | false           | false         | none
+  velocity         | "V0,6"    | false           | false         | none
+  hash             | "#"       | false           | false         | none
+  fort             | "Ft."     | false           | false         | none
+  morning          | "a.m."    | false           | false         | none
+  tight            | "42cm"    | false           | false         | none
+  flow             | "m³/s"    | false           | false         | none
+}
+
+const touching: List<Text> = [
+  " ",
+  "\t",
+  "\u{a0}",
+  ";",
+  ",",
+  "|",
+  `"`,
+  "'",
+  "“",
+  "”",
+  "(",
+  ")",
+  "[",
+  "]",
+  "\{",
+  "}",
+  "<",
+  ">",
+]
+
+type Phrase = List<(Token, u8)> where it.size <= 5
+
+test "a line above the first reading is refused just when it names some other unit" (
+  phrase: Phrase,
+  units: Units,
+) {
+  var line = "Brook", follows_number = false, disagrees = false
+  for (token, pick) in phrase {
+    line.add(touching[Int(pick) % touching.size] + token.text)
+    if token.is_unit and token.own_to != units and not follows_number { disagrees = true }
+    follows_number = token.is_number
+  }
+
+  (above, below) =
+    each(("", ""), ("Mill Brook\n0.6 O\n", ""), ("", "\nTape;Depth;V"), ("Tape;Depth;V\n\n", ""))
+  text = "{above}{line}{below}\n{in_metres()}"
+  found = review.of(text, units)
+  if disagrees {
+    expect found.lines[above.lines().size].is_unreadable() and found.verdict == :stay
+  } else {
+    expect found.lines == sheet.read(text, units)
+  }
+
+  // It's no matter once the line is dropped, or in a remark from the first reading down.
+  expect review.of("# {line}\n{in_metres()}", units).verdict == :clear
+  expect review.of(in_metres().replace(";0\n", ";0;LEW # {line}\n"), units).verdict == :clear
 }

@@ -4,6 +4,7 @@ import ./limits { Units }
 import ./marks { Mark }
 import ./notes { Line }
 import ./overloads { Overload, load }
+import ./preamble
 import ./sheet
 import ./soundings
 import ./strips { is_slack, true_flow }
@@ -56,6 +57,16 @@ pub fn of(text: Str, units: Units) -> Review {
   claim tape.catches_all(result.marks, waded, 1) or tape.catches_all(result.marks, waded, -1)
   claim tape.is_in_order(waded) == every mark in result.marks { not tape.is_about_order(mark) }
   claim tape.is_in_order(waded) or result.verdict == :stay
+
+  // Nobody is sent home with a figure in the page's units when a line above the readings names
+  // some others, unless that's the header, which is obeyed, or she has dropped it.
+  claim if result.verdict == :clear {
+    every i, line in result.lines {
+      notes.has_a_reading(result.lines[..i + 1])
+        or line.content is :header(_) | :comment
+        or not preamble.names_another_unit(line.text, units)
+    }
+  }
 
   // Nobody is sent home with a strip that may have been laid over a pier.
   spec cut = result.discharge.portions.map(portion => portion.strip)

@@ -145,6 +145,17 @@ pub fn joined_at_slash(line: Str) -> List<Word>? {
   split_line(line, Span { start, end })
 }
 
+// What stands between the spaces, separators, quotes and brackets, even after a "#".
+pub fn unwrapped(line: Str) -> List<Word> {
+  split(Word { text: line, start: 0 }, (_, char) => is_gap(char) or char == ',' or is_wrapper(char))
+}
+
+fn is_wrapper(char: Char) -> Bool {
+  char is '"' | '\'' | '<' | '>'
+    or unicode.category(char) is :open_punctuation | :close_punctuation
+    or unicode.category(char) is :initial_punctuation | :final_punctuation
+}
+
 fn split_line(line: Str, unbroken: Span) -> List<Word> {
   claim if unbroken.start == unbroken.end and starts_with_figure(line.bytes) {
     opens_with_digit(result)
