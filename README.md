@@ -34,6 +34,12 @@ A line above the first reading is a heading, and is dimmed, unless it could be a
 - It could also be one if it has two numbers in a row, or three or more that make up at least a third of its words. A letter O counts as a zero here, so `? 0.4 0.3O` is unreadable.
 - And it could be one if it has more figures than words, like `? ? 0.3` or `edge 0.6m 0m`. A figure may be smudged or have a unit, but a time or a date such as `8/1/2027` isn't one. Units and edge labels aren't counted as words.
 
+A line above the first reading is also unreadable if it names a unit that isn't the page's own, as `Tape cm;Depth;V` does, unless it's a sheet's header or is dropped with `#`.
+
+- The units are `m`, `cm`, `mm` and `ft`, alone or with `/s`, in capitals or not. The page's own are `m` and `m/s`, or `ft` and `ft/s`.
+- One counts if only spaces, separators, quotes or brackets touch it, and the word before it isn't a number. So `Stage 42 cm` and `Ft. Collins` are headings.
+- The advice is to put it in brackets after its column's name, in a header of one line. It offers the other units if the header and all these lines would agree with them. It offers `#` only for a title, on a line that would otherwise be a heading, and so never below a header.
+
 The notes stay in your browser, and are there after a reload. Once it's been opened over HTTPS, the page opens without a signal.
 
 ## Field sheets
@@ -180,7 +186,7 @@ The proofs about what the buttons do rely on Stet's experimental model of a page
 
 It's all in site/src, with each file's tests and styles beside it.
 
-- **Reading:** numbers, words and notes for plain lines, and cells, columns and rows for a field sheet. sheet chooses between them.
+- **Reading:** numbers, words and notes for plain lines, and cells, columns and rows for a field sheet. sheet chooses between them, and preamble looks for units above the readings.
 - **Arithmetic:** strips, rounding and discharge, in whole numbers throughout.
 - **Checks:** limits, marks, tape, soundings, overloads and spots. review puts them together, and is the place to start.
 - **Layout and wording,** as plain functions: margin, profile, wording, summary, and report for the copy.

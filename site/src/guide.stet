@@ -83,7 +83,7 @@ const sheet_rules: List<(Text, Text)> = [
   ),
   (
     "Units",
-    "m, cm or ft, or m/s, cm/s or ft/s, in brackets. With none, a column is in the page’s units.",
+    "m, cm or ft, or m/s, cm/s or ft/s, in brackets, in a header of one line. With none, a column is in the page’s units. Any other line above the readings may only name the page’s own.",
   ),
   (
     "Velocity",

@@ -2,6 +2,7 @@
 // reading, but can't be read as one, is unreadable.
 import ./cells { Separator }
 import ./columns { Fault, Header, Role }
+import ./limits { Units }
 import ./numbers { Milli }
 import ./words { Span, Word }
 
@@ -27,6 +28,8 @@ pub type Problem =
   | negative_depth(Word)
   | surplus(Word)
   | another_reading(Word)
+  // `instead` is the other choice of units, if the notes would agree with that.
+  | ignored_unit(Word, instead: Units?, could_be_title: Bool)
   // The rest are only found in a sheet.
   | empty_cell(Role, Word?)  // There's no word if the row stops short, or there's no such column.
   | misplaced_pair(Word)

@@ -22,7 +22,7 @@ pub type Review {
 
 pub fn of(text: Str, units: Units) -> Review {
   claim result.lines.map(line => line.text) == text.lines()
-  claim identical(result.lines, sheet.read(text, units))
+  claim identical(result.lines, preamble.check_units(sheet.read(text, units), units))
   claim identical(result.discharge, discharge.of(result.lines))
 
   // An unreadable line is marked, and the total is incomplete just when there is one.
@@ -98,7 +98,7 @@ pub fn of(text: Str, units: Units) -> Review {
   // Nor with over 10.0% shown at one distance that has room beside it, on however many lines.
   claim if result.verdict == :clear { overloads.is_spread_out(portions) }
 
-  lines = sheet.read(text, units)
+  lines = preamble.check_units(sheet.read(text, units), units)
   measured = discharge.of(lines)
   prove if measured.total > 0 { discharge.net_flow(measured.portions) > 0 }
   found = lines.filter_map(unreadable_mark)

@@ -51,6 +51,7 @@ pub fn tag(row: Row) -> Text? {
 pub fn advice(finding: Finding, units: Units) -> Text {
   match finding {
     :unreadable(:bad_header(_, fault)) => "{why_unusable(fault)} No row is counted until then."
+    :unreadable(problem) if problem is :ignored_unit(_, _, _) => why_unreadable(problem, units)
     :unreadable(problem) => "{why_unreadable(problem, units)} The line isn’t counted."
     :runs_backward(from) => "The tape had already reached {length(from, units)}. {out_of_order}"
     :jumps_ahead => "It’s farther along the tape than the lines after it. {out_of_order}"
@@ -92,6 +93,11 @@ fn why_unreadable(problem: Problem, units: Units) -> Text {
     :negative_depth(_) => "A depth can’t be negative."
     :another_reading(word) => "{quoted(word)} looks like another reading. Break the line before it, or start the remark with #."
     :surplus(word) => "{quoted(word)} is one number too many. {two_velocities}"
+    :ignored_unit(unit, instead, could_be_title) => {
+      choice = if instead is some(other) { ", or choose {other.label}" } else { "" }
+      if_a_title = if could_be_title { " If the line is only a title, start it with #." } else { "" }
+      "The unit {quoted(unit)} isn’t the page’s, and is ignored here. Put it in brackets after its column’s name, in a header of one line{choice}.{if_a_title}"
+    }
     :empty_cell(:middle, _) => "There’s no velocity. {mixes}"
     :empty_cell(role, _) if role.field == :velocity => "There’s no {role.label}. {mixes}"
     :empty_cell(role, _) => "There’s no {role.label}."
