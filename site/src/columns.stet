@@ -71,14 +71,19 @@ pub fn header_of(line: Str) -> Header? {
 fn has_role(columns: [Column], role: Role) -> Bool { columns.any(it => it.role == role) }
 
 fn column_of(name: Word, station: Role?) -> Column {
+  plain = plain_name(name)
+  (bare, unit) = cut_unit(plain)
+  role = if bare == "station" { station } else { role_named(bare.replace(",", ".")) }
+  Column { name, role, unit: if role?.field is none { none } else { unit } }
+}
+
+fn plain_name(name: Word) -> Text {
   var plain = ""
   for char in name.text.lower_ascii().chars {
     if not is_space(char) { plain.push_char(char) }
   }
 
-  (bare, unit) = cut_unit(plain)
-  role = if bare == "station" { station } else { role_named(bare.replace(",", ".")) }
-  Column { name, role, unit: if role?.field is none { none } else { unit } }
+  plain
 }
 
 fn cut_unit(name: Str) -> (Str, Str?) {
@@ -144,5 +149,14 @@ pub spec fn is_unambiguous(header: Header) -> Bool {
 pub spec fn is_in(header: Header, units: Units) -> Bool {
   every column in header.columns {
     column.role is none or column.unit is none or column.scale()?.units == units
+  }
+}
+
+// The distances would come from a "Station" with no unit, while a named column goes unused.
+pub spec fn guesses_at_station(header: Header) -> Bool {
+  any station in header.columns {
+    station.role == :distance and plain_name(station.name) == "station" and any other in header.columns {
+      other.role is none and not cells.is_empty(other.name)
+    }
   }
 }

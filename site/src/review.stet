@@ -1,4 +1,5 @@
 // Puts the checks together, and answers the question: can the waders come off?
+import ./columns
 import ./discharge { Discharge, Portion }
 import ./limits { Units }
 import ./marks { Mark }
@@ -66,6 +67,11 @@ pub fn of(text: Str, units: Units) -> Review {
         or line.content is :header(_) | :comment
         or not preamble.names_another_unit(line.text, units)
     }
+  }
+
+  // Nor with distances that may only be the numbers of her verticals.
+  claim if sheet.find_header(notes.read(text)) is some((_, header)) {
+    if columns.guesses_at_station(header) { result.verdict == :stay }
   }
 
   // Nobody is sent home with a strip that may have been laid over a pier.

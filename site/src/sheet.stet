@@ -69,7 +69,7 @@ spec fn is_row(content: Content, plain: Line, header: Header, units: Units) -> B
   }
 }
 
-fn find_header(plain: [Line]) -> (Int, Header)? {
+pub fn find_header(plain: [Line]) -> (Int, Header)? {
   claim if result is some((top, header)) {
     0 <= top < plain.size
       and columns.header_of(plain[top].text) == header

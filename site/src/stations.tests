@@ -1,7 +1,9 @@
 // "Station" may be the distance along the tape, or only the vertical's number.
+import random
 import test_tabs { css, open_tab }
 import ./helpers { marked, outcome, write }
 import ./numbers
+import ./review
 
 // The plain crossing at half its width, which carries 2.800.
 fn rows(is_numbered: Bool = true) -> Text {
@@ -37,5 +39,59 @@ test "a Station is accepted beside a Tape, with a unit, or with nothing unused" 
   ] {
     write(tab, sheet)
     expect (sheet, outcome(tab)) == (sheet, "2.800 m³/s, Waders off")
+  }
+}
+
+fn pick(from: [Text], edit rng: random.Rng) -> Text { from[rng.below(from.size)] }
+
+test "whatever stands beside Station, the river is measured rightly or not at all" (
+  seed: u32,
+  has_tape: Bool,
+  has_misnamed_tape: Bool,
+  has_other: Bool,
+) {
+  var rng = random.new(seed)
+  numbered = List.filled_by(16, i => "{i + 1}")
+  taped = List.filled_by(16, i => numbers.show(i * 500))
+  wet = List.filled_by(16, i => Text(if i == 0 or i == 15 { "0" } else { "0.8" }))
+  blank = List.filled(16, Text(""))
+
+  // Station numbers the verticals if the distances are somewhere else. Only distances have a unit.
+  is_numbering = has_tape or has_misnamed_tape
+  has_unit = not is_numbering and rng.below(2) == 0
+  station = pick(
+    if has_unit { ["Station (m)", "station[M]"] } else { ["Station", " STATION #", `"Sta tion"`] },
+    edit rng,
+  )
+  var all: List<List<Text>> = [
+    [station] + (if is_numbering { numbered } else { taped }),
+    ["Depth"] + wet,
+    ["V"] + wet.map(depth => depth.replace("8", "5")),
+  ]
+
+  if has_tape {
+    all.push([pick(["Tape", "Dist (m)", "Chainage"], edit rng)] + taped)
+  }
+
+  if has_misnamed_tape {
+    all.push([pick(["Dist.", "x", "Tape m", "距離"], edit rng)] + taped)
+  }
+
+  if has_other {
+    all.push([pick(["No", "Time", "Vertical #"], edit rng)] + numbered)
+  }
+
+  for name in ["", "-", "Remarks"] {
+    if rng.below(2) == 0 { all.push([Text(name)] + blank) }
+  }
+
+  rng.shuffle(edit all)
+  separator = pick([";", ",", "\t"], edit rng)
+  sheet = List.filled_by(17, i => all.map(column => column[i]).join(separator)).join("\n")
+  found = review.of(sheet, :metres)
+  if has_tape or has_unit or not (has_misnamed_tape or has_other) {
+    expect found.verdict == :clear and found.discharge.show(found.discharge.total) == "2.800"
+  } else {
+    expect found.verdict == :stay and found.lines.all(line => line.is_unreadable())
   }
 }
