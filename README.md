@@ -60,7 +60,7 @@ A sheet is read by the names of its columns. The page shows how it took each one
 | Velocities | `V0.2`, `V0.6` and `V0.8`, also with decimal commas. `Velocity`, `Vel`, `V` and `Speed` mean `V0.6` | `m/s`, `cm/s` or `ft/s` |
 | Remark | `Remarks`, `Notes` or `Comments`, or else the cell after the header's last name | |
 
-Centimetres become metres, to three decimals, and a column with no unit is in the page's units. The header and all its rows are unreadable if it has no velocity column, two columns for one thing, an unclosed quote, or a used number column whose unit is unknown or disagrees with the choice of Metres or Feet.
+Centimetres become metres, to three decimals, and a column with no unit is in the page's units. The header and all its rows are unreadable if it has no velocity column, two columns for one thing, an unclosed quote, or a used number column whose unit is unknown or disagrees with the choice of Metres or Feet. So they are if `Station` would be the distance and has no unit, while a named column isn't used, since it may only number the verticals. The advice is then to name the distance's column `Tape`.
 
 **Rows** are the lines below it, cut at every separator, so an empty cell keeps its place.
 

@@ -33,6 +33,7 @@ pub type Fault =
   | no_velocity
   | doubled(Role, first: Word, second: Word)
   | unknown_unit(Role, Word)
+  | doubtful_station(Word)
   | mixed_units(metric: Word, in_feet: Word)
   | other_units(Units, Word)
 
@@ -41,6 +42,7 @@ pub fn Fault.names(self) -> List<Word> {
   match self {
     :no_velocity => []
     :unclosed_quote(name) | :unknown_unit(_, name) | :other_units(_, name) => [name]
+    :doubtful_station(name) => [name]
     :doubled(_, one, other) | :mixed_units(one, other) => [one, other]
   }
 }
@@ -115,6 +117,8 @@ pub fn Column.scale(self) -> Scale? {
 // Choosing other units is only advised once it would be enough.
 pub fn Header.fault(self, units: Units) -> Fault? {
   claim if result is none { is_unambiguous(self) and is_in(self, units) }
+  claim if result is none { not guesses_at_station(self) }
+  claim if result is some(:doubtful_station(_)) { guesses_at_station(self) }
 
   if @unclosed is some(word) { return :unclosed_quote(word) }
   if not @columns.any(it => it.role?.field == :velocity) { return :no_velocity }
@@ -130,6 +134,11 @@ pub fn Header.fault(self, units: Units) -> Fault? {
       return :unknown_unit(role, column.name)
     }
   }
+
+  // The distances may be in a column whose name wasn't recognized.
+  station = @columns.first_where(it => it.role == :distance and plain_name(it.name) == "station")
+  has_unused = @columns.any(it => it.role is none and not cells.is_empty(it.name))
+  if has_unused and station is some(column) { return :doubtful_station(column.name) }
 
   metric = @columns.first_where(it => it.scale()?.units == :metres)
   in_feet = @columns.first_where(it => it.scale()?.units == :feet)
@@ -155,8 +164,8 @@ pub spec fn is_in(header: Header, units: Units) -> Bool {
 // The distances would come from a "Station" with no unit, while a named column goes unused.
 pub spec fn guesses_at_station(header: Header) -> Bool {
   any station in header.columns {
-    station.role == :distance and plain_name(station.name) == "station" and any other in header.columns {
-      other.role is none and not cells.is_empty(other.name)
-    }
+    station.role == :distance
+      and plain_name(station.name) == "station"
+      and any other in header.columns { other.role is none and not cells.is_empty(other.name) }
   }
 }

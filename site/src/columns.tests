@@ -10,6 +10,7 @@ fn fault(line: Str, units: Units = :metres) -> Text {
     :no_velocity => "no velocity"
     :doubled(role, first, second) => "{role.label} in {first.text} and {second.text}"
     :unknown_unit(_, name) => "unknown {name.text}"
+    :doubtful_station(name) => "doubtful {name.text}"
     :mixed_units(metric, in_feet) => "mixed {metric.text} and {in_feet.text}"
     :other_units(needed, name) => "{needed.name} for {name.text}"
   }
@@ -49,6 +50,10 @@ test "a station is the distance only if nothing else is" {
   expect roles("Station;Depth;Dist;V") == "- depth distance V0.6 remark"
   expect fault("Station (in);Station;Depth;Dist;V") == "none"
   expect fault("Station;Station;Depth;V") == "distance in Station and Station"
+}
+
+test "a doubt about the station is settled before the choice of units" {
+  expect fault("Station;Dist.;Depth (ft);V") == "doubtful Station"
 }
 
 test "a remark with no name is the cell after the last name" {

@@ -19,7 +19,7 @@ test "a sheet is read by its names, whatever its separator and the order of its 
     reversed(plain),
     reversed(plain).replace(";", "\t"),
     plain.replace("No", "Station"),
-    plain.replace("Tape", "Station"),
+    plain.replace("Tape", "Station (m)"),
     "Mill Brook\n{plain}",
     "{plain}\n;;;;;;",
   ] {

@@ -79,7 +79,7 @@ pub const sheet = """
 const sheet_rules: List<(Text, Text)> = [
   (
     "Names",
-    "Tape, Distance, Dist, Chainage or else Station. Depth. V0.2, V0.6 and V0.8, where Velocity, Vel, V and Speed mean V0.6. Remarks, Notes or Comments. Other columns aren’t used.",
+    "Tape, Distance, Dist, Chainage or else Station. Depth. V0.2, V0.6 and V0.8, where Velocity, Vel, V and Speed mean V0.6. Remarks, Notes or Comments. Other columns aren’t used, and if there are any, Station needs a unit to be the distance.",
   ),
   (
     "Units",

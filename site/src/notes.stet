@@ -62,6 +62,9 @@ pub fn read(notes: Str) -> List<Line> {
     if line.content is :reading(reading) { reading.line == line.number }
   }
 
+  // Only a sheet has a header.
+  claim every line in result { line.content is not :header(_) }
+
   // A line is a heading just when it's a title, and there's no reading above it.
   claim every i, line in result {
     if words.of(line.text) returns apart {
@@ -131,6 +134,7 @@ pub fn Line.is_unreadable(self) -> Bool { @content is :unreadable(_) }
 
 fn read_line(text: Str, line: Int, has_begun: Bool) -> Content {
   claim if result is :reading(reading) { reading.line == line }
+  claim result is not :header(_)
   claim if words.starts_with_figure(text.bytes) { result is :reading(_) | :unreadable(_) }
   claim if words.of(text) returns apart {
     (result is :blank | :comment) == apart.is_empty()

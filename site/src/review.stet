@@ -70,8 +70,10 @@ pub fn of(text: Str, units: Units) -> Review {
   }
 
   // Nor with distances that may only be the numbers of her verticals.
-  claim if sheet.find_header(notes.read(text)) is some((_, header)) {
-    if columns.guesses_at_station(header) { result.verdict == :stay }
+  claim every line in result.lines {
+    if line.header() is some(header) and columns.guesses_at_station(header) {
+      result.verdict == :stay
+    }
   }
 
   // Nobody is sent home with a strip that may have been laid over a pier.

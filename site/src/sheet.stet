@@ -27,6 +27,11 @@ pub fn read(text: Str, units: Units) -> List<Line> {
       and every i in top + 1..result.size { is_row(result[i].content, plain[i], header, units) }
   }
 
+  // No header is accepted if its distances may only be the numbers of the verticals.
+  claim every line in result {
+    if line.content is :header(header) { not columns.guesses_at_station(header) }
+  }
+
   // A line that starts with a digit is never passed over, unless it's the header.
   claim every line in result {
     if words.starts_with_figure(line.text.bytes) {
@@ -69,7 +74,7 @@ spec fn is_row(content: Content, plain: Line, header: Header, units: Units) -> B
   }
 }
 
-pub fn find_header(plain: [Line]) -> (Int, Header)? {
+fn find_header(plain: [Line]) -> (Int, Header)? {
   claim if result is some((top, header)) {
     0 <= top < plain.size
       and columns.header_of(plain[top].text) == header

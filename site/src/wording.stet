@@ -95,7 +95,12 @@ fn why_unreadable(problem: Problem, units: Units) -> Text {
     :surplus(word) => "{quoted(word)} is one number too many. {two_velocities}"
     :ignored_unit(unit, instead, could_be_title) => {
       choice = if instead is some(other) { ", or choose {other.label}" } else { "" }
-      if_a_title = if could_be_title { " If the line is only a title, start it with #." } else { "" }
+      if_a_title = if could_be_title {
+        " If the line is only a title, start it with #."
+      } else {
+        ""
+      }
+
       "The unit {quoted(unit)} isn’t the page’s, and is ignored here. Put it in brackets after its column’s name, in a header of one line{choice}.{if_a_title}"
     }
     :empty_cell(:middle, _) => "There’s no velocity. {mixes}"
@@ -116,6 +121,7 @@ fn why_unusable(fault: Fault) -> Text {
     :doubled(role, first, second) =>
       "{quoted(first)} and {quoted(second)} are two columns for the {role.label}. Rename one."
     :unknown_unit(role, name) => "The unit in {quoted(name)} is unknown. Use one of {Scale.all.map(it => Text(it.symbol(role))).join(", ")}."
+    :doubtful_station(name) => "{quoted(name)} may be the distance, or only the vertical’s number. Name the distance’s column Tape."
     :mixed_units(metric, in_feet) =>
       "{quoted(metric)} needs Metres, but {quoted(in_feet)} needs Feet. Keep to one of them."
     :other_units(needed, name) =>
