@@ -1,6 +1,11 @@
 // A spreadsheet's errors start with "#", as a remark does.
+import random
 import test_tabs { css, open_tab }
+import ./cells { Separator }
 import ./helpers { clear, marked, one_left_out, outcome, plain_crossing, plain_sheet, write }
+import ./notes { Line }
+import ./review
+import ./wording
 
 fn short_sheet(at_6: Str) -> Text {
   "Tape;Depth;V\n" + plain_crossing(at_6: "@").replace(" ", ";").replace("@", at_6)
@@ -49,4 +54,68 @@ test "an error is no matter where no number is needed" with test_tabs {
 
   write(tab, plain_sheet().replace("No", "#REF!"))
   expect outcome(tab) == clear
+}
+
+const errors: List<Text> = ["#REF!", "#VALUE!", "#DIV/0!", "#N/A", "#NUM!", "#NAME?", "#NULL!"]
+
+fn drawn_error(edit rng: random.Rng) -> Text {
+  error = errors[rng.below(errors.size)]
+  [error, " {error} ", "\"{error}\"", "{error} # why"][rng.below(4)]
+}
+
+fn last_line(text: Str) -> Line { review.of(text, :metres).lines.last() else panic("no lines") }
+
+fn blames_an_error(line: Line) -> Bool {
+  line.content is :unreadable(problem)
+    and wording.advice(:unreadable(problem), :metres).contains("is a spreadsheet’s error")
+}
+
+fn taken_as(line: Line) -> Text {
+  it = line.reading() else return if line.is_unreadable() { "unreadable" } else { "passed over" }
+  "{it.distance} {it.depth} {it.velocity}"
+}
+
+type Cell = error | empty | zero | number
+
+test "an error in a row is blamed if a number is needed there, and is otherwise an empty cell" (
+  seed: u32,
+  drawn: [Cell; 7],
+  separator: Separator,
+) {
+  var rng = random.new(seed), order = [0, 1, 2, 3, 4, 5, 6]
+  rng.shuffle(edit order)
+  var names = List<Text>(), written = List<Text>(), emptied = List<Text>()
+  for column in order {
+    names.push(["Tape", "Depth", "V0.2", "V0.6", "V0.8", "Notes", "No"][column])
+    text = match drawn[column] {
+      :error | :empty => ""
+      :zero => if column == 5 { "LEW" } else { "0.0" }
+      :number => if column == 5 { "weed" } else { "0.8" }
+    }
+
+    emptied.push(text)
+    written.push(if drawn[column] == :error { drawn_error(edit rng) } else { Text(text) })
+  }
+
+  between = "{Char(separator.byte)}"
+  (header, row) = (names.join(between), written.join(between))
+  needs_velocity = drawn[1] != :zero and drawn.any(cell => cell is :zero | :number)
+  if drawn[..2].has(:error) or (needs_velocity and drawn[2..5].has(:error)) {
+    expect blames_an_error(last_line("{header}\n{row}"))
+  } else {
+    expect taken_as(last_line("{header}\n{row}"))
+      == taken_as(last_line("{header}\n{emptied.join(between)}"))
+  }
+
+  expect last_line("{header}\n# {row}").content is :comment
+}
+
+test "a plain line that starts with an error is blamed for it, wherever it is" (seed: u32) {
+  var rng = random.new(seed)
+  above = each("", "Mill Brook\n", "0 0 0\n", "Tape;Depth;V\n", "No;Tape;Depth;V\n1;0;0\n")
+  (start, gap) = each(("", " "), ("  ", "\t"), ("", ","), (",", ","), ("| ", " | "))
+  line =
+    start + drawn_error(edit rng) + ["", "{gap}0.8{gap}0.7", "{gap}1{gap}1{gap}extra"][rng.below(3)]
+  expect blames_an_error(last_line(above + line))
+  expect last_line("{above}# {line}").content is :comment
 }
