@@ -67,6 +67,7 @@ Centimetres become metres, to three decimals, and a column with no unit is in th
 - Spaces around a cell don't matter, and decimal commas work. A cell in double quotes may hold the separator, and `""` for a quote. A quote later in a cell, as in `rock 6" high`, is only a quote.
 - A lone `-` is empty, as are cells missing from the end. A row of empty cells is blank. If an empty cell is at fault, it's coloured, and clicking its warning puts the caret there.
 - `#` at the start drops a line. Elsewhere it hides only the rest of its cell.
+- A spreadsheet's error never drops a line. That's `#REF!`, `#VALUE!`, `#DIV/0!`, `#N/A`, `#NUM!`, `#NAME?` or `#NULL!`. A row is unreadable if it has one for its distance, its depth or any velocity, and so is a plain line that starts with one. It's an empty cell as the velocity of a dry or otherwise blank row, and in any other column. `# #REF!` drops the line.
 - The velocity is V0.6 alone, which may be a pair with a slash; or the mean of V0.2 and V0.8; or (V0.2 + 2 × V0.6 + V0.8) / 4. It's rounded to three decimals, halves away from zero. A row of depth zero needs none.
 - Any other mix of velocities makes a row unreadable, even a dry one. So does a missing or spoiled distance or depth, a spoiled velocity, an unclosed quote, or a filled cell beyond both the header and the remark. A remark has the same rules as on a plain line, so it can't start with a number.
 - `checked` and `extra` count after the number in any used cell, as well as at the start of the remark. Any other word spoils a number's cell.

@@ -7,8 +7,11 @@ pub table Separator | byte: Ascii {
   comma             | ','
 }
 
-// A cell's word leaves out its quotes, the spaces around it and anything after a "#". A quote that
-// never closes takes the rest of the line, which is then `unclosed` and not a cell.
+const errors: List<Text> = ["#REF!", "#VALUE!", "#DIV/0!", "#N/A", "#NUM!", "#NAME?", "#NULL!"]
+
+// A cell's word leaves out its quotes, the spaces around it and anything after a "#", unless it's a
+// spreadsheet's error. A quote that never closes takes the rest of the line, which is then
+// `unclosed` and not a cell.
 pub data Cells { all: List<Word>, unclosed: Word? }
 
 pub fn cut(line: Str, separator: Separator) -> Cells {
@@ -37,7 +40,8 @@ pub fn cut(line: Str, separator: Separator) -> Cells {
       cell = Word { text: "{line[open + 1..close]} {line[close + 1..end]}", start: open + 1 }
     }
 
-    all.push(Word { text: cell.text.cut('#').0, start: cell.start }.trimmed())
+    written = Word { text: cell.text.cut('#').0, start: cell.start }.trimmed()
+    all.push(if written.text.is_empty() { first_error(cell) else written } else { written })
     start = end + 1
   }
 
@@ -58,7 +62,25 @@ fn closing_quote(line: Str, open: Int) -> Int? {
   }
 }
 
-pub fn is_empty(cell: Word) -> Bool { cell.text == "" or cell.text == "-" }
+// An error counts as empty, so it has to be looked for first wherever a number is needed.
+pub fn is_empty(cell: Word) -> Bool { cell.text == "" or cell.text == "-" or is_error(cell) }
+
+pub fn is_error(cell: Word) -> Bool { errors.has(cell.text) }
+
+// The spreadsheet's error that the first "#" starts, if it does start one.
+fn first_error(word: Word) -> Word? {
+  at = try word.text.find('#')
+  Word {
+    text: try errors.first_where(it => word.text[at..].starts_with(it)),
+    start: word.start + at,
+  }
+}
+
+// The error that a plain line starts with, after any spaces, separators and quotes.
+pub fn leading_error(line: Str) -> Word? {
+  error = try first_error(Word { text: line, start: 0 })
+  if words.of(line).all(word => word.text.bytes.all(byte => byte == '"')) { error } else { none }
+}
 
 // A tab before the "#" is an empty cell if tabs are the separator, and otherwise only a space.
 pub fn is_dropped(line: Str, separator: Separator) -> Bool {
@@ -69,5 +91,6 @@ pub fn is_dropped(line: Str, separator: Separator) -> Bool {
     words.figure_survives_cut(line.bytes, first.size)
   }
 
-  Word { text: first, start: 0 }.trimmed().text.starts_with("#")
+  cell = Word { text: first, start: 0 }.trimmed()
+  cell.text.starts_with("#") and first_error(cell) is none
 }

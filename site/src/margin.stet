@@ -89,7 +89,7 @@ fn spans_of(finding: Finding, line: Line) -> List<Span> {
     :unreadable(:not_a_number(_, word) | :negative_depth(word) | :surplus(word)) => [word.span()]
     :unreadable(:another_reading(word) | :misplaced_pair(word) | :no_column(word)) => [word.span()]
     :unreadable(:empty_cell(_, some(word)) | :unclosed_quote(word)) => [word.span()]
-    :unreadable(:ignored_unit(word, _, _)) => [word.span()]
+    :unreadable(:ignored_unit(word, _, _) | :spreadsheet_error(word)) => [word.span()]
     :unreadable(:bad_header(_, fault)) => fault.names().map(name => name.span())
     else => {
       reading = line.reading() else return []

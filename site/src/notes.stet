@@ -28,6 +28,7 @@ pub type Problem =
   | negative_depth(Word)
   | surplus(Word)
   | another_reading(Word)
+  | spreadsheet_error(Word)
   // `instead` is the other choice of units, if the notes would agree with that.
   | ignored_unit(Word, instead: Units?, could_be_title: Bool)
   // The rest are only found in a sheet.
@@ -75,14 +76,20 @@ pub fn read(notes: Str) -> List<Line> {
   claim every i, line in result {
     if words.of(line.text) returns apart {
       if is_title(apart) and not line.text.has('/') and not has_a_reading(result[..i]) {
-        line.content is :heading
+        line.content is :heading or starts_with_error(line.text)
       }
     }
   }
 
   // Any other line that has a word before its "#" is either counted or unreadable.
   claim every line in result {
-    if words.of(line.text) returns apart { (line.content is :blank | :comment) == apart.is_empty() }
+    if words.of(line.text) returns apart {
+      (line.content is :blank | :comment) == (apart.is_empty() and not starts_with_error(line.text))
+    }
+  }
+
+  claim every line in result {
+    if starts_with_error(line.text) { line.is_unreadable() }
   }
 
   // However words are told apart, a line that starts with a digit is never passed over.
@@ -105,6 +112,8 @@ pub fn read(notes: Str) -> List<Line> {
 pub spec fn has_a_reading(lines: [Line]) -> Bool {
   any line in lines { line.content is :reading(_) }
 }
+
+pub spec fn starts_with_error(text: Str) -> Bool { cells.leading_error(text) is not none }
 
 spec fn is_title(all: [Word]) -> Bool {
   figures = all.count(word => word.looks_numeric())
@@ -137,14 +146,19 @@ fn read_line(text: Str, line: Int, has_begun: Bool) -> Content {
   claim result is not :header(_)
   claim if words.starts_with_figure(text.bytes) { result is :reading(_) | :unreadable(_) }
   claim if words.of(text) returns apart {
-    (result is :blank | :comment) == apart.is_empty()
-      and if result is :heading {
-        is_title(apart) and not has_begun
-      } else {
-        has_begun or text.has('/') or not is_title(apart)
-      }
+    if starts_with_error(text) {
+      result is :unreadable(_)
+    } else {
+      (result is :blank | :comment) == apart.is_empty()
+        and if result is :heading {
+          is_title(apart) and not has_begun
+        } else {
+          has_begun or text.has('/') or not is_title(apart)
+        }
+    }
   }
 
+  if cells.leading_error(text) is some(error) { return :unreadable(:spreadsheet_error(error)) }
   apart = words.of(text)
   first = apart.first() else return if text.has('#') { :comment } else { :blank }
   has_label = is_edge_label(first)

@@ -57,6 +57,42 @@ pub fn read(row: [Word], header: Header, line: Int) -> Reading fails Problem {
   }
 }
 
+// A spreadsheet's error that stands where a number is needed. A dry or blank row needs no velocity.
+pub fn error_for_number(row: [Word], header: Header) -> Word? {
+  claim if result is none { not has_distance_or_depth_error(row, header) }
+  claim if result is not none and not has_distance_or_depth_error(row, header) {
+    has_velocity_error(row, header) and any cell in row { not cells.is_empty(cell) }
+  }
+
+  claim if result is none and has_velocity_error(row, header) {
+    numbers_under(:depth, row, header) == [0] or every cell in row { cells.is_empty(cell) }
+  }
+
+  if error_under([:distance, :depth], row, header) is some(cell) { return cell }
+  cell = try error_under([:upper, :middle, :lower], row, header)
+  depth = figure(row, header, :depth) catch _ { return cell }
+  if depth?.value == 0 or row.all(cells.is_empty) { none } else { cell }
+}
+
+fn error_under(roles: [Role], row: [Word], header: Header) -> Word? {
+  roles.filter_map(role => cell_for(row, header, role)).first_where(cells.is_error)
+}
+
+pub spec fn has_distance_or_depth_error(row: [Word], header: Header) -> Bool {
+  has_error_under(:distance, row, header) or has_error_under(:depth, row, header)
+}
+
+pub spec fn has_velocity_error(row: [Word], header: Header) -> Bool {
+  any role: Role {
+    role.field == :velocity and has_error_under(role, row, header)
+  }
+}
+
+spec fn has_error_under(role: Role, row: [Word], header: Header) -> Bool {
+  at = header.columns.find_where(column => column.role == role) else return false
+  at < row.size and cells.is_error(row[at])
+}
+
 pub spec fn is_read_from(reading: Reading, row: [Word], header: Header) -> Bool {
   numbers_under(:distance, row, header) == [reading.distance]
     and numbers_under(:depth, row, header) == [reading.depth]

@@ -55,19 +55,30 @@ pub fn read(text: Str, units: Units) -> List<Line> {
 }
 
 // A line below the header is passed over just when it's dropped or empty. Otherwise it's
-// unreadable, or else it's counted from its own cells, or as a plain line that says "extra".
+// unreadable, or else it's counted from its own cells, or as a plain line that says "extra". A line
+// with a spreadsheet's error for its distance or depth isn't empty, and is never counted.
 spec fn is_row(content: Content, plain: Line, header: Header, units: Units) -> Bool {
   row = cells.cut(plain.text, header.separator)
+  is_cut = plain.text.has(header.separator.byte)
+  has_error = if is_cut {
+    rows.has_distance_or_depth_error(row.all, header)
+  } else {
+    notes.starts_with_error(plain.text)
+  }
+
   is_void = cells.is_dropped(plain.text, header.separator)
-    or (row.unclosed is none and every cell in row.all { cells.is_empty(cell) })
+    or (not has_error and row.unclosed is none and every cell in row.all { cells.is_empty(cell) })
   match content {
     :blank | :comment => is_void
     :heading | :header(_) => false
     :unreadable(_) => not is_void
     :reading(reading) => not is_void
+      and not has_error
       and header.fault(units) is none
-      and if plain.text.has(header.separator.byte) {
-        row.unclosed is none and rows.is_read_from(reading, row.all, header)
+      and if is_cut {
+        row.unclosed is none
+          and rows.is_read_from(reading, row.all, header)
+          and (reading.depth == 0 or not rows.has_velocity_error(row.all, header))
       } else {
         reading.is_extra and content == plain.content
       }
@@ -98,12 +109,20 @@ fn read_below(plain: Line, header: Header, is_usable: Bool) -> Content {
 
   if cells.is_dropped(plain.text, header.separator) { return :comment }
   row = cells.cut(plain.text, header.separator)
-  if row.unclosed is none and row.all.all(cells.is_empty) {
+  is_cut = plain.text.has(header.separator.byte)
+  error = if is_cut {
+    rows.error_for_number(row.all, header)
+  } else {
+    cells.leading_error(plain.text)
+  }
+
+  if error is none and row.unclosed is none and row.all.all(cells.is_empty) {
     return if plain.text.has('#') { :comment } else { :blank }
   }
 
   if not is_usable { return :unreadable(:under_bad_header) }
-  if not plain.text.has(header.separator.byte) { return read_uncut(plain, header) }
+  if error is some(word) { return :unreadable(:spreadsheet_error(word)) }
+  if not is_cut { return read_uncut(plain, header) }
   if row.unclosed is some(word) { return :unreadable(:unclosed_quote(word)) }
   reading = rows.read(row.all, header, plain.number) catch problem { return :unreadable(problem) }
 
