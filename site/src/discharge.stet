@@ -1,5 +1,5 @@
 // The figures that the page shows: the discharge, and each strip's flow and share.
-import ./notes { Line }
+import ./notes { Line, Reading }
 import ./numbers
 import ./rounding
 import ./strips { Strip, flow_scale, true_flow }
@@ -200,6 +200,13 @@ pub data Channel { width: Int, area: Int, mean_velocity: Int }
 
 // There's no channel until the readings enclose some water.
 pub fn Discharge.channel(self) -> Channel? {
+  // The water and the dry land together reach from the first reading to the last.
+  spec along = @portions.map(portion => portion.strip.reading)
+  claim if result is some(channel) {
+    along.size > 0
+      and channel.width + dry_land(along) == along[along.size - 1].distance - along[0].distance
+  }
+
   cut = @portions.map(portion => portion.strip)
   double_area = cut.map(strip => i128(strip.double_width()) * strip.reading.depth).sum()
   flow = cut.map(strip => strip.exact_flow()).sum()
@@ -208,4 +215,15 @@ pub fn Discharge.channel(self) -> Channel? {
     area: Int(try double_area.div_round(2000, :half_up)),
     mean_velocity: Int(try flow.div_round(double_area, :half_up)),
   }
+}
+
+// The gaps between neighbouring readings that both have a depth of zero.
+spec fn dry_land(along: [Reading]) -> Int {
+  range_list(1, along.size).sum(i => {
+    if along[i - 1].depth == 0 and along[i].depth == 0 {
+      along[i].distance - along[i - 1].distance
+    } else {
+      0
+    }
+  })
 }

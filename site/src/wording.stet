@@ -93,7 +93,8 @@ fn why_unreadable(problem: Problem, units: Units) -> Text {
     :negative_depth(_) => "A depth can’t be negative."
     :another_reading(word) => "{quoted(word)} looks like another reading. Break the line before it, or start the remark with #."
     :surplus(word) => "{quoted(word)} is one number too many. {two_velocities}"
-    :spreadsheet_error(word) => "{quoted(word)} is a spreadsheet’s error. Put the number in its place."
+    :spreadsheet_error(word) =>
+      "{quoted(word)} is a spreadsheet’s error. Put the number in its place."
     :ignored_unit(unit, instead, could_be_title) => {
       choice = if instead is some(other) { ", or choose {other.label}" } else { "" }
       if_a_title = if could_be_title {
