@@ -99,6 +99,7 @@ When tabs separate the cells, each name stands over its own column. All the colu
 
 - The discharge is by the mid-section method, with the readings in the tape's order, which may count up or down. No flow is assumed beyond the first and last readings.
 - Readings at one distance, as at a sheer bank or a pier, stay in the order that they're written in. At either end of the tape a dry or still one goes outside, so the one with flow keeps the strip. Anywhere else, if one has flow and another has none, any that says `extra` is marked red until it's put in its place.
+- The crossing's width is that of the water. It leaves out each gap between neighbouring readings that both have depth zero, as on a bank, a bar or a pier. The strips' own widths include those gaps.
 - Repeats aren't averaged. The first at a distance gets the strip on one side, and the last gets the other. A reading with flow between them adds nothing, and is red until a line is dropped with `#`.
 - The thresholds are the page's own, and its **Thresholds** tab lists them. A strip is amber over 10% of the discharge and red over 15%.
 - The same limits apply to the shown shares of all the readings at one distance, added together. Each line there that has flow is marked once, in the worse of its own colour and the sum's. For the places to measure, their strips count as one, leaving out a dry or still side, so nobody is sent onto a pier, even if the wet side has no room. If both gaps beside the distance are under 0.02, the sum isn't used, and a repeat settles it once each half is within the limit.

@@ -211,10 +211,24 @@ pub fn Discharge.channel(self) -> Channel? {
   double_area = cut.map(strip => i128(strip.double_width()) * strip.reading.depth).sum()
   flow = cut.map(strip => strip.exact_flow()).sum()
   Channel {
-    width: cut.sum(strip => strip.double_width()) / 2,
+    width: water_width(cut.map(strip => strip.reading)),
     area: Int(try double_area.div_round(2000, :half_up)),
     mean_velocity: Int(try flow.div_round(double_area, :half_up)),
   }
+}
+
+fn water_width(along: [Reading]) -> Int {
+  var width = 0
+  for i in 1..along.size {
+    invariant if along.size > 0 {
+      width + dry_land(along[..i]) == along[i - 1].distance - along[0].distance
+    }
+
+    (near, far) = (along[i - 1], along[i])
+    if near.depth > 0 or far.depth > 0 { width += far.distance - near.distance }
+  }
+
+  width
 }
 
 // The gaps between neighbouring readings that both have a depth of zero.
