@@ -1,5 +1,6 @@
 // What the page shows for two velocities on a line, and for whatever else follows the first.
 import test_tabs { BrowserTab, css, open_tab }
+import ./helpers { clear, one_left_out, outcome, write }
 
 with test_tabs
 
@@ -64,6 +65,31 @@ test "a slash with no second velocity, or a number too many, makes the line unre
   expect tab.texts(css("mark")) == [marked]
   expect flows(tab, [6, 7, 8]) == ["0.600", "0.600"] and tab.is_visible("Keep your waders on")
   expect tab.has_text(css(".queries"), "Write two velocities as 0.62/0.48")
+}
+
+test "a second velocity with a letter before its decimal comma makes the line unreadable" {
+  tab = open_tab("/")
+  sheet = "Tape;Depth;V\n" + with_line_7("0,6 l,4").replace(" ", ";")
+  for (notes, marked) in [
+    (with_line_7("0,6 O,4").replace(".", ","), "O,4"),
+    (with_line_7("0,6 -O,4").replace(".", ","), "-O,4"),
+    (with_line_7("0,6 / 0,4 / O,4").replace(".", ","), "O,4"),
+    (sheet.replace(".", ","), "l,4"),
+  ] {
+    write(tab, notes)
+    expect outcome(tab) == one_left_out and tab.texts(css("mark")) == [marked]
+  }
+}
+
+test "a longer word before a comma is still a remark" {
+  tab = open_with(
+    each(
+      with_line_7("0,5 rock,2 m up").replace(".", ","),
+      with_line_7("0,5 # O,4").replace(".", ","),
+      crossing("0.5").replace("0 0 0", "0,0,0,LEW,10:42"),
+    )
+  )
+  expect outcome(tab) == clear
 }
 
 test "the advice fits what was written" {
