@@ -2,6 +2,7 @@
 // other reading.
 import ./notes
 import ./review
+import ./sheet
 
 // Fourteen strips of 1 × 0.8 × 1.5, with `line` in place of the one at 6.
 fn crossing_with(line: Str) -> Text {
@@ -34,6 +35,41 @@ test "however it's smudged, a line reads the same with decimal commas as with po
         // A decimal comma that has lost its digits can make an empty cell, as in "6, 0,, 1,5".
         if with_commas.replace(" ", "").contains(",,") and figures(with_commas) is none { continue }
         expect (smudged, figures(with_commas)) == (smudged, figures(smudged))
+      }
+    }
+  }
+}
+
+fn is_counted(text: Str) -> Bool {
+  sheet.read(text, :metres).last()?.content is some(:reading(_))
+}
+
+test "a figure after the velocity is refused with either mark, whichever letter it starts with" (
+  decimals: u8,
+  is_latin: Bool,
+  pick: u8,
+) {
+  letters = (if is_latin { "OolISBZx" } else { "ОоЗΟø石é" }).char_list()
+  letter = letters[Int(pick) % letters.size]
+  start = each(
+    "6 0.8 0.6 ",
+    "LEW\t6\t0.8\t0.6/0.4\t",
+    "6; 0.8; 0.6 / 0.4; ",
+    "6, 0.8, 0.6, ",
+    "Tape;Depth;V\n6;0.8;0.6;",
+    "Tape\tDepth\tV\tNotes\n6\t0.8\t0.6\t",
+  )
+  for before in ["", "-", "(", "& ", "* −"] {
+    for mark in [".", ","] {
+      for after in ["", ")", "/0.3", " checked", " # rock"] {
+        figure = "{start}{before}{letter}.{decimals}{after}".replace(".", mark)
+        expect (figure, is_counted(figure)) == (figure, false)
+      }
+
+      // It's a remark if there's a space after the mark, or no digit, or a word before it.
+      for words in ["{letter}. {decimals}", "{letter}.x", "{letter}{letter}.10:42"] {
+        remark = "{start}{before}{words}".replace(".", mark)
+        expect (remark, is_counted(remark)) == (remark, true)
       }
     }
   }
