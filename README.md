@@ -24,7 +24,7 @@ The page opens on a sample crossing with a few mistakes in it. Paste your notes 
 A number straight after the velocity is either averaged in or makes its line unreadable, unless it's a time of day.
 
 - A slash after the first velocity needs just one number after it. `0.6 /`, `0.6 / O.4` and `0.6 / 0.5 / 0.4` are unreadable.
-- Any other number with only spaces and punctuation before it is a fourth number, so `0.6 & 0.4`, `0.6 - 0.4` and `0.6/0.4 0.3` are unreadable. A first word such as `O.4` or `2nd` is taken for one too, though `stage:0.42` is a remark.
+- Any other number with only spaces and punctuation before it is a fourth number, so `0.6 & 0.4`, `0.6 - 0.4` and `0.6/0.4 0.3` are unreadable. A first word such as `O.4` or `2nd` is taken for one too, and so is one letter with a comma and a digit after it, as in `O,4`. But `stage:0.42` and `LEW,10:42` are remarks.
 - A time of day written with a colon, such as `10:42`, anything after `#`, and a remark whose first word has letters and no digits aren't counted, even with a dash before the time or the remark. **Numbers later in a remark aren't counted, and only three in a row are marked.** So `0.5 - rock 2 m upstream` is 0.5, and `0.6 and 0.4` is 0.6.
 - Three numbers in a row in a remark, before any `#`, make the line unreadable, since a line break may have been lost, as in `6 0.8 0.5 rock 7 0.8 0.9`. They're written and separated as a reading's may be, and may come straight after a break such as U+2028, which a text box doesn't treat as one.
 

@@ -215,7 +215,7 @@ fn read_reading(text: Str, all: [Word], line: Int) -> Reading fails Problem {
   if reading_inside(text, all[3..]) is some(word) { fail Problem.another_reading(word) }
 
   // With a fourth number, there's no telling which three were meant.
-  if fourth_number(all[3..]) is some(word) { fail Problem.surplus(word) }
+  if fourth_number(text, all[3..]) is some(word) { fail Problem.surplus(word) }
 
   Reading {
     line,
@@ -280,8 +280,16 @@ fn starts_as_reading(text: Str) -> Bool {
 
 // The first word past any punctuation, if it could be a number, even a mistyped one such as "O.4".
 // A time of day is no such risk, and nor is a figure with a name, such as "stage:0.42".
-pub fn fourth_number(remark: [Word]) -> Word? {
-  word = try remark.first_where(word => not word.bare().is_empty())
+pub fn fourth_number(text: Str, remark: [Word]) -> Word? {
+  at = try remark.find_where(word => not word.bare().is_empty())
+  word = remark[at]
+
+  // "O,4" has been cut in two at its comma.
+  is_one_letter = word.starts_with_letter() and word.bare().char_count() == 1
+  if is_one_letter and text.bytes[word.span().end..] is [',', '0'..='9', ..] {
+    return Word { ..word, text: text[word.start..remark[at + 1].span().end] }
+  }
+
   could_be_number = if word.starts_with_letter() {
     word.has_digit() and not word.text.has(':')
   } else {

@@ -226,7 +226,7 @@ fn read_remark(cell: Word) -> List<Word> fails Problem {
     fail Problem.another_reading(Word { ..word, start: cell.start + word.start })
   }
 
-  if notes.fourth_number(remark) is some(word) {
+  if notes.fourth_number(cell.text, remark) is some(word) {
     fail Problem.surplus(Word { ..word, start: cell.start + word.start })
   }
 
