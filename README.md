@@ -124,12 +124,29 @@ A mistake that leaves a plausible number gets past the page. So can these:
 - A lost line break is missed if it joins the next distance to a word, as in `6 0.8 0.5 big rock7 0.8 0.9`.
 - A misspelled velocity column, such as `V0.2 m/s` without brackets, isn't used. If V0.6 is there, rows are counted from that alone, and only the list of unused columns says so.
 - `#` drops a whole line even if it's meant for the first cell. So a header can't start with a column called `#`, and a row is dropped if it starts with a remark that does.
+- A header that isn't recognized is only a heading, so its order is ignored. Rows under `tape velocity depth` give the wrong area.
+- Still water counts as an edge, however deep, so notes that are cut short at `12 0.8 0` pass.
+- `checked` settles every doubt that it can on its line, so at a pier's face it also hides a slipped depth.
+- Three slipped depths in a row get no mark. Nor does a stray minus by a bank or in one of several velocities, two zeros from a fouled meter, or a dry reading in mid-river.
+- A word after the velocity changes nothing, so `0.25 upstream` is added, and `0.5 ft/s` is in the page's units.
+- A sheet's unused columns can swallow a stray separator or a lost line break.
+- A pier's faces that are written the wrong way round lay flow over the pier.
+- A comma for thousands is a decimal comma, so `1,015` is 1.015.
+- **Sample** switches to Metres, and notes in feet that are pasted over it are counted in metres.
 
-It can also mark a good line. Of the first two readings from a bank either could be the slip, so both depths in `0 .46 .03 .3` are marked.
+It can also mark a good line. Of the first two readings from a bank either could be the slip, so both depths in `0 .46 .03 .3` are marked. These rules go wrong in their own ways:
+
+| Rule | Still misses | Refuses needlessly |
+|-|-|-|
+| Units above the readings | Other spellings, such as `feet` or `ft/sec`. A unit that other punctuation touches, as in `Tape/cm` or `in cm.`, or that follows a number, as in `V 0.6 (cm/s)`. One on a dropped line, in a reading's remark, or in a header but outside a used column's brackets | `Ft Collins`, `Observer: MM` and `Mill Brook # stage in cm`. With Feet, `stage:0.42 m` and `I'm` |
+| `Station` | Verticals' numbers under `Station (m)`, or if the distances' column is missing or has no name | Real distances beside any unused name, as in `No;Station;Depth;V` |
+| A spreadsheet's errors | Any other, such as `#SPILL!`, `#WERT!` or `####`. It drops a line that it starts, and elsewhere is an empty cell | A comment that starts with one, such as `#N/A today` |
+| The water's width | The dry part of a gap with one wet end, as when a pin is noted but the water's edge isn't | |
+| A letter before a comma | `Ol,4` and `O,O4`, which are remarks | A remark of one letter before a time, as in `0,0,0,L,10:42` |
 
 A tabbed sheet of seven short columns fits a window 1280 wide. A wider one scrolls sideways, as any does on a phone, and clicking a warning doesn't scroll across to its cell. A text box spaces its tab stops alike, so one long name or cell widens every column, unless it's a row's last. A tab inside a quoted cell still pushes the rest of its line along. Advice gives its figures in the page's units, even for a column in centimetres.
 
-The heading is copied as written, so a spreadsheet splits it at any tab, and may take one that starts with `=` or `"` for a formula or a quoted cell. Copied figures always have a decimal point, even if the notes have commas.
+The heading is copied as written, so a spreadsheet splits it at any tab, and may take one that starts with `=` or `"` for a formula or a quoted cell. Copied figures always have a decimal point, even if the notes have commas. Equal strips can be copied with unequal flows, so that they add up.
 
 A repeat can't settle every overloaded strip. If both gaps beside a distance are under 0.02 and it carries over about 20%, both halves stay marked. The advice still says to repeat it, though a third reading there adds nothing, and is red.
 
@@ -137,7 +154,7 @@ A repeat can't settle every overloaded strip. If both gaps beside a distance are
 
 What's proved holds for any notes. What's only tested has been tried on examples and on generated notes. Three gaps apply to every rule:
 
-- **Reading the text is only tested.** That's cutting a line into words or cells, recognizing numbers, minus signs, units, column names, `checked` and `extra`, averaging a plain line's two velocities, and telling a good reading from an unreadable line. The proofs start from what was read.
+- **Reading the text is only tested.** That's cutting a line into words or cells, recognizing numbers, minus signs, units, column names, a spreadsheet's errors, `checked` and `extra`, averaging a plain line's two velocities, and telling a good reading from an unreadable line. The proofs start from what was read.
 - **Showing the answer is only tested.** That's printing the figures, wording the verdict and the advice, and drawing the marks, bars and cross-section.
 - **The proofs don't rule out a crash.** Some overflows and indexes are checked as the page runs, and tests try the largest numbers and mistyped text. No rule below holds only because of such a check.
 
@@ -145,7 +162,8 @@ What's proved holds for any notes. What's only tested has been tried on examples
 
 | Rule | Proved | Only tested |
 |-|-|-|
-| The strips add up | The rounded flows add up to exactly the rounded discharge. Each flow is width times depth times velocity, off by less than one in its last digit. The discharge is the exact sum, rounded to the nearest, with halves going up. | How many decimals to show, and the crossing's width, area and mean velocity |
+| The strips add up | The rounded flows add up to exactly the rounded discharge. Each flow is width times depth times velocity, off by less than one in its last digit. The discharge is the exact sum, rounded to the nearest, with halves going up. | How many decimals to show, and the crossing's area and mean velocity |
+| The width is the water's | When the crossing has a width, it's the tape from the first reading to the last, less each gap between two neighbours of depth zero. | |
 | The strips cover the tape | Each counted line has one strip, and the strips leave no gap or overlap. If a dry or still reading shares an end of the tape with one that has flow, it goes outside. | That other readings at one distance keep their order |
 | An eddy subtracts | An upstream strip subtracts all that it carries. Its flow is never positive, and a downstream one's is never negative. | |
 | A share is its strip's | Each share is less than 0.1% from its strip's exact part of the discharge, and they add up to 100.0%. If the discharge rounds to zero, there are no shares. | |
@@ -159,10 +177,12 @@ What's proved holds for any notes. What's only tested has been tried on examples
 | Copying changes nothing | The button never sets the notes or the units. | That the figures and marks stay as they were, and when it says "Copied" or that the browser refused |
 | An unreadable line shows | Each unreadable line is marked, and the total is labelled incomplete just when there is one. | That a number straight after the velocity, or a reading inside a remark, is never lost without a mark |
 | No line goes missing | A line that starts with a digit is counted or unreadable, unless it's a sheet's header. So is any other line, unless it's blank, dropped with `#`, or a heading. | Which of those other lines are blank or dropped |
-| Only a title is a heading | A heading has no reading above it, and couldn't be a spoiled reading by the rule under **Using it**. Any such line without a slash is a heading, unless it's a header or is below one. | That a title with a slash is accepted |
+| Only a title is a heading | A heading has no reading above it, and couldn't be a spoiled reading by the rule under **Using it**. Any such line without a slash is a heading, unless it's a header, is below one, names a unit that isn't the page's, or starts with a spreadsheet's error. | That a title with a slash is accepted |
+| No unit is ignored | A line above the first reading is unreadable if a unit is found in it that isn't the page's own, unless it's the header or a `#` comment. The check changes no other line. Its advice only offers `#` for what would have been a heading. | Finding the units in a line, and when the other units are offered |
+| An error loses no reading | Unless it's dropped, a row with a spreadsheet's error for its distance or depth is unreadable, and so is a plain line that starts with one. A row with one for a velocity is only counted if it's dry. | Finding the errors, that one doesn't drop its own line, and that one in any other column doesn't matter |
 | A row is read by its columns | A counted row takes its distance and depth from their own columns. Its velocity follows the rule under **Field sheets**, and leaves out no filled cell of a recognized velocity column. It has no unclosed quote, and no filled cell beyond the columns. A line without the separator is only counted if it's a plain `extra` reading. | Converting centimetres, the rules for remarks, and that a sheet gives the same discharge, shares and marks as its plain lines |
-| A bad header stops its rows | No row is counted if the header has two columns for one thing, or a used unit that's unknown or disagrees with the page's. | The header's other faults |
-| Plain notes are read as plain lines | Notes without a header, and the lines above one, are read as plain lines. The header is the first line that could be one, and has no reading above it. | Which lines could be one |
+| A bad header stops its rows | No row is counted if the header has two columns for one thing, a used unit that's unknown or disagrees with the page's, or a `Station` with no unit for its distance while a named column is unused. | The header's other faults |
+| Plain notes are read as plain lines | Notes without a header, and the lines above one, are read as plain lines, and then checked for units. The header is the first line that could be one, and has no reading above it. | Which lines could be one |
 
 ### The warnings
 
@@ -176,6 +196,8 @@ What's proved holds for any notes. What's only tested has been tried on examples
 It's also proved that, whatever is `checked`, it's never **Waders off** while:
 
 - the total is incomplete;
+- a unit that isn't the page's own is found above the first reading, outside the header and the `#` comments;
+- the header takes its distances from a `Station` with no unit, and leaves a named column unused;
 - the outermost reading at either end has flow. Still water passes for an edge, however deep, so this doesn't prove that the notes reach the bank;
 - a reading with flow has a strip of no width;
 - an `extra` reading shares a distance in mid-river with another, and just one of the two has flow;

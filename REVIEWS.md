@@ -1,5 +1,7 @@
 # Reviews
 
+The owner has decided on the gaps below. Those on units above the readings, `Station`, a spreadsheet's errors and the width were mended, and the rest stay as built. README.md has today's rules and limits.
+
 ## 2027-01-08, of 049b51c
 
 **No bug found.** All of this was tried on the built page, in Chromium.
