@@ -1,3 +1,5 @@
+import ./helpers { pick }
+
 fn texts(line: Str, separator: Separator = :semicolon) -> List<Text> {
   cut(line, separator).all.map(cell => cell.text)
 }
@@ -41,8 +43,8 @@ test "cells come back as they were written, each from its own place" (
 ) {
   if picks.is_empty() { return }
   var written = List<Text>(), expected = List<Text>()
-  for (pick, wants_quotes, is_padded) in picks {
-    plain = fillings[Int(pick) % fillings.size]
+  for (choice, wants_quotes, is_padded) in picks {
+    plain = pick(fillings, choice)
     is_quoted = wants_quotes or plain.has(separator.byte) or plain.starts_with(`"`)
     inside = if is_quoted { plain.replace(`"`, `""`) } else { plain }
     cell = if is_quoted { "\"{inside}\"" } else { inside }

@@ -1,17 +1,9 @@
 // The Copy result button. What the copy holds is tested in report.tests.
 import test_tabs { BrowserTab, css, open_blank_tab, open_tab, wait }
-import ./helpers { plain_crossing }
+import ./helpers { mill_brook, open_with }
 import ./review
 
 with test_tabs
-
-fn open_mill_brook() -> BrowserTab {
-  tab = open_tab("/")
-  tab.type("Gauging notes", mill_brook())
-  tab
-}
-
-fn mill_brook(at_6: Str = "6 0.8 0.5") -> Text { "Mill Brook\n{plain_crossing(at_6)}" }
 
 fn press_copy(tab: BrowserTab) -> List<Text> {
   tab.click("Copy result")
@@ -21,7 +13,7 @@ fn press_copy(tab: BrowserTab) -> List<Text> {
 fn message(tab: BrowserTab) -> Text { tab.texts(css(".copying [role=status]")).join("") }
 
 test "a press copies the result and says so, and the page keeps its own figure" {
-  tab = open_mill_brook()
+  tab = open_with(mill_brook())
   expect message(tab) == "" and tab.copied() is none
   lines = press_copy(tab)
   expect lines.size == 23 and lines[..3] == ["Mill Brook", "Waders off", "Discharge→5.60→m³/s"]
@@ -49,7 +41,7 @@ test "copying leaves the notes, what's saved and all else on the page as they we
 }
 
 test "Copied goes when the notes change, and the next copy is of the new ones" {
-  tab = open_mill_brook()
+  tab = open_with(mill_brook())
   tab.click("Copy result")
   wait(1h)
   expect message(tab) == "Copied"
@@ -62,7 +54,7 @@ test "Copied goes when the notes change, and the next copy is of the new ones" {
 }
 
 test "Copied goes when the units change, and doesn't come back with the old ones" {
-  tab = open_mill_brook()
+  tab = open_with(mill_brook())
   tab.click("Copy result")
   tab.click("Metres")
   expect message(tab) == "Copied"
@@ -76,14 +68,14 @@ test "Copied goes when the units change, and doesn't come back with the old ones
 }
 
 test "Copied goes when another tab changes the notes" {
-  tab = open_mill_brook()
+  tab = open_with(mill_brook())
   tab.click("Copy result")
   open_tab("/").type("Gauging notes", mill_brook(at_6: "6 0.8 1.0"))
   expect message(tab) == "" and press_copy(tab)[2] == "Discharge→6.00→m³/s"
 }
 
 test "the copy is of the notes on the page, even if they couldn't be saved" {
-  tab = open_mill_brook()
+  tab = open_with(mill_brook())
   tab.set_storage_full(true)
   tab.type("Gauging notes", mill_brook(at_6: "6 0.8 1.0 faster by the rock"))
   expect press_copy(tab)[2] == "Discharge→6.00→m³/s"
@@ -127,7 +119,7 @@ FussyCopier is Copier {
 }
 
 test "a refusal is said in place of Copied" with Copier = FussyCopier {} {
-  tab = open_mill_brook()
+  tab = open_with(mill_brook())
   tab.click("Feet")
   tab.click("Copy result")
   expect message(tab) == "The browser refused to copy" and not tab.screen().contains("Copied")

@@ -1,6 +1,6 @@
 // What the page shows for a field sheet.
 import test_tabs { css, open_tab }
-import ./helpers { clear, marked, one_left_out, outcome, plain_sheet, write }
+import ./helpers { clear, marked, one_left_out, outcome, plain_crossing, plain_sheet, write }
 import ./sample
 
 with test_tabs
@@ -152,8 +152,8 @@ test "any other fault in the header makes every line unreadable, under either ch
 
 test "an empty cell keeps its place between tabs, and a line with no separator is no header" {
   tab = open_tab("/")
-  water = List.filled_by(14, i => "{i + 1},0.8,0.5\n").join("")
-  sheet = "Tape,Depth,Velocity\n0,0,0,LEW\n{water}15,0"
+  rows = plain_crossing(separator: ",").replace("0,0,0", "0,0,0,LEW").replace("15,0,0", "15,0")
+  sheet = "Tape,Depth,Velocity\n{rows}"
   write(tab, sheet)
   expect outcome(tab) == clear
   write(tab, sheet.replace(",", "\t"))

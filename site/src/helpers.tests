@@ -1,4 +1,6 @@
-import test_tabs { BrowserTab, css }
+// What the tests share: crossings to start from, and ways to read back how they were taken.
+import test_tabs { BrowserTab, css, open_tab }
+import ./notes { Line }
 import ./sample
 
 // The sample with its three slips of the pen put right.
@@ -12,10 +14,34 @@ pub fn even_crossing() -> Text {
   "0 0 0\n{List.filled_by(10, i => "{i + 1} 0.5 0.4\n").join("")}11 0 0"
 }
 
-// Fourteen strips that each carry 0.4. The one at n is on line n + 1, so `at_6` starts on line 7.
-pub fn plain_crossing(at_6: Str = "6 0.8 0.5") -> Text {
-  water = List.filled_by(14, i => if i == 5 { Text(at_6) } else { "{i + 1} 0.8 0.5" })
-  "0 0 0\n{water.join("\n")}\n15 0 0"
+// Fourteen strips that each carry 0.4, between two banks. The nth is on line n + 1, so `at_6` takes
+// the place of line 7. `wet` is the others' depth and velocity, and `stride` is the gap between
+// them.
+pub fn plain_crossing(
+  at_6: Str? = none,
+  wet: Str = "0.8 0.5",
+  stride: F64 = 1.0,
+  separator: Str = " ",
+) -> Text {
+  var lines = List.filled_by(16, i => {
+    "{F64(i) * stride} {if i is 0 | 15 { "0 0" } else { wet }}".replace(" ", separator)
+  })
+
+  if at_6 is some(line) { lines[6] = line }
+  lines.join("\n")
+}
+
+pub fn mill_brook(at_6: Str? = none) -> Text { "Mill Brook\n{plain_crossing(at_6)}" }
+
+// The plain crossing with semicolons, to go under a header.
+pub fn plain_rows(at_6: Str? = none, stride: F64 = 1.0) -> Text {
+  plain_crossing(at_6, stride: stride, separator: ";")
+}
+
+// The rows with a first cell that counts them, from 1.
+pub fn numbered(rows: Str) -> Text {
+  all = rows.lines()
+  List.filled_by(all.size, i => "{i + 1};{all[i]}").join("\n")
 }
 
 // The plain crossing as a field sheet of 17 lines. The reading at 6 is on line 8.
@@ -24,10 +50,51 @@ pub fn plain_sheet(line_8: Str = "7;6;0.8;;0.5;;") -> Text {
   "No;Tape;Depth;V0.2;V0.6;V0.8;Remarks\n1;0;0;;;;LEW\n{water.join("\n")}\n16;15;0;;;;REW"
 }
 
-pub fn write(tab: BrowserTab, notes: Str) {
+pub fn pick(from: [Text], choice: Int) -> Text { from[choice % from.size] }
+
+// The distance, depth and velocity of a plain line, if it's counted.
+pub fn counted(line: Str) -> (Int, Int, Int)? {
+  reading = try notes.read(line)[0].reading()
+  (reading.distance, reading.depth, reading.velocity)
+}
+
+// How each line was taken. For an unreadable one that's why, with any word that's blamed.
+pub fn kinds(lines: [Line]) -> List<Text> {
+  lines.map(line => match line.content {
+    :blank => "blank"
+    :comment => "comment"
+    :heading => "heading"
+    :header(_) => "header"
+    :reading(_) => "reading"
+    :unreadable(:missing(field)) => "no {field.name}"
+    :unreadable(:not_a_number(field, word)) => "{field.name} {word.text}"
+    :unreadable(:negative_depth(word)) => "negative {word.text}"
+    :unreadable(:another_reading(word)) => "another {word.text}"
+    :unreadable(:surplus(word)) => "surplus {word.text}"
+    :unreadable(:spreadsheet_error(word)) => "error {word.text}"
+    :unreadable(:ignored_unit(word, _, _)) => "unit {word.text}"
+    :unreadable(:empty_cell(role, _)) => "empty {role.label}"
+    :unreadable(:misplaced_pair(word)) => "misplaced {word.text}"
+    :unreadable(:no_column(word)) => "no column for {word.text}"
+    :unreadable(:unclosed_quote(word)) => "unclosed {word.text}"
+    :unreadable(:no_separator(separator)) => "no {separator.name}"
+    :unreadable(:bad_header(_, _)) => "bad header"
+    :unreadable(:under_bad_header) => "under bad header"
+  })
+}
+
+pub fn open_with(text: Str) -> BrowserTab {
+  tab = open_tab("/")
+  tab.type("Gauging notes", text)
+  expect tab.value("Gauging notes") == text
+  tab
+}
+
+// Pastes the notes in place of whatever is there.
+pub fn write(tab: BrowserTab, text: Str) {
   tab.type("Gauging notes", "")
-  tab.paste("Gauging notes", notes)
-  expect tab.value("Gauging notes") == notes
+  tab.paste("Gauging notes", text)
+  expect tab.value("Gauging notes") == text
 }
 
 // The discharge, any caveat, and the verdict.
@@ -35,8 +102,14 @@ pub fn outcome(tab: BrowserTab) -> Text {
   (tab.texts(css(".discharge p")) + tab.texts(css(".verdict strong"))).join(", ")
 }
 
+// The numbers of the lines that are marked in one colour.
 pub fn marked(tab: BrowserTab, level: Str) -> List<Text> {
   tab.texts(css(".margin [data-level={level}] .gutter"))
+}
+
+// Each marked line with its colour, as "8 amber", with the red ones last.
+pub fn lamps(tab: BrowserTab) -> List<Text> {
+  ["amber", "red"].flat_map(level => marked(tab, level).map(line => "{line} {level}"))
 }
 
 pub const clear = "5.600 m³/s, Waders off"

@@ -1,20 +1,6 @@
-fn reading_of(text: Str) -> Reading { read(text)[0].reading() else panic("it wasn't read") }
+import ./helpers { kinds }
 
-fn kinds(notes: Str) -> List<Text> {
-  read(notes).map(line => match line.content {
-    :blank => "blank"
-    :comment => "comment"
-    :heading => "heading"
-    :header(_) => "header"
-    :reading(_) => "reading"
-    :unreadable(:missing(field)) => "no {field.name}"
-    :unreadable(:not_a_number(field, word)) => "{field.name} {word.text}"
-    :unreadable(:negative_depth(word)) => "negative {word.text}"
-    :unreadable(:another_reading(word)) => "another {word.text}"
-    :unreadable(:surplus(word)) => "surplus {word.text}"
-    :unreadable(_) => "a sheet's problem"
-  })
-}
+fn reading_of(text: Str) -> Reading { read(text)[0].reading() else panic("it wasn't read") }
 
 test "a reading may be laid out in any of the usual ways" {
   reading = reading_of(
@@ -54,7 +40,9 @@ test "a mean's fourth decimal is rounded as a written one is" {
 }
 
 test "a line that can't be read says why" {
-  expect kinds("1.5\n1.5 0.4\nO.5 0.4 0.3\n1.5 ? 0.3\n1.5 0.4 0.3O\n1.5 -0.4 0.3\n1.5 0. 4 0.3")
+  expect kinds(
+    read("1.5\n1.5 0.4\nO.5 0.4 0.3\n1.5 ? 0.3\n1.5 0.4 0.3O\n1.5 -0.4 0.3\n1.5 0. 4 0.3")
+  )
     == [
       "no depth", "no velocity", "distance O.5", "depth ?", "velocity 0.3O", "negative -0.4",
       "surplus 0.3",
@@ -62,19 +50,19 @@ test "a line that can't be read says why" {
 }
 
 test "a mistyped number isn't taken for a shorter one and a remark" {
-  expect kinds("1,5 0,4 0,3O\n1.5 0.4 0 .3O\n1.5 0.4 0.6/")
+  expect kinds(read("1,5 0,4 0,3O\n1.5 0.4 0 .3O\n1.5 0.4 0.6/"))
     == ["velocity 0,3O", "surplus .3O", "velocity 0.6/"]
 }
 
 test "a colon doesn't make a number a time of day" {
   after = each(":0.4", "0.4:", "0.4: rock", "0.4:0.3", "0.4@10:42", "1:2", "1:250", "25:00", "9:60")
   expect read("6 0.8 0.6 {after}")[0].is_unreadable()
-  expect kinds("6 0,8 0,6-10:42") == ["velocity 0,6-10:42"]
+  expect kinds(read("6 0,8 0,6-10:42")) == ["velocity 0,6-10:42"]
 }
 
 test "a fourth number may be mistyped, or in other numerals" {
   word = each("O.4", "0.4O", "0.4m/s", "12000", "½", "\u{ff14}")
-  expect kinds("6 0.8 0.6 {each("", "& ")}{word}") == ["surplus {word}"]
+  expect kinds(read("6 0.8 0.6 {each("", "& ")}{word}")) == ["surplus {word}"]
 }
 
 test "a time or a remark may follow the velocity, even after punctuation" {
@@ -98,17 +86,17 @@ test "a time or a remark may follow the velocity, even after punctuation" {
 
 test "three numbers in a remark are a reading only if they're written as one may be" {
   for inside in ["7 -0.8 0.9", "7,1,0", "7 0,8 0,6/ 0,4", "8 1 2027"] {
-    expect kinds("6 1 0,6 / 0,4 rock {inside} eddy") == ["another {inside}"]
+    expect kinds(read("6 1 0,6 / 0,4 rock {inside} eddy")) == ["another {inside}"]
   }
 
   for remark in ["7;;0.8;0.9", "7 0.8/0.9 1", "7 / 0.8 0.9", "7 0.8 0.9m", "12000 0.8 0.9"] {
-    expect kinds("6 0.8 0.5 rock {remark}") == ["reading"]
+    expect kinds(read("6 0.8 0.5 rock {remark}")) == ["reading"]
   }
 }
 
 test "a slash pairs nothing across a separator, or before the velocity" {
   expect kinds(
-    "6 0.8 0.6 ; / 0.4\n6 0.8 0.6 / | 0.4\n6 0.8 0.6, /0.4 rock\n6 0.8 / 0.4\n6 / 0.8 0.4"
+    read("6 0.8 0.6 ; / 0.4\n6 0.8 0.6 / | 0.4\n6 0.8 0.6, /0.4 rock\n6 0.8 / 0.4\n6 / 0.8 0.4")
   )
     == [
       "velocity 0.6 ; / 0.4",
@@ -117,28 +105,30 @@ test "a slash pairs nothing across a separator, or before the velocity" {
       "velocity /",
       "depth /",
     ]
-  expect kinds("6,0.8,1 / 2,3") == ["surplus 3"]
+  expect kinds(read("6,0.8,1 / 2,3")) == ["surplus 3"]
 }
 
 test "words are a heading above the readings, and unreadable among them" {
-  expect kinds("Alder Creek, 8 Jan 2027\ndist,depth,vel\n\n0 0 0\n# rain\ntoo deep")
+  expect kinds(read("Alder Creek, 8 Jan 2027\ndist,depth,vel\n\n0 0 0\n# rain\ntoo deep"))
     == ["heading", "heading", "blank", "reading", "comment", "distance too"]
 }
 
 test "a long title may have several numbers in it" {
-  expect kinds("Big Sandy River at Highway 12 bridge, 8 Jan 2027") == ["heading"]
-  expect kinds("tape 1 m depth 2 m speed 3 m/s") == ["distance tape"]
+  expect kinds(read("Big Sandy River at Highway 12 bridge, 8 Jan 2027")) == ["heading"]
+  expect kinds(read("tape 1 m depth 2 m speed 3 m/s")) == ["distance tape"]
 }
 
 test "a spoiled first reading isn't passed over as a heading" {
-  expect kinds("O 0.1 0.2\nLEW 0.6\ntape 1 depth 2 speed 3")
+  expect kinds(read("O 0.1 0.2\nLEW 0.6\ntape 1 depth 2 speed 3"))
     == ["distance O", "no depth", "distance tape"]
 }
 
 test "a letter O for a zero doesn't turn a first reading into a heading" {
-  expect kinds("O 0 O LEW\nO O O\n? 0.4 0.3O\nl o.4 o.3\nO,6 O O\ntape 0.6 depth O.1 speed 0.2")
-    == ["distance O", "distance O", "distance ?", "distance l", "distance O", "distance tape"]
-  expect kinds("Site O\nO Burgo ford, 8 Jan\nat 2 o clock") == ["heading", "heading", "heading"]
+  expect kinds(
+    read("O 0 O LEW\nO O O\n? 0.4 0.3O\nl o.4 o.3\nO,6 O O\ntape 0.6 depth O.1 speed 0.2")
+  ) == ["distance O", "distance O", "distance ?", "distance l", "distance O", "distance tape"]
+  expect kinds(read("Site O\nO Burgo ford, 8 Jan\nat 2 o clock"))
+    == ["heading", "heading", "heading"]
 }
 
 test "a first reading with any one word spoiled is unreadable, whichever zeros became letters" {
@@ -187,23 +177,24 @@ test "the lines at the top of a field sheet are headings" {
     "m m m/s",
     "| --- | --- | --- |",
   )
-  expect kinds(title) == ["heading"]
+  expect kinds(read(title)) == ["heading"]
 }
 
 test "three numbers make a title only in a line of ten words or more" {
-  expect kinds("Alder Creek at Highway 12 bridge, 8 Jan 2027") == ["distance Alder"]
-  expect kinds("Alder Creek at the Highway 12 bridge, 8 Jan 2027") == ["heading"]
+  expect kinds(read("Alder Creek at Highway 12 bridge, 8 Jan 2027")) == ["distance Alder"]
+  expect kinds(read("Alder Creek at the Highway 12 bridge, 8 Jan 2027")) == ["heading"]
 }
 
 test "every edge label starts a reading, and never a heading" {
   label = each("LEW", "rew", "Lwe", "RWE:", "LB", "rb:")
-  expect kinds("{label}\n{label} 0.6\n{label} 0.6 0 0") == ["no distance", "no depth", "reading"]
+  expect kinds(read("{label}\n{label} 0.6\n{label} 0.6 0 0"))
+    == ["no distance", "no depth", "reading"]
 }
 
 test "spaces around a slash neither hide a spoiled first reading nor spoil a title" {
   spoiled = each("O 0.8 0.6/ 0.4", "O 0.8 0.6 / O.4", "Left bank 0 / 0.8 / 0.5")
   expect read(spoiled)[0].is_unreadable()
-  expect kinds("Big Sandy River / Highway 12 bridge, 8 Jan 2027\ntape / depth / velocity")
+  expect kinds(read("Big Sandy River / Highway 12 bridge, 8 Jan 2027\ntape / depth / velocity"))
     == ["heading", "heading"]
 }
 

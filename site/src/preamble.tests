@@ -1,14 +1,8 @@
 // Units that are named above the first reading.
 import test_tabs { css, open_tab }
-import ./helpers { clear, marked, outcome, plain_crossing, write }
+import ./helpers { clear, marked, outcome, pick, plain_rows, write }
 import ./review
 import ./sheet
-
-fn in_metres() -> Text { plain_crossing().replace(" ", ";") }
-
-fn in_centimetres() -> Text {
-  "0;0;0\n{List.filled_by(14, i => "{i + 1}00;0.8;0.5\n").join("")}1500;0;0"
-}
 
 const use_brackets = "Put it in brackets after its column’s name, in a header of one line"
 const if_a_title = "If the line is only a title, start it with #."
@@ -21,12 +15,12 @@ test "a unit that the page would ignore makes its line unreadable" with test_tab
     ("Tape;Depth;V\n(cm);(m);(m/s)", "2", "cm"),
     ("\"Tape\n(cm)\";\"Depth\n(m)\";\"V\n(m/s)\"", "2", "cm"),
   ] {
-    write(tab, "{top}\n{in_centimetres()}")
+    write(tab, "{top}\n{plain_rows(stride: 100.0)}")
     expect outcome(tab) == "560.00 m³/s, Incomplete: 1 line unreadable, Keep your waders on"
     expect marked(tab, "red") == [line] and tab.texts(css("mark")) == [unit]
   }
 
-  write(tab, "Tape (cm);Depth;V\n{in_centimetres()}")
+  write(tab, "Tape (cm);Depth;V\n{plain_rows(stride: 100.0)}")
   expect outcome(tab) == clear
 }
 
@@ -39,7 +33,7 @@ test "the advice names the unit, and offers # only for a title" with test_tabs {
     ("Tape;Depth;V\ntape in cm", ""),
     ("LEW 0 O (cm)", ""),
   ] {
-    write(tab, "{top}\n{in_centimetres()}")
+    write(tab, "{top}\n{plain_rows(stride: 100.0)}")
     expect tab.texts(css(".queries .remedy"))
       == ["The unit “cm” isn’t the page’s, and is ignored here. {use_brackets}.{offer}"]
   }
@@ -51,7 +45,7 @@ test "the other units are offered, and settle it" with test_tabs {
     ("Tape m;Depth m;V m/s", "Feet", "Metres", "5.600 m³/s"),
   )
   tab = open_tab("/")
-  write(tab, "{top}\n{in_metres()}")
+  write(tab, "{top}\n{plain_rows()}")
   tab.click(wrong)
   expect marked(tab, "red") == ["1"] and tab.is_visible("Incomplete: 1 line unreadable")
   expect tab.has_text(css(".queries .remedy"), "{use_brackets}, or choose {right}. {if_a_title}")
@@ -67,7 +61,7 @@ test "the other units aren't offered if some line would still disagree" with tes
     "Tape in ft\nDepths in m",
     "Tape in ft\nTape;Depth (m);V",
   ] {
-    write(tab, "{top}\n{in_metres()}")
+    write(tab, "{top}\n{plain_rows()}")
     expect marked(tab, "red") == ["1"]
     expect tab.has_text(css(".queries .remedy"), "{use_brackets}. {if_a_title}")
   }
@@ -82,7 +76,7 @@ test "a measurement, an abbreviation and a dropped line name no unit" with test_
     "Mill Brook 10 a.m.",
     "# depths in cm",
   ] {
-    write(tab, "{top}\n{in_metres()}")
+    write(tab, "{top}\n{plain_rows()}")
     tab.click("Feet")
     expect (top, outcome(tab)) == (top, "5.600 ft³/s, Waders off")
     tab.click("Metres")
@@ -141,15 +135,15 @@ test "a line above the first reading is refused just when it names some other un
   units: Units,
 ) {
   var line = "Brook", follows_number = false, disagrees = false
-  for (token, pick) in phrase {
-    line.add(touching[Int(pick) % touching.size] + token.text)
+  for (token, choice) in phrase {
+    line.add(pick(touching, choice) + token.text)
     if token.is_unit and token.own_to != units and not follows_number { disagrees = true }
     follows_number = token.is_number
   }
 
   (above, below) =
     each(("", ""), ("Mill Brook\n0.6 O\n", ""), ("", "\nTape;Depth;V"), ("Tape;Depth;V\n\n", ""))
-  text = "{above}{line}{below}\n{in_metres()}"
+  text = "{above}{line}{below}\n{plain_rows()}"
   found = review.of(text, units)
   if disagrees {
     expect found.lines[above.lines().size].is_unreadable() and found.verdict == :stay
@@ -158,6 +152,6 @@ test "a line above the first reading is refused just when it names some other un
   }
 
   // It's no matter once the line is dropped, or in a remark from the first reading down.
-  expect review.of("# {line}\n{in_metres()}", units).verdict == :clear
-  expect review.of(in_metres().replace(";0\n", ";0;LEW # {line}\n"), units).verdict == :clear
+  expect review.of("# {line}\n{plain_rows()}", units).verdict == :clear
+  expect review.of(plain_rows().replace(";0\n", ";0;LEW # {line}\n"), units).verdict == :clear
 }

@@ -1,7 +1,6 @@
 // Where a line break is lost, the next reading ends up in a remark.
 import test_tabs { css, open_tab }
-import ./helpers { plain_crossing }
-import ./notes
+import ./helpers { counted, pick, plain_crossing }
 
 test "a reading inside a remark makes its line unreadable" with test_tabs {
   (line, marked) = each(
@@ -37,8 +36,6 @@ const gaps: List<Text> = [" ", "\t", "\u{a0}", ",", ", ", ";", " | "]
 const figures: List<Text> = ["7", "0", "0.8", ".8", "0,8", "-0.1", "−0,1", "+12"]
 const slashes: List<Text> = ["/", " / ", "/ ", " /"]
 
-fn pick(from: [Text], choice: u8) -> Text { from[Int(choice) % from.size] }
-
 // Three numbers, written and separated in any mix of ways. Not all of those can be read.
 fn drawn_line(choices: [u8; 8]) -> Text {
   gap = pick(gaps, choices[0])
@@ -51,11 +48,6 @@ fn drawn_line(choices: [u8; 8]) -> Text {
   choices[4..7].map(choice => pick(figures, choice)).join(gap)
     + second
     + pick(["", "{gap}eddy", "{gap}checked", " at 2 m/s"], choices[7])
-}
-
-fn counted(line: Str) -> (Int, Int, Int)? {
-  reading = try notes.read(line)[0].reading()
-  (reading.distance, reading.depth, reading.velocity)
 }
 
 test "however two readings are written, they're unreadable once their line break is lost" (

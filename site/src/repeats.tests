@@ -1,28 +1,16 @@
 // Readings at one distance split its strip between them, which mustn't hide anything.
 import random
-import test_tabs { BrowserTab, css, open_tab }
-import ./helpers { plain_crossing }
+import test_tabs { css }
+import ./helpers { lamps, open_with, plain_crossing }
 import ./numbers
 import ./review
-
-fn open_with(notes: Str) -> BrowserTab {
-  tab = open_tab("/")
-  tab.type("Gauging notes", notes)
-  tab
-}
-
-fn marked(tab: BrowserTab) -> List<Text> {
-  ["amber", "red"].flat_map(level => {
-    tab.texts(css(".margin [data-level={level}] .gutter")).map(line => "{line} {level}")
-  })
-}
 
 test "a checked copy of an overloaded line leaves both marked" with test_tabs {
   (velocity, total, level) = each(("1.0", "6.000", "amber"), ("1.5", "6.400", "red"))
   tab = open_with(plain_crossing(at_6: "6 0.8 {velocity}\n6 0.8 {velocity} checked"))
   expect not tab.is_visible("Waders off")
   expect tab.texts(css(".discharge p")) == ["{total} m³/s"]
-  expect marked(tab) == ["7 {level}", "8 {level}"]
+  expect lamps(tab) == ["7 {level}", "8 {level}"]
   expect tab.texts(css(".tag")) == ["Too much flow", "Too much flow"]
   expect tab.texts(css(".spots li")) == ["5.50 m", "6.50 m"]
 }
@@ -44,7 +32,7 @@ test "each line has the worse of its own colour and the sum's, and the sum in it
   // Of 5.000 at the other distances and 0.800 here, these carry 1.000 and −0.200.
   notes = plain_crossing(at_6: "6 0.8 2.5 checked\n6 0.8 -0.5 checked")
   tab = open_with(notes.replace("\n14 0.8 0.5", "\n14 0.8 0.25"))
-  expect marked(tab) == ["8 amber", "7 red"]
+  expect lamps(tab) == ["8 amber", "7 red"]
   together = "13.8% of the discharge rests on the readings at this distance."
   expect tab.texts(css(".more .remedy")) == [
     "17.2% of the discharge rests on this reading. {together} Measure at 5.50 m and 6.50 m.",
@@ -63,12 +51,12 @@ test "a repeated distance gets one place, in its wider gap, if that's enough" wi
 test "nobody is sent to measure on a pier, though it's the wider gap" with test_tabs {
   pier = "6 0.8 1.6\n6 0 0 checked\n8 0 0\n8 0.8 0.5 checked"
   tab = open_with(plain_crossing().replace("6 0.8 0.5\n7 0.8 0.5\n8 0.8 0.5", pier))
-  expect marked(tab) == ["7 amber"] and tab.texts(css(".spots li")) == ["5.50 m"]
+  expect lamps(tab) == ["7 amber"] and tab.texts(css(".spots li")) == ["5.50 m"]
 }
 
 test "a pier's face gets no place if its wet side has no room" with test_tabs {
   tab = open_with("0 0 0\n0.019 1 1\n0.019 0 0 checked\n1 0 0")
-  expect marked(tab) == ["2 red"] and tab.count(css(".spots li")) == 0
+  expect lamps(tab) == ["2 red"] and tab.count(css(".spots li")) == 0
 }
 
 test "a repeat settles a distance only if both of its gaps are under 0.02" {
@@ -83,7 +71,7 @@ test "the middle one of three readings at a distance is red until it's dropped" 
   notes = plain_crossing(at_6: "6 0.8 0.5\n6 0.8 0.8 checked\n6 0.8 0.5 checked")
   tab = open_with(notes)
   expect tab.texts(css(".verdict strong")) == ["Keep your waders on"]
-  expect tab.texts(css(".total")) == ["5.600 m³/s"] and marked(tab) == ["8 red"]
+  expect tab.texts(css(".total")) == ["5.600 m³/s"] and lamps(tab) == ["8 red"]
   expect tab.texts(css(".queries .remedy")) == [
     "It stands between two other readings at this distance, so its strip has no width and it adds nothing. Drop one of these lines by starting it with #.",
   ]
@@ -140,7 +128,7 @@ test "a reading adds nothing just when it has flow between two others at its dis
 test "with no room and over a fifth of the flow, a repeat stays overloaded" with test_tabs {
   repeated = "0 0 0\n0.019 1 1\n0.019 1 1 checked\n0.038 0 0"
   tab = open_with(repeated)
-  expect marked(tab) == ["2 red", "3 red"] and tab.has_text(css(".more"), "so repeat it")
+  expect lamps(tab) == ["2 red", "3 red"] and tab.has_text(css(".more"), "so repeat it")
 
   tab.type("Gauging notes", repeated.replace("checked", "checked\n0.019 1 1 checked"))
   expect tab.texts(css(".queries strong")) == ["Adds nothing"]

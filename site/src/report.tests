@@ -1,12 +1,10 @@
-import ./helpers { plain_crossing }
+import ./helpers { mill_brook, plain_crossing, plain_rows }
 import ./sample
 
 // Its lines, with "→" for a tab.
 fn copy_of(notes: Str, units: Units = :metres) -> List<Text> {
   of(review.of(notes, units)).replace("\t", "→").split('\n').list().map(line => Text(line))
 }
-
-fn mill_brook() -> Text { "Mill Brook\n{plain_crossing()}" }
 
 fn wet_flows(lines: [Text], count: Int) -> List<Text> {
   lines[lines.size - 1 - count..lines.size - 1].map(line => Text(line.split_text("→")[4]))
@@ -29,7 +27,7 @@ test "the copy has the heading, the verdict, the totals and then each strip" {
 
 test "the copy is the same from the other bank, or from a sheet in centimetres" {
   backward = plain_crossing().lines().reversed().join("\n")
-  sheet = "Tape;Depth (cm);V\n" + plain_crossing().replace("0.8", "80").replace(" ", ";")
+  sheet = "Tape;Depth (cm);V\n" + plain_rows().replace("0.8", "80")
   expect copy_of("Mill Brook\n{each(backward, sheet)}") == copy_of(mill_brook())
 }
 
@@ -46,7 +44,7 @@ test "without a heading the verdict is first, and the units are the chosen ones"
 test "only the first heading is copied, as it's written, and a comment or a header isn't one" {
   notes = "\n# rain\n  Mill − Brook\tford # left \ntape depth velocity\n{plain_crossing()}"
   expect copy_of(notes)[..2] == ["  Mill − Brook→ford # left ", "Waders off"]
-  expect copy_of("Tape;Depth;V\n{plain_crossing().replace(" ", ";")}")[0] == "Waders off"
+  expect copy_of("Tape;Depth;V\n{plain_rows()}")[0] == "Waders off"
 }
 
 test "the flows have as many decimals as the discharge" {

@@ -1,3 +1,4 @@
+import ./helpers { pick }
 import ./notes
 
 const plain_header = "No;Tape;Depth;V0.2;V0.6;V0.8;Remarks"
@@ -85,7 +86,7 @@ const remark_words: List<Text> = [
 ]
 
 test "a remark has the same rules as on a plain line" (picks: List<u8>) {
-  remark = picks.map(pick => remark_words[Int(pick) % remark_words.size]).join(" ")
+  remark = picks.map(choice => pick(remark_words, choice)).join(" ")
   line = "7;6;0.8;;0.5;;{remark}"
   if notes.read("6 0.8 0.5 {remark}")[0].reading() is some(plain) {
     expect (row(line).is_checked, row(line).is_extra) == (plain.is_checked, plain.is_extra)

@@ -1,25 +1,15 @@
 // A comma may be a decimal mark or a separator. Either way, a spoiled line mustn't be read as some
 // other reading.
+import ./helpers { counted, plain_crossing }
 import ./notes
 import ./review
 import ./sheet
 
-// Fourteen strips of 1 × 0.8 × 1.5, with `line` in place of the one at 6.
-fn crossing_with(line: Str) -> Text {
-  water = List.filled_by(14, i => if i == 5 { Text(line) } else { "{i + 1} 0,8 1,5" })
-  "0 0 0\n{water.join("\n")}\n15 0 0"
-}
-
 test "a number that's spoiled after its decimal comma makes the total incomplete" {
-  expect review.of(crossing_with("6 0,8 1,5"), :metres).verdict == :clear
+  expect review.of(plain_crossing(at_6: "6 0,8 1,5", wet: "0,8 1,5"), :metres).verdict == :clear
   line = each("6 0,8 1,??", "6;0,8;1,S", "6 0,8 2/1,l", "6 1,2,rock")
-  found = review.of(crossing_with(line), :metres)
+  found = review.of(plain_crossing(at_6: line, wet: "0,8 1,5"), :metres)
   expect found.discharge.is_incomplete and found.queries().map(mark => mark.line) == [7]
-}
-
-fn figures(line: Str) -> (Int, Int, Int)? {
-  reading = try notes.read(line)[0].reading()
-  (reading.distance, reading.depth, reading.velocity)
 }
 
 test "however it's smudged, a line reads the same with decimal commas as with points" {
@@ -33,8 +23,8 @@ test "however it's smudged, a line reads the same with decimal commas as with po
         with_commas = smudged.replace(".", ",")
 
         // A decimal comma that has lost its digits can make an empty cell, as in "6, 0,, 1,5".
-        if with_commas.replace(" ", "").contains(",,") and figures(with_commas) is none { continue }
-        expect (smudged, figures(with_commas)) == (smudged, figures(smudged))
+        if with_commas.replace(" ", "").contains(",,") and counted(with_commas) is none { continue }
+        expect (smudged, counted(with_commas)) == (smudged, counted(smudged))
       }
     }
   }
@@ -77,7 +67,7 @@ test "a figure after the velocity is refused with either mark, whichever letter 
 
 test "a row with an empty cell makes the total incomplete" {
   line = each("6,,1.2,0.8", "6,, 1.2, 0.8", "6;;1,2;0,8", "| 6 | | 1.2 | 0.8 |", "6,0.8,,2")
-  found = review.of(crossing_with(line), :metres)
+  found = review.of(plain_crossing(at_6: line, wet: "0,8 1,5"), :metres)
   expect found.discharge.is_incomplete and found.queries().map(mark => mark.line) == [7]
 }
 
@@ -92,7 +82,7 @@ test "whichever cells are empty, a row's numbers come from their own columns or 
 
       line = label + cells.join(separator)
       if filled == 0b0011 {
-        expect figures(line) == (6500, 800, 1500)
+        expect counted(line) == (6500, 800, 1500)
       } else {
         expect notes.read(line)[0].is_unreadable()
       }

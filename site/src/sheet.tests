@@ -1,46 +1,38 @@
 import random
 import ./cells { Separator }
-import ./helpers { plain_sheet }
+import ./helpers { kinds, pick, plain_sheet }
 import ./margin
 import ./numbers
 import ./review
 
-fn kinds(text: Str) -> Text {
-  read(text, :metres)
-    .map(line => match line.content {
-      :blank => "blank"
-      :comment => "comment"
-      :heading => "heading"
-      :header(_) => "header"
-      :reading(_) => "reading"
-      :unreadable(_) => "unreadable"
-    })
-    .join(" ")
-}
-
 test "the header is the first line that could be one, above any reading" {
-  expect kinds("Mill Brook\n0.6 O\n# Depth;Tape;V\nTape;Depth;V\n0;0\nTape;Depth;V")
-    == "heading unreadable comment header reading unreadable"
-  expect kinds("0 0 0\nTape;Depth;V\n1 0.8 0.5") == "reading unreadable reading"
-  expect kinds("0,0,0,tape,depth,v\n1 0.8 0.5") == "reading reading"
+  expect kinds(read("Mill Brook\n0.6 O\n# Depth;Tape;V\nTape;Depth;V\n0;0\nTape;Depth;V", :metres))
+    == ["heading", "depth O", "comment", "header", "reading", "distance Tape"]
+  expect kinds(read("0 0 0\nTape;Depth;V\n1 0.8 0.5", :metres))
+    == ["reading", "distance Tape", "reading"]
+  expect kinds(read("0,0,0,tape,depth,v\n1 0.8 0.5", :metres)) == ["reading", "reading"]
 }
 
 test "a header may start with a digit, or a byte order mark" {
-  expect kinds(each("2nd pass;Tape;Depth;V\n1;0;0", "\u{feff}Tape;Depth;V\n0;0"))
-    == "header reading"
+  text = each("2nd pass;Tape;Depth;V\n1;0;0", "\u{feff}Tape;Depth;V\n0;0")
+  expect kinds(read(text, :metres)) == ["header", "reading"]
 }
 
 test "below a header, only empty rows and dropped lines are passed over" {
-  expect kinds(
-    "Tape\tDepth\tV\n\n \t-\t\"\"\n #1\t1\t1\n\t# rain\n\t#1\t1\nm\tm\tm/s\nrain\nextra\n\t\""
-  ) == "header blank blank comment comment unreadable unreadable unreadable unreadable unreadable"
-  expect kinds("No\tTape\tDepth\tV\n\t1\t1\t1\nNo\t1\t1\t1") == "header reading reading"
-  expect kinds("No\tNotes\tTape\tDepth\tV\n\t# weed\t1\t1\t1") == "header reading"
+  text = "Tape\tDepth\tV\n\n \t-\t\"\"\n #1\t1\t1\n\t# rain\n\t#1\t1\nm\tm\tm/s\nrain\nextra\n\t\""
+  expect kinds(read(text, :metres)) == [
+    "header", "blank", "blank", "comment", "comment", "empty distance", "distance m", "no tab",
+    "no tab", "unclosed \"",
+  ]
+  expect kinds(read("No\tTape\tDepth\tV\n\t1\t1\t1\nNo\t1\t1\t1", :metres))
+    == ["header", "reading", "reading"]
+  expect kinds(read("No\tNotes\tTape\tDepth\tV\n\t# weed\t1\t1\t1", :metres))
+    == ["header", "reading"]
 }
 
 test "under a header that has a fault, an extra line is unreadable too" {
-  expect kinds("Tape;Depth\n0;0\n;\n#\n1 0.8 0.5 extra")
-    == "unreadable unreadable blank comment unreadable"
+  expect kinds(read("Tape;Depth\n0;0\n;\n#\n1 0.8 0.5 extra", :metres))
+    == ["bad header", "under bad header", "blank", "comment", "under bad header"]
 }
 
 // These are in thousandths, and are what was measured. The model knows nothing of cells.
@@ -165,9 +157,9 @@ test "however a sheet is mistyped, its lines come back whole, and none goes unma
   units: Units,
 ) {
   var text = plain_sheet(line_8: `7;"6";0,8 checked;0.8;0.5;0.2;"rock; weed"`)
-  for (place, pick) in typos {
+  for (place, choice) in typos {
     start = Text(text.first_bytes(Int(place) % text.size))
-    text = start + slips[Int(pick) % slips.size] + text[start.size..]
+    text = start + pick(slips, choice) + text[start.size..]
   }
 
   all = margin.rows(review.of(text, units))

@@ -2,22 +2,20 @@
 import random
 import test_tabs { css, open_tab }
 import ./cells { Separator }
-import ./helpers { clear, marked, one_left_out, outcome, plain_crossing, plain_sheet, write }
+import ./helpers {
+  clear, marked, numbered, one_left_out, outcome, plain_crossing, plain_rows, plain_sheet, write,
+}
 import ./notes { Line }
 import ./review
 import ./wording
-
-fn short_sheet(at_6: Str) -> Text {
-  "Tape;Depth;V\n" + plain_crossing(at_6: "@").replace(" ", ";").replace("@", at_6)
-}
 
 test "an error in place of a measurement makes its line unreadable" with test_tabs {
   tab = open_tab("/")
   for (text, line, error) in [
     (plain_crossing(at_6: "#REF! 0.8 0.7"), "7", "#REF!"),
-    (short_sheet(at_6: "#REF!;0.8;0.7"), "8", "#REF!"),
-    (short_sheet(at_6: "#N/A;0.8;0.7"), "8", "#N/A"),
-    (short_sheet(at_6: ";#NUM!;"), "8", "#NUM!"),
+    ("Tape;Depth;V\n" + plain_rows(at_6: "#REF!;0.8;0.7"), "8", "#REF!"),
+    ("Tape;Depth;V\n" + plain_rows(at_6: "#N/A;0.8;0.7"), "8", "#N/A"),
+    ("Tape;Depth;V\n" + plain_rows(at_6: ";#NUM!;"), "8", "#NUM!"),
     (plain_sheet(line_8: "7;6;0.8;#VALUE!;0.5;#VALUE!"), "8", "#VALUE!"),
     (plain_sheet(line_8: "#REF! 0.8 0.7 extra"), "8", "#REF!"),
   ] {
@@ -33,7 +31,7 @@ test "an error in place of a measurement makes its line unreadable" with test_ta
 test "a row with an error can still be dropped, and any other # drops its line" with test_tabs {
   tab = open_tab("/")
   for line in ["# #REF!;0.8;0.7", "##REF!;0.8;0.7", "#REF;0.8;0.7", "#n/a;0.8;0.7", "# N/A"] {
-    for text in [short_sheet(at_6: line), plain_crossing(at_6: line)] {
+    for text in ["Tape;Depth;V\n" + plain_rows(at_6: line), plain_crossing(at_6: line)] {
       write(tab, text)
       expect (line, tab.texts(css(".discharge p"))) == (line, ["5.600 m³/s"])
     }
@@ -44,12 +42,13 @@ test "an error is no matter where no number is needed" with test_tabs {
   tab = open_tab("/")
   write(
     tab,
-    short_sheet(at_6: "6;0.8;0.5;#N/A").replace("\n0;0;0", "\n0;0;#DIV/0!") + "\n;;#DIV/0!",
+    "Tape;Depth;V\n"
+      + plain_rows(at_6: "6;0.8;0.5;#N/A").replace("\n0;0;0", "\n0;0;#DIV/0!")
+      + "\n;;#DIV/0!",
   )
   expect outcome(tab) == clear
 
-  water = List.filled_by(14, i => "{i + 2};{i + 1};0.8;0.5\n").join("")
-  write(tab, "No;Tape;Depth;V\n1;0;0;0\n{water}16;15;0;0".replace("7;6;0.8;0.5", "#REF!;6;0.8;0.7"))
+  write(tab, "No;Tape;Depth;V\n" + numbered(plain_rows()).replace("7;6;0.8;0.5", "#REF!;6;0.8;0.7"))
   expect outcome(tab) == "5.760 m³/s, Waders off"
 
   write(tab, plain_sheet().replace("No", "#REF!"))

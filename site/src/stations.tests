@@ -1,19 +1,9 @@
 // "Station" may be the distance along the tape, or only the vertical's number.
 import random
 import test_tabs { css, open_tab }
-import ./helpers { marked, outcome, write }
+import ./helpers { marked, numbered, outcome, pick, plain_rows, write }
 import ./numbers
 import ./review
-
-// The plain crossing at half its width, which carries 2.800.
-fn rows(is_numbered: Bool = true) -> Text {
-  List
-    .filled_by(16, i => {
-      number = if is_numbered { "{i + 1};" } else { "" }
-      "{number}{numbers.show(i * 500)};{if i == 0 or i == 15 { "0;0" } else { "0.8;0.5" }}"
-    })
-    .join("\n")
-}
 
 test "a Station with no unit is refused if an unused column could be the distance" with test_tabs {
   tab = open_tab("/")
@@ -22,7 +12,7 @@ test "a Station with no unit is refused if an unused column could be the distanc
     "Station #;Dist.;Depth;Vel",
     "No;Station;Depth;V",
   ] {
-    write(tab, "{names}\n{rows()}")
+    write(tab, "{names}\n{numbered(plain_rows(stride: 0.5))}")
     expect outcome(tab) == "–.––– m³/s, Incomplete: 17 lines unreadable, Keep your waders on"
     expect marked(tab, "red").size == 17 and tab.texts(css("mark")) == ["Station"]
     expect tab.texts(css(".queries .remedy"))[0]
@@ -33,16 +23,14 @@ test "a Station with no unit is refused if an unused column could be the distanc
 test "a Station is accepted beside a Tape, with a unit, or with nothing unused" with test_tabs {
   tab = open_tab("/")
   for sheet in [
-    "Station;Tape;Depth;V\n{rows()}",
-    "No;Station (m);Depth;V\n{rows()}",
-    "Station;Depth;V;Remarks;;\n{rows(is_numbered: false)}",
+    "Station;Tape;Depth;V\n{numbered(plain_rows(stride: 0.5))}",
+    "No;Station (m);Depth;V\n{numbered(plain_rows(stride: 0.5))}",
+    "Station;Depth;V;Remarks;;\n{plain_rows(stride: 0.5)}",
   ] {
     write(tab, sheet)
     expect (sheet, outcome(tab)) == (sheet, "2.800 m³/s, Waders off")
   }
 }
-
-fn pick(from: [Text], edit rng: random.Rng) -> Text { from[rng.below(from.size)] }
 
 test "whatever stands beside Station, the river is measured rightly or not at all" (
   seed: u32,
@@ -51,7 +39,7 @@ test "whatever stands beside Station, the river is measured rightly or not at al
   has_other: Bool,
 ) {
   var rng = random.new(seed)
-  numbered = List.filled_by(16, i => "{i + 1}")
+  counting = List.filled_by(16, i => "{i + 1}")
   taped = List.filled_by(16, i => numbers.show(i * 500))
   wet = List.filled_by(16, i => Text(if i == 0 or i == 15 { "0" } else { "0.8" }))
   blank = List.filled(16, Text(""))
@@ -61,24 +49,24 @@ test "whatever stands beside Station, the river is measured rightly or not at al
   has_unit = not is_numbering and rng.below(2) == 0
   station = pick(
     if has_unit { ["Station (m)", "station[M]"] } else { ["Station", " STATION #", `"Sta tion"`] },
-    edit rng,
+    rng.below(256),
   )
   var all: List<List<Text>> = [
-    [station] + (if is_numbering { numbered } else { taped }),
+    [station] + (if is_numbering { counting } else { taped }),
     ["Depth"] + wet,
     ["V"] + wet.map(depth => depth.replace("8", "5")),
   ]
 
   if has_tape {
-    all.push([pick(["Tape", "Dist (m)", "Chainage"], edit rng)] + taped)
+    all.push([pick(["Tape", "Dist (m)", "Chainage"], rng.below(256))] + taped)
   }
 
   if has_misnamed_tape {
-    all.push([pick(["Dist.", "x", "Tape m", "距離"], edit rng)] + taped)
+    all.push([pick(["Dist.", "x", "Tape m", "距離"], rng.below(256))] + taped)
   }
 
   if has_other {
-    all.push([pick(["No", "Time", "Vertical #"], edit rng)] + numbered)
+    all.push([pick(["No", "Time", "Vertical #"], rng.below(256))] + counting)
   }
 
   for name in ["", "-", "Remarks"] {
@@ -86,7 +74,7 @@ test "whatever stands beside Station, the river is measured rightly or not at al
   }
 
   rng.shuffle(edit all)
-  separator = pick([";", ",", "\t"], edit rng)
+  separator = pick([";", ",", "\t"], rng.below(256))
   sheet = List.filled_by(17, i => all.map(column => column[i]).join(separator)).join("\n")
   found = review.of(sheet, :metres)
   if has_tape or has_unit or not (has_misnamed_tape or has_other) {

@@ -1,49 +1,34 @@
 // What the page shows for two velocities on a line, and for whatever else follows the first.
 import test_tabs { BrowserTab, css, open_tab }
-import ./helpers { clear, one_left_out, outcome, write }
+import ./helpers { clear, one_left_out, open_with, outcome, plain_crossing, write }
 
 with test_tabs
-
-// Fourteen strips, each 1 wide and 0.8 deep. The one at n is on line n + 1.
-fn crossing(velocity: Str) -> Text {
-  "0 0 0\n{List.filled_by(14, i => "{i + 1} 0.8 {velocity}\n").join("")}15 0 0"
-}
-
-fn with_line_7(velocity: Str) -> Text {
-  crossing("0.5").replace("\n6 0.8 0.5", "\n6 0.8 {velocity}")
-}
-
-fn open_with(notes: Str) -> BrowserTab {
-  tab = open_tab("/")
-  tab.type("Gauging notes", notes)
-  expect tab.value("Gauging notes") == notes
-  tab
-}
 
 fn flows(tab: BrowserTab, lines: [Int]) -> List<Text> {
   lines.flat_map(line => tab.texts(css("#line-{line} .strip-flow")))
 }
 
 test "two velocities are averaged, with spaces on either side of the slash" {
-  tab = open_with(crossing(each("0.6 / 0.4", "0.6 /0.4", "0.6/ 0.4", "0,6 / 0,4")))
+  pair = each("0.6 / 0.4", "0.6 /0.4", "0.6/ 0.4", "0,6 / 0,4")
+  tab = open_with(plain_crossing(wet: "0.8 {pair}"))
   expect tab.texts(css(".discharge p")) == ["5.600 m³/s"] and tab.is_visible("Waders off")
   expect tab.texts(css(".tag")) == List.filled(14, Text("Mean 0.50"))
   expect tab.texts(css(".strip-flow"))[1..15] == List.filled(14, Text("0.400"))
 }
 
 test "a doubt about the mean is marked over both velocities, and can be vouched for" {
-  tab = open_with(with_line_7("0.1 / -0.3"))
+  tab = open_with(plain_crossing(at_6: "6 0.8 0.1 / -0.3"))
   expect flows(tab, [7]) == ["−0.080"] and tab.texts(css(".discharge p"))[0] == "5.120 m³/s"
   expect tab.texts(css("mark[data-level=amber]")) == ["0.1 / -0.3"]
   expect tab.texts(css(".tag")) == ["Stray minus?"]
 
-  tab.type("Gauging notes", with_line_7("0.1 / -0.3 checked"))
+  tab.type("Gauging notes", plain_crossing(at_6: "6 0.8 0.1 / -0.3 checked"))
   expect flows(tab, [7]) == ["−0.080"] and tab.texts(css(".discharge p")) == ["5.120 m³/s"]
   expect tab.is_visible("Waders off")
 }
 
 test "an extra reading may have two velocities" {
-  tab = open_with(crossing("0.5") + "\n6.5 0.8 0.9 / 0.5 extra")
+  tab = open_with(plain_crossing() + "\n6.5 0.8 0.9 / 0.5 extra")
   expect flows(tab, [17, 7, 8]) == ["0.280", "0.300", "0.300"]
   expect tab.texts(css(".discharge p")) == ["5.680 m³/s"] and tab.is_visible("Waders off")
 }
@@ -58,7 +43,7 @@ test "a slash with no second velocity, or a number too many, makes the line unre
     ("0.6 - 0.4", "0.4"),
     ("0.6 \\ 0.4", "0.4"),
   )
-  tab = open_with(with_line_7(velocity))
+  tab = open_with(plain_crossing(at_6: "6 0.8 {velocity}"))
   expect tab.texts(css(".discharge p")) == ["5.600 m³/s", "Incomplete: 1 line unreadable"]
   expect tab.texts(css(".margin [data-level=red] .gutter")) == ["7"]
   expect tab.texts(css(".tag")) == ["Too much flow", "Unreadable", "Too much flow"]
@@ -69,11 +54,11 @@ test "a slash with no second velocity, or a number too many, makes the line unre
 
 test "a second velocity with a letter before its decimal comma makes the line unreadable" {
   tab = open_tab("/")
-  sheet = "Tape;Depth;V\n" + with_line_7("0,6 l,4").replace(" ", ";")
+  sheet = "Tape;Depth;V\n" + plain_crossing(at_6: "6 0.8 0,6 l,4").replace(" ", ";")
   for (notes, marked) in [
-    (with_line_7("0,6 O,4").replace(".", ","), "O,4"),
-    (with_line_7("0,6 -O,4").replace(".", ","), "-O,4"),
-    (with_line_7("0,6 / 0,4 / O,4").replace(".", ","), "O,4"),
+    (plain_crossing(at_6: "6 0.8 0,6 O,4").replace(".", ","), "O,4"),
+    (plain_crossing(at_6: "6 0.8 0,6 -O,4").replace(".", ","), "-O,4"),
+    (plain_crossing(at_6: "6 0.8 0,6 / 0,4 / O,4").replace(".", ","), "O,4"),
     (sheet.replace(".", ","), "l,4"),
   ] {
     write(tab, notes)
@@ -84,9 +69,9 @@ test "a second velocity with a letter before its decimal comma makes the line un
 test "a longer word before a comma is still a remark" {
   tab = open_with(
     each(
-      with_line_7("0,5 rock,2 m up").replace(".", ","),
-      with_line_7("0,5 # O,4").replace(".", ","),
-      crossing("0.5").replace("0 0 0", "0,0,0,LEW,10:42"),
+      plain_crossing(at_6: "6 0.8 0,5 rock,2 m up").replace(".", ","),
+      plain_crossing(at_6: "6 0.8 0,5 # O,4").replace(".", ","),
+      plain_crossing().replace("0 0 0", "0,0,0,LEW,10:42"),
     )
   )
   expect outcome(tab) == clear
@@ -106,13 +91,13 @@ test "the advice fits what was written" {
 
 test "a time or a remark after the velocity isn't counted" {
   after = each("rock 2 m upstream", "- rock 2 m upstream", "10:42", "- 10:42", "# 0.6 / 0.2")
-  tab = open_with(with_line_7("0.5 {after}"))
+  tab = open_with(plain_crossing(at_6: "6 0.8 0.5 {after}"))
   expect flows(tab, [7]) == ["0.400"]
   expect tab.texts(css(".discharge p")) == ["5.600 m³/s"] and tab.is_visible("Waders off")
 }
 
 test "a slip in one of two velocities is amber, and is counted as written" {
-  tab = open_with(with_line_7("0.62/0.05"))
+  tab = open_with(plain_crossing(at_6: "6 0.8 0.62/0.05"))
   expect tab.texts(css(".verdict strong")) == ["Look again before you go"]
   expect tab.texts(css(".discharge p")) == ["5.468 m³/s", "Counts doubtful lines as written"]
   expect tab.texts(css(".margin [data-level=amber] .gutter")) == ["7"]
@@ -121,17 +106,20 @@ test "a slip in one of two velocities is amber, and is counted as written" {
     "Its two velocities, 0.62 m/s and 0.05 m/s, are far apart. Did one slip, or is the bed weedy?",
   ]
 
-  tab.type("Gauging notes", with_line_7("0.62/0.05 checked"))
+  tab.type("Gauging notes", plain_crossing(at_6: "6 0.8 0.62/0.05 checked"))
   expect tab.texts(css(".discharge p")) == ["5.468 m³/s"] and tab.is_visible("Waders off")
 }
 
 test "two velocities are doubted at four times, whatever their order and signs" {
-  tab = open_with(with_line_7(each("0.8/0.2", "0.2 / 0.8", "1/0", "1.2/-0.2")))
+  pair = each("0.8/0.2", "0.2 / 0.8", "1/0", "1.2/-0.2")
+  tab = open_with(plain_crossing(at_6: "6 0.8 {pair}"))
   expect tab.texts(css(".margin [data-level=amber] .gutter")) == ["7"]
   expect tab.texts(css(".total")) == ["5.600 m³/s"] and tab.is_visible("Look again before you go")
 }
 
 test "two velocities aren't doubted at under four times, or when both are zero" {
-  tab = open_with(each(with_line_7("0.79/0.21"), crossing("0.5").replace("0 0 0", "0 0 0/0")))
+  tab = open_with(
+    each(plain_crossing(at_6: "6 0.8 0.79/0.21"), plain_crossing().replace("0 0 0", "0 0 0/0"))
+  )
   expect tab.texts(css(".discharge p")) == ["5.600 m³/s"] and tab.is_visible("Waders off")
 }
