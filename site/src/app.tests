@@ -1,14 +1,13 @@
 import test_tabs { css, open_tab }
 
-import ./helpers { plain_sheet }
+import ./helpers { open_with, plain_sheet }
 import ./sample
 
 with test_tabs
 
 test "the page fits its window, and each margin row is level with its line" {
   set_time_limit(120s)
-  tab = open_tab("/")
-  tab.type("Gauging notes", "# {"a long remark ".repeat(20)}\n\n{sample.notes}")
+  tab = open_with("# {"a long remark ".repeat(20)}\n\n{sample.notes}")
   for width in [320, 390, 800, 1280] {
     tab.resize(width, 800)
     expect not tab.overflows_horizontally(css("html"))

@@ -1,5 +1,5 @@
 import test_tabs { css, open_tab }
-import ./helpers { corrected_sample, even_crossing }
+import ./helpers { corrected_sample, even_crossing, open_with, outcome }
 import ./sample
 
 with test_tabs
@@ -15,8 +15,7 @@ test "each of the sample's slips is explained" {
 }
 
 test "measuring where the page says gets the waders off" {
-  tab = open_tab("/")
-  tab.type("Gauging notes", corrected_sample())
+  tab = open_with(corrected_sample())
   expect tab.count(css(".queries")) == 0
   expect tab.texts(css(".spots li")) == ["4.50 m", "5.00 m"]
   expect tab.texts(css(".more .remedy")) == [
@@ -26,8 +25,7 @@ test "measuring where the page says gets the waders off" {
   ]
 
   tab.type("Gauging notes", corrected_sample() + "\n4.5 0.75 0.88 extra\n5.0 0.74 0.87 extra")
-  expect tab.count(css(".more")) == 0 and tab.is_visible("Waders off")
-  expect tab.texts(css(".discharge p")) == ["2.020 m³/s"]
+  expect tab.count(css(".more")) == 0 and outcome(tab) == "2.020 m³/s, Waders off"
 }
 
 test "an item puts the caret after the doubtful number, and changes nothing" {
@@ -40,8 +38,7 @@ test "an item puts the caret after the doubtful number, and changes nothing" {
 }
 
 test "a # drops a repeated reading or a remark, as the advice says" {
-  tab = open_tab("/")
-  tab.type("Gauging notes", even_crossing().replace("\n3 ", "\n2 0.5 0.4\nweed here\n3 "))
+  tab = open_with(even_crossing().replace("\n3 ", "\n2 0.5 0.4\nweed here\n3 "))
   expect tab.texts(css(".queries .remedy")) == [
     "Line 3 has this distance too. To drop one of them, start it with #.",
     "“weed” isn’t a distance. If this is a remark, start it with #. The line isn’t counted.",
@@ -52,8 +49,7 @@ test "a # drops a repeated reading or a remark, as the advice says" {
 }
 
 test "a line with several doubts has an item for each, and is counted once" {
-  tab = open_tab("/")
-  tab.type("Gauging notes", even_crossing().replace("11 0 0", "17 0.5 4.2"))
+  tab = open_with(even_crossing().replace("11 0 0", "17 0.5 4.2"))
   expect tab.texts(css(".queries strong")) == ["Wide gap", "Slipped decimal?", "No water’s edge"]
   expect tab.has_text(css(".queries"), "a gap of 7.00\u{a0}m, where 1.00\u{a0}m is usual")
   expect tab.has_text(css(".queries"), "Was it 0.42\u{a0}m/s?")
@@ -72,8 +68,7 @@ test "each amber doubt about a number names itself, colours its own number, and 
     ("5 0.5 0.4", "5 0.5 -0.4", "Stray minus?", "-0.4"),
     ("5 0.5 0.4", "5 0.5 0.00", "No current?", "0.00"),
   )
-  tab = open_tab("/")
-  tab.type("Gauging notes", even_crossing().replace(line, written))
+  tab = open_with(even_crossing().replace(line, written))
   expect tab.texts(css(".queries [data-level=amber] strong")) == [title]
   expect tab.texts(css("mark[data-level=amber]")).join(" ") == doubted
   tab.type("Gauging notes", even_crossing().replace(line, "{written} checked"))
@@ -81,8 +76,7 @@ test "each amber doubt about a number names itself, colours its own number, and 
 }
 
 test "an overloaded eddy gets the same advice as a strip that runs downstream" {
-  tab = open_tab("/")
-  tab.type("Gauging notes", "0 0 0\n1 1 0.6\n2 1 -0.2\n3 0 0")
+  tab = open_with("0 0 0\n1 1 0.6\n2 1 -0.2\n3 0 0")
   expect tab.texts(css(".spots li")) == ["0.50 m", "1.50 m", "2.50 m"]
   expect tab.texts(css(".more .remedy")) == [
     "150.0% of the discharge rests on this reading. Measure at 0.50 m and 1.50 m.",
@@ -91,8 +85,7 @@ test "an overloaded eddy gets the same advice as a strip that runs downstream" {
 }
 
 test "an overloaded strip with no room beside it is to be repeated" {
-  tab = open_tab("/")
-  tab.type("Gauging notes", "0 0 0\n0.019 1 1\n0.038 0 0")
+  tab = open_with("0 0 0\n0.019 1 1\n0.038 0 0")
   expect tab.count(css(".spots li")) == 0
   expect tab.texts(css(".more .remedy")) == [
     "100.0% of the discharge rests on this reading. There’s no room for another beside it, so repeat it.",

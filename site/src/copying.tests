@@ -23,8 +23,7 @@ test "a press copies the result and says so, and the page keeps its own figure" 
 
 test "copying leaves the notes, what's saved and all else on the page as they were" {
   set_time_limit(120s)
-  tab = open_tab("/")
-  tab.type("Gauging notes", mill_brook(at_6: each("6 0.08 0.5", "6 O.8 0.5", "6 0.8 -1.004")))
+  tab = open_with(mill_brook(at_6: each("6 0.08 0.5", "6 O.8 0.5", "6 0.8 -1.004")))
   tab.click("Feet")
   before = (tab.value("Gauging notes"), tab.stored(:unsent, "crossing"), tab.screen())
   marks = tab.texts(css("[data-level]"))

@@ -1,4 +1,5 @@
 import test_tabs { css, open_tab }
+import ./helpers { marked, open_with }
 import ./sample
 
 with test_tabs
@@ -7,8 +8,8 @@ test "the sample comes back line for line, with its mistakes marked" {
   tab = open_tab("/")
   expect tab.value("Gauging notes") == sample.notes and tab.count(css(".written")) == 24
   expect tab.texts(css("mark[data-level=red]")) == ["0.3O", "0.052", "6.4"]
-  expect tab.texts(css(".margin [data-level=red] .gutter")) == ["6", "9", "14", "21"]
-  expect tab.texts(css(".margin [data-level=amber] .gutter")) == ["13", "15"]
+  expect marked(tab, "red") == ["6", "9", "14", "21"]
+  expect marked(tab, "amber") == ["13", "15"]
   expect tab.texts(css(".tag[data-level=red]"))
     == ["Unreadable", "Slipped decimal?", "Too much flow", "Runs backward"]
 }
@@ -25,42 +26,36 @@ test "each line has its own flow and share, and they add up with the eddy subtra
 }
 
 test "bars are drawn to scale, and an eddy's runs the other way" {
-  tab = open_tab("/")
-  tab.type("Gauging notes", "0 0 0\n1 1 0.6\n2 1 -0.2\n3 0 0")
+  tab = open_with("0 0 0\n1 1 0.6\n2 1 -0.2\n3 0 0")
   expect tab.attribute(css("#line-2 .bar"), "style") == "left: 25%; width: 75%;"
   expect tab.attribute(css("#line-3 .bar.upstream"), "style") == "left: 0%; width: 25%;"
 }
 
 test "flows that cancel have no shares" {
-  tab = open_tab("/")
-  tab.type("Gauging notes", "0 1 1\n1 1 -1")
+  tab = open_with("0 1 1\n1 1 -1")
   expect tab.texts(css(".share")) == ["–", "–"]
   expect tab.texts(css(".sum .figures span")) == ["0.000", "–"]
 }
 
 test "a river that runs upstream on the whole still has shares" {
-  tab = open_tab("/")
-  tab.type("Gauging notes", "0 1 -0.6\n2 1 0.2")
+  tab = open_with("0 1 -0.6\n2 1 0.2")
   expect tab.texts(css(".share")) == ["150.0%", "−50.0%"]
   expect tab.texts(css(".sum .figures span")) == ["−0.4000", "100.0%"]
 }
 
 test "mending a line takes its mark away" {
-  tab = open_tab("/")
-  tab.type("Gauging notes", sample.notes.replace("0.052", "0.52"))
+  tab = open_with(sample.notes.replace("0.052", "0.52"))
   expect tab.texts(css("mark")) == ["0.3O", "6.4"]
 }
 
 test "untidy notes are left exactly as they came" {
   untidy = "\n  LEW\t0,5\t0\t0   \n\n2;0.40;.3 <b>rock</b> 🐟\n1 ??? \n\n"
-  tab = open_tab("/")
-  tab.type("Gauging notes", untidy)
+  tab = open_with(untidy)
   expect tab.value("Gauging notes") == untidy
   expect tab.texts(css(".written"))[3] == "2;0.40;.3 <b>rock</b> 🐟"
 }
 
 test "a line with two velocities shows their mean" {
-  tab = open_tab("/")
-  tab.type("Gauging notes", sample.notes.replace("0.47", "0.55/0.41"))
+  tab = open_with(sample.notes.replace("0.47", "0.55/0.41"))
   expect tab.is_visible("Mean 0.48")
 }

@@ -1,21 +1,20 @@
 // Where a line break is lost, the next reading ends up in a remark.
-import test_tabs { css, open_tab }
-import ./helpers { counted, pick, plain_crossing }
+import test_tabs { css }
+import ./helpers { clear, counted, marked, one_left_out, open_with, outcome, pick, plain_crossing }
 
 test "a reading inside a remark makes its line unreadable" with test_tabs {
-  (line, marked) = each(
+  (line, blamed) = each(
     ("6 0.8 0.5 rock 7 0.8 0.9", "7 0.8 0.9"),
     ("6 0.8 0.5 rock 7 0.8 0.6/0.4", "7 0.8 0.6/0.4"),
     ("6; 0,8; 0,5; big rock 7; 0,8; -0,1 eddy", "7; 0,8; -0,1"),
     ("6 0.8 0.5 7 0.8 0.9", "7 0.8 0.9"),
   )
-  tab = open_tab("/")
-  tab.type("Gauging notes", plain_crossing(at_6: line))
-  expect tab.texts(css(".discharge p")) == ["5.600 m³/s", "Incomplete: 1 line unreadable"]
-  expect tab.texts(css(".margin [data-level=red] .gutter")) == ["7"]
-  expect tab.texts(css("mark")) == [marked] and tab.is_visible("Keep your waders on")
+  tab = open_with(plain_crossing(at_6: line))
+  expect outcome(tab) == one_left_out
+  expect marked(tab, "red") == ["7"]
+  expect tab.texts(css("mark")) == [blamed]
   expect tab.texts(css(".queries .remedy")) == [
-    "“{marked}” looks like another reading. Break the line before it, or start the remark with #. The line isn’t counted.",
+    "“{blamed}” looks like another reading. Break the line before it, or start the remark with #. The line isn’t counted.",
   ]
 }
 
@@ -27,9 +26,8 @@ test "other numbers in a remark, and anything after a #, are left alone" with te
     "and 0.4",
     "m/s 0.4",
   )
-  tab = open_tab("/")
-  tab.type("Gauging notes", plain_crossing(at_6: "6 0.8 0.5 {remark}"))
-  expect tab.texts(css(".discharge p")) == ["5.600 m³/s"] and tab.is_visible("Waders off")
+  tab = open_with(plain_crossing(at_6: "6 0.8 0.5 {remark}"))
+  expect outcome(tab) == clear
 }
 
 const gaps: List<Text> = [" ", "\t", "\u{a0}", ",", ", ", ";", " | "]

@@ -1,15 +1,17 @@
 // Readings at one distance split its strip between them, which mustn't hide anything.
 import random
 import test_tabs { css }
-import ./helpers { lamps, open_with, plain_crossing }
+import ./helpers { clear, lamps, open_with, outcome, plain_crossing }
 import ./numbers
 import ./review
 
 test "a checked copy of an overloaded line leaves both marked" with test_tabs {
-  (velocity, total, level) = each(("1.0", "6.000", "amber"), ("1.5", "6.400", "red"))
+  (velocity, shown, level) = each(
+    ("1.0", "6.000 m³/s, Look again before you go", "amber"),
+    ("1.5", "6.400 m³/s, Keep your waders on", "red"),
+  )
   tab = open_with(plain_crossing(at_6: "6 0.8 {velocity}\n6 0.8 {velocity} checked"))
-  expect not tab.is_visible("Waders off")
-  expect tab.texts(css(".discharge p")) == ["{total} m³/s"]
+  expect outcome(tab) == shown
   expect lamps(tab) == ["7 {level}", "8 {level}"]
   expect tab.texts(css(".tag")) == ["Too much flow", "Too much flow"]
   expect tab.texts(css(".spots li")) == ["5.50 m", "6.50 m"]
@@ -18,13 +20,13 @@ test "a checked copy of an overloaded line leaves both marked" with test_tabs {
 test "measuring beside a repeated distance settles it" with test_tabs {
   notes = plain_crossing(at_6: "6 0.8 1.0\n6 0.8 1.0 checked")
   tab = open_with("{notes}\n5.5 0.8 0.5 extra\n6.5 0.8 0.5 extra")
-  expect tab.texts(css(".discharge p")) == ["5.800 m³/s"] and tab.is_visible("Waders off")
+  expect outcome(tab) == "5.800 m³/s, Waders off"
 }
 
 test "the two faces of a pier can be vouched for" with test_tabs {
   pier = "6 0 0 checked\n7 0 0 checked\n7 0.8 0.5 checked"
   tab = open_with(plain_crossing().replace("\n7 0.8 0.5", "\n{pier}"))
-  expect tab.texts(css(".discharge p")) == ["5.200 m³/s"] and tab.is_visible("Waders off")
+  expect outcome(tab) == "5.200 m³/s, Waders off"
 }
 
 test "each line has the worse of its own colour and the sum's, and the sum in its advice"
@@ -70,14 +72,14 @@ test "a repeat settles a distance only if both of its gaps are under 0.02" {
 test "the middle one of three readings at a distance is red until it's dropped" with test_tabs {
   notes = plain_crossing(at_6: "6 0.8 0.5\n6 0.8 0.8 checked\n6 0.8 0.5 checked")
   tab = open_with(notes)
-  expect tab.texts(css(".verdict strong")) == ["Keep your waders on"]
-  expect tab.texts(css(".total")) == ["5.600 m³/s"] and lamps(tab) == ["8 red"]
+  expect outcome(tab) == "5.600 m³/s, Counts doubtful lines as written, Keep your waders on"
+  expect lamps(tab) == ["8 red"]
   expect tab.texts(css(".queries .remedy")) == [
     "It stands between two other readings at this distance, so its strip has no width and it adds nothing. Drop one of these lines by starting it with #.",
   ]
 
   tab.type("Gauging notes", notes.replace("6 0.8 0.8", "#6 0.8 0.8"))
-  expect tab.texts(css(".discharge p")) == ["5.600 m³/s"] and tab.is_visible("Waders off")
+  expect outcome(tab) == clear
 }
 
 // Every line is checked, and many share a distance.

@@ -1,4 +1,5 @@
 import test_tabs { BrowserTab, css, open_tab }
+import ./helpers { open_with }
 
 with test_tabs
 
@@ -10,8 +11,7 @@ fn figures(tab: BrowserTab, selector: Str, names: [Str]) -> Text {
 const crossing = "2 0 0\n5 1.2 0.5\n7 0.6 -0.05\n13 0 0"
 
 test "the bed and the strips are drawn to scale" {
-  tab = open_tab("/")
-  tab.type("Gauging notes", crossing)
+  tab = open_with(crossing)
   expect figures(tab, ".ground", ["d"]).contains("L20 56 L140 176 L220 116 L460 56")
   expect figures(tab, ".water:nth-of-type(2)", ["x", "width", "height", "fill-opacity"])
     == "80 100 120 0.8"
@@ -21,8 +21,7 @@ test "the bed and the strips are drawn to scale" {
 }
 
 test "the tape's numbers and the places to measure are where they belong" {
-  tab = open_tab("/")
-  tab.type("Gauging notes", crossing)
+  tab = open_with(crossing)
   expect tab.texts(css(".tick")) == ["2", "4", "6", "8", "10", "12"]
   expect tab.attribute(css(".tick text", text: "4"), "x") == "100"
   expect tab.texts(css(".pin text")) == ["3.50", "6.00"]
@@ -39,8 +38,7 @@ test "nothing is drawn without both a width and a depth" {
 }
 
 test "pointing at a line, a strip or an item lights the same reading everywhere" {
-  tab = open_tab("/")
-  tab.type("Gauging notes", "# Alder Creek\n" + crossing.replace("-0.05", "-0.2"))
+  tab = open_with("# Alder Creek\n" + crossing.replace("-0.05", "-0.2"))
   tab.hover(
     each(css("#line-4 .share"), css(".water.upstream"), css(".place", text: "Line 4, at 7.00 m"))
   )
@@ -51,8 +49,7 @@ test "pointing at a line, a strip or an item lights the same reading everywhere"
 }
 
 test "clicking a strip puts the caret on its line" {
-  tab = open_tab("/")
-  tab.type("Gauging notes", crossing)
+  tab = open_with(crossing)
   tab.click(css(".water.upstream"))
   tab.press("5")
   expect tab.value("Gauging notes") == crossing.replace("-0.05", "-0.055")

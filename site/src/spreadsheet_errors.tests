@@ -33,7 +33,7 @@ test "a row with an error can still be dropped, and any other # drops its line" 
   for line in ["# #REF!;0.8;0.7", "##REF!;0.8;0.7", "#REF;0.8;0.7", "#n/a;0.8;0.7", "# N/A"] {
     for text in ["Tape;Depth;V\n" + plain_rows(at_6: line), plain_crossing(at_6: line)] {
       write(tab, text)
-      expect (line, tab.texts(css(".discharge p"))) == (line, ["5.600 m³/s"])
+      expect (line, outcome(tab)) == (line, "5.600 m³/s, Look again before you go")
     }
   }
 }

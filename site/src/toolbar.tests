@@ -1,6 +1,6 @@
 import random
 import test_tabs { css, open_tab }
-import ./helpers { even_crossing }
+import ./helpers { even_crossing, open_with, outcome }
 import ./sample
 
 with test_tabs
@@ -25,8 +25,7 @@ test "notes that are pasted onto the sample replace it, but a later paste only a
 
 test "her own notes aren't discarded without asking" {
   (button, replacement) = each(("New crossing", ""), ("Sample", sample.notes))
-  tab = open_tab("/")
-  tab.type("Gauging notes", even_crossing())
+  tab = open_with(even_crossing())
   tab.click(button)
   tab.click("Keep them")
   tab.click(button)
@@ -39,11 +38,10 @@ test "her own notes aren't discarded without asking" {
 
 test "feet change the labels and the wading limit, and not the notes" {
   deep = even_crossing().replace("0.5", "2.5")
-  tab = open_tab("/")
-  tab.type("Gauging notes", deep)
+  tab = open_with(deep)
   expect tab.count(css(".tag", text: "Too deep to wade")) == 10
   tab.click("Feet")
-  expect tab.texts(css(".discharge p")) == ["10.00 ft³/s"] and tab.is_visible("Waders off")
+  expect outcome(tab) == "10.00 ft³/s, Waders off"
   expect tab.texts(css(".dimensions dd")) == ["12", "11.00 ft", "25.00 ft²", "0.40 ft/s"]
   expect tab.value("Gauging notes") == deep
 
