@@ -21,6 +21,11 @@ test "a press copies the result and says so, and the page keeps its own figure" 
   expect message(tab) == "Copied" and tab.texts(css(".total")) == ["5.600 m³/s"]
 }
 
+test "a line that's refused for its unit isn't copied as the heading" {
+  expect press_copy(open_with("Depths in cm\n{mill_brook()}"))[..3]
+    == ["Mill Brook", "Keep your waders on", "Discharge→5.60→m³/s→Incomplete: 1 line unreadable"]
+}
+
 test "copying leaves the notes, what's saved and all else on the page as they were" {
   set_time_limit(120s)
   tab = open_with(mill_brook(at_6: each("6 0.08 0.5", "6 O.8 0.5", "6 0.8 -1.004")))

@@ -1,6 +1,8 @@
 // What the page shows for a field sheet.
 import test_tabs { css, open_tab }
-import ./helpers { clear, marked, one_left_out, outcome, plain_crossing, plain_sheet, write }
+import ./helpers {
+  clear, marked, one_left_out, open_with, outcome, plain_crossing, plain_rows, plain_sheet, write,
+}
 import ./sample
 
 with test_tabs
@@ -148,6 +150,15 @@ test "any other fault in the header makes every line unreadable, under either ch
       expect tab.texts(css(".queries .remedy"))[0].starts_with(advice)
     }
   }
+}
+
+test "millimetres are unknown in a header, and an unused column's unit is no matter" {
+  tab = open_with("Tape (mm);Depth;V\n{plain_rows()}")
+  expect marked(tab, "red").size == 17 and tab.texts(css(".caveat")) == [none_counted]
+  expect tab.texts(css(".queries .remedy"))[0].starts_with("The unit in “Tape (mm)” is unknown.")
+
+  write(tab, "Tape;Depth;V;Width (ft)\n{plain_rows()}")
+  expect outcome(tab) == clear and tab.texts(css(".unused")) == ["Not used: Width (ft)"]
 }
 
 test "an empty cell keeps its place between tabs, and a line with no separator is no header" {

@@ -65,6 +65,11 @@ test "a fourth number may be mistyped, or in other numerals" {
   expect kinds(read("6 0.8 0.6 {each("", "& ")}{word}")) == ["surplus {word}"]
 }
 
+test "one letter before a time is a fourth number with a comma between, but not with a point" {
+  expect kinds(read("0,0,0,L,10:42\n0 0 0 :O,4\n0 0 0 L.10:42\n0 0 0 :O.4"))
+    == ["surplus L,10:42", "surplus :O,4", "reading", "reading"]
+}
+
 test "a time or a remark may follow the velocity, even after punctuation" {
   after = each(
     "",

@@ -1,6 +1,8 @@
 // Units that are named above the first reading.
 import test_tabs { css, open_tab }
-import ./helpers { clear, marked, outcome, pick, plain_rows, write }
+import ./helpers {
+  clear, lamps, marked, one_left_out, open_with, outcome, pick, plain_crossing, plain_rows, write,
+}
 import ./review
 import ./sheet
 
@@ -82,6 +84,33 @@ test "a measurement, an abbreviation and a dropped line name no unit" with test_
     tab.click("Metres")
     expect (top, outcome(tab)) == (top, clear)
   }
+}
+
+test "fps isn't refused above the readings, though mm/s is" with test_tabs {
+  tab = open_with("Speeds in fps\n{plain_crossing()}")
+  expect outcome(tab) == clear
+
+  for (top, advice) in [
+    ("Speeds in mm/s", "The unit “mm/s” isn’t the page’s"),
+    ("edge 0.6 fps 0.3 fps", "“edge” isn’t a distance."),
+  ] {
+    write(tab, "{top}\n{plain_crossing()}")
+    expect outcome(tab) == one_left_out and lamps(tab) == ["1 red"]
+    expect tab.texts(css(".queries .remedy"))[0].starts_with(advice)
+  }
+}
+
+test "a row of units under the header is unreadable, whether or not they're the page's"
+    with test_tabs {
+  tab = open_with("Tape;Depth;V\nm;m;m/s\n{plain_rows()}")
+  expect outcome(tab) == one_left_out and lamps(tab) == ["2 red"]
+  expect tab.texts(css(".queries .remedy"))
+    == ["“m” isn’t a distance. If this is a remark, start it with #. The line isn’t counted."]
+
+  tab.click("Feet")
+  expect lamps(tab) == ["2 red"]
+  expect tab.texts(css(".queries .remedy"))
+    == ["The unit “m” isn’t the page’s, and is ignored here. {use_brackets}, or choose Metres."]
 }
 
 // The test below builds its line from these, so it knows the units in it without reading it.

@@ -3,7 +3,8 @@ import random
 import test_tabs { css, open_tab }
 import ./cells { Separator }
 import ./helpers {
-  clear, marked, numbered, one_left_out, outcome, plain_crossing, plain_rows, plain_sheet, write,
+  clear, marked, numbered, one_left_out, open_with, outcome, plain_crossing, plain_rows,
+  plain_sheet, write,
 }
 import ./notes { Line }
 import ./review
@@ -53,6 +54,38 @@ test "an error is no matter where no number is needed" with test_tabs {
 
   write(tab, plain_sheet().replace("No", "#REF!"))
   expect outcome(tab) == clear
+}
+
+test "an error after a number only hides the rest of its line or cell" with test_tabs {
+  tab = open_with(plain_crossing(at_6: "6 #REF! 0.5"))
+  expect outcome(tab) == one_left_out and marked(tab, "red") == ["7"]
+  expect tab.texts(css(".queries .remedy")) == ["There’s no depth. The line isn’t counted."]
+
+  for text in [
+    plain_crossing(at_6: "6 0.8 0.5 #REF!"),
+    "Tape;Depth;V\n" + plain_rows(at_6: "6;0.8;0.5 #N/A"),
+    "Tape;Depth;V\n" + plain_rows().replace("0;0;0", "0;0 checked;#DIV/0!"),
+  ] {
+    write(tab, text)
+    expect (text, outcome(tab)) == (text, clear)
+  }
+}
+
+test "an error is blamed before an unclosed quote, and that before a spoiled number"
+    with test_tabs {
+  tab = open_tab("/")
+  for (row, advice) in [
+    (`O;0.8;#N/A;"rock`, "“#N/A” is a spreadsheet’s error."),
+    (`O;0.8;0.5;"rock`, `The quote at “"rock” is never closed.`),
+    ("6;O.8;#N/A", "“#N/A” is a spreadsheet’s error."),
+    // A row that's dry, or otherwise blank, needs no velocity.
+    (`O;0;#N/A;"rock`, `The quote at “"rock” is never closed.`),
+    (`;;#N/A;"rock`, `The quote at “"rock” is never closed.`),
+  ] {
+    write(tab, "Tape;Depth;V\n" + plain_rows(at_6: row))
+    expect outcome(tab) == one_left_out
+      and tab.texts(css(".queries .remedy"))[0].starts_with(advice)
+  }
 }
 
 const errors: List<Text> = ["#REF!", "#VALUE!", "#DIV/0!", "#N/A", "#NUM!", "#NAME?", "#NULL!"]

@@ -1,7 +1,7 @@
 // "Station" may be the distance along the tape, or only the vertical's number.
 import random
 import test_tabs { css, open_tab }
-import ./helpers { marked, numbered, outcome, pick, plain_rows, write }
+import ./helpers { marked, numbered, open_with, outcome, pick, plain_rows, write }
 import ./numbers
 import ./review
 
@@ -30,6 +30,17 @@ test "a Station is accepted beside a Tape, with a unit, or with nothing unused" 
     write(tab, sheet)
     expect (sheet, outcome(tab)) == (sheet, "2.800 m³/s, Waders off")
   }
+}
+
+test "a Station in feet beside an unused column only needs Feet" with test_tabs {
+  tab = open_with("Station (ft);Depth;V;Time\n{plain_rows()}")
+  expect outcome(tab) == "–.––– m³/s, Incomplete: 17 lines unreadable, Keep your waders on"
+  expect tab.texts(css(".queries .remedy"))[0]
+    == "The unit in “Station (ft)” disagrees with the page’s. Choose Feet. No row is counted until then."
+
+  tab.click("Feet")
+  expect outcome(tab) == "5.600 ft³/s, Waders off"
+    and tab.texts(css(".unused")) == ["Not used: Time"]
 }
 
 test "whatever stands beside Station, the river is measured rightly or not at all" (

@@ -60,6 +60,19 @@ test "the notes and their units outlast a reload, and are the same in another ta
   expect tab.attribute("Feet", "aria-pressed") == "true"
 }
 
+test "notes open from the text that every version of the page has saved" {
+  (name, button) = each(("metres", "Metres"), ("feet", "Feet"))
+  saved = "\{\"text\":\"0 0 0\\n1 1 1\",\"units\":\"{name}\"}"
+  tab = open_tab("/")
+  tab.store(:unsent, "crossing", saved)
+  tab.reload()
+  expect tab.value("Gauging notes") == "0 0 0\n1 1 1"
+    and tab.attribute(button, "aria-pressed") == "true"
+
+  tab.type("Gauging notes", "2 0 0")
+  expect tab.stored(:unsent, "crossing") == saved.replace(`0 0 0\n1 1 1`, "2 0 0")
+}
+
 test "the page still checks notes that it has no room to save" {
   tab = open_tab("/")
   tab.set_storage_full(true)
