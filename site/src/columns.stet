@@ -1,7 +1,7 @@
 // Recognizes a field sheet's header, and works out what each of its columns holds.
 import ./cells { Separator }
 import ./limits { Units }
-import ./notes { Field }
+import ./readings { Field }
 import ./words { Word, is_space }
 
 // The three velocities are named for how far down the meter was.

@@ -1,6 +1,7 @@
 // The figures that the page shows: the discharge, and each strip's flow and share.
-import ./notes { Line, Reading }
+import ./lines { Line }
 import ./numbers
+import ./readings { Reading }
 import ./rounding
 import ./strips { Strip, flow_scale, true_flow }
 

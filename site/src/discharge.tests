@@ -1,3 +1,5 @@
+import ./notes
+
 fn measure(text: Str) -> Discharge { of(notes.read(text)) }
 
 fn flows(found: Discharge) -> List<Text> { found.portions.map(portion => found.show(portion.flow)) }

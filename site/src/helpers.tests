@@ -1,6 +1,7 @@
 // What the tests share: crossings to start from, and ways to read back how they were taken.
 import test_tabs { BrowserTab, css, open_tab }
-import ./notes { Line }
+import ./lines { Line }
+import ./notes
 import ./sample
 
 // The sample with its three slips of the pen put right.

@@ -1,8 +1,8 @@
 // Lays out what the notebook draws on and beside each line.
 import unicode
 import ./discharge { Portion }
+import ./lines { Line }
 import ./marks { Finding, Level }
-import ./notes { Line }
 import ./review { Review }
 import ./words { Span }
 

@@ -1,7 +1,8 @@
 // What can be wrong with a line, and how serious each thing is.
 import ./limits
-import ./notes { Field, Problem }
+import ./lines { Problem }
 import ./numbers { Milli }
+import ./readings { Field }
 
 pub type Level = amber | red
 

@@ -1,54 +1,10 @@
 // Works out what each line of the notes is. It never guesses at a number: a line that might be a
 // reading, but can't be read as one, is unreadable.
-import ./cells { Separator }
-import ./columns { Fault, Header, Role }
-import ./limits { Units }
+import ./cells
+import ./lines { Content, Line, Problem, has_a_reading }
 import ./numbers { Milli }
-import ./words { Span, Word }
-
-pub type Depth = Milli where it >= 0
-pub type Field = distance | depth | velocity
-
-pub data Reading {
-  line: Int,  // Lines count from 1.
-  distance: Milli,
-  depth: Depth,
-  velocity: Milli,                  // This is negative where the water runs upstream.
-  spans: List<(Field, Span)> = [],  // Where each Field is. A velocity may be in several places.
-  averaged: List<Milli> = [],       // The two or three velocities, if `velocity` is their mean.
-  is_checked: Bool = false,         // The hydrographer vouches for it, however odd it looks.
-  is_extra: Bool = false,           // It was taken afterward, so it may be out of order.
-}
-
-pub fn Reading.has_flow(self) -> Bool { @depth > 0 and @velocity != 0 }
-
-pub type Problem =
-  | missing(Field)
-  | not_a_number(Field, Word)
-  | negative_depth(Word)
-  | surplus(Word)
-  | another_reading(Word)
-  | spreadsheet_error(Word)
-  // `instead` is the other choice of units, if the notes would agree with that.
-  | ignored_unit(Word, instead: Units?, could_be_title: Bool)
-  // The rest are only found in a sheet.
-  | empty_cell(Role, Word?)  // There's no word if the row stops short, or there's no such column.
-  | misplaced_pair(Word)
-  | no_column(Word)
-  | unclosed_quote(Word)
-  | no_separator(Separator)
-  | bad_header(Header, Fault)
-  | under_bad_header
-
-pub type Content =
-  | blank
-  | comment
-  | heading
-  | header(Header)
-  | reading(Reading)
-  | unreadable(Problem)
-
-pub data Line { key number: Int, text: Text, content: Content }
+import ./readings { Depth, Field, Reading }
+import ./words { Word }
 
 // Left and right edge of water, or bank, which some people write before the numbers.
 const edge_labels: List<Text> = ["lew", "rew", "lwe", "rwe", "lb", "rb"]
@@ -109,10 +65,6 @@ pub fn read(notes: Str) -> List<Line> {
   lines
 }
 
-pub spec fn has_a_reading(lines: [Line]) -> Bool {
-  any line in lines { line.content is :reading(_) }
-}
-
 pub spec fn starts_with_error(text: Str) -> Bool { cells.leading_error(text) is not none }
 
 spec fn is_title(all: [Word]) -> Bool {
@@ -124,22 +76,6 @@ spec fn is_title(all: [Word]) -> Bool {
     and all.count(word => word.could_be_figure()) <= all.count(is_prose)
     and every i in 1..all.size { not (all[i - 1].looks_numeric() and all[i].looks_numeric()) }
 }
-
-pub fn Line.reading(self) -> Reading? {
-  claim if result is some(reading) {
-    @content == :reading(reading)
-  } else {
-    @content is not :reading(_)
-  }
-
-  if @content is :reading(reading) { reading } else { none }
-}
-
-pub fn Line.header(self) -> Header? {
-  if @content is :header(header) | :unreadable(:bad_header(header, _)) { header } else { none }
-}
-
-pub fn Line.is_unreadable(self) -> Bool { @content is :unreadable(_) }
 
 fn read_line(text: Str, line: Int, has_begun: Bool) -> Content {
   claim if result is :reading(reading) { reading.line == line }
@@ -206,7 +142,8 @@ fn read_reading(text: Str, all: [Word], line: Int) -> Reading fails Problem {
 
   depth = Depth.of(read_field(all, :depth)) else fail Problem.negative_depth(all[1])
   pair = all.get(2)?.pair()
-  velocity = pair.map(((upper, lower)) => mean_of(upper, lower)) else read_field(all, :velocity)
+  velocity =
+    pair.map(((upper, lower)) => readings.mean_of(upper, lower)) else read_field(all, :velocity)
 
   if pair is none and spoiled_pair(text, all[2..]) is some(word) {
     fail Problem.not_a_number(:velocity, word)
@@ -297,11 +234,6 @@ pub fn fourth_number(text: Str, remark: [Word]) -> Word? {
   }
 
   if could_be_number { word } else { none }
-}
-
-pub fn mean_of(upper: Milli, lower: Milli) -> Milli {
-  sum = upper + lower
-  sum / 2 + sum % 2
 }
 
 // Keywords only count straight after the numbers, so that "not checked" vouches for nothing.

@@ -1,6 +1,6 @@
 // Looks for units in the lines above the first reading. Only a header's are obeyed.
 import ./limits { Units }
-import ./notes { Line }
+import ./lines { Line, has_a_reading }
 import ./numbers
 import ./words { Word }
 
@@ -40,7 +40,7 @@ pub fn check_units(lines: [Line], units: Units) -> List<Line> {
 // The rows under a bad header are unreadable already, and which is the first reading isn't known.
 spec fn is_refused(lines: [Line], i: Int, units: Units) -> Bool {
   0 <= i < lines.size
-    and not notes.has_a_reading(lines[..i + 1])
+    and not has_a_reading(lines[..i + 1])
     and lines[i].content is not (:comment | :header(_))
     and lines[i].content is not :unreadable(:bad_header(_, _) | :under_bad_header)
     and names_another_unit(lines[i].text, units)

@@ -2,8 +2,8 @@
 import ./columns
 import ./discharge { Discharge, Portion }
 import ./limits { Units }
+import ./lines { Line, has_a_reading }
 import ./marks { Mark }
-import ./notes { Line }
 import ./overloads { Overload, load }
 import ./preamble
 import ./sheet
@@ -63,7 +63,7 @@ pub fn of(text: Str, units: Units) -> Review {
   // some others, unless that's the header, which is obeyed, or she has dropped it.
   claim if result.verdict == :clear {
     every i, line in result.lines {
-      notes.has_a_reading(result.lines[..i + 1])
+      has_a_reading(result.lines[..i + 1])
         or line.content is :header(_) | :comment
         or not preamble.names_another_unit(line.text, units)
     }

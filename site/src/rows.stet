@@ -1,8 +1,10 @@
 // Reads a row of a field sheet, taking each number from the column that the header gives it.
 import ./cells
 import ./columns { Column, Header, Role }
-import ./notes { Depth, Field, Problem, Reading }
+import ./lines { Problem }
+import ./notes
 import ./numbers { Milli }
+import ./readings { Depth, Field, Reading }
 import ./words { Word }
 
 // What a number's cell holds. If that's two velocities, `value` is their mean.
@@ -25,7 +27,7 @@ pub fn read(row: [Word], header: Header, line: Int) -> Reading fails Problem {
 
   (velocity, averaged): (Milli, List<Milli>) = match (upper, middle, lower) {
     (none, some(only), none) => (only.value, only.averaged)
-    (some(a), none, some(b)) => (notes.mean_of(a.value, b.value), [a.value, b.value])
+    (some(a), none, some(b)) => (readings.mean_of(a.value, b.value), [a.value, b.value])
     (some(a), some(b), some(c)) =>
       (weighted_mean(a.value, b.value, c.value), [a.value, b.value, c.value])
     (none, none, none) if depth.value == 0 => (0, [])
@@ -196,7 +198,7 @@ fn read_cell(cell: Word, column: Column) -> Figure fails Problem {
     return Figure {
       field,
       word,
-      value: notes.mean_of(upper, lower),
+      value: readings.mean_of(upper, lower),
       averaged: [upper, lower],
       keywords,
     }

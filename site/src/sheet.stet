@@ -2,7 +2,8 @@
 import ./cells
 import ./columns { Header }
 import ./limits { Units }
-import ./notes { Content, Line }
+import ./lines { Content, Line, has_a_reading }
+import ./notes
 import ./rows
 import ./words
 
@@ -89,11 +90,11 @@ fn find_header(plain: [Line]) -> (Int, Header)? {
   claim if result is some((top, header)) {
     0 <= top < plain.size
       and columns.header_of(plain[top].text) == header
-      and not notes.has_a_reading(plain[..top + 1])
+      and not has_a_reading(plain[..top + 1])
   }
 
   claim every i in 0..(result?.0 else plain.size) {
-    columns.header_of(plain[i].text) is none or notes.has_a_reading(plain[..i + 1])
+    columns.header_of(plain[i].text) is none or has_a_reading(plain[..i + 1])
   }
 
   for i, line in plain {

@@ -1,8 +1,8 @@
 // Checks each depth and velocity against those beside it along the tape.
 import ./limits { Units }
 import ./marks { Finding, Mark }
-import ./notes { Field, Reading }
 import ./numbers
+import ./readings { Field, Reading }
 
 // `along` has to be in the tape's order.
 pub fn check(along: [Reading], units: Units) -> List<Mark> {

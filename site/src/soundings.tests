@@ -1,3 +1,4 @@
+import ./notes
 import ./numbers { Milli }
 
 // Checks a crossing that has these depths and velocities, a metre apart.

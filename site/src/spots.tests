@@ -1,4 +1,4 @@
-import ./notes { Reading }
+import ./readings { Reading }
 import ./strips { Strip }
 
 fn spots_for(before: Milli, distance: Milli, after: Milli, share: Int) -> List<Milli> {

@@ -6,7 +6,7 @@ import ./helpers {
   clear, marked, numbered, one_left_out, open_with, outcome, plain_crossing, plain_rows,
   plain_sheet, write,
 }
-import ./notes { Line }
+import ./lines { Line }
 import ./review
 import ./wording
 

@@ -1,7 +1,7 @@
 // The mid-section method. Each reading stands for the strip of river that reaches halfway to the
 // reading on either side of it.
-import ./notes { Reading }
 import ./numbers { Milli }
+import ./readings { Reading }
 
 // `before` and `after` are the distances of the readings on either side. The first and last strips
 // have their own distance there, since nothing is known about the river beyond them.

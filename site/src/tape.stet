@@ -1,8 +1,8 @@
 // Checks the distances along the tape.
 import ./limits
 import ./marks { Mark }
-import ./notes { Reading }
 import ./numbers
+import ./readings { Reading }
 import ./strips { Strip, is_slack }
 
 // Marks the fewest lines that leave the rest in order, so that one wild distance doesn't condemn

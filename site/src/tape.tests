@@ -1,4 +1,5 @@
 import ./marks { Finding }
+import ./notes
 
 fn readings(text: Str) -> List<Reading> { notes.read(text).filter_map(line => line.reading()) }
 

@@ -2,8 +2,9 @@
 import ./cells
 import ./columns { Column, Fault, Header, Scale }
 import ./limits { Units }
-import ./notes { Field, Line, Problem }
+import ./lines { Line, Problem }
 import ./overloads { Overload }
+import ./readings { Field }
 import ./spots
 import ./words { Word }
 import ./margin { Row }
