@@ -2,6 +2,7 @@
 import test_tabs { BrowserTab, css, open_tab }
 import ./lines { Line }
 import ./notes
+import ./readings { Reading }
 import ./sample
 
 // The sample with its three slips of the pen put right.
@@ -57,6 +58,10 @@ pub fn pick(from: [Text], choice: Int) -> Text { from[choice % from.size] }
 pub fn counted(line: Str) -> (Int, Int, Int)? {
   reading = try notes.read(line)[0].reading()
   (reading.distance, reading.depth, reading.velocity)
+}
+
+pub fn reading_of(line: Str) -> Reading {
+  notes.read(line)[0].reading() else panic("it wasn't read")
 }
 
 // How each line was taken. For an unreadable one that's why, with any word that's blamed.

@@ -4,6 +4,7 @@ import ./cells
 import ./lines { Content, Line, Problem, has_a_reading }
 import ./numbers { Milli }
 import ./readings { Depth, Field, Reading }
+import ./remarks
 import ./words { Word }
 
 // Left and right edge of water, or bank, which some people write before the numbers.
@@ -137,7 +138,8 @@ fn is_heading(all: [Word]) -> Bool {
 fn read_reading(text: Str, all: [Word], line: Int) -> Reading fails Problem {
   distance = read_field(all, :distance)
   for field in [Field.depth, Field.velocity] {
-    if is_empty_cell(text, all, field) { fail Problem.missing(field) }
+    next = all.get(Int(field)) else break
+    if words.skips_a_cell(text, all[Int(field) - 1], next) { fail Problem.missing(field) }
   }
 
   depth = Depth.of(read_field(all, :depth)) else fail Problem.negative_depth(all[1])
@@ -149,11 +151,7 @@ fn read_reading(text: Str, all: [Word], line: Int) -> Reading fails Problem {
     fail Problem.not_a_number(:velocity, word)
   }
 
-  if reading_inside(text, all[3..]) is some(word) { fail Problem.another_reading(word) }
-
-  // With a fourth number, there's no telling which three were meant.
-  if fourth_number(text, all[3..]) is some(word) { fail Problem.surplus(word) }
-
+  keywords = remarks.read(text, all[3..])
   Reading {
     line,
     distance,
@@ -161,23 +159,14 @@ fn read_reading(text: Str, all: [Word], line: Int) -> Reading fails Problem {
     velocity,
     spans: Field.all.map(field => (field, all[Int(field)].span())),
     averaged: if pair is some((upper, lower)) { [upper, lower] } else { [] },
-    is_checked: has_keyword(all[3..], "checked"),
-    is_extra: has_keyword(all[3..], "extra"),
+    is_checked: keywords.has(:checked),
+    is_extra: keywords.has(:extra),
   }
 }
 
 fn read_field(all: [Word], field: Field) -> Milli fails Problem {
   word = all.get(Int(field)) else fail Problem.missing(field)
   word.number() else fail Problem.not_a_number(field, word)
-}
-
-// Two of one separator leave a cell empty, so the next number belongs to some other column. Two
-// tabs may only be lining the columns up.
-fn is_empty_cell(text: Str, all: [Word], field: Field) -> Bool {
-  next = all.get(Int(field)) else return false
-  previous = all[Int(field) - 1]
-  between = text[previous.start + previous.text.trim_suffix(",").size..next.start]
-  ",;|".bytes.any(separator => between.bytes.count(byte => byte == separator) > 1)
 }
 
 // A velocity, a slash, and whatever stands where the second velocity should, as one word to mark.
@@ -187,63 +176,3 @@ fn spoiled_pair(text: Str, rest: [Word]) -> Word? {
   last = if slash.text == "/" { rest.get(2) else slash } else { slash }
   Word { text: text[velocity.start..last.span().end], start: velocity.start }
 }
-
-// Three numbers in a row, as one word to mark. They're read apart from the rest of the line, since
-// its own commas and slashes would change how they're split.
-pub fn reading_inside(text: Str, remark: [Word]) -> Word? {
-  all = remark.flat_map(word => word.split_at_breaks())
-  for i, first in all {
-    if not first.has_digit() { continue }
-
-    // The line may have cut three numbers into six words at their decimal commas.
-    for last in all[i..min(i + 6, all.size)] {
-      stretch = text[first.start..last.span().end]
-      if starts_as_reading(stretch) { return Word { text: stretch, start: first.start } }
-    }
-  }
-
-  none
-}
-
-fn starts_as_reading(text: Str) -> Bool {
-  all = words.joined_at_slash(text) else words.of(text)
-  [distance, depth, velocity, ..] = all else return false
-  distance.number() is not none
-    and depth.number() is not none
-    and velocity.is_numeric()
-    and not is_empty_cell(text, all, :depth)
-    and not is_empty_cell(text, all, :velocity)
-}
-
-// The first word past any punctuation, if it could be a number, even a mistyped one such as "O.4".
-// A time of day is no such risk, and nor is a figure with a name, such as "stage:0.42".
-pub fn fourth_number(text: Str, remark: [Word]) -> Word? {
-  at = try remark.find_where(word => not word.bare().is_empty())
-  word = remark[at]
-
-  // "O,4" has been cut in two at its comma.
-  is_one_letter = word.starts_with_letter() and word.bare().char_count() == 1
-  if is_one_letter and text.bytes[word.span().end..] is [',', '0'..='9', ..] {
-    return Word { ..word, text: text[word.start..remark[at + 1].span().end] }
-  }
-
-  could_be_number = if word.starts_with_letter() {
-    word.has_digit() and not word.text.has(':')
-  } else {
-    not word.is_time()
-  }
-
-  if could_be_number { word } else { none }
-}
-
-// Keywords only count straight after the numbers, so that "not checked" vouches for nothing.
-pub fn has_keyword(remark: [Word], keyword: Str) -> Bool {
-  for word in remark {
-    if word.text.lower_ascii() == keyword { return true }
-    if not is_keyword(word) { break }
-  }
-
-  false
-}
-
-pub fn is_keyword(word: Word) -> Bool { word.text.lower_ascii() is "checked" | "extra" }

@@ -1,6 +1,4 @@
-import ./helpers { kinds }
-
-fn reading_of(text: Str) -> Reading { read(text)[0].reading() else panic("it wasn't read") }
+import ./helpers { kinds, reading_of }
 
 test "a reading may be laid out in any of the usual ways" {
   reading = reading_of(
@@ -52,51 +50,6 @@ test "a line that can't be read says why" {
 test "a mistyped number isn't taken for a shorter one and a remark" {
   expect kinds(read("1,5 0,4 0,3O\n1.5 0.4 0 .3O\n1.5 0.4 0.6/"))
     == ["velocity 0,3O", "surplus .3O", "velocity 0.6/"]
-}
-
-test "a colon doesn't make a number a time of day" {
-  after = each(":0.4", "0.4:", "0.4: rock", "0.4:0.3", "0.4@10:42", "1:2", "1:250", "25:00", "9:60")
-  expect read("6 0.8 0.6 {after}")[0].is_unreadable()
-  expect kinds(read("6 0,8 0,6-10:42")) == ["velocity 0,6-10:42"]
-}
-
-test "a fourth number may be mistyped, or in other numerals" {
-  word = each("O.4", "0.4O", "0.4m/s", "12000", "½", "\u{ff14}")
-  expect kinds(read("6 0.8 0.6 {each("", "& ")}{word}")) == ["surplus {word}"]
-}
-
-test "one letter before a time is a fourth number with a comma between, but not with a point" {
-  expect kinds(read("0,0,0,L,10:42\n0 0 0 :O,4\n0 0 0 L.10:42\n0 0 0 :O.4"))
-    == ["surplus L,10:42", "surplus :O,4", "reading", "reading"]
-}
-
-test "a time or a remark may follow the velocity, even after punctuation" {
-  after = each(
-    "",
-    "0:00",
-    "24:00",
-    "(9:59am)",
-    "10:42:15",
-    "10:42-10:45",
-    "10:42 40 s",
-    "2027-01-08T10:42",
-    "stage:0.42",
-    "(rock) 2 m up",
-    "rock / 2 m up",
-    "石 2 m",
-  )
-  reading = reading_of("6 0.8 0.5 {each("", "-", "- ", "— ", "* * ")}{after}")
-  expect reading.velocity == 500 and reading.averaged.is_empty()
-}
-
-test "three numbers in a remark are a reading only if they're written as one may be" {
-  for inside in ["7 -0.8 0.9", "7,1,0", "7 0,8 0,6/ 0,4", "8 1 2027"] {
-    expect kinds(read("6 1 0,6 / 0,4 rock {inside} eddy")) == ["another {inside}"]
-  }
-
-  for remark in ["7;;0.8;0.9", "7 0.8/0.9 1", "7 / 0.8 0.9", "7 0.8 0.9m", "12000 0.8 0.9"] {
-    expect kinds(read("6 0.8 0.5 rock {remark}")) == ["reading"]
-  }
 }
 
 test "a slash pairs nothing across a separator, or before the velocity" {
@@ -201,13 +154,6 @@ test "spaces around a slash neither hide a spoiled first reading nor spoil a tit
   expect read(spoiled)[0].is_unreadable()
   expect kinds(read("Big Sandy River / Highway 12 bridge, 8 Jan 2027\ntape / depth / velocity"))
     == ["heading", "heading"]
-}
-
-test "keywords count only straight after the numbers" {
-  both = reading_of("1 2 3 Extra, checked by Ana")
-  expect both.is_checked and both.is_extra
-  neither = reading_of(each("1 2 3", "1 2 3 not checked", "1 2 3 needs extra", "1 2 3 # checked"))
-  expect not neither.is_checked and not neither.is_extra
 }
 
 test "a field's span is where it was written" {

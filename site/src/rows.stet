@@ -2,13 +2,19 @@
 import ./cells
 import ./columns { Column, Header, Role }
 import ./lines { Problem }
-import ./notes
 import ./numbers { Milli }
 import ./readings { Depth, Field, Reading }
+import ./remarks { Keyword }
 import ./words { Word }
 
 // What a number's cell holds. If that's two velocities, `value` is their mean.
-data Figure { field: Field, word: Word, value: Milli, averaged: List<Milli>, keywords: List<Word> }
+data Figure {
+  field: Field,
+  word: Word,
+  value: Milli,
+  averaged: List<Milli>,
+  keywords: List<Keyword>,
+}
 
 pub fn read(row: [Word], header: Header, line: Int) -> Reading fails Problem {
   proved require columns.is_unambiguous(header)
@@ -36,7 +42,8 @@ pub fn read(row: [Word], header: Header, line: Int) -> Reading fails Problem {
     (none, _, some(_)) => fail missing(row, header, :upper)
   }
 
-  remark = read_remark(cell_for(row, header, :remark) else Word { text: "", start: 0 })
+  remark = cell_for(row, header, :remark) else Word { text: "", start: 0 }
+  remarked = remarks.read(remark.text, words.of(remark.text), offset: remark.start)
   for at, cell in row {
     if at >= header.columns.size and not cells.is_empty(cell) { fail Problem.no_column(cell) }
   }
@@ -46,7 +53,7 @@ pub fn read(row: [Word], header: Header, line: Int) -> Reading fails Problem {
   }
 
   figures = [distance, depth] + [upper, middle, lower].filter_map(it => it)
-  keywords = figures.flat_map(it => it.keywords) + remark
+  keywords = figures.flat_map(it => it.keywords) + remarked
   Reading {
     line,
     distance: distance.value,
@@ -54,8 +61,8 @@ pub fn read(row: [Word], header: Header, line: Int) -> Reading fails Problem {
     velocity,
     spans: figures.map(it => (it.field, it.word.span())),
     averaged,
-    is_checked: notes.has_keyword(keywords, "checked"),
-    is_extra: notes.has_keyword(keywords, "extra"),
+    is_checked: keywords.has(:checked),
+    is_extra: keywords.has(:extra),
   }
 }
 
@@ -209,28 +216,16 @@ fn read_cell(cell: Word, column: Column) -> Figure fails Problem {
 }
 
 // A phone has no Tab key to reach the remark with, so keywords may follow a number in its cell.
-fn cut_keywords(cell: Word) -> (Word, List<Word>) {
+fn cut_keywords(cell: Word) -> (Word, List<Keyword>) {
   all = words.of(cell.text)
-  last = all.find_last_where(word => not notes.is_keyword(word)) else return (cell, [])
+  last = all.find_last_where(word => remarks.keyword(word) is none) else return (cell, [])
   first = all.get(last + 1) else return (cell, [])
   before = Word { ..cell, text: cell.text[..first.start] }.trimmed()
-  (Word { ..before, text: before.text.trim_suffix(",") }.trimmed(), all[last + 1..])
+  number = Word { ..before, text: before.text.trim_suffix(",") }.trimmed()
+  (number, all[last + 1..].filter_map(remarks.keyword))
 }
 
 fn weighted_mean(upper: Milli, middle: Milli, lower: Milli) -> Milli {
   sum = upper + 2 * middle + lower
   sum / 4 + sum % 4 / 2
-}
-
-fn read_remark(cell: Word) -> List<Word> fails Problem {
-  remark = words.of(cell.text)
-  if notes.reading_inside(cell.text, remark) is some(word) {
-    fail Problem.another_reading(Word { ..word, start: cell.start + word.start })
-  }
-
-  if notes.fourth_number(cell.text, remark) is some(word) {
-    fail Problem.surplus(Word { ..word, start: cell.start + word.start })
-  }
-
-  remark
 }

@@ -3,7 +3,6 @@
 import ./helpers { counted, plain_crossing }
 import ./notes
 import ./review
-import ./sheet
 
 test "a number that's spoiled after its decimal comma makes the total incomplete" {
   expect review.of(plain_crossing(at_6: "6 0,8 1,5", wet: "0,8 1,5"), :metres).verdict == :clear
@@ -25,41 +24,6 @@ test "however it's smudged, a line reads the same with decimal commas as with po
         // A decimal comma that has lost its digits can make an empty cell, as in "6, 0,, 1,5".
         if with_commas.replace(" ", "").contains(",,") and counted(with_commas) is none { continue }
         expect (smudged, counted(with_commas)) == (smudged, counted(smudged))
-      }
-    }
-  }
-}
-
-fn is_counted(text: Str) -> Bool {
-  sheet.read(text, :metres).last()?.content is some(:reading(_))
-}
-
-test "a figure after the velocity is refused with either mark, whichever letter it starts with" (
-  decimals: u8,
-  is_latin: Bool,
-  pick: u8,
-) {
-  letters = (if is_latin { "OolISBZx" } else { "ОоЗΟø石é" }).char_list()
-  letter = letters[Int(pick) % letters.size]
-  start = each(
-    "6 0.8 0.6 ",
-    "LEW\t6\t0.8\t0.6/0.4\t",
-    "6; 0.8; 0.6 / 0.4; ",
-    "6, 0.8, 0.6, ",
-    "Tape;Depth;V\n6;0.8;0.6;",
-    "Tape\tDepth\tV\tNotes\n6\t0.8\t0.6\t",
-  )
-  for before in ["", "-", "(", "& ", "* −"] {
-    for mark in [".", ","] {
-      for after in ["", ")", "/0.3", " checked", " # rock"] {
-        figure = "{start}{before}{letter}.{decimals}{after}".replace(".", mark)
-        expect (figure, is_counted(figure)) == (figure, false)
-      }
-
-      // It's a remark if there's a space after the mark, or no digit, or a word before it.
-      for words in ["{letter}. {decimals}", "{letter}.x", "{letter}{letter}.10:42"] {
-        remark = "{start}{before}{words}".replace(".", mark)
-        expect (remark, is_counted(remark)) == (remark, true)
       }
     }
   }

@@ -4,6 +4,7 @@ import ./columns { Header }
 import ./limits { Units }
 import ./lines { Content, Line, has_a_reading }
 import ./notes
+import ./remarks
 import ./rows
 import ./words
 
@@ -135,7 +136,7 @@ fn read_below(plain: Line, header: Header, is_usable: Bool) -> Content {
 fn read_uncut(plain: Line, header: Header) -> Content {
   says_extra = match plain.content {
     :reading(reading) => reading.is_extra
-    :unreadable(_) => words.of(plain.text).any(word => word.text.lower_ascii() == "extra")
+    :unreadable(_) => words.of(plain.text).any(word => remarks.keyword(word) == :extra)
     else => false
   }
 

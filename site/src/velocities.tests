@@ -1,6 +1,6 @@
 // What the page shows for two velocities on a line, and for whatever else follows the first.
-import test_tabs { BrowserTab, css, open_tab }
-import ./helpers { clear, marked, one_left_out, open_with, outcome, plain_crossing, write }
+import test_tabs { BrowserTab, css }
+import ./helpers { clear, marked, one_left_out, open_with, outcome, plain_crossing }
 
 with test_tabs
 
@@ -52,31 +52,6 @@ test "a slash with no second velocity, or a number too many, makes the line unre
   expect tab.has_text(css(".queries"), "Write two velocities as 0.62/0.48")
 }
 
-test "a second velocity with a letter before its decimal comma makes the line unreadable" {
-  tab = open_tab("/")
-  sheet = "Tape;Depth;V\n" + plain_crossing(at_6: "6 0.8 0,6 l,4").replace(" ", ";")
-  for (notes, blamed) in [
-    (plain_crossing(at_6: "6 0.8 0,6 O,4").replace(".", ","), "O,4"),
-    (plain_crossing(at_6: "6 0.8 0,6 -O,4").replace(".", ","), "-O,4"),
-    (plain_crossing(at_6: "6 0.8 0,6 / 0,4 / O,4").replace(".", ","), "O,4"),
-    (sheet.replace(".", ","), "l,4"),
-  ] {
-    write(tab, notes)
-    expect outcome(tab) == one_left_out and tab.texts(css("mark")) == [blamed]
-  }
-}
-
-test "a longer word before a comma is still a remark" {
-  tab = open_with(
-    each(
-      plain_crossing(at_6: "6 0.8 0,5 rock,2 m up").replace(".", ","),
-      plain_crossing(at_6: "6 0.8 0,5 # O,4").replace(".", ","),
-      plain_crossing().replace("0 0 0", "0,0,0,LEW,10:42"),
-    )
-  )
-  expect outcome(tab) == clear
-}
-
 test "the advice fits what was written" {
   tab = open_with("1 1 0.6 / O.4\n2 1 0.6&0.4\n3 1 0.6 & 0.4\n4 1 0.6m\n5 1/2 0.5")
   how = "Write two velocities as 0.62/0.48, and start a remark with #."
@@ -87,13 +62,6 @@ test "the advice fits what was written" {
     "Can’t read “0.6m” as a velocity. The line isn’t counted.",
     "Can’t read “1/2” as a depth. The line isn’t counted.",
   ]
-}
-
-test "a time or a remark after the velocity isn't counted" {
-  after = each("rock 2 m upstream", "- rock 2 m upstream", "10:42", "- 10:42", "# 0.6 / 0.2")
-  tab = open_with(plain_crossing(at_6: "6 0.8 0.5 {after}"))
-  expect flows(tab, [7]) == ["0.400"]
-  expect outcome(tab) == clear
 }
 
 test "a slip in one of two velocities is amber, and is counted as written" {

@@ -150,6 +150,13 @@ pub fn unwrapped(line: Str) -> List<Word> {
   split(Word { text: line, start: 0 }, (_, char) => is_gap(char) or char == ',' or is_wrapper(char))
 }
 
+// Two of one separator between two words leave a cell empty, so the second belongs to some other
+// column. Two tabs may only be lining the columns up.
+pub fn skips_a_cell(line: Str, previous: Word, next: Word) -> Bool {
+  between = line[previous.start + previous.text.trim_suffix(",").size..next.start]
+  ",;|".bytes.any(separator => between.bytes.count(byte => byte == separator) > 1)
+}
+
 fn is_wrapper(char: Char) -> Bool {
   char is '"' | '\'' | '<' | '>'
     or unicode.category(char) is :open_punctuation | :close_punctuation
