@@ -1,4 +1,5 @@
 // Cuts a line of a field sheet into cells, and remembers where each one is.
+import ./spreadsheet_errors { is_error }
 import ./words { Word }
 
 pub table Separator | byte: Ascii {
@@ -7,21 +8,18 @@ pub table Separator | byte: Ascii {
   comma             | ','
 }
 
-const errors: List<Text> = ["#REF!", "#VALUE!", "#DIV/0!", "#N/A", "#NUM!", "#NAME?", "#NULL!"]
-
 // A cell's word leaves out its quotes, the spaces around it and anything after a "#", unless it's a
 // spreadsheet's error. A quote that never closes takes the rest of the line, which is then
 // `unclosed` and not a cell.
 pub data Cells { all: List<Word>, unclosed: Word? }
 
 pub fn cut(line: Str, separator: Separator) -> Cells {
-  claim if words.starts_with_figure(line.bytes) { result.all.any(cell => not is_empty(cell)) }
+  claim if words.starts_with_figure(line.bytes) { result.all.any(is_filled) }
 
   var all = List<Word>(), start = 0
   while start <= line.size {
     invariant if words.starts_with_figure(line.bytes) {
-      all.any(cell => not is_empty(cell))
-        or (start <= line.size and words.starts_with_figure(line.bytes[start..]))
+      all.any(is_filled) or (start <= line.size and words.starts_with_figure(line.bytes[start..]))
     }
 
     var end = next_separator(line, start, separator)
@@ -41,7 +39,8 @@ pub fn cut(line: Str, separator: Separator) -> Cells {
     }
 
     written = Word { text: cell.text.cut('#').0, start: cell.start }.trimmed()
-    all.push(if written.text.is_empty() { first_error(cell) else written } else { written })
+    error = if written.text.is_empty() { spreadsheet_errors.at_first_hash(cell) } else { none }
+    all.push(error else written)
     start = end + 1
   }
 
@@ -62,25 +61,8 @@ fn closing_quote(line: Str, open: Int) -> Int? {
   }
 }
 
-// An error counts as empty, so it has to be looked for first wherever a number is needed.
-pub fn is_empty(cell: Word) -> Bool { cell.text == "" or cell.text == "-" or is_error(cell) }
-
-pub fn is_error(cell: Word) -> Bool { errors.has(cell.text) }
-
-// The spreadsheet's error that the first "#" starts, if it does start one.
-fn first_error(word: Word) -> Word? {
-  at = try word.text.find('#')
-  Word {
-    text: try errors.first_where(it => word.text[at..].starts_with(it)),
-    start: word.start + at,
-  }
-}
-
-// The error that a plain line starts with, after any spaces, separators and quotes.
-pub fn leading_error(line: Str) -> Word? {
-  error = try first_error(Word { text: line, start: 0 })
-  if words.of(line).all(word => word.text.bytes.all(byte => byte == '"')) { error } else { none }
-}
+// A cell is empty, or has a spreadsheet's error, or is filled. A lone "-" is empty.
+pub fn is_filled(cell: Word) -> Bool { cell.text != "" and cell.text != "-" and not is_error(cell) }
 
 // A tab before the "#" is an empty cell if tabs are the separator, and otherwise only a space.
 pub fn is_dropped(line: Str, separator: Separator) -> Bool {
@@ -92,5 +74,5 @@ pub fn is_dropped(line: Str, separator: Separator) -> Bool {
   }
 
   cell = Word { text: first, start: 0 }.trimmed()
-  cell.text.starts_with("#") and first_error(cell) is none
+  cell.text.starts_with("#") and spreadsheet_errors.at_first_hash(cell) is none
 }

@@ -59,7 +59,7 @@ pub fn header_of(line: Str) -> Header? {
 
   if not has_role(columns, :remark) {
     // A spreadsheet ends the header with an empty cell if its remarks have no name.
-    after = (try columns.find_last_where(it => not cells.is_empty(it.name))) + 1
+    after = (try columns.find_last_where(it => cells.is_filled(it.name))) + 1
     if after == columns.size {
       columns.push(Column { name: Word { text: "", start: line.size }, role: none })
     }
@@ -137,7 +137,7 @@ pub fn Header.fault(self, units: Units) -> Fault? {
 
   // The distances may be in a column whose name wasn't recognized.
   station = @columns.first_where(it => it.role == :distance and plain_name(it.name) == "station")
-  has_unused = @columns.any(it => it.role is none and not cells.is_empty(it.name))
+  has_unused = @columns.any(it => it.role is none and cells.is_filled(it.name))
   if has_unused and station is some(column) { return :doubtful_station(column.name) }
 
   metric = @columns.first_where(it => it.scale()?.units == :metres)
@@ -166,6 +166,6 @@ pub spec fn guesses_at_station(header: Header) -> Bool {
   any station in header.columns {
     station.role == :distance
       and plain_name(station.name) == "station"
-      and any other in header.columns { other.role is none and not cells.is_empty(other.name) }
+      and any other in header.columns { other.role is none and cells.is_filled(other.name) }
   }
 }

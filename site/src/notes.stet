@@ -1,10 +1,10 @@
 // Works out what each line of the notes is. It never guesses at a number: a line that might be a
 // reading, but can't be read as one, is unreadable.
-import ./cells
 import ./lines { Content, Line, Problem, has_a_reading }
 import ./numbers { Milli }
 import ./readings { Depth, Field, Reading }
 import ./remarks
+import ./spreadsheet_errors { starts_with_error }
 import ./words { Word }
 
 // Left and right edge of water, or bank, which some people write before the numbers.
@@ -66,8 +66,6 @@ pub fn read(notes: Str) -> List<Line> {
   lines
 }
 
-pub spec fn starts_with_error(text: Str) -> Bool { cells.leading_error(text) is not none }
-
 spec fn is_title(all: [Word]) -> Bool {
   figures = all.count(word => word.looks_numeric())
   all.size > 0
@@ -95,7 +93,10 @@ fn read_line(text: Str, line: Int, has_begun: Bool) -> Content {
     }
   }
 
-  if cells.leading_error(text) is some(error) { return :unreadable(:spreadsheet_error(error)) }
+  if spreadsheet_errors.leading(text) is some(error) {
+    return :unreadable(:spreadsheet_error(error))
+  }
+
   apart = words.of(text)
   first = apart.first() else return if text.has('#') { :comment } else { :blank }
   has_label = is_edge_label(first)

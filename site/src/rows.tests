@@ -5,7 +5,7 @@ const plain_header = "No;Tape;Depth;V0.2;V0.6;V0.8;Remarks"
 
 fn row(line: Str, names: Str = plain_header) -> Reading fails Problem {
   header = columns.header_of(names) else panic("it isn't a header")
-  read(cells.cut(line, header.separator).all, header, 1)
+  read(cells.cut(line, header.separator), header, 1)
 }
 
 fn figures(reading: Reading) -> (Int, Int, Int) {
@@ -58,6 +58,12 @@ test "a spoiled number makes the row unreadable, in whichever column" {
   expect row("7;6;-0.8;;0.5") fails :negative_depth(_)
   expect row("7;-;0.8;;0.5") fails :empty_cell(:distance, _)
   expect row("7;6") fails :empty_cell(:depth, none)
+}
+
+test "a row sees its own errors, without help from its caller" {
+  expect row("7;6;0.8;#N/A;0.5") fails :spreadsheet_error(Word { text: "#N/A", .. })
+  expect row("7;#REF!;0") fails :spreadsheet_error(Word { text: "#REF!", .. })
+  expect figures(row("#REF!;6;0;#N/A;;;#N/A;#N/A")) == (6000, 0, 0)
 }
 
 test "centimetres become metres, and are rounded only once" {

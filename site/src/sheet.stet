@@ -1,11 +1,12 @@
 // Reads the notes as a field sheet from their header down, and as plain lines if they have none.
-import ./cells
+import ./cells { Cells }
 import ./columns { Header }
 import ./limits { Units }
 import ./lines { Content, Line, has_a_reading }
 import ./notes
 import ./remarks
 import ./rows
+import ./spreadsheet_errors { starts_with_error }
 import ./words
 
 pub fn read(text: Str, units: Units) -> List<Line> {
@@ -65,11 +66,13 @@ spec fn is_row(content: Content, plain: Line, header: Header, units: Units) -> B
   has_error = if is_cut {
     rows.has_distance_or_depth_error(row.all, header)
   } else {
-    notes.starts_with_error(plain.text)
+    starts_with_error(plain.text)
   }
 
   is_void = cells.is_dropped(plain.text, header.separator)
-    or (not has_error and row.unclosed is none and every cell in row.all { cells.is_empty(cell) })
+    or (not has_error
+      and row.unclosed is none
+      and every cell in row.all { not cells.is_filled(cell) })
   match content {
     :blank | :comment => is_void
     :heading | :header(_) => false
@@ -106,34 +109,40 @@ fn find_header(plain: [Line]) -> (Int, Header)? {
   none
 }
 
+// The order of these steps decides the advice. A line that's passed over gets none, even under a
+// bad header. For any other, the header's fault comes before the line's own.
 fn read_below(plain: Line, header: Header, is_usable: Bool) -> Content {
   proved require if is_usable { columns.is_unambiguous(header) }
 
   if cells.is_dropped(plain.text, header.separator) { return :comment }
   row = cells.cut(plain.text, header.separator)
   is_cut = plain.text.has(header.separator.byte)
-  error = if is_cut {
-    rows.error_for_number(row.all, header)
-  } else {
-    cells.leading_error(plain.text)
-  }
-
-  if error is none and row.unclosed is none and row.all.all(cells.is_empty) {
+  is_blank = if is_cut { rows.is_blank(row, header) } else { is_blank_uncut(plain.text, row) }
+  if is_blank {
     return if plain.text.has('#') { :comment } else { :blank }
   }
 
   if not is_usable { return :unreadable(:under_bad_header) }
-  if error is some(word) { return :unreadable(:spreadsheet_error(word)) }
   if not is_cut { return read_uncut(plain, header) }
-  if row.unclosed is some(word) { return :unreadable(:unclosed_quote(word)) }
-  reading = rows.read(row.all, header, plain.number) catch problem { return :unreadable(problem) }
+  reading = rows.read(row, header, plain.number) catch problem { return :unreadable(problem) }
 
   :reading(reading)
+}
+
+// A line without the separator is in no column, so an error at its start counts as on a plain line.
+fn is_blank_uncut(text: Str, row: Cells) -> Bool {
+  row.unclosed is none
+    and not row.all.any(cells.is_filled)
+    and spreadsheet_errors.leading(text) is none
 }
 
 // A phone has no Tab key, so a reading that's added on the bank may be a plain line. Any other line
 // could be a row that has lost its separators, with its numbers in some other order.
 fn read_uncut(plain: Line, header: Header) -> Content {
+  if spreadsheet_errors.leading(plain.text) is some(error) {
+    return :unreadable(:spreadsheet_error(error))
+  }
+
   says_extra = match plain.content {
     :reading(reading) => reading.is_extra
     :unreadable(_) => words.of(plain.text).any(word => remarks.keyword(word) == :extra)

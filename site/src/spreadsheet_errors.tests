@@ -1,4 +1,3 @@
-// A spreadsheet's errors start with "#", as a remark does.
 import random
 import test_tabs { css, open_tab }
 import ./cells { Separator }
@@ -88,6 +87,7 @@ test "an error is blamed before an unclosed quote, and that before a spoiled num
   }
 }
 
+// This list is the tests' own, so that a slip in the code's can't change it too.
 const errors: List<Text> = ["#REF!", "#VALUE!", "#DIV/0!", "#N/A", "#NUM!", "#NAME?", "#NULL!"]
 
 fn drawn_error(edit rng: random.Rng) -> Text {

@@ -160,11 +160,8 @@ pub fn overload_advice(overload: Overload, units: Units) -> Text {
 }
 
 pub fn column_name(column: Column, index: Int) -> Text {
-  if cells.is_empty(column.name) {
-    "Column {index + 1}"
-  } else {
-    column.name.text.replace(`""`, `"`)
-  }
+  if not cells.is_filled(column.name) { return "Column {index + 1}" }
+  column.name.text.replace(`""`, `"`)
 }
 
 // How a column was taken, if it's used.
