@@ -1,6 +1,6 @@
-import ./notes
+import ./plain_lines
 
-fn measure(text: Str) -> Discharge { of(notes.read(text)) }
+fn measure(text: Str) -> Discharge { of(plain_lines.read(text)) }
 
 fn flows(found: Discharge) -> List<Text> { found.portions.map(portion => found.show(portion.flow)) }
 

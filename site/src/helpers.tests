@@ -1,7 +1,7 @@
 // What the tests share: crossings to start from, and ways to read back how they were taken.
 import test_tabs { BrowserTab, css, open_tab }
 import ./lines { Line }
-import ./notes
+import ./plain_lines
 import ./readings { Reading }
 import ./sample
 
@@ -56,12 +56,12 @@ pub fn pick(from: [Text], choice: Int) -> Text { from[choice % from.size] }
 
 // The distance, depth and velocity of a plain line, if it's counted.
 pub fn counted(line: Str) -> (Int, Int, Int)? {
-  reading = try notes.read(line)[0].reading()
+  reading = try plain_lines.read(line)[0].reading()
   (reading.distance, reading.depth, reading.velocity)
 }
 
 pub fn reading_of(line: Str) -> Reading {
-  notes.read(line)[0].reading() else panic("it wasn't read")
+  plain_lines.read(line)[0].reading() else panic("it wasn't read")
 }
 
 // How each line was taken. For an unreadable one that's why, with any word that's blamed.

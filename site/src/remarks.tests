@@ -3,7 +3,7 @@ import ./helpers {
   clear, counted, kinds, marked, one_left_out, open_with, outcome, pick, plain_crossing, reading_of,
   write,
 }
-import ./notes
+import ./plain_lines
 import ./sheet
 
 test "keywords count only straight after the numbers" {
@@ -15,17 +15,17 @@ test "keywords count only straight after the numbers" {
 
 test "a colon doesn't make a number a time of day" {
   after = each(":0.4", "0.4:", "0.4: rock", "0.4:0.3", "0.4@10:42", "1:2", "1:250", "25:00", "9:60")
-  expect notes.read("6 0.8 0.6 {after}")[0].is_unreadable()
-  expect kinds(notes.read("6 0,8 0,6-10:42")) == ["velocity 0,6-10:42"]
+  expect plain_lines.read("6 0.8 0.6 {after}")[0].is_unreadable()
+  expect kinds(plain_lines.read("6 0,8 0,6-10:42")) == ["velocity 0,6-10:42"]
 }
 
 test "a fourth number may be mistyped, or in other numerals" {
   word = each("O.4", "0.4O", "0.4m/s", "12000", "½", "\u{ff14}")
-  expect kinds(notes.read("6 0.8 0.6 {each("", "& ")}{word}")) == ["surplus {word}"]
+  expect kinds(plain_lines.read("6 0.8 0.6 {each("", "& ")}{word}")) == ["surplus {word}"]
 }
 
 test "one letter before a time is a fourth number with a comma between, but not with a point" {
-  expect kinds(notes.read("0,0,0,L,10:42\n0 0 0 :O,4\n0 0 0 L.10:42\n0 0 0 :O.4"))
+  expect kinds(plain_lines.read("0,0,0,L,10:42\n0 0 0 :O,4\n0 0 0 L.10:42\n0 0 0 :O.4"))
     == ["surplus L,10:42", "surplus :O,4", "reading", "reading"]
 }
 
@@ -119,11 +119,11 @@ test "a number after the velocity is refused with either mark, whichever letter 
 // Where a line break is lost, the next reading ends up in a remark.
 test "three numbers in a remark are a reading only if they're written as one may be" {
   for inside in ["7 -0.8 0.9", "7,1,0", "7 0,8 0,6/ 0,4", "8 1 2027"] {
-    expect kinds(notes.read("6 1 0,6 / 0,4 rock {inside} eddy")) == ["another {inside}"]
+    expect kinds(plain_lines.read("6 1 0,6 / 0,4 rock {inside} eddy")) == ["another {inside}"]
   }
 
   for remark in ["7;;0.8;0.9", "7 0.8/0.9 1", "7 / 0.8 0.9", "7 0.8 0.9m", "12000 0.8 0.9"] {
-    expect kinds(notes.read("6 0.8 0.5 rock {remark}")) == ["reading"]
+    expect kinds(plain_lines.read("6 0.8 0.5 rock {remark}")) == ["reading"]
   }
 }
 

@@ -1,5 +1,5 @@
 import ./helpers { pick }
-import ./notes
+import ./plain_lines
 
 const plain_header = "No;Tape;Depth;V0.2;V0.6;V0.8;Remarks"
 
@@ -94,7 +94,7 @@ const remark_words: List<Text> = [
 test "a remark has the same rules as on a plain line" (picks: List<u8>) {
   remark = picks.map(choice => pick(remark_words, choice)).join(" ")
   line = "7;6;0.8;;0.5;;{remark}"
-  if notes.read("6 0.8 0.5 {remark}")[0].reading() is some(plain) {
+  if plain_lines.read("6 0.8 0.5 {remark}")[0].reading() is some(plain) {
     expect (row(line).is_checked, row(line).is_extra) == (plain.is_checked, plain.is_extra)
   } else {
     expect row(line) fails :surplus(_) | :another_reading(_)

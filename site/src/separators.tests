@@ -1,7 +1,7 @@
 // A comma may be a decimal mark or a separator. Either way, a spoiled line mustn't be read as some
 // other reading.
 import ./helpers { counted, plain_crossing }
-import ./notes
+import ./plain_lines
 import ./review
 
 test "a number that's spoiled after its decimal comma makes the total incomplete" {
@@ -48,7 +48,7 @@ test "whichever cells are empty, a row's numbers come from their own columns or 
       if filled == 0b0011 {
         expect counted(line) == (6500, 800, 1500)
       } else {
-        expect notes.read(line)[0].is_unreadable()
+        expect plain_lines.read(line)[0].is_unreadable()
       }
     }
   }

@@ -3,7 +3,7 @@ import ./cells { Cells }
 import ./columns { Header }
 import ./limits { Units }
 import ./lines { Content, Line, has_a_reading }
-import ./notes
+import ./plain_lines
 import ./remarks
 import ./rows
 import ./spreadsheet_errors { starts_with_error }
@@ -18,7 +18,7 @@ pub fn read(text: Str, units: Units) -> List<Line> {
   }
 
   // Notes without a header are plain lines, and so are the lines above one.
-  spec plain = notes.read(text)
+  spec plain = plain_lines.read(text)
   claim match find_header(plain) {
     none => identical(result, plain)
     some((top, _)) => identical(result[..top], plain[..top])
@@ -42,7 +42,7 @@ pub fn read(text: Str, units: Units) -> List<Line> {
     }
   }
 
-  var lines = notes.read(text)
+  var lines = plain_lines.read(text)
   (top, header) = find_header(lines) else return lines
   fault = header.fault(units)
   lines[top].content = match fault {

@@ -1,5 +1,5 @@
-import ./notes
 import ./numbers { Milli }
+import ./plain_lines
 
 // Checks a crossing that has these depths and velocities, a metre apart.
 fn found(depths: Str, velocities: Str = "", units: Units = :metres) -> List<(Int, Finding)> {
@@ -9,7 +9,8 @@ fn found(depths: Str, velocities: Str = "", units: Units = :metres) -> List<(Int
     text.add("{i} {depth} {speeds.get(i) else if depth == "0" { "0" } else { "0.3" }}\n")
   }
 
-  check(notes.read(text).filter_map(line => line.reading()), units).map(it => (it.line, it.finding))
+  check(plain_lines.read(text).filter_map(line => line.reading()), units)
+    .map(it => (it.line, it.finding))
 }
 
 test "an ordinary bed has nothing to doubt" {

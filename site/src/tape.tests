@@ -1,7 +1,9 @@
 import ./marks { Finding }
-import ./notes
+import ./plain_lines
 
-fn readings(text: Str) -> List<Reading> { notes.read(text).filter_map(line => line.reading()) }
+fn readings(text: Str) -> List<Reading> {
+  plain_lines.read(text).filter_map(line => line.reading())
+}
 
 fn at(distances: [Int]) -> List<Reading> { readings(distances.map(it => "{it} 1 1").join("\n")) }
 

@@ -5,6 +5,9 @@ import ./numbers { Milli }
 
 const digits = ascii_set("0123456789")
 
+// Left and right edge of water, or bank, which some people write before the numbers.
+const edge_labels: List<Text> = ["lew", "rew", "lwe", "rwe", "lb", "rb"]
+
 // Byte offsets in a line.
 pub data Span { start: Int, end: Int }
 
@@ -75,6 +78,8 @@ pub fn Word.could_be_figure(self) -> Bool {
   if @bare().is_empty() { return @text.has('?') }
   not @starts_with_letter() and not @is_time() and @text.char_list().count(unicode.is_digit) <= 5
 }
+
+pub fn Word.is_edge_label(self) -> Bool { edge_labels.has(@text.trim_suffix(":").lower_ascii()) }
 
 // The word from its first letter or numeral. That's empty if it's all punctuation.
 pub fn Word.bare(self) -> Str { unicode.split_prefix_where(@text, is_punctuation).1 }

@@ -1,16 +1,12 @@
-// Works out what each line of the notes is. It never guesses at a number: a line that might be a
-// reading, but can't be read as one, is unreadable.
+// Reads each line by itself, as a distance, a depth and a velocity in that order. It never guesses
+// at a number: a line that might be a reading, but can't be read as one, is unreadable.
 import ./lines { Content, Line, Problem, has_a_reading }
 import ./numbers { Milli }
 import ./readings { Depth, Field, Reading }
 import ./remarks
 import ./spreadsheet_errors { starts_with_error }
+import ./titles { could_be_title, is_title }
 import ./words { Word }
-
-// Left and right edge of water, or bank, which some people write before the numbers.
-const edge_labels: List<Text> = ["lew", "rew", "lwe", "rwe", "lb", "rb"]
-
-const unit_names: List<Text> = ["m", "cm", "mm", "ft", "m/s", "cm/s", "ft/s", "fps"]
 
 pub fn read(notes: Str) -> List<Line> {
   // Every line comes back, in its place and exactly as it was written.
@@ -66,16 +62,6 @@ pub fn read(notes: Str) -> List<Line> {
   lines
 }
 
-spec fn is_title(all: [Word]) -> Bool {
-  figures = all.count(word => word.looks_numeric())
-  all.size > 0
-    and not all[0].has_digit()
-    and not is_edge_label(all[0])
-    and (figures < 3 or 3 * figures < all.size)
-    and all.count(word => word.could_be_figure()) <= all.count(is_prose)
-    and every i in 1..all.size { not (all[i - 1].looks_numeric() and all[i].looks_numeric()) }
-}
-
 fn read_line(text: Str, line: Int, has_begun: Bool) -> Content {
   claim if result is :reading(reading) { reading.line == line }
   claim result is not :header(_)
@@ -99,41 +85,19 @@ fn read_line(text: Str, line: Int, has_begun: Bool) -> Content {
 
   apart = words.of(text)
   first = apart.first() else return if text.has('#') { :comment } else { :blank }
-  has_label = is_edge_label(first)
+  has_label = first.is_edge_label()
   start = if has_label { 1 } else { 0 }
 
   // A slash reaches over spaces only to pair two velocities, and not in a title or a remark.
   joined = words.joined_at_slash(text) else []
   all = if joined.get(start + 2)?.pair() is none { apart } else { joined }
-  if not has_begun and not has_label and is_heading(apart) and is_heading(all) { return :heading }
+  if not has_begun and not has_label and could_be_title(apart) and could_be_title(all) {
+    return :heading
+  }
 
   reading = read_reading(text, all[start..], line) catch problem { return :unreadable(problem) }
 
   :reading(reading)
-}
-
-fn is_edge_label(word: Word) -> Bool { edge_labels.has(word.text.trim_suffix(":").lower_ascii()) }
-
-// A word that a reading wouldn't have, except in a remark.
-fn is_prose(word: Word) -> Bool {
-  word.starts_with_letter()
-    and not word.looks_numeric()
-    and not is_edge_label(word)
-    and not unit_names.has(word.text.lower_ascii())
-}
-
-// A title may have a date in it. But with two numbers in a row, three among few words, or more
-// figures than prose, it could be a reading whose start was mistyped.
-fn is_heading(all: [Word]) -> Bool {
-  claim is_title(all) == (result and not is_edge_label(all[0]))
-
-  for i in 1..all.size {
-    if all[i - 1].looks_numeric() and all[i].looks_numeric() { return false }
-  }
-
-  if all.count(word => word.could_be_figure()) > all.count(is_prose) { return false }
-  count = all.count(word => word.looks_numeric())
-  not all[0].has_digit() and (count < 3 or all.size > 3 * count)
 }
 
 fn read_reading(text: Str, all: [Word], line: Int) -> Reading fails Problem {
