@@ -3,6 +3,7 @@ import test_tabs { css, open_tab }
 import ./helpers {
   clear, lamps, marked, one_left_out, open_with, outcome, pick, plain_crossing, plain_rows, write,
 }
+import ./plain_lines
 import ./review
 import ./sheet
 
@@ -177,7 +178,7 @@ test "a line above the first reading is refused just when it names some other un
   if disagrees {
     expect found.lines[above.lines().size].is_unreadable() and found.verdict == :stay
   } else {
-    expect found.lines == sheet.read(text, units)
+    expect found.lines == sheet.apply_header(plain_lines.read(text), units)
   }
 
   // It's no matter once the line is dropped, or in a remark from the first reading down.

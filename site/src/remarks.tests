@@ -3,8 +3,8 @@ import ./helpers {
   clear, counted, kinds, marked, one_left_out, open_with, outcome, pick, plain_crossing, reading_of,
   write,
 }
+import ./notes
 import ./plain_lines
-import ./sheet
 
 test "keywords count only straight after the numbers" {
   both = reading_of("1 2 3 Extra, checked by Ana")
@@ -82,7 +82,7 @@ test "a longer word before a comma is still a remark" with test_tabs {
 }
 
 fn is_counted(text: Str) -> Bool {
-  sheet.read(text, :metres).last()?.content is some(:reading(_))
+  notes.read(text, :metres).last()?.content is some(:reading(_))
 }
 
 test "a number after the velocity is refused with either mark, whichever letter it starts with" (

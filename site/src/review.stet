@@ -4,9 +4,9 @@ import ./discharge { Discharge, Portion }
 import ./limits { Units }
 import ./lines { Line, has_a_reading }
 import ./marks { Mark }
+import ./notes
 import ./overloads { Overload, load }
 import ./preamble
-import ./sheet
 import ./soundings
 import ./strips { is_slack, true_flow }
 import ./tape
@@ -23,7 +23,7 @@ pub type Review {
 
 pub fn of(text: Str, units: Units) -> Review {
   claim result.lines.map(line => line.text) == text.lines()
-  claim identical(result.lines, preamble.check_units(sheet.read(text, units), units))
+  claim identical(result.lines, notes.read(text, units))
   claim identical(result.discharge, discharge.of(result.lines))
 
   // An unreadable line is marked, and the total is incomplete just when there is one.
@@ -106,7 +106,7 @@ pub fn of(text: Str, units: Units) -> Review {
   // Nor with over 10.0% shown at one distance that has room beside it, on however many lines.
   claim if result.verdict == :clear { overloads.is_spread_out(portions) }
 
-  lines = preamble.check_units(sheet.read(text, units), units)
+  lines = notes.read(text, units)
   measured = discharge.of(lines)
   prove if measured.total > 0 { discharge.net_flow(measured.portions) > 0 }
   found = lines.filter_map(unreadable_mark)

@@ -1,24 +1,29 @@
-// Reads the notes as a field sheet from their header down, and as plain lines if they have none.
+// Reads the lines again as a field sheet, from their header down, if they have one.
 import ./cells { Cells }
 import ./columns { Header }
 import ./limits { Units }
 import ./lines { Content, Line, has_a_reading }
-import ./plain_lines
 import ./remarks
 import ./rows
 import ./spreadsheet_errors { starts_with_error }
 import ./words
 
-pub fn read(text: Str, units: Units) -> List<Line> {
-  // Every line comes back, in its place and exactly as it was written.
-  claim result.map(line => line.text) == text.lines()
-  claim every i in 0..result.size { result[i].number == i + 1 }
-  claim every line in result {
-    if line.content is :reading(reading) { reading.line == line.number }
+pub fn apply_header(take plain: List<Line>, units: Units) -> List<Line> {
+  proved require every line in plain { line.content is not :header(_) }
+
+  // Every line keeps its place, its number and its text.
+  claim result.size == plain.size
+  claim every i, line in result {
+    line.text == plain[i].text and line.number == plain[i].number
+  }
+
+  claim every i, line in result {
+    if line.content is :reading(reading) {
+      reading.line == line.number or line.content == plain[i].content
+    }
   }
 
   // Notes without a header are plain lines, and so are the lines above one.
-  spec plain = plain_lines.read(text)
   claim match find_header(plain) {
     none => identical(result, plain)
     some((top, _)) => identical(result[..top], plain[..top])
@@ -36,13 +41,14 @@ pub fn read(text: Str, units: Units) -> List<Line> {
   }
 
   // A line that starts with a digit is never passed over, unless it's the header.
-  claim every line in result {
-    if words.starts_with_figure(line.text.bytes) {
+  claim every i, line in result {
+    if words.starts_with_figure(line.text.bytes)
+        and plain[i].content is :reading(_) | :unreadable(_) {
       line.content is :reading(_) | :unreadable(_) | :header(_)
     }
   }
 
-  var lines = plain_lines.read(text)
+  var lines = plain
   (top, header) = find_header(lines) else return lines
   fault = header.fault(units)
   lines[top].content = match fault {

@@ -2,36 +2,38 @@ import random
 import ./cells { Separator }
 import ./helpers { kinds, pick, plain_sheet }
 import ./margin
+import ./notes
 import ./numbers
 import ./review
 
 test "the header is the first line that could be one, above any reading" {
-  expect kinds(read("Mill Brook\n0.6 O\n# Depth;Tape;V\nTape;Depth;V\n0;0\nTape;Depth;V", :metres))
-    == ["heading", "depth O", "comment", "header", "reading", "distance Tape"]
-  expect kinds(read("0 0 0\nTape;Depth;V\n1 0.8 0.5", :metres))
+  expect kinds(
+    notes.read("Mill Brook\n0.6 O\n# Depth;Tape;V\nTape;Depth;V\n0;0\nTape;Depth;V", :metres)
+  ) == ["heading", "depth O", "comment", "header", "reading", "distance Tape"]
+  expect kinds(notes.read("0 0 0\nTape;Depth;V\n1 0.8 0.5", :metres))
     == ["reading", "distance Tape", "reading"]
-  expect kinds(read("0,0,0,tape,depth,v\n1 0.8 0.5", :metres)) == ["reading", "reading"]
+  expect kinds(notes.read("0,0,0,tape,depth,v\n1 0.8 0.5", :metres)) == ["reading", "reading"]
 }
 
 test "a header may start with a digit, or a byte order mark" {
   text = each("2nd pass;Tape;Depth;V\n1;0;0", "\u{feff}Tape;Depth;V\n0;0")
-  expect kinds(read(text, :metres)) == ["header", "reading"]
+  expect kinds(notes.read(text, :metres)) == ["header", "reading"]
 }
 
 test "below a header, only empty rows and dropped lines are passed over" {
   text = "Tape\tDepth\tV\n\n \t-\t\"\"\n #1\t1\t1\n\t# rain\n\t#1\t1\nm\tm\tm/s\nrain\nextra\n\t\""
-  expect kinds(read(text, :metres)) == [
+  expect kinds(notes.read(text, :metres)) == [
     "header", "blank", "blank", "comment", "comment", "empty distance", "distance m", "no tab",
     "no tab", "unclosed \"",
   ]
-  expect kinds(read("No\tTape\tDepth\tV\n\t1\t1\t1\nNo\t1\t1\t1", :metres))
+  expect kinds(notes.read("No\tTape\tDepth\tV\n\t1\t1\t1\nNo\t1\t1\t1", :metres))
     == ["header", "reading", "reading"]
-  expect kinds(read("No\tNotes\tTape\tDepth\tV\n\t# weed\t1\t1\t1", :metres))
+  expect kinds(notes.read("No\tNotes\tTape\tDepth\tV\n\t# weed\t1\t1\t1", :metres))
     == ["header", "reading"]
 }
 
 test "under a header that has a fault, an extra line is unreadable too" {
-  expect kinds(read("Tape;Depth\n0;0\n;\n#\n1 0.8 0.5 extra", :metres))
+  expect kinds(notes.read("Tape;Depth\n0;0\n;\n#\n1 0.8 0.5 extra", :metres))
     == ["bad header", "under bad header", "blank", "comment", "under bad header"]
 }
 
