@@ -1,7 +1,7 @@
 // Recognizes a field sheet's header, and works out what each of its columns holds.
 import ./cells { Separator }
-import ./limits { Units }
 import ./readings { Field }
+import ./units { Unit, Units }
 import ./words { Word, is_space }
 
 // The three velocities are named for how far down the meter was.
@@ -14,15 +14,8 @@ pub table Role | label: Str | field: Field? {
   remark       | "remark"   | none
 }
 
-// `shift` is how many places the decimal point moves left to give `units`.
-pub table Scale | length: Str | speed: Str | units: Units | shift: Int {
-  metres        | "m"         | "m/s"      | :metres      | 0
-  centimetres   | "cm"        | "cm/s"     | :metres      | 2
-  feet          | "ft"        | "ft/s"     | :feet        | 0
-}
-
-// A column with no role isn't used. `unit` is what was in the brackets, if it holds numbers.
-pub data Column { name: Word, role: Role?, unit: Text? = none }
+// A column with no role isn't used. `brackets` is what was in its brackets, if it holds numbers.
+pub data Column { name: Word, role: Role?, brackets: Text? = none }
 
 // The remark always has a column, even if it's one past those that were written.
 pub data Header { separator: Separator, columns: List<Column>, unclosed: Word? }
@@ -76,7 +69,7 @@ fn column_of(name: Word, station: Role?) -> Column {
   plain = plain_name(name)
   (bare, unit) = cut_unit(plain)
   role = if bare == "station" { station } else { role_named(bare.replace(",", ".")) }
-  Column { name, role, unit: if role?.field is none { none } else { unit } }
+  Column { name, role, brackets: if role?.field is none { none } else { unit } }
 }
 
 fn plain_name(name: Word) -> Text {
@@ -104,14 +97,15 @@ table role_named(name: Str) -> Role? {
   else                                         => none
 }
 
-pub fn Scale.symbol(self, role: Role) -> Str {
-  if role.field == :velocity { @speed } else { @length }
+// The units that a header may give a column with this role.
+pub fn Role.allows(self, unit: Unit) -> Bool {
+  unit.converts_to is not none and unit.is_speed == (@field == :velocity)
 }
 
 // This is none if the column has no unit, or one that's unknown.
-pub fn Column.scale(self) -> Scale? {
-  (role, unit) = (try @role, try @unit)
-  Scale.all.first_where(scale => scale.symbol(role) == unit)
+pub fn Column.unit(self) -> Unit? {
+  (role, symbol) = (try @role, try @brackets)
+  Unit.all.first_where(unit => unit.symbol == symbol and role.allows(unit))
 }
 
 // Choosing other units is only advised once it would be enough.
@@ -130,7 +124,7 @@ pub fn Header.fault(self, units: Units) -> Fault? {
 
   for column in @columns {
     role = column.role else continue
-    if column.unit is not none and column.scale() is none {
+    if column.brackets is not none and column.unit() is none {
       return :unknown_unit(role, column.name)
     }
   }
@@ -140,8 +134,8 @@ pub fn Header.fault(self, units: Units) -> Fault? {
   has_unused = @columns.any(it => it.role is none and cells.is_filled(it.name))
   if has_unused and station is some(column) { return :doubtful_station(column.name) }
 
-  metric = @columns.first_where(it => it.scale()?.units == :metres)
-  in_feet = @columns.first_where(it => it.scale()?.units == :feet)
+  metric = @columns.first_where(it => it.unit()?.converts_to == :metres)
+  in_feet = @columns.first_where(it => it.unit()?.converts_to == :feet)
   match (metric, in_feet) {
     (some(one), some(other)) => :mixed_units(one.name, other.name)
     (some(column), none) if units != :metres => :other_units(:metres, column.name)
@@ -157,7 +151,7 @@ pub spec fn is_unambiguous(header: Header) -> Bool {
 // No used column has a unit that's unknown, or that belongs to the other choice.
 pub spec fn is_in(header: Header, units: Units) -> Bool {
   every column in header.columns {
-    column.role is none or column.unit is none or column.scale()?.units == units
+    column.role is none or column.brackets is none or column.unit()?.converts_to == units
   }
 }
 

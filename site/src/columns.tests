@@ -62,9 +62,9 @@ test "a remark with no name is the cell after the last name" {
 }
 
 test "a unit follows its name in either kind of brackets" {
-  scales = header("Tape (M);Depth[ cm ];V0.2 (cm / s);V0.6;V0.8 [m/s];No (m)").columns
-    .map(it => it.scale()?.name else "-")
-  expect scales.join(" ") == "metres centimetres centimetres - metres - -"
+  symbols = header("Tape (M);Depth[ cm ];V0.2 (cm / s);V0.6;V0.8 [m/s];No (m)").columns
+    .map(it => it.unit()?.symbol else "-")
+  expect symbols.join(" ") == "m cm cm/s - m/s - -"
 }
 
 test "a header's fault says what's wrong" {

@@ -2,10 +2,10 @@
 // the checks. The tape's order and overloaded strips are left out, since those are proved.
 import random
 import ./helpers { plain_crossing }
-import ./limits { Units }
 import ./marks { Finding }
 import ./numbers
 import ./review
+import ./units { Units }
 
 // These are in thousandths. With a spread, two velocities are written, that far to either side.
 data Vertical {

@@ -45,8 +45,8 @@ pub view Thresholds() {
     </dd>
     <dt>"Wading"</dt>
     <dd>
-      "Amber over {wording.length(units.deepest, units)} deep, "
-      "or over {numbers.show(units.fastest)} {units.speed}. These catch mistakes, and aren’t safety limits."
+      "Amber over {wording.length(limits.deepest(units), units)} deep, "
+      "or over {numbers.show(limits.fastest(units))} {units.speed.symbol}. These catch mistakes, and aren’t safety limits."
     </dd>
     <dt>"The current"</dt>
     <dd>"Amber for a lone still or upstream reading, or a velocity with no depth."</dd>

@@ -1,5 +1,6 @@
 // The page's own thresholds. They're rules of thumb, and not any agency's standard.
 import ./numbers { Milli }
+import ./units { Units }
 
 // A strip or a distance is overloaded above these shares of the discharge, in tenths of a percent.
 pub const amber_share = 100
@@ -17,9 +18,13 @@ pub const pair_ratio = 4
 // A gap between readings is suspect when it's more than this many times the usual one.
 pub const gap_ratio = 4
 
-// Nobody wades in water that's deeper than `deepest`, or faster than `fastest`.
-pub table Units | label: Str | length: Str | speed: Str | flow: Str | deepest: Milli
-    | fastest: Milli {
-  metres | "Metres" | "m"  | "m/s"  | "m³/s"  | 2000 | 3000
-  feet   | "Feet"   | "ft" | "ft/s" | "ft³/s" | 6500 | 10_000
+// Nobody wades in water that's deeper than this, or faster.
+pub table deepest(units: Units) -> Milli {
+  :metres => 2000
+  :feet   => 6500
+}
+
+pub table fastest(units: Units) -> Milli {
+  :metres => 3000
+  :feet   => 10_000
 }

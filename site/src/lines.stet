@@ -1,8 +1,8 @@
 // What a line of the notes can turn out to be, and why it may be unreadable.
 import ./cells { Separator }
 import ./columns { Fault, Header, Role }
-import ./limits { Units }
 import ./readings { Field, Reading }
+import ./units { Units }
 import ./words { Word }
 
 pub data Line { key number: Int, text: Text, content: Content }

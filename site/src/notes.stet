@@ -1,9 +1,9 @@
 // Works out what each line of the notes is. The page reads notes this way and no other.
-import ./limits { Units }
 import ./lines { Line }
 import ./plain_lines
 import ./preamble
 import ./sheet
+import ./units { Units }
 import ./words
 
 pub fn read(text: Str, units: Units) -> List<Line> {

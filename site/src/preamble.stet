@@ -1,10 +1,8 @@
 // Looks for units in the lines above the first reading. Only a header's are obeyed.
-import ./limits { Units }
 import ./lines { Line, has_a_reading }
 import ./numbers
+import ./units { Unit, Units }
 import ./words { Word }
-
-const lengths: List<Text> = ["m", "cm", "mm", "ft"]
 
 pub fn check_units(lines: [Line], units: Units) -> List<Line> {
   // A line that's above the first reading, and names some other unit, is unreadable.
@@ -48,7 +46,7 @@ spec fn is_refused(lines: [Line], i: Int, units: Units) -> Bool {
 
 pub spec fn names_another_unit(line: Str, units: Units) -> Bool {
   any unit in units_named(line) {
-    unit.text.lower_ascii() != units.length and unit.text.lower_ascii() != units.speed
+    unit.text.lower_ascii() != units.length.symbol and unit.text.lower_ascii() != units.speed.symbol
   }
 }
 
@@ -60,7 +58,9 @@ fn ignored_unit(line: Line, units: Units) -> Word? {
   units_named(line.text).first_where(unit => not is_own(unit.text.lower_ascii(), units))
 }
 
-fn is_own(unit: Str, units: Units) -> Bool { unit == units.length or unit == units.speed }
+fn is_own(unit: Str, units: Units) -> Bool {
+  unit == units.length.symbol or unit == units.speed.symbol
+}
 
 fn agrees_with(line: Line, units: Units) -> Bool {
   ignored_unit(line, units) is none and line.header()?.fault(units) is none
@@ -71,7 +71,7 @@ fn units_named(line: Str) -> List<Word> {
   all = words.unwrapped(line)
   var named = List<Word>()
   for i, word in all {
-    is_unit = lengths.has(word.text.lower_ascii().trim_suffix("/s"))
+    is_unit = Unit.named(word.text)?.is_noticed else false
     if is_unit and not ends_with_number(all[..i], line) { named.push(word) }
   }
 

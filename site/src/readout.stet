@@ -38,8 +38,9 @@ pub view Readout() {
 view Dimensions(channel: Channel, readings: Int) {
   <dl class="dimensions">
     <dt>"Readings"</dt><dd>"{readings}"</dd>
-    <dt>"Width"</dt><dd>"{numbers.show(channel.width)} {session.units.length}"</dd>
-    <dt>"Area"</dt><dd>"{numbers.show(channel.area)} {session.units.length}²"</dd>
-    <dt>"Mean velocity"</dt><dd>"{numbers.show(channel.mean_velocity)} {session.units.speed}"</dd>
+    <dt>"Width"</dt><dd>"{numbers.show(channel.width)} {session.units.length.symbol}"</dd>
+    <dt>"Area"</dt><dd>"{numbers.show(channel.area)} {session.units.length.symbol}²"</dd>
+    <dt>"Mean velocity"</dt>
+    <dd>"{numbers.show(channel.mean_velocity)} {session.units.speed.symbol}"</dd>
   </dl>
 }

@@ -1,9 +1,9 @@
 // The result as plain text, with tabs between its cells, for pasting into a spreadsheet.
 import ./discharge { Channel, Discharge, Portion }
-import ./limits { Units }
 import ./numbers
 import ./review { Review }
 import ./summary
+import ./units { Units }
 
 pub fn of(reviewed: Review) -> Text {
   reported = reviewed.discharge.to_three_figures()
@@ -42,9 +42,9 @@ fn total_cells(reviewed: Review, reported: Discharge) -> List<Text> {
 
 fn dimensions(channel: Channel, units: Units) -> List<Text> {
   [
-    row(["Width", numbers.show(channel.width), units.length]),
-    row(["Area", numbers.show(channel.area), "{units.length}²"]),
-    row(["Mean velocity", numbers.show(channel.mean_velocity), units.speed]),
+    row(["Width", numbers.show(channel.width), units.length.symbol]),
+    row(["Area", numbers.show(channel.area), "{units.length.symbol}²"]),
+    row(["Mean velocity", numbers.show(channel.mean_velocity), units.speed.symbol]),
   ]
 }
 

@@ -1,7 +1,6 @@
 // Puts the checks together, and answers the question: can the waders come off?
 import ./columns
 import ./discharge { Discharge, Portion }
-import ./limits { Units }
 import ./lines { Line, has_a_reading }
 import ./marks { Mark }
 import ./notes
@@ -10,6 +9,7 @@ import ./preamble
 import ./soundings
 import ./strips { is_slack, true_flow }
 import ./tape
+import ./units { Units }
 
 pub type Verdict = no_readings | no_flow | stay | look_again | clear
 

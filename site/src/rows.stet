@@ -142,7 +142,7 @@ fn figure(row: [Word], header: Header, role: Role) -> Figure? fails Problem {
 
 fn read_cell(cell: Word, column: Column) -> Figure fails Problem {
   field = column.role?.field else panic("only a number's column has figures")
-  shift = column.scale()?.shift else 0
+  shift = column.unit()?.shift else 0
   (word, keywords) = cut_keywords(cell)
   if field == :velocity and word.pair(shift) is some((upper, lower)) {
     if column.role != :middle { fail Problem.misplaced_pair(word) }
@@ -243,7 +243,7 @@ spec fn numbers_under(role: Role, row: [Word], header: Header) -> [Milli] {
 
 spec fn numbers_in(cell: Word, column: Column) -> [Milli] {
   word = cut_keywords(cell).0
-  shift = if column.scale() == :centimetres { 2 } else { 0 }
+  shift = if column.unit() is some(:cm | :cm_s) { 2 } else { 0 }
   if column.role == :middle and word.pair(shift) is some((one, other)) { return [one, other] }
   if word.number(shift) is some(value) { [value] } else { [] }
 }

@@ -1,10 +1,10 @@
 // The page's state. The notes and their units are all that's kept, and the rest follows from them.
 import json { Json }
 import storage
-import ./limits { Units }
 import ./margin
 import ./review
 import ./sample
+import ./units { Units }
 
 data Crossing { text: Text, units: Units }
 Crossing is Json

@@ -1,11 +1,11 @@
 // Reads the lines again as a field sheet, from their header down, if they have one.
 import ./cells { Cells }
 import ./columns { Header }
-import ./limits { Units }
 import ./lines { Content, Line, has_a_reading }
 import ./remarks
 import ./rows
 import ./spreadsheet_errors { starts_with_error }
+import ./units { Units }
 import ./words
 
 pub fn apply_header(take plain: List<Line>, units: Units) -> List<Line> {

@@ -1,16 +1,18 @@
 // Checks each depth and velocity against those beside it along the tape.
-import ./limits { Units }
+import ./limits
 import ./marks { Finding, Mark }
 import ./numbers
 import ./readings { Field, Reading }
+import ./units { Units }
 
 // `along` has to be in the tape's order.
 pub fn check(along: [Reading], units: Units) -> List<Mark> {
   // The review's claims rely on this check adding no other kind of mark.
   claim every mark in result { mark.finding.field() is some(:depth | :velocity) }
 
-  depths = check_column(:depth, along.map(reading => Int(reading.depth)), units.deepest)
-  velocities = check_column(:velocity, along.map(reading => Int(reading.velocity)), units.fastest)
+  depths = check_column(:depth, along.map(reading => Int(reading.depth)), limits.deepest(units))
+  velocities =
+    check_column(:velocity, along.map(reading => Int(reading.velocity)), limits.fastest(units))
   var found = List<Mark>()
   for i, reading in along {
     for doubt in [depths[i], velocities[i], check_vertical(reading), check_current(along, i)] {

@@ -1,7 +1,6 @@
 // Tells a title from a first reading that has been spoiled.
+import ./units { Unit }
 import ./words { Word }
-
-const unit_names: List<Text> = ["m", "cm", "mm", "ft", "m/s", "cm/s", "ft/s", "fps"]
 
 // A title may have a date in it. But with two numbers in a row, three among few words, or more
 // figures than prose, it could be a reading whose start was mistyped.
@@ -22,7 +21,7 @@ fn is_prose(word: Word) -> Bool {
   word.starts_with_letter()
     and not word.looks_numeric()
     and not word.is_edge_label()
-    and not unit_names.has(word.text.lower_ascii())
+    and (Unit.named(word.text)?.is_word else true)
 }
 
 // The rule as the claims put it.

@@ -1,7 +1,7 @@
 import icons { Icon }
 import widgets/dialog
-import ./limits { Units }
 import ./session
+import ./units { Units }
 
 pub view Toolbar() {
   <div class="row">

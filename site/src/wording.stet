@@ -1,11 +1,11 @@
 // What the page says about each finding.
 import ./cells
-import ./columns { Column, Fault, Header, Scale }
-import ./limits { Units }
+import ./columns { Column, Fault, Header }
 import ./lines { Line, Problem }
 import ./overloads { Overload }
 import ./readings { Field }
 import ./spots
+import ./units { Unit, Units }
 import ./words { Word }
 import ./margin { Row }
 import ./marks { Finding }
@@ -123,7 +123,10 @@ fn why_unusable(fault: Fault) -> Text {
     :no_velocity => "The header has no velocity column. Name one V0.2, V0.6, V0.8 or Velocity."
     :doubled(role, first, second) =>
       "{quoted(first)} and {quoted(second)} are two columns for the {role.label}. Rename one."
-    :unknown_unit(role, name) => "The unit in {quoted(name)} is unknown. Use one of {Scale.all.map(it => Text(it.symbol(role))).join(", ")}."
+    :unknown_unit(role, name) => {
+      known = Unit.all.filter(unit => role.allows(unit)).map(unit => Text(unit.symbol))
+      "The unit in {quoted(name)} is unknown. Use one of {known.join(", ")}."
+    }
     :doubtful_station(name) => "{quoted(name)} may be the distance, or only the vertical’s number. Name the distance’s column Tape."
     :mixed_units(metric, in_feet) =>
       "{quoted(metric)} needs Metres, but {quoted(in_feet)} needs Feet. Keep to one of them."
@@ -168,8 +171,8 @@ pub fn column_name(column: Column, index: Int) -> Text {
 pub fn column_use(column: Column, units: Units) -> Text? {
   role = try column.role
   field = role.field else return role.label
-  if column.unit is none { return "{role.label} in {symbol(field, units)}" }
-  "{role.label} in {column.scale()?.symbol(role) else "an unknown unit"}"
+  if column.brackets is none { return "{role.label} in {symbol(field, units)}" }
+  "{role.label} in {column.unit()?.symbol else "an unknown unit"}"
 }
 
 pub fn unused_columns(header: Header) -> Text? {
@@ -194,5 +197,5 @@ fn quantity(thousandths: Int, field: Field, units: Units) -> Text {
 }
 
 fn symbol(field: Field, units: Units) -> Str {
-  if field == :velocity { units.speed } else { units.length }
+  if field == :velocity { units.speed.symbol } else { units.length.symbol }
 }

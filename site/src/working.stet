@@ -23,10 +23,10 @@ fn entry_for(portion: Portion) -> Entry {
 pub view Working() {
   live columns = [
     data_table.column("line", "Line", width: 72),
-    data_table.column("distance", "Tape, {session.units.length}"),
-    data_table.column("double_width", "Width, {session.units.length}"),
-    data_table.column("depth", "Depth, {session.units.length}"),
-    data_table.column("velocity", "Velocity, {session.units.speed}"),
+    data_table.column("distance", "Tape, {session.units.length.symbol}"),
+    data_table.column("double_width", "Width, {session.units.length.symbol}"),
+    data_table.column("depth", "Depth, {session.units.length.symbol}"),
+    data_table.column("velocity", "Velocity, {session.units.speed.symbol}"),
     data_table.column("flow", "Flow, {session.units.flow}"),
   ]
   live entries = session.reviewed.discharge.portions.map(entry_for)
