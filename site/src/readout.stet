@@ -1,7 +1,6 @@
 // The verdict and the discharge.
 import ./copying { CopyResult }
 import ./discharge { Channel }
-import ./numbers
 import ./session
 import ./summary
 
@@ -38,9 +37,8 @@ pub view Readout() {
 view Dimensions(channel: Channel, readings: Int) {
   <dl class="dimensions">
     <dt>"Readings"</dt><dd>"{readings}"</dd>
-    <dt>"Width"</dt><dd>"{numbers.show(channel.width)} {session.units.length.symbol}"</dd>
-    <dt>"Area"</dt><dd>"{numbers.show(channel.area)} {session.units.length.symbol}²"</dd>
-    <dt>"Mean velocity"</dt>
-    <dd>"{numbers.show(channel.mean_velocity)} {session.units.speed.symbol}"</dd>
+    for it in summary.dimensions(channel, session.units) {
+      <dt>{it.name}</dt><dd>"{it.figure} {it.unit}"</dd>
+    }
   </dl>
 }

@@ -12,6 +12,7 @@ test "the sample's total is incomplete until its unreadable line is mended" {
 
   tab.type("Gauging notes", corrected_sample())
   expect outcome(tab) == "2.019 m³/s, Keep your waders on" and tab.is_visible("Sum of strips")
+  expect tab.texts(css(".dimensions dt")) == ["Readings", "Width", "Area", "Mean velocity"]
   expect tab.texts(css(".dimensions dd")) == ["22", "8.10 m", "3.624 m²", "0.557 m/s"]
   expect tab.texts(css(".verdict p")) == ["3 strips carrying too much flow."]
 }

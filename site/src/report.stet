@@ -1,9 +1,8 @@
 // The result as plain text, with tabs between its cells, for pasting into a spreadsheet.
-import ./discharge { Channel, Discharge, Portion }
+import ./discharge { Discharge, Portion }
 import ./numbers
 import ./review { Review }
 import ./summary
-import ./units { Units }
 
 pub fn of(reviewed: Review) -> Text {
   reported = reviewed.discharge.to_three_figures()
@@ -16,7 +15,9 @@ pub fn of(reviewed: Review) -> Text {
   lines.push(summary.headline(reviewed.verdict))
   lines.push(row(total_cells(reviewed, reported)))
   if reviewed.discharge.channel() is some(channel) {
-    lines.append(dimensions(channel, reviewed.units))
+    for it in summary.dimensions(channel, reviewed.units) {
+      lines.push(row([it.name, it.figure, it.unit]))
+    }
   }
 
   lines.push(row(["Tape", "Width", "Depth", "Velocity", "Flow"]))
@@ -38,14 +39,6 @@ fn total_cells(reviewed: Review, reported: Discharge) -> List<Text> {
   }
 
   cells
-}
-
-fn dimensions(channel: Channel, units: Units) -> List<Text> {
-  [
-    row(["Width", numbers.show(channel.width), units.length.symbol]),
-    row(["Area", numbers.show(channel.area), "{units.length.symbol}²"]),
-    row(["Mean velocity", numbers.show(channel.mean_velocity), units.speed.symbol]),
-  ]
 }
 
 fn strip_row(portion: Portion, reported: Discharge) -> Text {

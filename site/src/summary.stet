@@ -1,5 +1,8 @@
 // What the page says about the crossing as a whole.
+import ./discharge { Channel }
+import ./numbers
 import ./review { Review, Verdict }
+import ./units { Units }
 
 pub table headline(verdict: Verdict) -> Str {
   :no_readings => "No readings yet"
@@ -42,4 +45,19 @@ pub fn caveat(reviewed: Review) -> Text? {
   }
 
   if reviewed.queries().is_empty() { none } else { "Counts doubtful lines as written" }
+}
+
+pub data Dimension { key name: Text, figure: Text, unit: Text }
+
+// The page and the copy both list these.
+pub fn dimensions(channel: Channel, units: Units) -> List<Dimension> {
+  [
+    Dimension { name: "Width", figure: numbers.show(channel.width), unit: units.length.symbol },
+    Dimension { name: "Area", figure: numbers.show(channel.area), unit: "{units.length.symbol}²" },
+    Dimension {
+      name: "Mean velocity",
+      figure: numbers.show(channel.mean_velocity),
+      unit: units.speed.symbol,
+    },
+  ]
 }

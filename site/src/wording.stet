@@ -51,9 +51,7 @@ pub fn tag(row: Row) -> Text? {
 // What's wrong and what to do about it.
 pub fn advice(finding: Finding, units: Units) -> Text {
   match finding {
-    :unreadable(:bad_header(_, fault)) => "{why_unusable(fault)} No row is counted until then."
-    :unreadable(problem) if problem is :ignored_unit(_, _, _) => why_unreadable(problem, units)
-    :unreadable(problem) => "{why_unreadable(problem, units)} The line isn’t counted."
+    :unreadable(problem) => why_unreadable(problem, units) + what_is_left_out(problem)
     :runs_backward(from) => "The tape had already reached {length(from, units)}. {out_of_order}"
     :jumps_ahead => "It’s farther along the tape than the lines after it. {out_of_order}"
     :unknown_side => "One reading at this distance has flow and another has none, so their order matters. Put this line in its place, without “extra”."
@@ -113,7 +111,16 @@ fn why_unreadable(problem: Problem, units: Units) -> Text {
     :no_column(word) => "{quoted(word)} is beyond the last column. Look for a separator too many, or put the remark in double quotes."
     :unclosed_quote(word) => "The quote at {quoted(word)} is never closed."
     :no_separator(separator) => "It has no {separator.name}, so it can’t be cut into the header’s columns. To add a reading without one, write its distance, depth and velocity in {units.name}, and then “extra”."
-    :bad_header(_, _) | :under_bad_header => "The header has to be put right first."
+    :bad_header(_, fault) => why_unusable(fault)
+    :under_bad_header => "The header has to be put right first."
+  }
+}
+
+fn what_is_left_out(problem: Problem) -> Str {
+  match problem {
+    :bad_header(_, _) => " No row is counted until then."
+    :ignored_unit(_, _, _) => ""  // The harm is that the other lines may be counted wrongly.
+    else => " The line isn’t counted."
   }
 }
 
