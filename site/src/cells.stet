@@ -1,4 +1,5 @@
 // Cuts a line of a field sheet into cells, and remembers where each one is.
+import ./leading_digit
 import ./spreadsheet_errors { is_error }
 import ./words { Word }
 
@@ -14,17 +15,17 @@ pub table Separator | byte: Ascii {
 pub data Cells { all: List<Word>, unclosed: Word? }
 
 pub fn cut(line: Str, separator: Separator) -> Cells {
-  claim if words.starts_with_figure(line.bytes) { result.all.any(is_filled) }
+  claim if leading_digit.after_indent(line.bytes) { result.all.any(is_filled) }
 
   var all = List<Word>(), start = 0
   while start <= line.size {
-    invariant if words.starts_with_figure(line.bytes) {
-      all.any(is_filled) or (start <= line.size and words.starts_with_figure(line.bytes[start..]))
+    invariant if leading_digit.after_indent(line.bytes) {
+      all.any(is_filled) or (start <= line.size and leading_digit.after_indent(line.bytes[start..]))
     }
 
     var end = next_separator(line, start, separator)
-    proof if words.starts_with_figure(line.bytes[start..]) {
-      words.figure_survives_cut(line.bytes[start..], end - start)
+    proof if leading_digit.after_indent(line.bytes[start..]) {
+      leading_digit.survives_cut(line.bytes[start..], end - start)
     }
 
     var cell = Word { text: line[start..end], start }.trimmed()
@@ -66,11 +67,11 @@ pub fn is_filled(cell: Word) -> Bool { cell.text != "" and cell.text != "-" and 
 
 // A tab before the "#" is an empty cell if tabs are the separator, and otherwise only a space.
 pub fn is_dropped(line: Str, separator: Separator) -> Bool {
-  claim if words.starts_with_figure(line.bytes) { not result }
+  claim if leading_digit.after_indent(line.bytes) { not result }
 
   first = line.cut(separator.byte).0
-  proof if words.starts_with_figure(line.bytes) {
-    words.figure_survives_cut(line.bytes, first.size)
+  proof if leading_digit.after_indent(line.bytes) {
+    leading_digit.survives_cut(line.bytes, first.size)
   }
 
   cell = Word { text: first, start: 0 }.trimmed()

@@ -10,13 +10,13 @@ pub data Portion { strip: Strip, flow: Int, share: Int }
 
 // `unit` is the exact flow that the last decimal place stands for. Only a report uses the first
 // two.
-pub table Precision | places: Int | unit: Int {
-  whole             | 0           | flow_scale
-  tenths            | 1           | flow_scale / 10
-  river             | 2           | flow_scale / 100
-  stream            | 3           | flow_scale / 1000
-  brook             | 4           | flow_scale / 10_000
-  trickle           | 5           | flow_scale / 100_000
+pub table Precision   | places: Int | unit: Int {
+  whole               | 0           | flow_scale
+  tenths              | 1           | flow_scale / 10
+  hundredths          | 2           | flow_scale / 100
+  thousandths         | 3           | flow_scale / 1000
+  ten_thousandths     | 4           | flow_scale / 10_000
+  hundred_thousandths | 5           | flow_scale / 100_000
 }
 
 claim every precision: Precision {
@@ -178,9 +178,9 @@ pub fn Discharge.show(self, flow: Int) -> Text { numbers.fixed(flow, @precision.
 // A smaller stream gets more decimals, so that its strips don't all round to nothing.
 fn precision_for(exact: [i128]) -> Precision {
   moving = exact.map(flow => flow.abs()).sum()
-  if moving == 0 or moving >= 10 * flow_scale { return :river }
-  if moving >= flow_scale { return :stream }
-  if moving >= flow_scale / 10 { :brook } else { :trickle }
+  if moving == 0 or moving >= 10 * flow_scale { return :hundredths }
+  if moving >= flow_scale { return :thousandths }
+  if moving >= flow_scale / 10 { :ten_thousandths } else { :hundred_thousandths }
 }
 
 fn shares_of(exact: [i128]) -> List<Int> {

@@ -24,8 +24,8 @@ fn notes_for(river: [Vertical]) -> Text {
         none => numbers.show(it.velocity)
       }
 
-      figures = "{numbers.show(it.distance)} {numbers.show(it.depth)} {velocity}"
-      if it.is_checked { "{figures} checked" } else { figures }
+      line = "{numbers.show(it.distance)} {numbers.show(it.depth)} {velocity}"
+      if it.is_checked { "{line} checked" } else { line }
     })
     .join("\n")
 }

@@ -11,7 +11,8 @@ pub data Piece { text: Text, level: Level? }
 // These are percentages of the margin's width. An upstream bar ends where the others start.
 pub data Bar { left: F64, width: F64 }
 
-pub data Row {
+// Any line of the notes, with what the review found on it.
+pub data AnnotatedLine {
   key number: Int,
   line: Line,
   findings: List<Finding> = [],
@@ -19,34 +20,35 @@ pub data Row {
   bar: Bar? = none,
 }
 
-pub fn rows(reviewed: Review) -> List<Row> {
+pub fn annotate(reviewed: Review) -> List<AnnotatedLine> {
   claim result.size == reviewed.lines.size
-  claim every i, row in result { row.line == reviewed.lines[i] }
+  claim every i, annotated in result { annotated.line == reviewed.lines[i] }
 
-  // A row has all of its own line's marks and no others, and likewise its strip.
-  claim every i, row in result {
-    row.findings == reviewed.marks.filter(mark => mark.line == i + 1).map(mark => mark.finding)
+  // A line has all of its own marks and no others, and likewise its strip.
+  claim every i, annotated in result {
+    annotated.findings
+      == reviewed.marks.filter(mark => mark.line == i + 1).map(mark => mark.finding)
   }
 
   claim every portion in reviewed.discharge.portions {
     result.get(portion.strip.reading.line - 1)?.portion is not none
   }
 
-  claim every i, row in result {
-    if row.portion is some(portion) {
+  claim every i, annotated in result {
+    if annotated.portion is some(portion) {
       portion.strip.reading.line == i + 1 and reviewed.discharge.portions.has(portion)
     }
   }
 
-  var all = reviewed.lines.map(line => Row { number: line.number, line })
+  var all = reviewed.lines.map(line => AnnotatedLine { number: line.number, line })
   for mark in reviewed.marks { all[mark.line - 1].findings.push(mark.finding) }
 
   flows = reviewed.discharge.portions.map(portion => portion.flow)
   (least, most) = (min(flows.min() else 0, 0), max(flows.max() else 0, 0))
   for portion in reviewed.discharge.portions {
-    edit row = all[portion.strip.reading.line - 1]
-    row.portion = portion
-    row.bar = bar_for(portion.flow, least, most)
+    edit annotated = all[portion.strip.reading.line - 1]
+    annotated.portion = portion
+    annotated.bar = bar_for(portion.flow, least, most)
   }
 
   all
@@ -58,14 +60,14 @@ fn bar_for(flow: Int, least: Int, most: Int) -> Bar? {
   Bar { left: F64(min(flow, 0) - least) * 100.0 / span, width: F64(flow.abs()) * 100.0 / span }
 }
 
-pub fn Row.level(self) -> Level? { worst(@findings) }
+pub fn AnnotatedLine.level(self) -> Level? { worst(@findings) }
 
 fn worst(findings: [Finding]) -> Level? {
   findings.map(finding => finding.level()).max_by(level => Int(level))
 }
 
 // The line's own text, in pieces, so that the words in doubt can be coloured.
-pub fn Row.pieces(self) -> List<Piece> {
+pub fn AnnotatedLine.pieces(self) -> List<Piece> {
   claim result.flat_map(piece => piece.text.bytes) == @line.text.bytes
 
   var pieces = List<Piece>(), done = 0
@@ -113,8 +115,8 @@ pub fn column_spacing(lines: [Line]) -> Int? {
   (try (names + followed).max()) + 1
 }
 
-// The notes as far as the end of the row's first doubtful word, or else to the end of its line.
-pub fn Row.text_before_caret(self, text: Str) -> Text {
+// The notes as far as the end of the line's first doubtful word, or else of the line.
+pub fn AnnotatedLine.text_before_caret(self, text: Str) -> Text {
   doubtful = @findings.flat_map(finding => spans_of(finding, @line))
   end = doubtful.first()?.end else @line.text.size
   lines = text.split_inclusive('\n')

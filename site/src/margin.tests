@@ -1,37 +1,37 @@
 import ./sample
 
-fn rows_of(text: Str) -> List<Row> { rows(review.of(text, :metres)) }
+fn annotated(text: Str) -> List<AnnotatedLine> { annotate(review.of(text, :metres)) }
 
 test "bars share one scale, and an eddy's points the other way" {
-  bars = rows_of("0 0 0\n1 1 0.6\n# rock\n2 1 0.3\n3 1 -0.2\n4 0 0").map(row => row.bar)
+  bars = annotated("0 0 0\n1 1 0.6\n# rock\n2 1 0.3\n3 1 -0.2\n4 0 0").map(it => it.bar)
   expect bars[1] == Bar { left: 25.0, width: 75.0 } and bars[3] == Bar { left: 25.0, width: 37.5 }
   expect bars[4] == Bar { left: 0.0, width: 25.0 }
   expect bars[0] is none and bars[2] is none
 }
 
 test "bars start from zero, even when no strip is still" {
-  expect rows_of("0 1 0.2\n2 1 0.8").filter_map(row => row.bar)
+  expect annotated("0 1 0.2\n2 1 0.8").filter_map(it => it.bar)
     == [Bar { left: 0.0, width: 25.0 }, Bar { left: 0.0, width: 100.0 }]
-  expect rows_of("0 1 -0.2\n2 1 -0.8").filter_map(row => row.bar)
+  expect annotated("0 1 -0.2\n2 1 -0.8").filter_map(it => it.bar)
     == [Bar { left: 75.0, width: 25.0 }, Bar { left: 0.0, width: 100.0 }]
 }
 
-test "however the sample is mistyped, a row's pieces spell its line" (typos: List<(u16, Text)>) {
+test "however the sample is mistyped, a line's pieces spell it" (typos: List<(u16, Text)>) {
   var text = Text(sample.notes)
   for (place, typed) in typos {
     start = Text(text.first_bytes(Int(place) % text.size))
     text = start + typed + text[start.size..]
   }
 
-  spelled = rows_of(text).map(row => row.pieces().map(piece => piece.text).join(""))
+  spelled = annotated(text).map(it => it.pieces().map(piece => piece.text).join(""))
   expect spelled == text.lines().map(line => Text(line))
 }
 
-test "whatever the notes hold, the text before a row's caret is how they start" (typed: Text) {
+test "whatever the notes hold, the text before a line's caret is how they start" (typed: Text) {
   text = each("", "\u{feff}") + typed + "1 1 0.5x\n" + typed
-  for row in rows_of(text) {
-    before = row.text_before_caret(text)
-    expect text.starts_with(before) and before.bytes.count(byte => byte == '\n') == row.number - 1
+  for it in annotated(text) {
+    before = it.text_before_caret(text)
+    expect text.starts_with(before) and before.bytes.count(byte => byte == '\n') == it.number - 1
   }
 }
 

@@ -37,7 +37,7 @@
 .column-key li { margin: 0; overflow-wrap: anywhere; }
 .column-key code, .unused { color: var(--foreground); }
 
-/* The margin and the writing share one cell, and line up because every row is the same height. */
+/* The margin and the writing share one cell, and line up because every line is the same height. */
 .sheet { display: grid; grid-template-columns: minmax(0, 1fr); padding-top: 0.5rem; }
 
 .sheet:focus-within {

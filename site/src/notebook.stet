@@ -2,7 +2,7 @@
 // is clear, over a coloured copy, so pasting, selecting and undoing are all the browser's own.
 import icons { Icon }
 import ./columns { Header }
-import ./margin { Row }
+import ./margin { AnnotatedLine }
 import ./marks { Level }
 import ./numbers
 import ./session
@@ -33,12 +33,12 @@ pub view Notebook() {
     if session.header is some(header) { <ColumnKey header={header}/> }
     <div class="sheet">
       <ol class="margin" aria-label="Each line’s flow and share">
-        for row in session.rows { <MarginRow row={row}/> }
+        for line in session.annotated { <MarginItem annotated={line}/> }
       </ol>
       <div class="scroller">
         <div class="writing" style.--column-spacing={session.column_spacing}>
           <div aria-hidden="true">
-            for row in session.rows { <MarkedLine row={row}/> }
+            for line in session.annotated { <MarkedLine annotated={line}/> }
           </div>
           <textarea
             id="notes"
@@ -73,10 +73,10 @@ view ColumnKey(header: Header) {
   </ul>
 }
 
-view MarkedLine(row: Row) {
+view MarkedLine(annotated: AnnotatedLine) {
   <div class="line">
-    <span class="written" class.aside={row.line.content is :heading | :header(_) | :comment}>
-      for i, piece in row.pieces() key i {
+    <span class="written" class.aside={annotated.line.content is :heading | :header(_) | :comment}>
+      for i, piece in annotated.pieces() key i {
         if piece.level is some(level) {
           <mark data-level={level.name}>{piece.text}</mark>
         } else {
@@ -84,29 +84,29 @@ view MarkedLine(row: Row) {
         }
       }
     </span>
-    if wording.tag(row) is some(tag) {
-      <span class="after"><span class="tag" data-level={row.level()?.name}>{tag}</span></span>
+    if wording.tag(annotated) is some(tag) {
+      <span class="after"><span class="tag" data-level={annotated.level()?.name}>{tag}</span></span>
     }
   </div>
 }
 
-view MarginRow(row: Row) {
+view MarginItem(annotated: AnnotatedLine) {
   measured = session.reviewed.discharge
 
   <li
-    id="line-{row.number}"
-    class.pointed={session.pointed == row.number}
-    on.pointerenter={session.point_at(row.number)}
+    id="line-{annotated.number}"
+    class.pointed={session.pointed == annotated.number}
+    on.pointerenter={session.point_at(annotated.number)}
     on.pointerleave={session.point_at(none)}
-    data-level={row.level()?.name}
+    data-level={annotated.level()?.name}
   >
     <span class="gutter">
-      if row.level() is some(level) { <Lamp level={level}/> }
-      "{row.number}"
+      if annotated.level() is some(level) { <Lamp level={level}/> }
+      "{annotated.number}"
     </span>
-    if row.portion is some(portion) {
+    if annotated.portion is some(portion) {
       <span class="track">
-        if row.bar is some(bar) {
+        if annotated.bar is some(bar) {
           <span
             class="bar"
             class.upstream={portion.flow < 0}

@@ -1,10 +1,10 @@
 // Works out what each line of the notes is. The page reads notes this way and no other.
+import ./leading_digit
 import ./lines { Line }
 import ./plain_lines
 import ./preamble
 import ./sheet
 import ./units { Units }
-import ./words
 
 pub fn read(text: Str, units: Units) -> List<Line> {
   // Every line comes back, in its place and exactly as it was written.
@@ -16,7 +16,7 @@ pub fn read(text: Str, units: Units) -> List<Line> {
 
   // A line that starts with a digit is never passed over, unless it's the header.
   claim every line in result {
-    if words.starts_with_figure(line.text.bytes) {
+    if leading_digit.after_indent(line.text.bytes) {
       line.content is :reading(_) | :unreadable(_) | :header(_)
     }
   }

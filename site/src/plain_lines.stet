@@ -1,5 +1,6 @@
 // Reads each line by itself, as a distance, a depth and a velocity in that order. It never guesses
 // at a number: a line that might be a reading, but can't be read as one, is unreadable.
+import ./leading_digit
 import ./lines { Content, Line, Problem, has_a_reading }
 import ./numbers { Milli }
 import ./readings { Depth, Field, Reading }
@@ -47,7 +48,7 @@ pub fn read(notes: Str) -> List<Line> {
 
   // However words are told apart, a line that starts with a digit is never passed over.
   claim every line in result {
-    if words.starts_with_figure(line.text.bytes) { line.content is :reading(_) | :unreadable(_) }
+    if leading_digit.after_indent(line.text.bytes) { line.content is :reading(_) | :unreadable(_) }
   }
 
   var lines = List<Line>(), has_begun = false
@@ -65,7 +66,7 @@ pub fn read(notes: Str) -> List<Line> {
 fn read_line(text: Str, line: Int, has_begun: Bool) -> Content {
   claim if result is :reading(reading) { reading.line == line }
   claim result is not :header(_)
-  claim if words.starts_with_figure(text.bytes) { result is :reading(_) | :unreadable(_) }
+  claim if leading_digit.after_indent(text.bytes) { result is :reading(_) | :unreadable(_) }
   claim if words.of(text) returns apart {
     if starts_with_error(text) {
       result is :unreadable(_)

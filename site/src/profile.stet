@@ -1,6 +1,6 @@
 // Lays out the drawing of the river's cross-section, in the units of its SVG.
 import ./marks { Level }
-import ./margin { Row }
+import ./margin { AnnotatedLine }
 import ./numbers { Milli }
 import ./review { Review }
 import ./spots
@@ -13,8 +13,8 @@ const side = 20.0
 const deepest_drawn = 120.0
 const label_width = 42.0
 
-// A strip. `x` is where its reading was taken, and `pace` is its speed as a part of the fastest.
-pub data Column {
+// `x` is where the strip's reading was taken, and `pace` is its speed as a part of the fastest.
+pub data DrawnStrip {
   key line: Int,
   left: F64,
   right: F64,
@@ -30,7 +30,7 @@ pub data Tick { key label: Text, x: F64 }
 // A place to measure. Labels go on two tiers, and one that fits on neither is left out.
 pub data Pin { key distance: Milli, x: F64, tier: Int? }
 
-pub data Profile { columns: List<Column>, ticks: List<Tick>, pins: List<Pin>, deepest: Int }
+pub data Profile { strips: List<DrawnStrip>, ticks: List<Tick>, pins: List<Pin>, deepest: Int }
 
 type Axis { first: Int, last: Int }
 
@@ -39,17 +39,17 @@ fn Axis.x(self, distance: Int) -> F64 {
 }
 
 // There's nothing to draw until the readings have some width and some depth.
-pub fn of(reviewed: Review, rows: [Row]) -> Profile? {
+pub fn of(reviewed: Review, annotated: [AnnotatedLine]) -> Profile? {
   strips = reviewed.discharge.portions.map(portion => portion.strip)
   axis = Axis { first: (try strips.first()).before, last: (try strips.last()).after }
   deepest = try strips.map(strip => strip.reading.depth).max()
   fastest = try strips.map(strip => strip.reading.velocity.abs()).max()
   if axis.first == axis.last or deepest == 0 { return none }
 
-  columns = strips.map(strip => {
+  drawn = strips.map(strip => {
     reading = strip.reading
     x = axis.x(reading.distance)
-    Column {
+    DrawnStrip {
       line: reading.line,
       left: (axis.x(strip.before) + x) / 2.0,
       right: (axis.x(strip.after) + x) / 2.0,
@@ -57,12 +57,12 @@ pub fn of(reviewed: Review, rows: [Row]) -> Profile? {
       bed: surface + F64(reading.depth) * deepest_drawn / F64(deepest),
       pace: F64(reading.velocity.abs()) / F64(max(fastest, 1)),
       is_upstream: reading.velocity < 0,
-      level: rows[reading.line - 1].level(),
+      level: annotated[reading.line - 1].level(),
     }
   })
 
   Profile {
-    columns,
+    strips: drawn,
     ticks: ticks(axis),
     pins: pins(spots.across(reviewed.discharge), axis),
     deepest,
@@ -105,6 +105,6 @@ fn pins(distances: [Milli], axis: Axis) -> List<Pin> {
 
 // An SVG path round the banks and the bed. It starts and ends outside the picture.
 pub fn Profile.ground(self) -> Text {
-  bed = @columns.map(column => "L{column.x} {column.bed}").join(" ")
+  bed = @strips.map(strip => "L{strip.x} {strip.bed}").join(" ")
   "M-2 {surface} H{side} {bed} V{surface} H{width + 2.0} V{height + 2.0} H-2 Z"
 }

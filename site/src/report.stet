@@ -13,20 +13,20 @@ pub fn of(reviewed: Review) -> Text {
   }
 
   lines.push(summary.headline(reviewed.verdict))
-  lines.push(row(total_cells(reviewed, reported)))
+  lines.push(tabbed(total_cells(reviewed, reported)))
   if reviewed.discharge.channel() is some(channel) {
     for it in summary.dimensions(channel, reviewed.units) {
-      lines.push(row([it.name, it.figure, it.unit]))
+      lines.push(tabbed([it.name, it.figure, it.unit]))
     }
   }
 
-  lines.push(row(["Tape", "Width", "Depth", "Velocity", "Flow"]))
-  lines.append(reported.portions.map(portion => strip_row(portion, reported)))
+  lines.push(tabbed(["Tape", "Width", "Depth", "Velocity", "Flow"]))
+  lines.append(reported.portions.map(portion => strip_line(portion, reported)))
   lines.join("\n")
 }
 
 // A spreadsheet takes a number with a true minus sign for text.
-fn row(cells: [Text]) -> Text { cells.join("\t").replace("−", "-") }
+fn tabbed(cells: [Text]) -> Text { cells.join("\t").replace("−", "-") }
 
 fn total_cells(reviewed: Review, reported: Discharge) -> List<Text> {
   // An incomplete total doesn't reach a report without its label, and no other has one.
@@ -41,9 +41,9 @@ fn total_cells(reviewed: Review, reported: Discharge) -> List<Text> {
   cells
 }
 
-fn strip_row(portion: Portion, reported: Discharge) -> Text {
+fn strip_line(portion: Portion, reported: Discharge) -> Text {
   reading = portion.strip.reading
-  row([
+  tabbed([
     numbers.show(reading.distance),
     numbers.show_half(portion.strip.double_width()),
     numbers.show(reading.depth),

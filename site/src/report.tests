@@ -1,9 +1,9 @@
 import ./helpers { mill_brook, plain_crossing, plain_rows }
 import ./sample
-import ./units
+import ./units { Units }
 
 // Its lines, with "→" for a tab.
-fn copy_of(notes: Str, units: units.Units = :metres) -> List<Text> {
+fn copy_of(notes: Str, units: Units = :metres) -> List<Text> {
   of(review.of(notes, units)).replace("\t", "→").split('\n').list().map(line => Text(line))
 }
 
@@ -50,9 +50,9 @@ test "only the first heading is copied, as it's written, and a comment or a head
 
 test "the flows have as many decimals as the discharge" {
   for (wet, units, total, flow) in [
-    ("0.08 0.05", units.Units.metres, "0.0560→m³/s", "0.0040"),
-    ("1.5 1.0", units.Units.metres, "21.0→m³/s", "1.5"),
-    ("4 3", units.Units.feet, "168→ft³/s", "12"),
+    ("0.08 0.05", Units.metres, "0.0560→m³/s", "0.0040"),
+    ("1.5 1.0", Units.metres, "21.0→m³/s", "1.5"),
+    ("4 3", Units.feet, "168→ft³/s", "12"),
   ] {
     lines = copy_of(mill_brook().replace("0.8 0.5", wet), units)
     expect lines[2] == "Discharge→{total}" and wet_flows(lines, 14) == List.filled(14, Text(flow))

@@ -9,7 +9,7 @@ import ./spreadsheet_errors { is_error }
 import ./words { Word }
 
 // What a number's cell holds. If that's two velocities, `value` is their mean.
-data Figure {
+data NumberCell {
   field: Field,
   word: Word,
   value: Milli,
@@ -60,7 +60,7 @@ fn error_for_number(row: [Word], header: Header) -> Word? {
 
 // A dry or blank row needs none. One whose depth is spoiled may not be dry.
 fn needs_velocity(row: [Word], header: Header) -> Bool {
-  depth = figure(row, header, :depth) catch _ { return true }
+  depth = read_under(row, header, :depth) catch _ { return true }
   depth?.value != 0 and row.any(cells.is_filled)
 }
 
@@ -73,13 +73,13 @@ fn read_cells(row: [Word], header: Header, line: Int) -> Reading fails Problem {
   proved require columns.is_unambiguous(header)
   claim if succeeds { result.line == line and is_read_from(result, row, header) }
 
-  distance = figure(row, header, :distance) else fail missing(row, header, :distance)
-  depth = figure(row, header, :depth) else fail missing(row, header, :depth)
+  distance = read_under(row, header, :distance) else fail missing(row, header, :distance)
+  depth = read_under(row, header, :depth) else fail missing(row, header, :depth)
   if depth.value < 0 { fail Problem.negative_depth(depth.word) }
 
-  upper = figure(row, header, :upper)
-  middle = figure(row, header, :middle)
-  lower = figure(row, header, :lower)
+  upper = read_under(row, header, :upper)
+  middle = read_under(row, header, :middle)
+  lower = read_under(row, header, :lower)
   if middle is some(pair) and not pair.averaged.is_empty() and (upper else lower) is not none {
     fail Problem.misplaced_pair(pair.word)
   }
@@ -105,14 +105,14 @@ fn read_cells(row: [Word], header: Header, line: Int) -> Reading fails Problem {
     if column.role is some(role) { header.columns.find_where(it => it.role == role) == at }
   }
 
-  figures = [distance, depth] + [upper, middle, lower].filter_map(it => it)
-  keywords = figures.flat_map(it => it.keywords) + remarked
+  used = [distance, depth] + [upper, middle, lower].filter_map(it => it)
+  keywords = used.flat_map(it => it.keywords) + remarked
   Reading {
     line,
     distance: distance.value,
     depth: depth.value,
     velocity,
-    spans: figures.map(it => (it.field, it.word.span())),
+    spans: used.map(it => (it.field, it.word.span())),
     averaged,
     is_checked: keywords.has(:checked),
     is_extra: keywords.has(:extra),
@@ -128,11 +128,11 @@ fn missing(row: [Word], header: Header, role: Role) -> Problem {
 }
 
 // This is none if the cell isn't filled, or the sheet has no such column.
-fn figure(row: [Word], header: Header, role: Role) -> Figure? fails Problem {
+fn read_under(row: [Word], header: Header, role: Role) -> NumberCell? fails Problem {
   proved require role != :remark
   claim if succeeds {
     (result is none) == is_vacant(cell_for(row, header, role))
-      and if result is some(found) { is_figure_of(found, role, numbers_under(role, row, header)) }
+      and if result is some(found) { is_read_as(found, role, numbers_under(role, row, header)) }
   }
 
   at = try header.columns.find_where(column => column.role == role)
@@ -140,13 +140,13 @@ fn figure(row: [Word], header: Header, role: Role) -> Figure? fails Problem {
   if cells.is_filled(cell) { read_cell(cell, header.columns[at]) } else { none }
 }
 
-fn read_cell(cell: Word, column: Column) -> Figure fails Problem {
-  field = column.role?.field else panic("only a number's column has figures")
+fn read_cell(cell: Word, column: Column) -> NumberCell fails Problem {
+  field = column.role?.field else panic("only a number's column is read for one")
   shift = column.unit()?.shift else 0
   (word, keywords) = cut_keywords(cell)
   if field == :velocity and word.pair(shift) is some((upper, lower)) {
     if column.role != :middle { fail Problem.misplaced_pair(word) }
-    return Figure {
+    return NumberCell {
       field,
       word,
       value: readings.mean_of(upper, lower),
@@ -156,7 +156,7 @@ fn read_cell(cell: Word, column: Column) -> Figure fails Problem {
   }
 
   value = word.number(shift) else fail Problem.not_a_number(field, word)
-  Figure { field, word, value, averaged: [], keywords }
+  NumberCell { field, word, value, averaged: [], keywords }
 }
 
 // A phone has no Tab key to reach the remark with, so keywords may follow a number in its cell.
@@ -252,7 +252,7 @@ spec fn is_vacant(cell: Word?) -> Bool {
   if cell is some(word) { not cells.is_filled(word) } else { true }
 }
 
-spec fn is_figure_of(found: Figure, role: Role, written: [Milli]) -> Bool {
+spec fn is_read_as(found: NumberCell, role: Role, written: [Milli]) -> Bool {
   if written.size == 2 {
     role == :middle
       and found.averaged == written

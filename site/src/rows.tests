@@ -8,12 +8,12 @@ fn row(line: Str, names: Str = plain_header) -> Reading fails Problem {
   read(cells.cut(line, header.separator), header, 1)
 }
 
-fn figures(reading: Reading) -> (Int, Int, Int) {
+fn measured(reading: Reading) -> (Int, Int, Int) {
   (reading.distance, reading.depth, reading.velocity)
 }
 
 test "the velocity is V0.6, the mean of V0.2 and V0.8, or a weighted mean of all three" {
-  expect figures(row("7;6;0.8;;0.5")) == (6000, 800, 500) and row("7;6;0.8;;0.5").averaged == []
+  expect measured(row("7;6;0.8;;0.5")) == (6000, 800, 500) and row("7;6;0.8;;0.5").averaged == []
   expect row("7;6;0.8;;0.6 / 0.3").velocity == 450
     and row("7;6;0.8;;0.6/0.3").averaged == [600, 300]
   expect row("7;6;0.8;0.7;-;0.4").velocity == 550 and row("7;6;0.8;0.7;;0.4").averaged == [700, 400]
@@ -32,7 +32,7 @@ test "a mean is rounded to three decimals, with halves away from zero" {
 }
 
 test "a dry row needs no velocity, but half of a mix is unreadable at any depth" {
-  expect figures(row(each("1;6;0", "1;6;0.0;-;;-;LEW"))) == (6000, 0, 0)
+  expect measured(row(each("1;6;0", "1;6;0.0;-;;-;LEW"))) == (6000, 0, 0)
   expect row("1;6;0.001;;;") fails :empty_cell(:middle, some(_))
   depth = each("0", "0.8")
   middle = each("", "0.5")
@@ -63,12 +63,12 @@ test "a spoiled number makes the row unreadable, in whichever column" {
 test "a row sees its own errors, without help from its caller" {
   expect row("7;6;0.8;#N/A;0.5") fails :spreadsheet_error(Word { text: "#N/A", .. })
   expect row("7;#REF!;0") fails :spreadsheet_error(Word { text: "#REF!", .. })
-  expect figures(row("#REF!;6;0;#N/A;;;#N/A;#N/A")) == (6000, 0, 0)
+  expect measured(row("#REF!;6;0;#N/A;;;#N/A;#N/A")) == (6000, 0, 0)
 }
 
 test "centimetres become metres, and are rounded only once" {
   names = "Tape (cm);Depth (cm);V (cm/s)"
-  expect figures(row("12000;80,05;-12.3496", names: names)) == (120_000, 801, -123)
+  expect measured(row("12000;80,05;-12.3496", names: names)) == (120_000, 801, -123)
   expect row("600;8;62/47.1", names: names).averaged == [620, 471]
   expect row("1000000;8;50", names: names) fails :not_a_number(:distance, _)
   expect row("6;0.8;70;0.5", names: "Tape;Depth;V0.2 (cm/s);V0.8").velocity == 600
@@ -83,7 +83,7 @@ test "only empty cells may stand beyond the header and the remark" {
 
 test "an unused cell may hold anything, and says nothing" {
   reading = row("{each("", "O.4", "1 2 3", "checked", "extra")};6;0.8;;0.5")
-  expect figures(reading) == (6000, 800, 500) and not reading.is_checked and not reading.is_extra
+  expect measured(reading) == (6000, 800, 500) and not reading.is_checked and not reading.is_extra
 }
 
 const remark_words: List<Text> = [
@@ -112,7 +112,7 @@ test "keywords count after the number in any used cell, and leave the number as 
     var written: List<Text> = ["7", "6", "0,8", `"0.7"`, "0.6", "0.5", "rock"]
     written[at] += said
     reading = row(written.join(";"))
-    expect figures(reading) == (6000, 800, 600)
+    expect measured(reading) == (6000, 800, 600)
     expect (reading.is_checked, reading.is_extra) == (is_checked, is_extra)
   }
 

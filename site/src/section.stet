@@ -1,6 +1,6 @@
 // The river in cross-section, under its tape.
 import ./numbers
-import ./profile { Column, Pin, Profile, surface }
+import ./profile { DrawnStrip, Pin, Profile, surface }
 import ./session
 import ./wording
 
@@ -8,7 +8,7 @@ const tape_top = surface - 20.0
 const tape_height = 16.0
 
 pub view CrossSection() {
-  live drawing = profile.of(session.reviewed, session.rows)
+  live drawing = profile.of(session.reviewed, session.annotated)
 
   if @drawing is some(drawing) {
     <section class="panel section" aria-labelledby="section-title">
@@ -33,12 +33,12 @@ view River(drawing: Profile) {
     aria-label="The bed and the strips of river along the tape"
   >
     <path class="backwater" d="M0 {surface} H{profile.width} V{profile.height} H0 Z"/>
-    for column in drawing.columns { <Water column={column}/> }
+    for strip in drawing.strips { <Water strip={strip}/> }
     <path class="ground" d={drawing.ground()}/>
-    for column in drawing.columns {
-      <g class="rod" data-level={column.level?.name}>
-        <line x1={column.x} x2={column.x} y1={surface} y2={column.bed}/>
-        <circle cx={column.x} cy={column.bed} r={if column.level is none { 1.5 } else { 3.5 }}/>
+    for strip in drawing.strips {
+      <g class="rod" data-level={strip.level?.name}>
+        <line x1={strip.x} x2={strip.x} y1={surface} y2={strip.bed}/>
+        <circle cx={strip.x} cy={strip.bed} r={if strip.level is none { 1.5 } else { 3.5 }}/>
       </g>
     }
     for pin in drawing.pins { <Marker pin={pin}/> }
@@ -52,20 +52,20 @@ view River(drawing: Profile) {
   </svg>
 }
 
-view Water(column: Column) {
+view Water(strip: DrawnStrip) {
   <rect
     class="water"
     role="presentation"
-    class.pointed={session.pointed == column.line}
-    class.upstream={column.is_upstream}
-    x={column.left}
+    class.pointed={session.pointed == strip.line}
+    class.upstream={strip.is_upstream}
+    x={strip.left}
     y={surface}
-    width={column.right - column.left}
-    height={column.bed - surface}
-    fill-opacity={0.16 + 0.64 * column.pace}
-    on.pointerenter={session.point_at(column.line)}
+    width={strip.right - strip.left}
+    height={strip.bed - surface}
+    fill-opacity={0.16 + 0.64 * strip.pace}
+    on.pointerenter={session.point_at(strip.line)}
     on.pointerleave={session.point_at(none)}
-    on.click={session.go_to(column.line)}
+    on.click={session.go_to(strip.line)}
   />
 }
 

@@ -3,7 +3,7 @@ import ./helpers { open_with }
 
 with test_tabs
 
-fn figures(tab: BrowserTab, selector: Str, names: [Str]) -> Text {
+fn attributes(tab: BrowserTab, selector: Str, names: [Str]) -> Text {
   names.map(name => tab.attribute(css(selector), name) else "none").join(" ")
 }
 
@@ -12,11 +12,11 @@ const crossing = "2 0 0\n5 1.2 0.5\n7 0.6 -0.05\n13 0 0"
 
 test "the bed and the strips are drawn to scale" {
   tab = open_with(crossing)
-  expect figures(tab, ".ground", ["d"]).contains("L20 56 L140 176 L220 116 L460 56")
-  expect figures(tab, ".water:nth-of-type(2)", ["x", "width", "height", "fill-opacity"])
+  expect attributes(tab, ".ground", ["d"]).contains("L20 56 L140 176 L220 116 L460 56")
+  expect attributes(tab, ".water:nth-of-type(2)", ["x", "width", "height", "fill-opacity"])
     == "80 100 120 0.8"
-  expect figures(tab, ".water.upstream", ["x", "width", "height"]) == "180 160 60"
-  expect figures(tab, ".rod[data-level=red] circle", ["cx", "cy"]) == "140 176"
+  expect attributes(tab, ".water.upstream", ["x", "width", "height"]) == "180 160 60"
+  expect attributes(tab, ".rod[data-level=red] circle", ["cx", "cy"]) == "140 176"
   expect tab.texts(css(".caption")) == ["deepest 1.20 m"]
 }
 
@@ -43,7 +43,7 @@ test "pointing at a line, a strip or an item lights the same reading everywhere"
     each(css("#line-4 .share"), css(".water.upstream"), css(".place", text: "Line 4, at 7.00 m"))
   )
   expect tab.texts(css(".pointed .gutter")) == ["4"]
-  expect figures(tab, ".water.pointed", ["x"]) == "180"
+  expect attributes(tab, ".water.pointed", ["x"]) == "180"
   tab.hover(css("h1"))
   expect tab.count(css(".pointed")) == 0
 }

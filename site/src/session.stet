@@ -17,7 +17,7 @@ pub live text = @saved.value.text
 pub live units = @saved.value.units
 pub live is_sample = @text == sample.notes
 pub live reviewed = review.of(@text, @units)
-pub live rows = margin.rows(@reviewed)
+pub live annotated = margin.annotate(@reviewed)
 pub live header = @reviewed.lines.filter_map(line => line.header()).first()
 pub live column_spacing = margin.column_spacing(@reviewed.lines)
 
@@ -33,8 +33,8 @@ pub fn set_units(chosen: Units) { @saved.change(it => it.units = chosen) }
 pub fn show_sample() { @saved.set(Crossing { text: sample.notes, units: :metres }) }
 
 pub fn go_to(line: Int) {
-  row = @rows.get(line - 1) else return
+  found = @annotated.get(line - 1) else return
   Window.focus("notes")
-  Window.place_caret("notes", row.text_before_caret(@text))
+  Window.place_caret("notes", found.text_before_caret(@text))
   Window.scroll_into_view("line-{line}")
 }

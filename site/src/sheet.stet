@@ -1,6 +1,7 @@
 // Reads the lines again as a field sheet, from their header down, if they have one.
 import ./cells { Cells }
 import ./columns { Header }
+import ./leading_digit
 import ./lines { Content, Line, has_a_reading }
 import ./remarks
 import ./rows
@@ -42,7 +43,7 @@ pub fn apply_header(take plain: List<Line>, units: Units) -> List<Line> {
 
   // A line that starts with a digit is never passed over, unless it's the header.
   claim every i, line in result {
-    if words.starts_with_figure(line.text.bytes)
+    if leading_digit.after_indent(line.text.bytes)
         and plain[i].content is :reading(_) | :unreadable(_) {
       line.content is :reading(_) | :unreadable(_) | :header(_)
     }

@@ -83,8 +83,8 @@ fn as_sheet(river: [Vertical], separator: Separator, units: Units, edit rng: ran
     brackets = if column < 2 { " ({unit})" } else { "[{unit}/s]" }
     table_of_cells[0].push(if unit == "" { Text(name) } else { name + brackets })
     for i, it in river {
-      figure = [some(it.distance), it.depth, it.speeds[0], it.speeds[1], it.speeds[2]].get(column)
-      table_of_cells[i + 1].push(match figure {
+      number = [some(it.distance), it.depth, it.speeds[0], it.speeds[1], it.speeds[2]].get(column)
+      table_of_cells[i + 1].push(match number {
         some(some(value)) => numbers.fixed(value, if unit == "cm" { 1 } else { 3 })
           .replace(".", [".", ","][rng.below(2)])
         some(none) => ["", "-"][rng.below(2)]
@@ -133,8 +133,8 @@ fn shown(found: review.Review) -> List<Text> {
 
 test "each doubt colours its own cells, wherever they are" {
   sheet = "V0.8;Depth;No;V0.2;Tape\n;0;1;;0\n0.4;0.8;2;0.6;1\n0.4;0.8;3;0.6;2\n-0.4;0.08;4;-0.6;3\n0.4;0.8;5;0.6;4\n0.4;0.8;6;0.6;4.0\n;0;7;;5"
-  coloured = margin.rows(review.of(sheet, :metres))
-    .map(row => row.pieces().filter(it => it.level is not none).map(it => it.text).join(" "))
+  coloured = margin.annotate(review.of(sheet, :metres))
+    .map(line => line.pieces().filter(it => it.level is not none).map(it => it.text).join(" "))
   expect coloured == ["", "", "", "", "-0.4 0.08 -0.6", "", "4.0", ""]
 }
 
@@ -164,11 +164,11 @@ test "however a sheet is mistyped, its lines come back whole, and none goes unma
     text = start + pick(slips, choice) + text[start.size..]
   }
 
-  all = margin.rows(review.of(text, units))
-  expect all.map(row => row.pieces().map(piece => piece.text).join(""))
+  all = margin.annotate(review.of(text, units))
+  expect all.map(line => line.pieces().map(piece => piece.text).join(""))
     == text.lines().map(line => Text(line))
-  for row in all {
-    expect text.starts_with(row.text_before_caret(text))
-    if row.line.is_unreadable() { expect row.level() == :red }
+  for it in all {
+    expect text.starts_with(it.text_before_caret(text))
+    if it.line.is_unreadable() { expect it.level() == :red }
   }
 }

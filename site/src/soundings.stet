@@ -10,9 +10,9 @@ pub fn check(along: [Reading], units: Units) -> List<Mark> {
   // The review's claims rely on this check adding no other kind of mark.
   claim every mark in result { mark.finding.field() is some(:depth | :velocity) }
 
-  depths = check_column(:depth, along.map(reading => Int(reading.depth)), limits.deepest(units))
+  depths = check_field(:depth, along.map(reading => Int(reading.depth)), limits.deepest(units))
   velocities =
-    check_column(:velocity, along.map(reading => Int(reading.velocity)), limits.fastest(units))
+    check_field(:velocity, along.map(reading => Int(reading.velocity)), limits.fastest(units))
   var found = List<Mark>()
   for i, reading in along {
     for doubt in [depths[i], velocities[i], check_vertical(reading), check_current(along, i)] {
@@ -23,7 +23,7 @@ pub fn check(along: [Reading], units: Units) -> List<Mark> {
   found
 }
 
-fn check_column(field: Field, values: [Int], wading_limit: Int) -> List<Finding?> {
+fn check_field(field: Field, values: [Int], wading_limit: Int) -> List<Finding?> {
   usual = numbers.usual_size(values) else 0
   List.filled_by(values.size, i => {
     if likely_value(values, i, usual) is some(likely) {

@@ -7,7 +7,7 @@ import ./readings { Field }
 import ./spots
 import ./units { Unit, Units }
 import ./words { Word }
-import ./margin { Row }
+import ./margin { AnnotatedLine }
 import ./marks { Finding }
 import ./numbers { Milli }
 
@@ -33,12 +33,13 @@ pub fn title(finding: Finding) -> Str {
 }
 
 // A word or two for the end of a line. If nothing is wrong, it owns up to how the line was taken.
-pub fn tag(row: Row) -> Text? {
-  if row.findings.first() is some(first) {
-    return title(first) + (if row.findings.size > 1 { " +{row.findings.size - 1}" } else { "" })
+pub fn tag(annotated: AnnotatedLine) -> Text? {
+  if annotated.findings.first() is some(first) {
+    return title(first)
+      + (if annotated.findings.size > 1 { " +{annotated.findings.size - 1}" } else { "" })
   }
 
-  match row.line.content {
+  match annotated.line.content {
     :heading => "Heading"
     :header(_) => "Header"
     :reading(reading) if reading.is_checked => "Vouched for"

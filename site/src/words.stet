@@ -1,6 +1,7 @@
 // Splits a line into words, and remembers where each one is, so that it can be marked in place.
 import time
 import unicode
+import ./leading_digit { is_indent }
 import ./numbers { Milli }
 
 const digits = ascii_set("0123456789")
@@ -18,18 +19,18 @@ pub data Word { text: Text, start: Int }
 pub fn Word.span(self) -> Span { Span { start: @start, end: @start + @text.size } }
 
 pub fn Word.trimmed(self) -> Word {
-  claim if starts_with_figure(@text.bytes) { starts_with_digit(result.text.bytes) }
+  claim if leading_digit.after_indent(@text.bytes) { leading_digit.at_start(result.text.bytes) }
   claim if is_indent(@text.bytes) { result.text.is_empty() }
 
   var kept = Word { text: "", start: @start }, spaces = ""
   for char in @text.chars {
     invariant if is_indent(@text.bytes) { kept.text.is_empty() and is_indent(_rest.bytes) }
     invariant if kept.text.is_empty() { spaces.is_empty() }
-    invariant if starts_with_figure(@text.bytes) {
+    invariant if leading_digit.after_indent(@text.bytes) {
       if kept.text.is_empty() {
-        starts_with_figure(_rest.bytes)
+        leading_digit.after_indent(_rest.bytes)
       } else {
-        starts_with_digit(kept.text.bytes)
+        leading_digit.at_start(kept.text.bytes)
       }
     }
 
@@ -71,7 +72,7 @@ pub fn Word.looks_numeric(self) -> Bool {
 
 // Whether it could be what's left of a measurement, as "0.6m", "0.l4" and "??" could. A date or a
 // station's number has too many numerals for that.
-pub fn Word.could_be_figure(self) -> Bool {
+pub fn Word.could_be_measurement(self) -> Bool {
   claim if @looks_numeric() { result }
 
   if @looks_numeric() { return true }
@@ -112,34 +113,10 @@ pub fn Word.split_at_breaks(self) -> List<Word> {
 // The words before any "#". A comma is a decimal mark if that makes its word a number, or a spoiled
 // one, as in "1,5 0,42 0,??". Otherwise it separates words, as in "1.5,0.42,0.3".
 pub fn of(line: Str) -> List<Word> {
-  claim if starts_with_figure(line.bytes) { opens_with_digit(result) }
+  claim if leading_digit.after_indent(line.bytes) { first_has_leading_digit(result) }
 
   split_line(line, Span { start: 0, end: 0 })
 }
-
-// The first thing after any spaces and tabs is a digit.
-pub spec fn starts_with_figure(text: [u8]) -> Bool {
-  first = text.first() else return false
-  if first is ' ' | '\t' { starts_with_figure(text[1..]) } else { first is '0'..='9' }
-}
-
-pub spec fn is_indent(text: [u8]) -> Bool {
-  every byte in text { byte is ' ' | '\t' }
-}
-
-// Wherever such a line is cut, its digit starts one part or the other.
-pub proof fn figure_survives_cut(text: [u8], at: Int) {
-  require 0 <= at <= text.size and starts_with_figure(text)
-  claim starts_with_figure(text[..at]) or (is_indent(text[..at]) and starts_with_figure(text[at..]))
-
-  if at > 0 and text[0] is ' ' | '\t' { figure_survives_cut(text[1..], at - 1) }
-}
-
-pub spec fn opens_with_digit(all: [Word]) -> Bool {
-  all.size > 0 and starts_with_digit(all[0].text.bytes)
-}
-
-pub spec fn starts_with_digit(text: [u8]) -> Bool { text.size > 0 and text[0] is '0'..='9' }
 
 // The words that the line would have if there were no spaces around its first slash. Those spaces
 // stay in the slash's word, so that it's still what was written.
@@ -169,8 +146,8 @@ fn is_wrapper(char: Char) -> Bool {
 }
 
 fn split_line(line: Str, unbroken: Span) -> List<Word> {
-  claim if unbroken.start == unbroken.end and starts_with_figure(line.bytes) {
-    opens_with_digit(result)
+  claim if unbroken.start == unbroken.end and leading_digit.after_indent(line.bytes) {
+    first_has_leading_digit(result)
   }
 
   whole = Word { text: line.cut('#').0, start: 0 }
@@ -179,8 +156,8 @@ fn split_line(line: Str, unbroken: Span) -> List<Word> {
   for done, chunk in chunks {
     invariant if done == 0 {
       words.is_empty()
-    } else if opens_with_digit(chunks) {
-      opens_with_digit(words)
+    } else if first_has_leading_digit(chunks) {
+      first_has_leading_digit(words)
     }
 
     word = Word { text: chunk.text.trim_suffix(","), start: chunk.start }
@@ -199,8 +176,8 @@ fn split_line(line: Str, unbroken: Span) -> List<Word> {
 fn could_have_decimal_comma(word: Word, earlier: [Word]) -> Bool {
   (start, some(rest)) = word.text.cut(',') else return false
   if word.text.has('.') or not Word { ..word, text: start }.is_numeric() { return false }
-  figures = earlier[..min(earlier.size, 4)].filter(it => it.is_numeric())  // A label and a reading.
-  if figures.is_empty() { not rest.has(',') } else { not figures.any(it => it.text.has('.')) }
+  numeric = earlier[..min(earlier.size, 4)].filter(it => it.is_numeric())  // A label and a reading.
+  if numeric.is_empty() { not rest.has(',') } else { not numeric.any(it => it.text.has('.')) }
 }
 
 fn is_gap(char: Char) -> Bool { is_space(char) or char is ';' | '|' }
@@ -221,20 +198,21 @@ fn split(whole: Word, is_separator: fn(Int, Char) -> Bool) -> List<Word> {
   }
 
   spec drops_spaces = every at: Int { is_separator(at, ' ') and is_separator(at, '\t') }
-  spec finds_figure = keeps_digits
-    and (starts_with_digit(whole.text.bytes)
-      or (drops_spaces and starts_with_figure(whole.text.bytes)))
-  claim if finds_figure { opens_with_digit(result) }
+  spec finds_digit = keeps_digits
+    and (leading_digit.at_start(whole.text.bytes)
+      or (drops_spaces and leading_digit.after_indent(whole.text.bytes)))
+  claim if finds_digit { first_has_leading_digit(result) }
 
   var words = List<Word>(), current = Word { text: "", start: whole.start }
   for char in whole.text.chars {
-    invariant if finds_figure {
+    invariant if finds_digit {
       if words.any(word => not word.text.is_empty()) {
-        opens_with_digit(words.filter(word => not word.text.is_empty()))
+        first_has_leading_digit(words.filter(word => not word.text.is_empty()))
       } else if current.text.is_empty() {
-        starts_with_digit(_rest.bytes) or (drops_spaces and starts_with_figure(_rest.bytes))
+        leading_digit.at_start(_rest.bytes)
+          or (drops_spaces and leading_digit.after_indent(_rest.bytes))
       } else {
-        starts_with_digit(current.text.bytes)
+        leading_digit.at_start(current.text.bytes)
       }
     }
 
@@ -248,4 +226,9 @@ fn split(whole: Word, is_separator: fn(Int, Char) -> Bool) -> List<Word> {
 
   words.push(current)
   words.filter(word => not word.text.is_empty())
+}
+
+// Once a line has been split, this is where the claims look for its leading digit.
+spec fn first_has_leading_digit(all: [Word]) -> Bool {
+  all.size > 0 and leading_digit.at_start(all[0].text.bytes)
 }
