@@ -29,7 +29,7 @@ pub type Discharge {
   pub readonly precision: Precision,
   pub readonly is_incomplete: Bool,
 }
-  claim strips.tiles(@portions.map(portion => portion.strip))
+  claim strips.tiles(strips_of(@portions))
   // The strips add up to the discharge as they're shown, and their shares to 100.0%.
   claim @portions.sum(portion => portion.flow) == @total
   claim @total == 0 or @portions.sum(portion => portion.share) == 1000
@@ -62,27 +62,30 @@ pub fn of(lines: [Line]) -> Discharge {
   claim result.is_incomplete == any line in lines { line.content is :unreadable(_) }
 
   // Each readable line has one strip, and there are no others.
-  claim is_permutation(
-    strips_of(result).map(strip => strip.reading),
-    lines.filter_map(line => line.reading()),
-  )
+  spec along = strips_of(result.portions).map(strip => strip.reading)
+  claim is_permutation(along, lines.filter_map(line => line.reading()))
   claim every line in lines {
-    if line.content is :reading(reading) {
-      strips_of(result).map(strip => strip.reading).has(reading)
-    }
+    if line.content is :reading(reading) { along.has(reading) }
   }
 
-  claim strips.has_banks_outermost(strips_of(result).map(strip => strip.reading))
+  claim strips.has_banks_outermost(along)
 
   cut = strips.cut(lines.filter_map(line => line.reading()))
   precision = precision_for(cut.map(strip => strip.exact_flow()))
   add_up(cut, precision, lines.any(line => line.is_unreadable()))
 }
 
+pub fn Discharge.strips(self) -> List<Strip> {
+  claim identical(result, strips_of(@portions))
+
+  @portions.map(portion => portion.strip)
+}
+
 // The same strips, rounded as a report gives them. That starts again from their exact flows, since
 // rounding the page's 5.605 would turn 5.6046 into 5.61.
 pub fn Discharge.to_three_figures(self) -> Discharge {
-  claim identical(strips_of(result), strips_of(self)) and result.is_incomplete == @is_incomplete
+  claim identical(strips_of(result.portions), strips_of(@portions))
+    and result.is_incomplete == @is_incomplete
 
   // It has no more decimals than the page, and no more than three figures unless it's whole.
   claim result.precision.places <= @precision.places
@@ -95,7 +98,7 @@ pub fn Discharge.to_three_figures(self) -> Discharge {
     }
   }
 
-  cut = @portions.map(portion => portion.strip)
+  cut = @strips()
   net = cut.map(strip => strip.exact_flow()).sum()
   prove net == net_flow(@portions)
   add_up(cut, three_figure_precision(net, @precision), @is_incomplete)
@@ -123,7 +126,7 @@ spec fn rounds_under_1000(flow: Int, unit: Int) -> Bool { -1999 * unit <= 2 * fl
 
 fn add_up(cut: [Strip], precision: Precision, is_incomplete: Bool) -> Discharge {
   proved require strips.tiles(cut)
-  claim identical(strips_of(result), cut) and result.is_incomplete == is_incomplete
+  claim identical(strips_of(result.portions), cut) and result.is_incomplete == is_incomplete
   claim result.precision == precision
 
   exact = cut.map(strip => strip.exact_flow())
@@ -144,9 +147,7 @@ fn add_up(cut: [Strip], precision: Precision, is_incomplete: Bool) -> Discharge 
   Discharge { portions, total, precision, is_incomplete }
 }
 
-spec fn strips_of(discharge: Discharge) -> [Strip] {
-  discharge.portions.map(portion => portion.strip)
-}
+pub spec fn strips_of(portions: [Portion]) -> [Strip] { portions.map(portion => portion.strip) }
 
 pub spec fn net_flow(portions: [Portion]) -> Int {
   portions.sum(portion => true_flow(portion.strip))
@@ -202,13 +203,13 @@ pub data Channel { width: Int, area: Int, mean_velocity: Int }
 // There's no channel until the readings enclose some water.
 pub fn Discharge.channel(self) -> Channel? {
   // The water and the dry land together reach from the first reading to the last.
-  spec along = @portions.map(portion => portion.strip.reading)
+  spec along = strips_of(@portions).map(strip => strip.reading)
   claim if result is some(channel) {
     along.size > 0
       and channel.width + dry_land(along) == along[along.size - 1].distance - along[0].distance
   }
 
-  cut = @portions.map(portion => portion.strip)
+  cut = @strips()
   double_area = cut.map(strip => i128(strip.double_width()) * strip.reading.depth).sum()
   flow = cut.map(strip => strip.exact_flow()).sum()
   Channel {

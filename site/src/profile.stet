@@ -40,7 +40,7 @@ fn Axis.x(self, distance: Int) -> F64 {
 
 // There's nothing to draw until the readings have some width and some depth.
 pub fn of(reviewed: Review, annotated: [AnnotatedLine]) -> Profile? {
-  strips = reviewed.discharge.portions.map(portion => portion.strip)
+  strips = reviewed.discharge.strips()
   axis = Axis { first: (try strips.first()).before, last: (try strips.last()).after }
   deepest = try strips.map(strip => strip.reading.depth).max()
   fastest = try strips.map(strip => strip.reading.velocity.abs()).max()

@@ -7,7 +7,7 @@ import ./units { Units }
 
 // `along` has to be in the tape's order.
 pub fn check(along: [Reading], units: Units) -> List<Mark> {
-  // The review's claims rely on this check adding no other kind of mark.
+  // The claims in doubts.stet rely on this check adding no other kind of mark.
   claim every mark in result { mark.finding.field() is some(:depth | :velocity) }
 
   depths = check_field(:depth, along.map(reading => Int(reading.depth)), limits.deepest(units))

@@ -259,7 +259,7 @@ pub fn check_widths(strips: [Strip]) -> List<Mark> {
 }
 
 pub fn check_spacing(strips: [Strip]) -> List<Mark> {
-  // The review's claims rely on this check adding no other kind of mark.
+  // The claims in doubts.stet rely on this check adding no other kind of mark.
   claim every mark in result { mark.finding is :repeated(_) | :wide_gap(_, _) }
 
   usual = numbers.usual_size(strips.map(strip => strip.after - strip.reading.distance))
