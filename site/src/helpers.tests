@@ -1,6 +1,8 @@
 // What the tests share: crossings to start from, and ways to read back how they were taken.
+import random
 import test_tabs { BrowserTab, css, open_tab }
 import ./lines { Line }
+import ./numbers
 import ./plain_lines
 import ./readings { Reading }
 import ./sample
@@ -33,6 +35,11 @@ pub fn plain_crossing(
   lines.join("\n")
 }
 
+// The plain crossing's wet lines, for a river of some other shape.
+pub fn water(first: Int, last: Int) -> Text {
+  List.filled_by(last - first + 1, i => "{first + i} 0.8 0.5\n").join("")
+}
+
 pub fn mill_brook(at_6: Str? = none) -> Text { "Mill Brook\n{plain_crossing(at_6)}" }
 
 // The plain crossing with semicolons, to go under a header.
@@ -50,6 +57,18 @@ pub fn numbered(rows: Str) -> Text {
 pub fn plain_sheet(line_8: Str = "7;6;0.8;;0.5;;") -> Text {
   water = List.filled_by(14, i => if i == 5 { Text(line_8) } else { "{i + 2};{i + 1};0.8;;0.5;;" })
   "No;Tape;Depth;V0.2;V0.6;V0.8;Remarks\n1;0;0;;;;LEW\n{water.join("\n")}\n16;15;0;;;;REW"
+}
+
+// Every line is checked, and many share a distance.
+pub fn drawn_repeats(seed: u32, counts_down: Bool) -> Text {
+  var rng = random.new(seed), lines: List<Text> = ["0 0 0 checked"], distance = 0
+  for _ in 0..rng.below(30) {
+    distance += [0, 0, 19, 20, 500, 500, 1000][rng.below(7)]
+    flow = ["0 0", "0.8 0", "0.8 -0.9", "0.8 0.5", "0.8 0.5", "0.8 0.9"][rng.below(6)]
+    lines.push("{numbers.show(distance)} {flow} checked")
+  }
+
+  (if counts_down { lines.reversed() } else { lines }).join("\n")
 }
 
 pub fn pick(from: [Text], choice: Int) -> Text { from[choice % from.size] }

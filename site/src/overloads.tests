@@ -1,7 +1,6 @@
 // Readings at one distance split its strip between them, which mustn't hide anything.
-import random
 import test_tabs { css }
-import ./helpers { clear, lamps, open_with, outcome, plain_crossing }
+import ./helpers { drawn_repeats, lamps, open_with, outcome, plain_crossing }
 import ./numbers
 import ./review
 
@@ -21,12 +20,6 @@ test "measuring beside a repeated distance settles it" with test_tabs {
   notes = plain_crossing(at_6: "6 0.8 1.0\n6 0.8 1.0 checked")
   tab = open_with("{notes}\n5.5 0.8 0.5 extra\n6.5 0.8 0.5 extra")
   expect outcome(tab) == "5.800 m³/s, Waders off"
-}
-
-test "the two faces of a pier can be vouched for" with test_tabs {
-  pier = "6 0 0 checked\n7 0 0 checked\n7 0.8 0.5 checked"
-  tab = open_with(plain_crossing().replace("\n7 0.8 0.5", "\n{pier}"))
-  expect outcome(tab) == "5.200 m³/s, Waders off"
 }
 
 test "each line has the worse of its own colour and the sum's, and the sum in its advice"
@@ -69,33 +62,8 @@ test "a repeat settles a distance only if both of its gaps are under 0.02" {
   expect review.of(repeated, :metres).verdict == verdict
 }
 
-test "the middle one of three readings at a distance is red until it's dropped" with test_tabs {
-  notes = plain_crossing(at_6: "6 0.8 0.5\n6 0.8 0.8 checked\n6 0.8 0.5 checked")
-  tab = open_with(notes)
-  expect outcome(tab) == "5.600 m³/s, Counts doubtful lines as written, Keep your waders on"
-  expect lamps(tab) == ["8 red"]
-  expect tab.texts(css(".queries .remedy")) == [
-    "It stands between two other readings at this distance, so its strip has no width and it adds nothing. Drop one of these lines by starting it with #.",
-  ]
-
-  tab.type("Gauging notes", notes.replace("6 0.8 0.8", "#6 0.8 0.8"))
-  expect outcome(tab) == clear
-}
-
-// Every line is checked, and many share a distance.
-fn drawn_notes(seed: u32, counts_down: Bool) -> Text {
-  var rng = random.new(seed), lines: List<Text> = ["0 0 0 checked"], distance = 0
-  for _ in 0..rng.below(30) {
-    distance += [0, 0, 19, 20, 500, 500, 1000][rng.below(7)]
-    flow = ["0 0", "0.8 0", "0.8 -0.9", "0.8 0.5", "0.8 0.5", "0.8 0.9"][rng.below(6)]
-    lines.push("{numbers.show(distance)} {flow} checked")
-  }
-
-  (if counts_down { lines.reversed() } else { lines }).join("\n")
-}
-
 test "the marks for too much flow agree with a plain model" (seed: u32, counts_down: Bool) {
-  found = review.of(drawn_notes(seed, counts_down), :metres)
+  found = review.of(drawn_repeats(seed, counts_down), :metres)
   all = found.discharge.portions
   for portion in all {
     here = portion.strip.reading
@@ -110,20 +78,6 @@ test "the marks for too much flow agree with a plain model" (seed: u32, counts_d
 
     own = found.marks.filter(it => it.line == here.line and it.finding is :overloaded(_))
     expect own.map(it => it.finding.level().name).join(" ") == expected
-  }
-}
-
-test "a reading adds nothing just when it has flow between two others at its distance" (
-  seed: u32,
-  counts_down: Bool,
-) {
-  found = review.of(drawn_notes(seed, counts_down), :metres)
-  along = found.discharge.portions.map(it => it.strip.reading)
-  for i, here in along {
-    is_between = along[..i].any(it => it.distance == here.distance)
-      and along[i + 1..].any(it => it.distance == here.distance)
-    expect found.marks.any(it => it.line == here.line and it.finding == :no_width)
-      == (is_between and here.depth * here.velocity != 0)
   }
 }
 

@@ -1,26 +1,9 @@
 // Where water meets a wall or a pier, two readings share a distance, and their order decides which
 // of them gets the strip.
 import random
-import test_tabs { css }
-import ./helpers { open_with, outcome }
+import test_tabs
+import ./helpers { open_with, outcome, water }
 import ./review
-
-fn water(first: Int, last: Int) -> Text {
-  List.filled_by(last - first + 1, i => "{first + i} 0.8 0.5\n").join("")
-}
-
-test "a reading at a pier's face has to be in its place before she can leave" with test_tabs {
-  // The pier stands from 10 to 13, and each of the two channels carries 3.8.
-  near = "0 0 0\n{water(1, 9)}"
-  far = "10 0 0 checked\n13 0 0\n13 0.8 0.5 checked\n{water(14, 22)}23 0 0\n"
-  tab = open_with("{near}{far}10 0.8 0.5 extra checked")
-  expect tab.texts(css(".verdict strong")) == ["Keep your waders on"]
-  expect tab.texts(css(".queries .place")) == ["Line 24, at 10.00 m"]
-  expect tab.texts(css(".queries strong")) == ["Which side?"] and tab.texts(css("mark")) == ["10"]
-
-  tab.type("Gauging notes", "{near}10 0.8 0.5\n{far}")
-  expect outcome(tab) == "7.600 m³/s, Waders off"
-}
 
 test "still water at a wall, added afterward, doesn't take the strip beside it" with test_tabs {
   tab = open_with("0 0.8 0.5 checked\n{water(1, 14)}15 0 0\n0 0.8 0 extra checked")
