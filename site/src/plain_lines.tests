@@ -1,4 +1,7 @@
-import ./helpers { kinds, reading_of }
+import test_tabs { BrowserTab, css }
+import ./helpers {
+  clear, kinds, marked, one_left_out, open_with, outcome, plain_crossing, reading_of,
+}
 
 test "a reading may be laid out in any of the usual ways" {
   reading = reading_of(
@@ -19,11 +22,6 @@ test "a reading may be laid out in any of the usual ways" {
     )
   )
   expect (reading.distance, reading.depth, reading.velocity) == (1500, 420, -300)
-}
-
-test "a comma separates whole numbers in a line that starts that way, or has a decimal point" {
-  reading = reading_of(each("6,1,0", "6,1,0,rock", "LEW,6,1,0", "LEW 6,1,0", "6.0 1 0,rock"))
-  expect (reading.distance, reading.depth, reading.velocity) == (6000, 1000, 0)
 }
 
 test "two velocities with a slash between them are averaged" {
@@ -70,12 +68,6 @@ test "a field's span is where it was written" {
   text = "LEW\u{a0}1.5,0.42  −0.3 rock"
   expect reading_of(text).spans.map(((field, span)) => "{field.name} {text[span.start..span.end]}")
     == ["distance 1.5", "depth 0.42", "velocity −0.3"]
-}
-
-test "every word is where it says that it is" (line: Text) {
-  for word in words.of(line) + (words.joined_at_slash(line) else []) {
-    expect line.slice(word.start, word.span().end) == word.text
-  }
 }
 
 // The tests below draw whole lines, to try everything that can come between a velocity and the
@@ -146,4 +138,67 @@ test "a slash after the velocity needs just one number after it" (
   slash = "{picked(before, spaces)}/{picked(after, spaces)}"
   rest = each("", "O{one}", "rock", "checked", "10:42", "# {one}", "- {one}", "{one}{slash}{one}")
   expect read(layout.start + one + slash + rest)[0].is_unreadable()
+}
+
+// What the page shows for two velocities on a line.
+fn flows(tab: BrowserTab, lines: [Int]) -> List<Text> {
+  lines.flat_map(line => tab.texts(css("#line-{line} .strip-flow")))
+}
+
+test "two velocities are averaged, with spaces on either side of the slash" with test_tabs {
+  pair = each("0.6 / 0.4", "0.6 /0.4", "0.6/ 0.4", "0,6 / 0,4")
+  tab = open_with(plain_crossing(wet: "0.8 {pair}"))
+  expect outcome(tab) == clear
+  expect tab.texts(css(".tag")) == List.filled(14, Text("Mean 0.50"))
+  expect tab.texts(css(".strip-flow"))[1..15] == List.filled(14, Text("0.400"))
+}
+
+test "a doubt about the mean is marked over both velocities, and can be vouched for"
+    with test_tabs {
+  tab = open_with(plain_crossing(at_6: "6 0.8 0.1 / -0.3"))
+  expect flows(tab, [7]) == ["−0.080"]
+  expect outcome(tab) == "5.120 m³/s, Counts doubtful lines as written, Look again before you go"
+  expect tab.texts(css("mark[data-level=amber]")) == ["0.1 / -0.3"]
+  expect tab.texts(css(".tag")) == ["Stray minus?"]
+
+  tab.type("Gauging notes", plain_crossing(at_6: "6 0.8 0.1 / -0.3 checked"))
+  expect flows(tab, [7]) == ["−0.080"] and outcome(tab) == "5.120 m³/s, Waders off"
+}
+
+test "an extra reading may have two velocities" with test_tabs {
+  tab = open_with(plain_crossing() + "\n6.5 0.8 0.9 / 0.5 extra")
+  expect flows(tab, [17, 7, 8]) == ["0.280", "0.300", "0.300"]
+  expect outcome(tab) == "5.680 m³/s, Waders off"
+}
+
+test "a slash with no second velocity, or a number too many, makes the line unreadable"
+    with test_tabs {
+  (velocity, blamed) = each(
+    ("0.6 /", "0.6 /"),
+    ("0.6 / O.4", "0.6 / O.4"),
+    ("0.6 / 0.5 / 0.4", "0.4"),
+    ("0.6 / 0.4 0.3", "0.3"),
+    ("0.6 & 0.4", "0.4"),
+    ("0.6 - 0.4", "0.4"),
+    ("0.6 \\ 0.4", "0.4"),
+  )
+  tab = open_with(plain_crossing(at_6: "6 0.8 {velocity}"))
+  expect outcome(tab) == one_left_out
+  expect marked(tab, "red") == ["7"]
+  expect tab.texts(css(".tag")) == ["Too much flow", "Unreadable", "Too much flow"]
+  expect tab.texts(css("mark")) == [blamed]
+  expect flows(tab, [6, 7, 8]) == ["0.600", "0.600"]
+  expect tab.has_text(css(".queries"), "Write two velocities as 0.62/0.48")
+}
+
+test "the advice fits what was written" with test_tabs {
+  tab = open_with("1 1 0.6 / O.4\n2 1 0.6&0.4\n3 1 0.6 & 0.4\n4 1 0.6m\n5 1/2 0.5")
+  how = "Write two velocities as 0.62/0.48, and start a remark with #."
+  expect tab.texts(css(".queries .remedy")) == [
+    "Can’t read “0.6 / O.4” as a velocity. It has a letter O in it. {how} The line isn’t counted.",
+    "Can’t read “0.6&0.4” as a velocity. {how} The line isn’t counted.",
+    "“0.4” is one number too many. {how} The line isn’t counted.",
+    "Can’t read “0.6m” as a velocity. The line isn’t counted.",
+    "Can’t read “1/2” as a depth. The line isn’t counted.",
+  ]
 }

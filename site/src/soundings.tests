@@ -1,3 +1,5 @@
+import test_tabs { css }
+import ./helpers { clear, marked, open_with, outcome, plain_crossing }
 import ./numbers { Milli }
 import ./plain_lines
 
@@ -93,4 +95,31 @@ test "of three velocities, the largest is compared with the smallest, ignoring s
 
   expect check([reading], :metres).map(it => it.finding)
     == if differ { [Finding.uneven(reading.averaged)] } else { [] }
+}
+
+test "a slip in one of two velocities is amber, and is counted as written" with test_tabs {
+  tab = open_with(plain_crossing(at_6: "6 0.8 0.62/0.05"))
+  expect outcome(tab) == "5.468 m³/s, Counts doubtful lines as written, Look again before you go"
+  expect marked(tab, "amber") == ["7"]
+  expect tab.texts(css("mark[data-level=amber]")) == ["0.62/0.05"]
+  expect tab.texts(css(".queries .remedy")) == [
+    "Its two velocities, 0.62 m/s and 0.05 m/s, are far apart. Did one slip, or is the bed weedy?",
+  ]
+
+  tab.type("Gauging notes", plain_crossing(at_6: "6 0.8 0.62/0.05 checked"))
+  expect outcome(tab) == "5.468 m³/s, Waders off"
+}
+
+test "two velocities are doubted at four times, whatever their order and signs" with test_tabs {
+  pair = each("0.8/0.2", "0.2 / 0.8", "1/0", "1.2/-0.2")
+  tab = open_with(plain_crossing(at_6: "6 0.8 {pair}"))
+  expect marked(tab, "amber") == ["7"]
+  expect outcome(tab) == "5.600 m³/s, Counts doubtful lines as written, Look again before you go"
+}
+
+test "two velocities aren't doubted at under four times, or when both are zero" with test_tabs {
+  tab = open_with(
+    each(plain_crossing(at_6: "6 0.8 0.79/0.21"), plain_crossing().replace("0 0 0", "0 0 0/0"))
+  )
+  expect outcome(tab) == clear
 }

@@ -1,8 +1,19 @@
-// A comma may be a decimal mark or a separator. Either way, a spoiled line mustn't be read as some
-// other reading.
-import ./helpers { counted, plain_crossing }
+import ./helpers { counted, plain_crossing, reading_of }
 import ./plain_lines
 import ./review
+
+test "every word is where it says that it is" (line: Text) {
+  for word in of(line) + (joined_at_slash(line) else []) {
+    expect line.slice(word.start, word.span().end) == word.text
+  }
+}
+
+// A comma may be a decimal mark or a separator. Either way, a spoiled line mustn't be read as some
+// other reading.
+test "a comma separates whole numbers in a line that starts that way, or has a decimal point" {
+  reading = reading_of(each("6,1,0", "6,1,0,rock", "LEW,6,1,0", "LEW 6,1,0", "6.0 1 0,rock"))
+  expect (reading.distance, reading.depth, reading.velocity) == (6000, 1000, 0)
+}
 
 test "a number that's spoiled after its decimal comma makes the total incomplete" {
   expect review.of(plain_crossing(at_6: "6 0,8 1,5", wet: "0,8 1,5"), :metres).verdict == :clear
@@ -29,13 +40,13 @@ test "however it's smudged, a line reads the same with decimal commas as with po
   }
 }
 
-test "a row with an empty cell makes the total incomplete" {
+test "a line with an empty cell makes the total incomplete" {
   line = each("6,,1.2,0.8", "6,, 1.2, 0.8", "6;;1,2;0,8", "| 6 | | 1.2 | 0.8 |", "6,0.8,,2")
   found = review.of(plain_crossing(at_6: line, wet: "0,8 1,5"), :metres)
   expect found.discharge.is_incomplete and found.queries().map(mark => mark.line) == [7]
 }
 
-test "whichever cells are empty, a row's numbers come from their own columns or not at all" {
+test "whichever cells are empty, a line's numbers come from their own columns or not at all" {
   (separator, empty) = (each(",", ", ", ";", " ; ", "|", " | "), each("", " ", "\t"))
   for label in ["", "LEW{separator}", "{separator}"] {
     for filled in 0..16 {
