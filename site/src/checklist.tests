@@ -1,5 +1,5 @@
 import test_tabs { css, open_tab }
-import ./helpers { corrected_sample, even_crossing, open_with, outcome }
+import ./helpers { corrected_sample, even_crossing, open_with, outcome, plain_sheet, write }
 import ./sample
 
 with test_tabs
@@ -98,4 +98,12 @@ test "the caret finds its number in notes that start with a byte order mark" {
   tab.click(css(".place", text: "Line 1"))
   tab.press("backspace")
   expect tab.value("Gauging notes") == "\u{feff}1 1 0.5\n2 0 0"
+}
+
+test "an item puts the caret in the cell that's empty" {
+  tab = open_tab("/")
+  write(tab, plain_sheet(line_8: "7;6;;;0.5;;").replace(";", "\t"))
+  tab.click(css(".queries .place"))
+  for key in ["0", ".", "8"] { tab.press(key) }
+  expect tab.value("Gauging notes") == plain_sheet().replace(";", "\t")
 }

@@ -1,6 +1,8 @@
 import random
 import test_tabs { css, open_tab }
-import ./helpers { marked, numbered, open_with, outcome, pick, plain_rows, write }
+import ./helpers {
+  clear, marked, numbered, open_with, outcome, pick, plain_rows, plain_sheet, write,
+}
 import ./numbers
 import ./review
 
@@ -90,6 +92,73 @@ test "the units of the used number columns have to agree with the page's" {
     == "mixed Depth (cm) and Tape (ft)"
   expect fault("Tape (m);Depth (cm);V0.2;Width (ft);Notes (in)") == "none"
   expect fault("Tape (ft);Depth;V (ft/s)", units: :feet) == "none"
+}
+
+test "the page shows how it took each column, and names the unused ones" with test_tabs {
+  tab = open_tab("/")
+  expect tab.count(css(".column-key")) == 0
+  write(tab, plain_sheet())
+  expect tab.texts(css(".column-key li")) == [
+    "Tape → distance in m", "Depth → depth in m", "V0.2 → V0.2 in m/s", "V0.6 → V0.6 in m/s",
+    "V0.8 → V0.8 in m/s", "Remarks → remark", "Not used: No",
+  ]
+
+  // It does so for a header that has a fault too.
+  tab.click("Feet")
+  write(tab, `Speed [cm/s];Station;;Depth (in);"Rod ""A""";Dist`)
+  expect tab.texts(css(".column-key li")) == [
+    "Speed [cm/s] → V0.6 in cm/s", "Depth (in) → depth in an unknown unit", "Dist → distance in ft",
+    "Column 7 → remark", `Not used: Station, Column 3, Rod "A"`,
+  ]
+}
+
+const none_counted = "Incomplete: 17 lines unreadable"
+
+test "a sheet in feet is unreadable until Feet is chosen" with test_tabs {
+  tab = open_tab("/")
+  write(tab, plain_sheet().replace("Tape;Depth", "Tape (ft);Depth (ft)"))
+  expect marked(tab, "red").size == 17 and tab.texts(css(".caveat")) == [none_counted]
+  expect tab.texts(css("mark")) == ["Tape (ft)"]
+  expect tab.texts(css(".queries .remedy"))[..2] == [
+    "The unit in “Tape (ft)” disagrees with the page’s. Choose Feet. No row is counted until then.",
+    "The header has to be put right first. The line isn’t counted.",
+  ]
+
+  tab.click("Feet")
+  expect outcome(tab) == "5.600 ft³/s, Waders off"
+}
+
+test "any other fault in the header makes every line unreadable, under either choice"
+    with test_tabs {
+  tab = open_tab("/")
+  for (name, written, advice) in [
+    ("Depth", "Depth (in)", "The unit in “Depth (in)” is unknown. Use one of m, cm, ft."),
+    ("No", "Distance", "“Distance” and “Tape” are two columns for the distance."),
+    ("V0.2;V0.6;V0.8", "A;B;C", "The header has no velocity column."),
+    (
+      "Tape;Depth",
+      "Tape (ft);Depth (cm)",
+      "“Depth (cm)” needs Metres, but “Tape (ft)” needs Feet.",
+    ),
+    ("Remarks", `"Remarks`, `The quote at “"Remarks” is never closed.`),
+  ] {
+    write(tab, plain_sheet().replace(name, written) + "\n\n;-;;\n#17;16;0")
+    for choice in ["Feet", "Metres"] {
+      tab.click(choice)
+      expect marked(tab, "red").size == 17 and tab.texts(css(".caveat")) == [none_counted]
+      expect tab.texts(css(".queries .remedy"))[0].starts_with(advice)
+    }
+  }
+}
+
+test "millimetres are unknown in a header, and an unused column's unit is no matter"
+    with test_tabs {
+  tab = open_with("Tape (mm);Depth;V\n{plain_rows()}")
+  expect marked(tab, "red").size == 17 and tab.texts(css(".caveat")) == [none_counted]
+  expect tab.texts(css(".queries .remedy"))[0].starts_with("The unit in “Tape (mm)” is unknown.")
+
+  write(tab, "Tape;Depth;V;Width (ft)\n{plain_rows()}")
+  expect outcome(tab) == clear and tab.texts(css(".unused")) == ["Not used: Width (ft)"]
 }
 
 // "Station" may be the distance along the tape, or only the vertical's number.

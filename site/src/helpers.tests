@@ -55,8 +55,8 @@ pub fn numbered(rows: Str) -> Text {
 
 // The plain crossing as a field sheet of 17 lines. The reading at 6 is on line 8.
 pub fn plain_sheet(line_8: Str = "7;6;0.8;;0.5;;") -> Text {
-  water = List.filled_by(14, i => if i == 5 { Text(line_8) } else { "{i + 2};{i + 1};0.8;;0.5;;" })
-  "No;Tape;Depth;V0.2;V0.6;V0.8;Remarks\n1;0;0;;;;LEW\n{water.join("\n")}\n16;15;0;;;;REW"
+  wet = List.filled_by(14, i => if i == 5 { Text(line_8) } else { "{i + 2};{i + 1};0.8;;0.5;;" })
+  "No;Tape;Depth;V0.2;V0.6;V0.8;Remarks\n1;0;0;;;;LEW\n{wet.join("\n")}\n16;15;0;;;;REW"
 }
 
 // Every line is checked, and many share a distance.

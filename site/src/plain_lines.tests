@@ -141,7 +141,7 @@ test "a slash after the velocity needs just one number after it" (
 }
 
 // What the page shows for two velocities on a line.
-fn flows(tab: BrowserTab, lines: [Int]) -> List<Text> {
+fn flows_on(tab: BrowserTab, lines: [Int]) -> List<Text> {
   lines.flat_map(line => tab.texts(css("#line-{line} .strip-flow")))
 }
 
@@ -156,18 +156,18 @@ test "two velocities are averaged, with spaces on either side of the slash" with
 test "a doubt about the mean is marked over both velocities, and can be vouched for"
     with test_tabs {
   tab = open_with(plain_crossing(at_6: "6 0.8 0.1 / -0.3"))
-  expect flows(tab, [7]) == ["−0.080"]
+  expect flows_on(tab, [7]) == ["−0.080"]
   expect outcome(tab) == "5.120 m³/s, Counts doubtful lines as written, Look again before you go"
   expect tab.texts(css("mark[data-level=amber]")) == ["0.1 / -0.3"]
   expect tab.texts(css(".tag")) == ["Stray minus?"]
 
   tab.type("Gauging notes", plain_crossing(at_6: "6 0.8 0.1 / -0.3 checked"))
-  expect flows(tab, [7]) == ["−0.080"] and outcome(tab) == "5.120 m³/s, Waders off"
+  expect flows_on(tab, [7]) == ["−0.080"] and outcome(tab) == "5.120 m³/s, Waders off"
 }
 
 test "an extra reading may have two velocities" with test_tabs {
   tab = open_with(plain_crossing() + "\n6.5 0.8 0.9 / 0.5 extra")
-  expect flows(tab, [17, 7, 8]) == ["0.280", "0.300", "0.300"]
+  expect flows_on(tab, [17, 7, 8]) == ["0.280", "0.300", "0.300"]
   expect outcome(tab) == "5.680 m³/s, Waders off"
 }
 
@@ -187,7 +187,7 @@ test "a slash with no second velocity, or a number too many, makes the line unre
   expect marked(tab, "red") == ["7"]
   expect tab.texts(css(".tag")) == ["Too much flow", "Unreadable", "Too much flow"]
   expect tab.texts(css("mark")) == [blamed]
-  expect flows(tab, [6, 7, 8]) == ["0.600", "0.600"]
+  expect flows_on(tab, [6, 7, 8]) == ["0.600", "0.600"]
   expect tab.has_text(css(".queries"), "Write two velocities as 0.62/0.48")
 }
 

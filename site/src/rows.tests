@@ -1,4 +1,5 @@
-import ./helpers { pick }
+import test_tabs { css, open_tab }
+import ./helpers { clear, marked, one_left_out, outcome, pick, plain_sheet, write }
 import ./plain_lines
 
 const plain_header = "No;Tape;Depth;V0.2;V0.6;V0.8;Remarks"
@@ -131,4 +132,74 @@ test "a keyword hides no other word or number in its cell, and needs a number be
     "checked 0.7",
   )
   expect row("7;6;0.8;{cell};0.5;0.5") fails :not_a_number(:velocity, _)
+}
+
+// What the page shows for a row.
+test "a row's velocities are averaged, and the tag gives their mean" with test_tabs {
+  tab = open_tab("/")
+  for (line, total, mean) in [
+    ("7;6;0.8;0.7;;0.5;", "5.680", "0.60"),
+    ("7;6;0.8;0.8;0.7;0.4;", "5.720", "0.65"),
+    ("7;6;0.8;0.503;0.5;0.499;", "5.601", "0.501"),
+  ] {
+    write(tab, plain_sheet(line_8: line))
+    expect outcome(tab) == "{total} m³/s, Waders off"
+    expect tab.texts(css(".tag")) == ["Header", "Mean {mean}"]
+  }
+}
+
+test "an unreadable row has its cell coloured, and its advice says why" with test_tabs {
+  tab = open_tab("/")
+  for (line, cell, advice) in [
+    ("7;6;0.8;0.7;;;", "", "There’s no V0.8."),
+    ("7;6;0.8;0.7;0.5;;", "", "There’s no V0.8."),
+    ("7;6;0.8;-;0.5;0.4;", "-", "There’s no V0.2."),
+    ("7;6;0.8;;;;", "", "There’s no velocity."),
+    ("7;6;;0.7;0.6;0.5;", "", "There’s no depth."),
+    ("7;6;0.8;0.7;O.6;0.5;", "O.6", "Can’t read “O.6” as a velocity. It has a letter O in it."),
+    ("7;6;0.8;0.7;0.6/0.4;0.5;", "0.6/0.4", "A pair such as “0.6/0.4” goes in V0.6"),
+    ("7;6;0.8;;0.5;;0.4", "0.4", "“0.4” is one number too many."),
+    ("7;6;0.8;;0.5;;rock 7 0.8 0.9", "7 0.8 0.9", "“7 0.8 0.9” looks like another reading."),
+    ("7;6;0.8;;0.5;;rock;8", "8", "“8” is beyond the last column."),
+    (`7;6;0.8;;0.5;;"rock`, `"rock`, `The quote at “"rock” is never closed.`),
+  ] {
+    write(tab, plain_sheet(line_8: line))
+    expect outcome(tab) == one_left_out and marked(tab, "red") == ["8"]
+    expect tab.texts(css("mark")) == [cell] and tab.texts(css(".queries strong")) == ["Unreadable"]
+    expect tab.has_text(css(".queries .remedy"), advice)
+  }
+
+  write(tab, plain_sheet(line_8: "6 0.8 0.5"))
+  expect outcome(tab) == one_left_out and marked(tab, "red") == ["8"]
+  expect tab.has_text(css(".queries .remedy"), "It has no semicolon")
+}
+
+test "a row may have spaces, dashes, decimal commas, a pair, a # and quotes, or stop short"
+    with test_tabs {
+  tab = open_tab("/")
+  for line in [
+    "7; 6; 0,8; -; 0,5; -;",
+    "7;6;0.8;;0.5",
+    "7;6;0.8;;0.6/0.4;;",
+    "7 # again;6;0.8;;0.5;;",
+    `"7";"6";"0,8";;"0,5";;"rock; weed"`,
+  ] {
+    write(tab, plain_sheet(line_8: line))
+    expect (line, outcome(tab)) == (line, clear)
+  }
+}
+
+test "centimetres become metres, and a slip is coloured in its cell" with test_tabs {
+  tab = open_tab("/")
+  sheet = plain_sheet()
+    .replace("Depth", "Depth (cm)")
+    .replace("V0.6", "v 0,6 [cm/s]")
+    .replace("0.8;;0.5", "80;;50")
+  write(tab, sheet)
+  expect outcome(tab) == clear
+
+  write(tab, sheet.replace("7;6;80", "7;6;8"))
+  expect outcome(tab) == "5.240 m³/s, Counts doubtful lines as written, Keep your waders on"
+  expect tab.texts(css("mark[data-level=red]")) == ["8"] and marked(tab, "red") == ["8"]
+  expect tab.texts(css(".tag")) == ["Header", "Slipped decimal?"]
 }

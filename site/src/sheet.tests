@@ -1,10 +1,14 @@
 import random
+import test_tabs { css, open_tab }
 import ./cells { Separator }
-import ./helpers { kinds, pick, plain_sheet }
+import ./helpers {
+  clear, kinds, marked, one_left_out, outcome, pick, plain_crossing, plain_sheet, write,
+}
 import ./margin
 import ./notes
 import ./numbers
 import ./review
+import ./sample
 
 test "the header is the first line that could be one, above any reading" {
   expect kinds(
@@ -171,4 +175,72 @@ test "however a sheet is mistyped, its lines come back whole, and none goes unma
     expect text.starts_with(it.text_before_caret(text))
     if it.line.is_unreadable() { expect it.level() == :red }
   }
+}
+
+// What the page shows for a sheet.
+fn reversed(sheet: Str) -> Text {
+  sheet.lines().map(line => line.split_text(";").reversed().join(";")).join("\n")
+}
+
+test "a sheet is read by its names, whatever its separator and the order of its columns"
+    with test_tabs {
+  tab = open_tab("/")
+  plain = plain_sheet()
+  for sheet in [
+    plain,
+    plain.replace(";", "\t"),
+    plain.replace(";", ","),
+    reversed(plain),
+    reversed(plain).replace(";", "\t"),
+    plain.replace("No", "Station"),
+    plain.replace("Tape", "Station (m)"),
+    "Mill Brook\n{plain}",
+    "{plain}\n;;;;;;",
+  ] {
+    write(tab, sheet)
+    expect (sheet, outcome(tab)) == (sheet, clear)
+  }
+}
+
+test "an empty cell keeps its place between tabs, and a line with no separator is no header"
+    with test_tabs {
+  tab = open_tab("/")
+  rows = plain_crossing(separator: ",").replace("0,0,0", "0,0,0,LEW").replace("15,0,0", "15,0")
+  sheet = "Tape,Depth,Velocity\n{rows}"
+  write(tab, sheet)
+  expect outcome(tab) == clear
+  write(tab, sheet.replace(",", "\t"))
+  expect outcome(tab) == clear
+
+  write(tab, sheet.replace("\n6,0.8,0.5", "\n6,,0.6,0.4").replace(",", "\t"))
+  expect outcome(tab) == one_left_out and tab.texts(css(".queries .place")) == ["Line 8"]
+  expect tab.texts(css(".queries .remedy")) == ["There’s no depth. The line isn’t counted."]
+
+  write(tab, sample.notes)
+  expect tab.texts(css(".tag"))[..2] == ["Heading", "Heading"]
+  expect tab.texts(css(".total")) == ["1.889 m³/s"]
+}
+
+test "extra readings settle an overloaded row, as rows or as plain lines" with test_tabs {
+  tab = open_tab("/")
+  sheet = plain_sheet(line_8: "7;6;0.8;;1.0;;")
+  write(tab, sheet)
+  expect outcome(tab) == "6.000 m³/s, Look again before you go" and marked(tab, "amber") == ["8"]
+  expect tab.texts(css(".tag")) == ["Header", "Too much flow"]
+
+  write(tab, "{sheet}\n5.5 0.8 0.5 extra\n17;6.5;0.8;;0.5;;extra")
+  expect outcome(tab) == "5.800 m³/s, Waders off"
+}
+
+test "a plain line under a header is in the page's units, and has to say extra" with test_tabs {
+  tab = open_tab("/")
+  sheet = plain_sheet().replace("Depth", "Depth (cm)").replace("0.8", "80").replace(";", "\t")
+  write(tab, "{sheet}\n5.5 0.8 0.75 checked extra")
+  expect outcome(tab) == "5.700 m³/s, Waders off"
+
+  write(tab, "{sheet}\n5.5 0.8 0.5 no extra\n5.5 O.8 0.5 extra")
+  expect tab.texts(css(".queries .remedy")) == [
+    "It has no tab, so it can’t be cut into the header’s columns. To add a reading without one, write its distance, depth and velocity in metres, and then “extra”. The line isn’t counted.",
+    "Can’t read “O.8” as a depth. It has a letter O in it. The line isn’t counted.",
+  ]
 }

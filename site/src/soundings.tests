@@ -1,5 +1,5 @@
-import test_tabs { css }
-import ./helpers { clear, marked, open_with, outcome, plain_crossing }
+import test_tabs { css, open_tab }
+import ./helpers { clear, marked, open_with, outcome, plain_crossing, plain_sheet, write }
 import ./numbers { Milli }
 import ./plain_lines
 
@@ -122,4 +122,21 @@ test "two velocities aren't doubted at under four times, or when both are zero" 
     each(plain_crossing(at_6: "6 0.8 0.79/0.21"), plain_crossing().replace("0 0 0", "0 0 0/0"))
   )
   expect outcome(tab) == clear
+}
+
+test "three velocities that differ are amber in their own cells, until they're checked"
+    with test_tabs {
+  tab = open_tab("/")
+  write(tab, plain_sheet(line_8: "7;6;0.8;0.8;0.5;0.2;"))
+  expect outcome(tab) == "5.600 m³/s, Counts doubtful lines as written, Look again before you go"
+  expect marked(tab, "amber") == ["8"] and tab.texts(css(".tag")) == ["Header", "Velocities differ"]
+  expect tab.texts(css("mark[data-level=amber]")) == ["0.8", "0.5", "0.2"]
+  expect tab.texts(css(".queries .remedy")) == [
+    "Its three velocities, 0.80 m/s, 0.50 m/s and 0.20 m/s, are far apart. Did one slip, or is the bed weedy?",
+  ]
+
+  for line in ["7;6;0.8;0.8;0.5;0.2;checked", "7;6;0.8 checked;0.8;0.5;0.2;"] {
+    write(tab, plain_sheet(line_8: line))
+    expect outcome(tab) == clear and tab.texts(css(".tag")) == ["Header", "Vouched for"]
+  }
 }
