@@ -17,7 +17,7 @@ data NumberCell {
   keywords: List<Keyword>,
 }
 
-// There's nothing in the row, apart from any errors where a blank row needs no number.
+// No cell is filled. An error for the distance or the depth is a lost reading, so that isn't blank.
 pub fn is_blank(row: Cells, header: Header) -> Bool {
   row.unclosed is none
     and not row.all.any(cells.is_filled)
@@ -39,7 +39,7 @@ pub fn read(row: Cells, header: Header, line: Int) -> Reading fails Problem {
   // A row may have several faults, and its advice is about the first in this order.
   if error_for_number(row.all, header) is some(cell) { fail Problem.spreadsheet_error(cell) }
   if row.unclosed is some(word) { fail Problem.unclosed_quote(word) }
-  read_cells(row.all, header, line)
+  read_columns(row.all, header, line)
 }
 
 // A spreadsheet's error that stands where a number is needed.
@@ -68,8 +68,9 @@ fn error_under(roles: [Role], row: [Word], header: Header) -> Word? {
   roles.filter_map(role => cell_for(row, header, role)).first_where(is_error)
 }
 
-// This takes an error for an empty cell, which it is wherever no number is needed.
-fn read_cells(row: [Word], header: Header, line: Int) -> Reading fails Problem {
+// Any error that's left stands where no number is needed, so it counts as an empty cell. Faults are
+// found in the distance, the depth, the velocities, the remark and then the cells beyond.
+fn read_columns(row: [Word], header: Header, line: Int) -> Reading fails Problem {
   proved require columns.is_unambiguous(header)
   claim if succeeds { result.line == line and is_read_from(result, row, header) }
 
@@ -137,10 +138,10 @@ fn read_under(row: [Word], header: Header, role: Role) -> NumberCell? fails Prob
 
   at = try header.columns.find_where(column => column.role == role)
   cell = try row.get(at)
-  if cells.is_filled(cell) { read_cell(cell, header.columns[at]) } else { none }
+  if cells.is_filled(cell) { read_number(cell, header.columns[at]) } else { none }
 }
 
-fn read_cell(cell: Word, column: Column) -> NumberCell fails Problem {
+fn read_number(cell: Word, column: Column) -> NumberCell fails Problem {
   field = column.role?.field else panic("only a number's column is read for one")
   shift = column.unit()?.shift else 0
   (word, keywords) = cut_keywords(cell)
