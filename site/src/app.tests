@@ -1,9 +1,45 @@
 import test_tabs { css, open_tab }
-
-import ./helpers { open_with, plain_sheet }
+import ./helpers { lamps, open_with, outcome, plain_sheet, write }
 import ./sample
 
 with test_tabs
+
+const readme: Str = embed "../../README.md"
+
+// The text of README.md's nth block of code, counting from 1.
+fn example(n: Int) -> Text { Text(readme.split_text("```")[2 * n - 1].trim()) }
+
+test "the README's first example does what it says, and its changes end at Waders off" {
+  tab = open_tab("/")
+  tab.paste("Gauging notes", example(1))
+  expect outcome(tab) == "2.230 m³/s, Counts doubtful lines as written, Keep your waders on"
+  expect lamps(tab) == ["8 amber", "9 amber", "6 red"]
+  expect tab.texts(css(".tag")) == ["Heading", "Slipped decimal?", "Too much flow", "Too much flow"]
+  expect tab.has_text(css(".queries"), "Was it 0.55\u{a0}m?")
+  expect tab.texts(css(".more .remedy")).map(it => it.ends_with("Measure at 7.00 m."))
+    == [true, true]
+
+  (slip, depth, line) = ("0.055", "0.55", "7 0.55 0.40 extra")
+  write(tab, "{example(1).replace(slip, depth)}\n{line}")
+  expect outcome(tab) == "2.432 m³/s, Waders off"
+  tab.click("Copy result")
+  expect (tab.copied() else "").words()
+    .list()
+    .join(" ")
+    .starts_with(example(3).words().list().join(" "))
+
+  for said in [
+    "**Keep your waders on**, gives a discharge of 2.230 m³/s",
+    "Line 6 is red",
+    "Line 8 is amber",
+    "Line 9 is amber",
+    "Change `{slip}` to `{depth}`",
+    "Add `{line}`",
+    "**Waders off**, with a discharge of 2.432 m³/s",
+  ] {
+    expect (said, readme.contains(said)) == (said, true)
+  }
+}
 
 test "the page fits its window, and each margin row is level with its line" {
   set_time_limit(120s)
