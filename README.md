@@ -248,9 +248,9 @@ These rules go wrong in their own ways:
 
 ### The display and the copy
 
-A tabbed sheet of seven short columns fits a window 1280 wide. A wider one scrolls sideways, as any does on a phone, and clicking a warning doesn't scroll across to its cell. A text box spaces its tab stops alike, so one long name or cell widens every column, unless it's a row's last. A tab inside a quoted cell still pushes the rest of its line along. Advice gives its figures in the page's units, even for a column in centimetres.
+A tabbed sheet of seven short columns fits a window 1280 wide. A wider one scrolls sideways, as any does on a phone, and clicking a warning doesn't scroll across to its cell. A text box spaces its tab stops alike, so one long name or cell widens every column, unless it's a row's last. A tab inside a quoted cell still pushes the rest of its line along. Advice gives its figures in the page's units, even for a column in centimetres. A narrow printed page can cut off a tabbed sheet's remarks. With forced colours, as in a high-contrast theme, the bars and the marks on numbers go, though the icons, tags and advice stay.
 
-The heading is copied as written, so a spreadsheet splits it at any tab, and may take one that starts with `=` or `"` for a formula or a quoted cell. Copied figures always have a decimal point, even if the notes have commas. Equal strips can be copied with unequal flows, so that they add up.
+The first heading may not be the river's name, as with a CSV file's `sep=;`. It's copied as written, so a spreadsheet splits it at any tab, and may take one that starts with `=` or `"` for a formula or a quoted cell. Copied figures always have a decimal point, even if the notes have commas. Equal strips can be copied with unequal flows, so that they add up.
 
 ## What's proved and what's tested
 
