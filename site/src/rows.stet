@@ -3,7 +3,7 @@ import ./cells { Cells }
 import ./columns { Column, Header, Role }
 import ./lines { Problem }
 import ./numbers { Milli }
-import ./readings { Depth, Field, Reading }
+import ./readings { Field, Reading }
 import ./remarks { Keyword }
 import ./spreadsheet_errors { is_error }
 import ./words { Word }
